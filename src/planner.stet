@@ -1,0 +1,47 @@
+// Chooses which of the waiting turns gets a slot.
+must only panic explicitly
+
+import ./slots { Slot }
+import ./transmitter { Obstacle, Transmitter }
+import ./turns { Name, Turn }
+
+// A slot is given out this long before it begins. That leaves time to save the booking, and lets a
+// program answer what it heard in the slot before.
+pub const lead = 500ms
+
+pub type Verdict =
+  | chosen
+  | blocked(Obstacle)
+  // It could be sent, but would delay the oldest turn, which is due in that slot.
+  | gives_way(Name, Slot)
+
+// Books the slot for the oldest turn that can have it, and returns a verdict for each turn. A later
+// turn never delays the oldest. Otherwise a run of weak turns could keep the transmitter too warm
+// for a strong one, and a program that listens in every odd slot could shut out all the odd turns.
+pub fn plan(edit transmitter: Transmitter, oldest_first: [Turn], slot: Slot) -> List<Verdict> {
+  claim result.size == oldest_first.size
+
+  var verdicts = List<Verdict>()
+  for position, turn in oldest_first {
+    verdicts.push(offer(edit transmitter, turn, oldest_first[..position], slot))
+  }
+
+  verdicts
+}
+
+fn offer(edit transmitter: Transmitter, turn: Turn, ahead: [Turn], slot: Slot) -> Verdict {
+  if ahead.first() is some(oldest) and transmitter.obstacle(turn, slot) is none {
+    due = transmitter.earliest_slot(oldest, slot) else panic("an impossible turn is never queued")
+    if would_delay(transmitter, turn, slot, oldest, due) { return :gives_way(oldest.name, due) }
+  }
+
+  if transmitter.book(turn, slot) is some(obstacle) { :blocked(obstacle) } else { :chosen }
+}
+
+// Tries the turn on a copy of the transmitter, for all of its airtime.
+fn would_delay(take trial: Transmitter, turn: Turn, slot: Slot, oldest: Turn, due: Slot) -> Bool {
+  if trial.book(turn, slot) is not none { panic("the turn has no obstacle") }
+  end = slot.start + turn.airtime()
+  trial.release(end)
+  end >= due.start - lead or trial.obstacle(oldest, due) is not none
+}
