@@ -1,4 +1,6 @@
 // What a program asks for.
+import json { Json }
+import time
 import ./heat { Watts }
 import ./slots { Parity }
 
@@ -10,7 +12,7 @@ pub type Name = Text
 pub type Message = Text
   where it.size <= 4096 and not it.bytes.has(0), "must be at most 4096 bytes, with no NUL"
 
-pub type Length = Duration where 1ms <= it <= 1h, "must be 1ms to 1h"
+pub type Length = time.Seconds where 1ms <= it <= 1h, "must be 1ms to 1h"
 pub type SlotCount = Int where 0 <= it <= 1000
 
 pub data Turn {
@@ -21,6 +23,8 @@ pub data Turn {
   listen: SlotCount = 0,
   message: Message = "",
 }
+
+pub Turn is Json { length as "seconds" }
 
 fn is_allowed_in_name(byte: u8) -> Bool {
   byte.is_letter() or byte.is_digit() or byte is '-' | '_' | '.' | '/'

@@ -1,0 +1,50 @@
+// What's said on the socket. A client sends one request, and is sent events until the last one.
+// Each is a line of JSON.
+import json { Json }
+import ./turns { Turn }
+
+pub type Request = turn(Turn) | status
+pub Request is Json { tag = :member("request") }
+
+pub type Event =
+  | queued(Queued)
+  | postponed(Postponed)
+  | started(Started)
+  | finished(Finished)
+  | failed(Problem)   // Some or all of the turn may have been sent.
+  | refused(Problem)  // Nothing was sent.
+  | status(Status)
+
+pub Event is Json { tag = :member("event") }
+
+pub type Reason = parity | busy | listening | heat | older_turn | missed | disk
+
+pub data Queued { ahead: Int }
+pub data Postponed { slot: Moment, reason: Reason, explanation: Text }
+pub data Started { slot: Moment }
+pub data Finished { heat_joules: Int, listening_until: Moment? }
+pub data Problem { explanation: Text }
+
+pub data Status {
+  heat_joules: Int,
+  limit_joules: Int,
+  sending: Text?,
+  listening_for: Text?,
+  listening_until: Moment?,
+  waiting: List<Waiting>,
+}
+
+// `explanation` is that of its latest postponement.
+pub data Waiting { name: Text, explanation: Text? }
+
+pub fn refusal(explanation: Str) -> Event { :refused(Problem { explanation }) }
+
+pub fn Event.is_last(self) -> Bool {
+  match self {
+    :queued(_) | :postponed(_) | :started(_) => false
+    :finished(_) | :failed(_) | :refused(_) | :status(_) => true
+  }
+}
+
+// An unknown field is an error, or a misspelled "listen" would quietly reserve nothing.
+pub fn read_request(line: [u8]) -> Request { json.decode_strict<Request>(line) }
