@@ -48,3 +48,34 @@ pub fn Event.is_last(self) -> Bool {
 
 // An unknown field is an error, or a misspelled "listen" would quietly reserve nothing.
 pub fn read_request(line: [u8]) -> Request { json.decode_strict<Request>(line) }
+
+// Words an event for a person.
+pub fn Event.describe(self) -> Text {
+  match self {
+    :queued(queued) => "queued, with {queued.ahead} ahead"
+    :postponed(postponed) => "postponed from {postponed.slot}: {postponed.explanation}"
+    :started(started) => "started at {started.slot}"
+    :finished(finished) => {
+      listening = finished.listening_until.map(until => ", and listening until {until}") else ""
+      "finished, with the heat at {finished.heat_joules} J{listening}"
+    }
+    :failed(problem) => "failed: {problem.explanation}"
+    :refused(problem) => "refused: {problem.explanation}"
+    :status(status) => status.describe()
+  }
+}
+
+fn Status.describe(self) -> Text {
+  var text = "heat: {@heat_joules} J of {@limit_joules} J"
+  if @sending is some(name) { text.add("\nsending: {name}") }
+  if @listening_for is some(name) and @listening_until is some(until) {
+    text.add("\nlistening: for {name}, until {until}")
+  }
+
+  for turn in @waiting {
+    text.add("\nwaiting: {turn.name}")
+    if turn.explanation is some(explanation) { text.add(" ({explanation})") }
+  }
+
+  text
+}

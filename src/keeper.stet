@@ -1,0 +1,141 @@
+// The state that the daemon's tasks share: the turns that are waiting, the transmitter, and what
+// each client has yet to be told. It uses no ports, so its callers pass in the time.
+must only panic explicitly
+
+import system
+import ./heat { whole_joules }
+import ./planner { Verdict }
+import ./protocol { Event, Reason }
+import ./slots { Now, Slot }
+import ./transmitter { Transmitter }
+import ./turns { Turn }
+
+pub const max_turns = 200
+
+// Identifies a client's turn.
+pub type Ticket = Int
+
+type Client { turn: Turn, unread: List<Event>, explanation: Text? = none, is_done: Bool = false }
+
+pub type Keeper {
+  transmitter: Transmitter,
+  clients: Map<Ticket, Client> = Map(),  // The oldest is first.
+  next_ticket: Ticket = 0,
+  holder: Ticket? = none,  // Whose turn the transmitter is booked for.
+  booted: Moment = Moment.epoch(),
+  last_planned: Slot? = none,
+  log: List<LogLine> = [],
+}
+
+pub fn Keeper.new(take transmitter: Transmitter) -> Keeper { Keeper { transmitter } }
+
+pub type Admission = admitted(Ticket) | refused(Text)
+
+pub fn Keeper.submit(edit self, turn: Turn) -> Admission {
+  if not @transmitter.model.allows(0, turn.watts, turn.airtime()) {
+    return :refused("{turn.length} at {turn.watts} W would overheat even a cold transmitter")
+  }
+
+  if @clients.size >= max_turns { return :refused("{max_turns} turns are already waiting") }
+  ticket = @next_ticket
+  @next_ticket += 1
+  ahead = @clients.count((_, client) => not client.is_done)
+  @clients[ticket] = Client { turn, unread: [] }
+  @tell(ticket, :queued(protocol.Queued { ahead }))
+  :admitted(ticket)
+}
+
+// Forgets a client that has hung up, and so withdraws its turn.
+pub fn Keeper.leave(edit self, ticket: Ticket) {
+  if @clients.get(ticket) is some(client) and not client.is_done {
+    @log.push("turn {client.turn.name}: withdrawn")
+  }
+
+  @clients.retain((other, _) => other != ticket)
+}
+
+pub fn Keeper.take_events(edit self, ticket: Ticket) -> List<Event> {
+  edit client = @clients.get(ticket) else panic("a client doesn't read after it has left")
+  replace(edit client.unread, [])
+}
+
+pub fn Keeper.take_log(edit self) -> List<LogLine> { replace(edit @log, []) }
+
+// Gives out the next slot if it's due, and returns how long it is until there's more to do.
+pub fn Keeper.tick(edit self, now: Now) -> Duration {
+  @booted = now.booted(@booted)
+  grid = @transmitter.grid
+  slot = grid.next_slot(@booted, now.uptime)
+  current = grid.next_slot(@booted, now.uptime - grid.length)
+  if @last_planned is some(planned) and planned.number < current.number {
+    for ticket in @waiting() { @postpone(ticket, current, :missed, missed_explanation) }
+    @last_planned = current
+  }
+
+  left = slot.start - now.uptime
+  if left > planner.lead {
+    @last_planned = current
+    return left - planner.lead
+  }
+
+  if @last_planned?.number != slot.number { @plan(slot) }
+  @last_planned = slot
+  left
+}
+
+const missed_explanation = "the slot was missed, as the daemon was held up or the clock was set"
+
+fn Keeper.waiting(self) -> List<Ticket> {
+  @clients.filter_map((ticket, client) => {
+    if client.is_done or @holder == ticket { none } else { some(ticket) }
+  })
+}
+
+fn Keeper.client(self, ticket: Ticket) -> read Client {
+  @clients.get(ticket) else panic("a waiting turn has a client")
+}
+
+fn Keeper.plan(edit self, slot: Slot) {
+  tickets = @waiting()
+  waiting = tickets.map(ticket => copy @client(ticket).turn)
+  for position, verdict in planner.plan(edit @transmitter, waiting, slot) {
+    ticket = tickets[position]
+    if @explain(verdict, waiting[position]) is some((reason, explanation)) {
+      @postpone(ticket, slot, reason, explanation)
+    } else {
+      @holder = ticket
+    }
+  }
+}
+
+fn Keeper.explain(self, verdict: Verdict, turn: Turn) -> (Reason, Text)? {
+  match verdict {
+    :chosen => none
+    :blocked(:wrong_parity) => (:parity, "it needs an {turn.slots.name} slot")
+    :blocked(:busy(name)) => (:busy, "{name} has the transmitter")
+    :blocked(:listening(name)) => (:listening, "the slot is reserved for replies to {name}")
+    :blocked(:already_begun) => (:missed, missed_explanation)
+    :blocked(:too_hot(before)) => (:heat, @explain_heat(before, turn))
+    :gives_way(name, due) =>
+      (:older_turn, "it would delay {name}, which has waited longer and is due at {due.wall}")
+  }
+}
+
+fn Keeper.explain_heat(self, before: heat.Millijoules, turn: Turn) -> Text {
+  model = @transmitter.model
+  after = model.after_sending(before, turn.watts, turn.airtime())
+  "the heat would go from {whole_joules(before)} J to {whole_joules(after)} J, "
+    + "and the limit is {model.limit} J"
+}
+
+fn Keeper.postpone(edit self, ticket: Ticket, slot: Slot, reason: Reason, explanation: Str) {
+  @tell(ticket, :postponed(protocol.Postponed { slot: slot.wall, reason, explanation }))
+}
+
+fn Keeper.tell(edit self, ticket: Ticket, take event: Event) {
+  edit client = @clients.get(ticket) else return  // The holder may have hung up.
+  @log.push("turn {client.turn.name}: {system.unquoted_line(event.describe())}")
+  if event is :postponed(postponed) { client.explanation = postponed.explanation }
+  client.is_done = event.is_last()
+  client.unread.push(event)
+}

@@ -1,0 +1,66 @@
+import ./station { grid, model, slot }
+
+const call = Turn { name: "call", length: 9s, watts: 125, slots: :even, listen: 1 }
+const beacon = Turn { name: "beacon", length: 9s, watts: 5 }
+
+fn at(uptime: Duration, clock_moved: Duration = 0s) -> Now {
+  Now { wall: Moment.epoch() + uptime + clock_moved, uptime }
+}
+
+fn cold_keeper() -> Keeper { Keeper(Transmitter(grid, model, 0s)) }
+
+fn Keeper.admit(edit self, turn: Turn) -> Ticket {
+  :admitted(ticket) = @submit(turn) else panic("the turn was refused")
+  expect @take_events(ticket) is [:queued(_)]
+  ticket
+}
+
+fn Keeper.reasons(edit self, ticket: Ticket) -> List<Reason> {
+  @take_events(ticket).filter_map(event => {
+    if event is :postponed(postponed) { some(postponed.reason) } else { none }
+  })
+}
+
+test "a slot is given out once, shortly before it begins" {
+  var keeper = cold_keeper()
+  first = keeper.admit(call)
+  _ = keeper.admit(beacon)
+  expect keeper.tick(at(1s)) == 13.5s and keeper.transmitter.booking is none
+  expect keeper.tick(at(14.5s)) == 500ms and keeper.transmitter.booking?.slot == slot(1)
+  _ = keeper.tick(at(14.6s))
+  expect keeper.reasons(first) == [:parity]
+}
+
+test "a postponement for heat gives the numbers" {
+  var keeper = Keeper(Transmitter(grid, model, 0s, 3_000_000))
+  ticket = keeper.admit(call)
+  _ = keeper.tick(at(29.5s))
+  expect keeper.take_events(ticket)[0].describe()
+    == "postponed from 1970-01-01T00:00:30.000Z: "
+      + "the heat would go from 2250 J to 3250 J, and the limit is 3000 J"
+}
+
+test "a slot that passes during a pause or a jump of the clock is reported, and not used" {
+  var keeper = cold_keeper()
+  ticket = keeper.admit(beacon)
+  _ = keeper.tick(at(1s))
+  later = each(at(15.2s), at(1h), at(2s, clock_moved: 20s))
+  for _ in 0..2 { _ = keeper.tick(later) }
+  expect keeper.reasons(ticket) == [:missed] and keeper.transmitter.booking is none
+}
+
+test "a turn whose client has left isn't sent" {
+  var keeper = cold_keeper()
+  ticket = keeper.admit(beacon)
+  keeper.leave(ticket)
+  _ = keeper.tick(at(14.5s))
+  expect keeper.transmitter.booking is none
+}
+
+test "a turn that could never be sent is refused, and so is one too many" {
+  var keeper = cold_keeper()
+  expect keeper.submit(Turn { ..call, watts: 326 })
+    == :refused("9s at 326 W would overheat even a cold transmitter")
+  for _ in 0..max_turns { _ = keeper.admit(Turn { ..call, watts: 325 }) }
+  expect keeper.submit(beacon) == :refused("200 turns are already waiting")
+}
