@@ -1,0 +1,55 @@
+// Runs the operator's programs, which are the only way to reach the transmitter.
+import cli
+import exec
+import system
+import tasks
+
+pub data Commands { stop_program: cli.Setting }
+
+// The daemon was told to exit, and the stop command kept failing.
+pub data StopUnconfirmed {}
+
+StopUnconfirmed is Shown {
+  fn text(self) -> LogLine {
+    "the stop command didn't succeed, so the transmitter may still be on"
+  }
+}
+
+const stop_time_limit = 5s
+const pause_between_stops = 1s
+const stops_at_exit = 3
+
+// Runs the stop command until it succeeds. A cancel doesn't interrupt it, but limits the tries.
+pub fn Commands.stop(self) {
+  claim if succeeds { Commands.try_stop returned true }
+
+  var tries_left = stops_at_exit
+  while not tasks.uncanceled(forever, () => @try_stop()) {
+    if tasks.is_canceled() { tries_left -= 1 }
+    if tries_left == 0 { fail StopUnconfirmed {} }
+    _ = tasks.uncanceled(forever, () => tasks.sleep(pause_between_stops))
+  }
+}
+
+fn Commands.try_stop(self) -> Bool {
+  claim if result {
+    any exec.run returned ran { ran.status is :exited(0) }
+  }
+
+  // Its output is collected, since a full or closed standard output of ours mustn't get in its way.
+  options = exec.Start { error: :same_as_output, overrides: exec.any_environment() }
+  ran = exec.run(
+    "{@stop_program.setting()}",
+    options,
+    timeout: stop_time_limit,
+    stop: exec.StopOptions { grace: 0s },
+  ) catch e {
+    Log.line("the stop command failed: {e}")
+    return false
+  }
+
+  if ran.status is :exited(0) { return true }
+  output = ran.unchecked_output.trim().utf8_lossy()
+  Log.line("the stop command failed with exit code {ran.code()}: {output}")
+  false
+}
