@@ -1,5 +1,5 @@
 // The state that the daemon's tasks share: the turns that are waiting, the transmitter, and what
-// each client has yet to be told. It uses no ports, so its callers pass in the time.
+// each client has yet to be told. It never waits, and its callers pass in the time.
 must only panic explicitly
 
 import system
@@ -9,6 +9,8 @@ import ./protocol { Event, Reason }
 import ./slots { Now, Slot }
 import ./transmitter { Transmitter }
 import ./turns { Turn }
+
+pub shared port Desk = Keeper { status }
 
 pub const max_turns = 200
 
@@ -24,7 +26,6 @@ pub type Keeper {
   holder: Ticket? = none,  // Whose turn the transmitter is booked for.
   booted: Moment = Moment.epoch(),
   last_planned: Slot? = none,
-  log: List<LogLine> = [],
 }
 
 pub fn Keeper.new(take transmitter: Transmitter) -> Keeper { Keeper { transmitter } }
@@ -48,7 +49,7 @@ pub fn Keeper.submit(edit self, turn: Turn) -> Admission {
 // Forgets a client that has hung up, and so withdraws its turn.
 pub fn Keeper.leave(edit self, ticket: Ticket) {
   if @clients.get(ticket) is some(client) and not client.is_done {
-    @log.push("turn {client.turn.name}: withdrawn")
+    Log.line("turn {client.turn.name}: withdrawn")
   }
 
   @clients.retain((other, _) => other != ticket)
@@ -59,7 +60,26 @@ pub fn Keeper.take_events(edit self, ticket: Ticket) -> List<Event> {
   replace(edit client.unread, [])
 }
 
-pub fn Keeper.take_log(edit self) -> List<LogLine> { replace(edit @log, []) }
+pub fn Keeper.status(self, now: Now) -> protocol.Status {
+  var status = protocol.Status {
+    heat_joules: whole_joules(@transmitter.heat_at(now.uptime)),
+    limit_joules: @transmitter.model.limit,
+    sending: @transmitter.booking?.turn.name,
+    listening_for: none,
+    listening_until: none,
+    waiting: @waiting().map(ticket => {
+      client = @client(ticket)
+      protocol.Waiting { name: client.turn.name, explanation: client.explanation }
+    }),
+  }
+
+  if @transmitter.listening is some(reserved) and now.uptime < reserved.until {
+    status.listening_for = reserved.name
+    status.listening_until = now.booted(@booted) + reserved.until
+  }
+
+  status
+}
 
 // Gives out the next slot if it's due, and returns how long it is until there's more to do.
 pub fn Keeper.tick(edit self, now: Now) -> Duration {
@@ -134,7 +154,7 @@ fn Keeper.postpone(edit self, ticket: Ticket, slot: Slot, reason: Reason, explan
 
 fn Keeper.tell(edit self, ticket: Ticket, take event: Event) {
   edit client = @clients.get(ticket) else return  // The holder may have hung up.
-  @log.push("turn {client.turn.name}: {system.unquoted_line(event.describe())}")
+  Log.line("turn {client.turn.name}: {system.unquoted_line(event.describe())}")
   if event is :postponed(postponed) { client.explanation = postponed.explanation }
   client.is_done = event.is_last()
   client.unread.push(event)

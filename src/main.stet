@@ -2,10 +2,18 @@
 import cli
 import error
 import io
+import net
 import serving
 import sockets
 import tasks
+import ./client
+import ./clocks
 import ./commands { Commands }
+import ./heat
+import ./keeper { Desk, Keeper }
+import ./sessions
+import ./slots
+import ./transmitter { Transmitter }
 
 // Shares one transmitter among programs that send in fixed time slots.
 data Options {
@@ -17,12 +25,23 @@ Options is cli.Cli { dir as "-d --dir FOLDER", action as "COMMAND" }
 
 type Action =
   | serve(Serve)  // run the daemon
+  | status        // show the heat and the waiting turns
 
 data Serve {
-  stop: cli.Setting,  // the program that takes the transmitter off the air
+  stop: cli.Setting,                   // the program that takes the transmitter off the air
+  slot: slots.SlotLength = 15s,        // the length of a slot
+  tolerance: slots.Tolerance = 100ms,  // how far into its slot a turn may start
+  heat_limit: heat.Joules = 3000,      // the most heat that the transmitter may hold
+  cooling: heat.Watts = 25,            // the power that it can send without warming up
 }
 
-Serve is cli.Cli { stop as "--stop PROGRAM" }
+Serve is cli.Cli {
+  stop as "--stop PROGRAM"
+  slot as "--slot DURATION"
+  tolerance as "--tolerance DURATION"
+  heat_limit as "--heat-limit JOULES"
+  cooling as "--cooling WATTS"
+}
 
 fn serve(folder: Path, options: Serve) {
   // From here on, a log that nobody reads is dropped. It could otherwise hold up a stop.
@@ -40,9 +59,16 @@ fn serve(folder: Path, options: Serve) {
   }
 
   programs.stop()
+
+  grid = slots.Grid { length: options.slot, tolerance: options.tolerance }
+  model = heat.Model { limit: options.heat_limit, cooling: options.cooling }
+  transmitter = Transmitter(grid, model, clocks.now().uptime)
+  listener = net.listen_at(socket_in(folder))
   Log.line("ready")
-  _ = tasks.sleep(forever)
+  with Desk = Keeper(transmitter) { sessions.serve(listener) }
 }
+
+fn socket_in(folder: Path) -> Path { "{folder}/socket" }
 
 fn lock_folder(folder: Path) -> io.Lock {
   io.make_private_folders(folder)
@@ -65,6 +91,7 @@ fn run(options: Options) -> u8 {
       until_told_to_exit(() => serve(folder, settings))
       0
     }
+    :status => client.ask(socket_in(folder), :status)
   }
 }
 

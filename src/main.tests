@@ -1,7 +1,11 @@
 // These tests run the real daemon and its clients on a simulated machine, with a fake radio.
 import exec { Script }
+import net
 import sim
-import server/scenarios { CommandResult, HostProcess, run_command, start_command, wait, write_file }
+import streams
+import server/scenarios {
+  CommandResult, HostProcess, main_host, run_command, start_command, wait, write_file,
+}
 
 // The radio notes each command with the second that it came in, counted from `start`.
 shared port Air = FakeRadio { begin, note, heard }
@@ -67,6 +71,7 @@ test "a stop command that fails or hangs is run again, and the daemon waits for 
     Exec.register_once("unkey", Script { steps: [:sleep(1h)] })
     daemon = start_daemon()
     expect daemon.stderr() == "the stop command failed with exit code 1: \"no port\"\n"
+    expect run_command("-d station status").exit_code == 1
     wait(10s)
     expect Air.heard() == "7 stop" and daemon.stderr().contains("ready")
   })
@@ -79,5 +84,38 @@ test "a daemon that has to exit without a successful stop says so" {
     daemon.signal(:term)
     expect daemon.wait_for_exit(5s) == 1
     expect daemon.stderr().contains("the transmitter may still be on")
+  })
+}
+
+fn status() -> Text { copy run_command("-d station status").stdout }
+
+// Writes to the socket as a program of the operator's would, and returns every line that it's sent.
+fn exchange(request: Str) -> List<Text> {
+  main_host().run_function(() => read_answers(request) catch e { panic("the socket failed: {e}") })
+}
+
+fn read_answers(request: Str) -> List<Text> {
+  connection = net.connect_at("station/socket")
+  connection.add(request)
+  var lines = streams.LineReader.new(1 << 20), answers = List<Text>()
+  while connection.next_line(edit lines) { answers.push(lines.line().utf8_lossy()) }
+  answers
+}
+
+test "a new station is cold and idle" {
+  at_station(() => {
+    _ = start_daemon("--heat-limit 500")
+    expect status() == "heat: 0 J of 500 J\n"
+    expect exchange(`{"request":"status"}` + "\n")
+      == [`{"event":"status","heat_joules":0,"limit_joules":500,"waiting":[]}`]
+  })
+}
+
+test "a request that's malformed, too long or never finished is refused" {
+  at_station(() => {
+    _ = start_daemon()
+    for request in [copy "hello\n", "x".repeat(40_000), copy `{"request":`] {
+      expect exchange(request) is [answer] and answer.starts_with(`{"event":"refused",`)
+    }
   })
 }
