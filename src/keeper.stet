@@ -3,6 +3,7 @@
 must only panic explicitly
 
 import system
+import tasks
 import ./heat { whole_joules }
 import ./planner { Verdict }
 import ./protocol { Event, Reason }
@@ -10,7 +11,10 @@ import ./slots { Now, Slot }
 import ./transmitter { Transmitter }
 import ./turns { Turn }
 
-pub shared port Desk = Keeper { status }
+pub shared port Desk = Keeper { submit, leave, dismiss, has_events, take_events, status, tick }
+
+// Woken when there's a new event or a new booking.
+pub const changed = tasks.Notify.new()
 
 pub const max_turns = 200
 
@@ -55,8 +59,17 @@ pub fn Keeper.leave(edit self, ticket: Ticket) {
   @clients.retain((other, _) => other != ticket)
 }
 
+// Gives a client its last event, because the daemon is exiting.
+pub fn Keeper.dismiss(edit self, ticket: Ticket) {
+  if @client(ticket).is_done { return }
+  problem = protocol.Problem { explanation: "the daemon is exiting" }
+  @tell(ticket, if @holder == ticket { :failed(problem) } else { :refused(problem) })
+}
+
+pub fn Keeper.has_events(self, ticket: Ticket) -> Bool { not @client(ticket).unread.is_empty() }
+
 pub fn Keeper.take_events(edit self, ticket: Ticket) -> List<Event> {
-  edit client = @clients.get(ticket) else panic("a client doesn't read after it has left")
+  edit client = @clients.get(ticket) else panic("a ticket isn't used after its client has left")
   replace(edit client.unread, [])
 }
 
@@ -112,7 +125,7 @@ fn Keeper.waiting(self) -> List<Ticket> {
 }
 
 fn Keeper.client(self, ticket: Ticket) -> read Client {
-  @clients.get(ticket) else panic("a waiting turn has a client")
+  @clients.get(ticket) else panic("a ticket isn't used after its client has left")
 }
 
 fn Keeper.plan(edit self, slot: Slot) {
@@ -124,6 +137,7 @@ fn Keeper.plan(edit self, slot: Slot) {
       @postpone(ticket, slot, reason, explanation)
     } else {
       @holder = ticket
+      changed.wake_all()
     }
   }
 }
@@ -158,4 +172,5 @@ fn Keeper.tell(edit self, ticket: Ticket, take event: Event) {
   if event is :postponed(postponed) { client.explanation = postponed.explanation }
   client.is_done = event.is_last()
   client.unread.push(event)
+  changed.wake_all()
 }

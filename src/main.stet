@@ -11,9 +11,11 @@ import ./clocks
 import ./commands { Commands }
 import ./heat
 import ./keeper { Desk, Keeper }
+import ./radio
 import ./sessions
 import ./slots
 import ./transmitter { Transmitter }
+import ./turns
 
 // Shares one transmitter among programs that send in fixed time slots.
 data Options {
@@ -25,6 +27,7 @@ Options is cli.Cli { dir as "-d --dir FOLDER", action as "COMMAND" }
 
 type Action =
   | serve(Serve)  // run the daemon
+  | send(Send)    // ask for a turn, and wait until it has been sent
   | status        // show the heat and the waiting turns
 
 data Serve {
@@ -41,6 +44,27 @@ Serve is cli.Cli {
   tolerance as "--tolerance DURATION"
   heat_limit as "--heat-limit JOULES"
   cooling as "--cooling WATTS"
+}
+
+data Send {
+  name: turns.Name,               // what to call this turn in explanations
+  length: turns.Length,           // how long it's on the air
+  watts: heat.Watts,              // its power
+  slots: slots.Parity = :either,  // the kind of slot that it needs
+  listen: turns.SlotCount = 0,    // how many slots to keep quiet afterward
+  message: turns.Message = "",    // what to pass to the transmit command
+}
+
+Send is cli.Cli {
+  name as "--name NAME"
+  length as "--seconds N"
+  slots as "--slots"
+  message as "--message TEXT"
+}
+
+fn Send.turn(self) -> turns.Turn {
+  Send { name, length, watts, slots: parity, listen, message } = self
+  turns.Turn { name, length, watts, slots: parity, listen, message }
 }
 
 fn serve(folder: Path, options: Serve) {
@@ -65,7 +89,9 @@ fn serve(folder: Path, options: Serve) {
   transmitter = Transmitter(grid, model, clocks.now().uptime)
   listener = net.listen_at(socket_in(folder))
   Log.line("ready")
-  with Desk = Keeper(transmitter) { sessions.serve(listener) }
+  with Desk = Keeper(transmitter) {
+    _ = tasks.all(radio.plan_slots, () => sessions.serve(listener))
+  }
 }
 
 fn socket_in(folder: Path) -> Path { "{folder}/socket" }
@@ -91,6 +117,7 @@ fn run(options: Options) -> u8 {
       until_told_to_exit(() => serve(folder, settings))
       0
     }
+    :send(send) => client.ask(socket_in(folder), :turn(send.turn()))
     :status => client.ask(socket_in(folder), :status)
   }
 }

@@ -119,3 +119,48 @@ test "a request that's malformed, too long or never finished is refused" {
     }
   })
 }
+
+// Asks for a turn of 9s. It returns a moment later, so that turns are queued in a known order.
+fn ask(name: Str, options: Str = "", watts: Int = 5) -> HostProcess {
+  asker = start_command("-d station send --name {name} --seconds 9 --watts {watts} {options}")
+  wait(50ms)
+  asker
+}
+
+test "a postponement is explained to the client, in the status and in the log" {
+  at_station(() => {
+    daemon = start_daemon()
+    beacon = ask("beacon", "--slots even")
+    wait(15s)
+    expect beacon.stdout()
+      == "queued, with 0 ahead\npostponed from 2027-03-01T09:01:15.000Z: it needs an even slot\n"
+    expect status() == "heat: 0 J of 3000 J\nwaiting: beacon (it needs an even slot)\n"
+    expect daemon.stderr()
+      .contains("turn beacon: postponed from 2027-03-01T09:01:15.000Z: it needs")
+  })
+}
+
+test "hanging up withdraws a turn" {
+  at_station(() => {
+    _ = start_daemon()
+    beacon = ask("beacon")
+    expect status().contains("waiting: beacon")
+    beacon.signal(:kill)
+    wait(1m)
+    expect status() == "heat: 0 J of 3000 J\n" and Air.heard() == "0 stop"
+  })
+}
+
+test "a turn is refused if it can never be sent, or if the daemon exits first" {
+  at_station(() => {
+    daemon = start_daemon()
+    strong = ask("strong", watts: 1000)
+    expect strong.wait_for_exit(1s) == 1
+    expect strong.stdout() == "refused: 9s at 1000 W would overheat even a cold transmitter\n"
+
+    beacon = ask("beacon")
+    daemon.signal(:term)
+    expect beacon.wait_for_exit(1s) == 1
+    expect beacon.stdout().ends_with("refused: the daemon is exiting\n")
+  })
+}

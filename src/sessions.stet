@@ -4,7 +4,7 @@ import net
 import streams
 import tasks
 import ./clocks
-import ./keeper { Desk }
+import ./keeper { Desk, Ticket }
 import ./protocol { Event, Request }
 
 // This leaves room to ask for the status when the queue is full.
@@ -27,8 +27,47 @@ fn answer(connection: net.Conn) {
   request = read_request(connection) catch e { return send(connection, protocol.refusal("{e}")) }
   match request else return {
     :status => send(connection, :status(Desk.status(clocks.now())))
-    :turn(_) => send(connection, protocol.refusal("this daemon can't send turns yet"))
+    :turn(turn) => match Desk.submit(turn) {
+      :admitted(ticket) => follow_turn(connection, Place { ticket })
+      :refused(explanation) => send(connection, protocol.refusal(explanation))
+    }
   }
+}
+
+// However a client's task ends, its turn is withdrawn.
+unique type Place { ticket: Ticket } cleanup Desk.leave(ticket)
+
+fn follow_turn(connection: net.Conn, take place: Place) {
+  ticket = place.ticket
+  is_over =
+    tasks.cancel_when(() => relay_events(connection, ticket), () => wait_for_hangup(connection))
+
+  if tasks.is_canceled() and not is_over {
+    Desk.dismiss(ticket)
+    _ = as_cleanup(() => send_events(connection, ticket))
+    Net.shutdown(connection)
+  }
+}
+
+fn wait_for_hangup(connection: net.Conn) {
+  var ignored = List<u8>()
+  while Net.read(connection, edit ignored, 4096) is :ok(_) and tasks.yield_now() { ignored.clear() }
+}
+
+// Returns true after the turn's last event, or false if it's canceled before that.
+fn relay_events(connection: net.Conn, ticket: Ticket) -> Bool {
+  while keeper.changed.wait_until(() => Desk.has_events(ticket)) and not tasks.is_canceled() {
+    if send_events(connection, ticket) { return true }
+  }
+
+  false
+}
+
+// Returns whether the turn's last event was among them.
+fn send_events(connection: net.Conn, ticket: Ticket) -> Bool {
+  events = Desk.take_events(ticket)
+  for event in events { send(connection, event) }
+  events.any(event => event.is_last())
 }
 
 // Returns none if the client hangs up without a word.
