@@ -3,8 +3,9 @@ import cli
 import exec
 import system
 import tasks
+import ./transmitter { Booking }
 
-pub data Commands { stop_program: cli.Setting }
+pub data Commands { transmit_program: cli.Setting, stop_program: cli.Setting }
 
 // The daemon was told to exit, and the stop command kept failing.
 pub data StopUnconfirmed {}
@@ -18,6 +19,26 @@ StopUnconfirmed is Shown {
 const stop_time_limit = 5s
 const pause_between_stops = 1s
 const stops_at_exit = 3
+
+// The command is started as a tree, so whatever it starts ends with it, and with the daemon.
+pub fn Commands.start_transmit(self, booking: Booking) -> exec.StartResult {
+  turn = booking.turn
+  options = exec.Start {
+    output: :inherit,
+    error: :inherit,
+    group: :tree(0s),
+    overrides: exec.any_environment(),
+    settings: [
+      exec.any_env("TX_NAME", turn.name),
+      exec.any_env("TX_SECONDS", "{turn.length.float_seconds()}"),
+      exec.any_env("TX_WATTS", "{turn.watts}"),
+      exec.any_env("TX_MESSAGE", turn.message),
+      exec.any_env("TX_SLOT_MS", "{booking.slot.wall.ms()}"),
+    ],
+  }
+
+  exec.start("{@transmit_program.setting()}", options)
+}
 
 // Runs the stop command until it succeeds. A cancel doesn't interrupt it, but limits the tries.
 pub fn Commands.stop(self) {

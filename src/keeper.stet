@@ -8,10 +8,23 @@ import ./heat { whole_joules }
 import ./planner { Verdict }
 import ./protocol { Event, Reason }
 import ./slots { Now, Slot }
-import ./transmitter { Transmitter }
+import ./transmitter { Booking, Transmitter }
 import ./turns { Turn }
 
-pub shared port Desk = Keeper { submit, leave, dismiss, has_events, take_events, status, tick }
+pub shared port Desk = Keeper {
+  submit,
+  leave,
+  dismiss,
+  has_events,
+  take_events,
+  status,
+  tick,
+  booking,
+  is_withdrawn,
+  put_back,
+  announce_start,
+  finish,
+}
 
 // Woken when there's a new event or a new booking.
 pub const changed = tasks.Notify.new()
@@ -116,7 +129,43 @@ pub fn Keeper.tick(edit self, now: Now) -> Duration {
   left
 }
 
-const missed_explanation = "the slot was missed, as the daemon was held up or the clock was set"
+pub const missed_explanation = "the slot was missed, as the daemon was held up or the clock was set"
+
+pub fn Keeper.booking(self) -> Booking? { @transmitter.booking }
+
+// Whether the client that the transmitter is booked for has hung up.
+pub fn Keeper.is_withdrawn(self) -> Bool { @holder is some(ticket) and not @clients.has(ticket) }
+
+// Gives up the booked slot before anything has been sent. The turn keeps its place in the queue.
+pub fn Keeper.put_back(edit self, reason: Reason, explanation: Str) {
+  (ticket, slot) = @held_slot()
+  @transmitter.cancel()
+  @holder = none
+  @postpone(ticket, slot, reason, explanation)
+}
+
+pub fn Keeper.announce_start(edit self) {
+  (ticket, slot) = @held_slot()
+  @tell(ticket, :started(protocol.Started { slot: slot.wall }))
+}
+
+// Ends the booked turn, whose stop command has just succeeded.
+pub fn Keeper.finish(edit self, now: Now, problem: Text?) {
+  (ticket, _) = @held_slot()
+  @transmitter.release(now.uptime)
+  @holder = none
+  if problem is some(explanation) {
+    return @tell(ticket, :failed(protocol.Problem { explanation }))
+  }
+
+  protocol.Status { heat_joules, listening_until, .. } = @status(now)
+  @tell(ticket, :finished(protocol.Finished { heat_joules, listening_until }))
+}
+
+fn Keeper.held_slot(self) -> (Ticket, Slot) {
+  booking = @transmitter.booking else panic("only the radio's task ends a booking")
+  (@holder else panic("a booking has a holder"), booking.slot)
+}
 
 fn Keeper.waiting(self) -> List<Ticket> {
   @clients.filter_map((ticket, client) => {
@@ -168,6 +217,7 @@ fn Keeper.postpone(edit self, ticket: Ticket, slot: Slot, reason: Reason, explan
 
 fn Keeper.tell(edit self, ticket: Ticket, take event: Event) {
   edit client = @clients.get(ticket) else return  // The holder may have hung up.
+  if client.is_done { return }                    // It may have been dismissed, too.
   Log.line("turn {client.turn.name}: {system.unquoted_line(event.describe())}")
   if event is :postponed(postponed) { client.explanation = postponed.explanation }
   client.is_done = event.is_last()

@@ -31,6 +31,7 @@ type Action =
   | status        // show the heat and the waiting turns
 
 data Serve {
+  transmit: cli.Setting,               // the program that sends one turn
   stop: cli.Setting,                   // the program that takes the transmitter off the air
   slot: slots.SlotLength = 15s,        // the length of a slot
   tolerance: slots.Tolerance = 100ms,  // how far into its slot a turn may start
@@ -39,6 +40,7 @@ data Serve {
 }
 
 Serve is cli.Cli {
+  transmit as "--transmit PROGRAM"
   stop as "--stop PROGRAM"
   slot as "--slot DURATION"
   tolerance as "--tolerance DURATION"
@@ -70,7 +72,7 @@ fn Send.turn(self) -> turns.Turn {
 fn serve(folder: Path, options: Serve) {
   // From here on, a log that nobody reads is dropped. It could otherwise hold up a stop.
   _serving = serving.begin()
-  programs = Commands { stop_program: options.stop }
+  programs = Commands { transmit_program: options.transmit, stop_program: options.stop }
 
   // Only the lock comes before the stop, so that a second copy can't cut off the first one's turn.
   _lock = lock_folder(folder) catch e {
@@ -90,7 +92,11 @@ fn serve(folder: Path, options: Serve) {
   listener = net.listen_at(socket_in(folder))
   Log.line("ready")
   with Desk = Keeper(transmitter) {
-    _ = tasks.all(radio.plan_slots, () => sessions.serve(listener))
+    _ = tasks.all(
+      () => radio.send_turns(programs, grid),
+      radio.plan_slots,
+      () => sessions.serve(listener),
+    )
   }
 }
 

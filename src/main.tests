@@ -4,7 +4,7 @@ import net
 import sim
 import streams
 import server/scenarios {
-  CommandResult, HostProcess, main_host, run_command, start_command, wait, write_file,
+  CommandResult, HostProcess, main_host, move_clock, run_command, start_command, wait, write_file,
 }
 
 // The radio notes each command with the second that it came in, counted from `start`.
@@ -21,8 +21,14 @@ fn FakeRadio.note(edit self, command: Text, now: MonotonicTime) {
 
 with scenarios, Air = FakeRadio {}
 
-fn radio_program(_program: Str) -> u8 {
-  Air.note("stop", Clock.monotonic())
+fn radio_program(program: Str) -> u8 {
+  if program == "unkey" {
+    Air.note("stop", Clock.monotonic())
+    return 0
+  }
+
+  Air.note("{Env.get("TX_NAME") else panic("no name")}", Clock.monotonic())
+  _ = tasks.sleep(1s * (Env.get("TX_SECONDS")?.to_int() else panic("no length")))
   0
 }
 
@@ -38,7 +44,7 @@ fn at_station(scene: fn()) {
   })
 }
 
-const serve_command = "-d station serve --stop unkey"
+const serve_command = "-d station serve --transmit key --stop unkey"
 
 fn start_daemon(options: Str = "") -> HostProcess {
   daemon = start_command("{serve_command} {options}")
@@ -162,5 +168,112 @@ test "a turn is refused if it can never be sent, or if the daemon exits first" {
     daemon.signal(:term)
     expect beacon.wait_for_exit(1s) == 1
     expect beacon.stdout().ends_with("refused: the daemon is exiting\n")
+  })
+}
+
+test "three programs share the transmitter, and the contact's replies are heard" {
+  at_station(() => {
+    _ = start_daemon()
+    contact = ask("contact", "--slots even --listen 1")
+    askers = [contact, ask("beacon", "--slots odd"), ask("message")]
+    wait(40s)
+    expect status().contains("listening: for contact, until 2027-03-01T09:02:00.000Z")
+    for asker in askers { expect asker.wait_for_exit(1m) == 0 }
+    expect Air.heard() == "0 stop, 15 beacon, 24 stop, 30 contact, 39 stop, 60 message, 69 stop"
+    expect askers[2].stdout() == """
+      queued, with 2 ahead
+      postponed from 2027-03-01T09:01:15.000Z: beacon has the transmitter
+      postponed from 2027-03-01T09:01:30.000Z: contact has the transmitter
+      postponed from 2027-03-01T09:01:45.000Z: the slot is reserved for replies to contact
+      started at 2027-03-01T09:02:00.000Z
+      finished, with the heat at 0 J
+
+      """
+  })
+}
+
+test "a turn waits until the transmitter has cooled" {
+  at_station(() => {
+    _ = start_daemon()
+    _ = ask("first", watts: 225)
+    second = ask("second", watts: 225)
+    expect second.wait_for_exit(2m) == 0
+    expect Air.heard() == "0 stop, 15 first, 24 stop, 60 second, 69 stop"
+    expect second.stdout().count("and the limit is 3000 J") == 2
+  })
+}
+
+test "a missed slot isn't started late, whether or not it had been given out" {
+  at_station(() => {
+    _ = start_daemon()
+    beacon = ask("beacon")
+    wait(each(13.2s, 13.7s))
+    main_host().pause(1s)
+    expect beacon.wait_for_exit(1m) == 0
+    expect beacon.stdout().count("the slot was missed") == 1
+    expect Air.heard() == "0 stop, 30 beacon, 39 stop"
+  })
+}
+
+test "setting the clock doesn't cool the transmitter or cut listening short" {
+  (options, watts) = each(("--listen 2", 5), ("", 225))
+  at_station(() => {
+    _ = start_daemon()
+    _ = ask("first", options, watts)
+    second = ask("second", options, watts)
+    wait(25s)
+    move_clock(each(1h, -1h))
+    expect second.wait_for_exit(2m) == 0
+    expect Air.heard() == "0 stop, 15 first, 24 stop, 60 second, 69 stop"
+  })
+}
+
+test "a transmit command that fails or overruns is followed by a stop, and isn't repeated" {
+  (script, explanation, stopped) = each(
+    (Script { code: 3 }, "exited with 3", 15),
+    (Script { runnable: false }, "isn't a program", 15),
+    (Script { steps: [:sleep(1h)], ignores_signals: true }, "overran its turn", 24),
+  )
+  at_station(() => {
+    Exec.register_once("key", script)
+    _ = start_daemon()
+    broken = ask("broken")
+    expect ask("next").wait_for_exit(1m) == 0
+    expect broken.exit_code() == 1 and broken.stdout().contains(explanation)
+    expect Air.heard() == "0 stop, {stopped} stop, 30 next, 39 stop"
+  })
+}
+
+test "nothing more is sent until the stop command succeeds" {
+  at_station(() => {
+    _ = start_daemon()
+    for _ in 0..10 { Exec.register_once("unkey", Script { code: 1 }) }
+    _ = ask("first")
+    expect ask("second").wait_for_exit(1m) == 0
+    expect Air.heard() == "0 stop, 15 first, 34 stop, 45 second, 54 stop"
+  })
+}
+
+test "a turn is cut off when its client hangs up or the daemon is told to exit" {
+  at_station(() => {
+    daemon = start_daemon()
+    beacon = ask("beacon")
+    wait(16s)
+    expect status().contains("sending: beacon")
+    each(daemon, beacon).signal(each(:int, :term))
+    wait(30s)
+    expect Air.heard() == "0 stop, 15 beacon, 17 stop"
+  })
+}
+
+test "programs that ask at the same moment each get one turn" {
+  at_station(() => {
+    _ = start_daemon()
+    request = `{"request":"turn","name":"cq","seconds":9,"watts":5}` + "\n"
+    for answers in tasks.map_index(3, _ => exchange(request)) {
+      expect answers.last() == `{"event":"finished","heat_joules":0}`
+    }
+
+    expect Air.heard() == "0 stop, 15 cq, 24 stop, 30 cq, 39 stop, 45 cq, 54 stop"
   })
 }

@@ -1,12 +1,115 @@
-// The tasks that work by the clock.
+// The two tasks that work by the clock. One gives out slots, and the other sends the turns that get
+// them. They're separate so that postponements are still explained during a long turn.
+import exec
 import tasks
 import ./clocks
+import ./commands { Commands }
 import ./keeper { Desk }
+import ./slots { Grid, Slot }
+import ./transmitter { Booking }
 
 // A sleep doesn't notice that the clock was set or that the machine slept, so none is long.
-const longest_sleep = 250ms
+const longest_sleep = 50ms
+
+// How long a transmit command may overrun its turn, and how long it then has after SIGTERM.
+const overrun = 250ms
+const grace = 100ms
 
 // Gives out each slot as it comes, until it's canceled.
 pub fn plan_slots() {
   while tasks.sleep(min(Desk.tick(clocks.now()), longest_sleep)) is :woke {}
+}
+
+// Sends each turn that's booked, until it's canceled.
+pub fn send_turns(programs: Commands, grid: Grid) {
+  while keeper.changed.wait_for_item(() => Desk.booking()) is :ok(booking) {
+    send_turn(programs, grid, booking)
+  }
+}
+
+fn send_turn(programs: Commands, grid: Grid, booking: Booking) {
+  // A turn is started at most once, and only if the last look at the clocks found it on time.
+  claim Commands.start_transmit.calls.size <= 1
+  claim before Commands.start_transmit(_, started) {
+    started == booking
+      and last clocks.now returned now
+      and 0s <= now.wall - booking.slot.wall <= grid.tolerance
+      and 0s <= now.uptime - booking.slot.start <= grid.tolerance
+  }
+
+  // Once it has been started, nobody else gets the transmitter until a stop has succeeded.
+  claim before Desk.put_back(_, _) { Commands.start_transmit never called }
+  claim before Desk.finish(_, _) {
+    after Commands.start_transmit returned _ { Commands.stop returned _ }
+  }
+
+  wait_for_slot(grid, booking.slot)
+  if tasks.is_canceled() or Desk.is_withdrawn() {
+    return Desk.put_back(:missed, "the turn was called off")
+  }
+
+  if grid.timing(booking.slot, clocks.now()) is not :on_time {
+    return Desk.put_back(:missed, keeper.missed_explanation)
+  }
+
+  problem: Text? = match programs.start_transmit(booking) {
+    :started(child) => supervise(programs, grid, booking, child)
+    :not_runnable => "the transmit command isn't a program"
+    :failed(cause) => "the transmit command didn't start: {cause}"
+  }
+
+  programs.stop()
+  Desk.finish(clocks.now(), problem)
+}
+
+fn wait_for_slot(grid: Grid, slot: Slot) {
+  loop {
+    now = clocks.now()
+    if grid.timing(slot, now) is not :early { return }
+    if tasks.sleep((slot.wall - now.wall).clamp(1ms, longest_sleep)) is not :woke { return }
+  }
+}
+
+// Returns once the transmit command is gone, with what went wrong if anything did.
+fn supervise(programs: Commands, grid: Grid, booking: Booking, child: exec.Child) -> Text? {
+  ending = wait_for_end(grid, booking, child) catch Cutoff(cutoff) {
+    cut_off(programs, child)
+    return cutoff.explanation
+  }
+
+  match ending {
+    :exited(0) => none
+    :exited(code) => "the transmit command exited with {code}"
+    :killed(signal) => "the transmit command was killed by signal {signal}"
+    :gone | :timed_out => "the transmit command's exit status was lost"
+  }
+}
+
+table Cutoff | explanation: Str {
+  slow_start | "the transmit command was too slow to start, and was cut off"
+  overran    | "the transmit command overran its turn, and was cut off"
+  called_off | "the turn was called off"
+}
+
+fn wait_for_end(grid: Grid, booking: Booking, child: exec.Child) -> exec.StopResult {
+  started = clocks.now()
+  if grid.timing(booking.slot, started) is :missed { fail Cutoff.slow_start }
+  Desk.announce_start()
+
+  deadline = started.uptime + booking.turn.length + overrun
+  loop {
+    ending = tasks.limit_waits(longest_sleep, () => exec.wait_for_end(child))
+    if ending is not :timed_out { return ending }
+    if tasks.is_canceled() or Desk.is_withdrawn() { fail Cutoff.called_off }
+    if clocks.now().uptime >= deadline and not Exec.has_ended(child) { fail Cutoff.overran }
+  }
+}
+
+fn cut_off(programs: Commands, child: exec.Child) {
+  if exec.stop(child, :term, grace) is not :timed_out { return }
+
+  // It may be stuck in a driver. Don't wait for that to stop the transmitter, but keep the booking.
+  Log.line("the transmit command can't be killed, so nothing else is sent until it ends")
+  programs.stop()
+  _ = exec.wait_for_end(child)
 }
