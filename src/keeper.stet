@@ -20,6 +20,7 @@ pub shared port Desk = Keeper {
   status,
   tick,
   booking,
+  snapshot,
   is_withdrawn,
   put_back,
   announce_start,
@@ -41,11 +42,16 @@ pub type Keeper {
   clients: Map<Ticket, Client> = Map(),  // The oldest is first.
   next_ticket: Ticket = 0,
   holder: Ticket? = none,  // Whose turn the transmitter is booked for.
-  booted: Moment = Moment.epoch(),
+  booted: Moment,
   last_planned: Slot? = none,
 }
 
-pub fn Keeper.new(take transmitter: Transmitter) -> Keeper { Keeper { transmitter } }
+// What one run hands on to the next. With the same `booted`, their slots line up exactly.
+pub data Snapshot { transmitter: Transmitter, booted: Moment }
+
+pub fn Keeper.new(take transmitter: Transmitter, booted: Moment) -> Keeper {
+  Keeper { transmitter, booted }
+}
 
 pub type Admission = admitted(Ticket) | refused(Text)
 
@@ -132,6 +138,8 @@ pub fn Keeper.tick(edit self, now: Now) -> Duration {
 pub const missed_explanation = "the slot was missed, as the daemon was held up or the clock was set"
 
 pub fn Keeper.booking(self) -> Booking? { @transmitter.booking }
+
+pub fn Keeper.snapshot(self) -> Snapshot { Snapshot { transmitter: @transmitter, booted: @booted } }
 
 // Whether the client that the transmitter is booked for has hung up.
 pub fn Keeper.is_withdrawn(self) -> Bool { @holder is some(ticket) and not @clients.has(ticket) }

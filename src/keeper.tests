@@ -7,7 +7,7 @@ fn at(uptime: Duration, clock_moved: Duration = 0s) -> Now {
   Now { wall: Moment.epoch() + uptime + clock_moved, uptime }
 }
 
-fn cold_keeper() -> Keeper { Keeper(Transmitter(grid, model, 0s)) }
+fn cold_keeper() -> Keeper { Keeper(Transmitter(grid, model, 0s), Moment.epoch()) }
 
 fn Keeper.admit(edit self, turn: Turn) -> Ticket {
   :admitted(ticket) = @submit(turn) else panic("the turn was refused")
@@ -32,7 +32,7 @@ test "a slot is given out once, shortly before it begins" {
 }
 
 test "a postponement for heat gives the numbers" {
-  var keeper = Keeper(Transmitter(grid, model, 0s, 3_000_000))
+  var keeper = Keeper(Transmitter(grid, model, 0s, 3_000_000), Moment.epoch())
   ticket = keeper.admit(call)
   _ = keeper.tick(at(29.5s))
   expect keeper.take_events(ticket)[0].describe()

@@ -1,6 +1,7 @@
 // slotkeeper: the command line, and the order in which the daemon starts.
 import cli
 import error
+import exec
 import io
 import net
 import serving
@@ -12,10 +13,20 @@ import ./commands { Commands }
 import ./heat
 import ./keeper { Desk, Keeper }
 import ./radio
+import ./saved
 import ./sessions
 import ./slots
-import ./transmitter { Transmitter }
 import ./turns
+
+// However the last run ended, this one reads no state, takes no request and sends nothing until the
+// stop command has succeeded.
+claim before saved.load(_, _, _, _) { Commands.stop returned _ }
+claim before net.listen_at(_) { Commands.stop returned _ }
+claim before Commands.start_transmit(_, _) { Commands.stop returned _ }
+
+// There's no way onto the air that avoids send_turn's claims.
+claim never uses Commands.start_transmit except [radio.send_turn]
+claim never uses exec.Exec.spawn except [Commands.start_transmit, Commands.stop]
 
 // Shares one transmitter among programs that send in fixed time slots.
 data Options {
@@ -88,12 +99,13 @@ fn serve(folder: Path, options: Serve) {
 
   grid = slots.Grid { length: options.slot, tolerance: options.tolerance }
   model = heat.Model { limit: options.heat_limit, cooling: options.cooling }
-  transmitter = Transmitter(grid, model, clocks.now().uptime)
+  state_file: Path = "{folder}/state.json"
+  restored = saved.load(state_file, grid, model, clocks.now())
   listener = net.listen_at(socket_in(folder))
   Log.line("ready")
-  with Desk = Keeper(transmitter) {
+  with Desk = Keeper(restored.transmitter, restored.booted) {
     _ = tasks.all(
-      () => radio.send_turns(programs, grid),
+      () => radio.send_turns(programs, grid, state_file),
       radio.plan_slots,
       () => sessions.serve(listener),
     )

@@ -4,7 +4,8 @@ import net
 import sim
 import streams
 import server/scenarios {
-  CommandResult, HostProcess, main_host, move_clock, run_command, start_command, wait, write_file,
+  CommandResult, DiskFault, HostProcess, main_host, move_clock, run_command, set_disk_fault,
+  start_command, wait, write_file,
 }
 
 // The radio notes each command with the second that it came in, counted from `start`.
@@ -275,5 +276,80 @@ test "programs that ask at the same moment each get one turn" {
     }
 
     expect Air.heard() == "0 stop, 15 cq, 24 stop, 30 cq, 39 stop, 45 cq, 54 stop"
+  })
+}
+
+test "after a crash during a turn, the stop comes first and the transmitter counts as hot" {
+  at_station(() => {
+    daemon = start_daemon()
+    first = ask("first", watts: 100)
+    wait(16s)
+    daemon.signal(:kill)
+    expect first.wait_for_exit(1s) == 1
+    _ = start_daemon()
+    expect ask("second").wait_for_exit(3m) == 0
+    expect Air.heard() == "0 stop, 15 first, 17 stop, 150 second, 159 stop"
+  })
+}
+
+test "heat and listening time outlast a kill or a power cut between turns" {
+  (options, watts) = each(("--listen 2", 5), ("", 225))
+  loses_power = each(true, false)
+  at_station(() => {
+    _ = start_daemon()
+    _ = ask("first", options, watts)
+    wait(25s)
+    if loses_power { main_host().power_loss() } else { main_host().kill() }
+    _ = start_daemon()
+    expect ask("second", options, watts).wait_for_exit(2m) == 0
+    expect Air.heard() == "0 stop, 15 first, 24 stop, 26 stop, 60 second, 69 stop"
+  })
+}
+
+test "a turn is postponed while the disk is full or too slow" {
+  (fault, explanation) =
+    each((DiskFault.full, "couldn't be recorded"), (DiskFault.slow(1s), "missed"))
+  at_station(() => {
+    _ = start_daemon()
+    beacon = ask("beacon")
+    set_disk_fault(fault)
+    wait(20s)
+    set_disk_fault(:ok)
+    expect beacon.wait_for_exit(1m) == 0 and beacon.stdout().contains(explanation)
+    expect Air.heard() == "0 stop, 30 beacon, 39 stop"
+  })
+}
+
+test "a damaged state file is reported, after the stop" {
+  at_station(() => {
+    start_daemon().signal(:term)
+    wait(1s)
+    write_file("station/state.json", "damaged")
+    again = run_command(serve_command)
+    expect again.exit_code == 1 and again.stderr.contains(`state.json" is damaged`)
+    expect Air.heard() == "0 stop, 2 stop"
+  })
+}
+
+test "whatever fails, a stop comes between two turns and replies are heard" {
+  at_station(() => {
+    daemon = start_daemon()
+    _ = ask("first", "--listen 4")
+    wait(13s)
+    simulate(() => wait(11s))
+    daemon.signal(:kill)
+    wait(1s)
+    _ = start_daemon()
+    expect ask("second").wait_for_exit(3m) == 0
+
+    heard = Air.heard().split_text(", ").map(entry => {
+      (second, command) = entry.cut(' ')
+      (second.to_int() else panic("no time"), copy (command else panic("no command")))
+    })
+
+    expect heard.last_items(3).map(entry => copy entry.1) == ["stop", "second", "stop"]
+    if heard.first_where(entry => entry.1 == "first") is some(first) {
+      expect heard[heard.size - 2].0 >= first.0 + 75
+    }
   })
 }

@@ -1,10 +1,12 @@
 // The two tasks that work by the clock. One gives out slots, and the other sends the turns that get
 // them. They're separate so that postponements are still explained during a long turn.
 import exec
+import io
 import tasks
 import ./clocks
 import ./commands { Commands }
 import ./keeper { Desk }
+import ./saved
 import ./slots { Grid, Slot }
 import ./transmitter { Booking }
 
@@ -21,13 +23,22 @@ pub fn plan_slots() {
 }
 
 // Sends each turn that's booked, until it's canceled.
-pub fn send_turns(programs: Commands, grid: Grid) {
+pub fn send_turns(programs: Commands, grid: Grid, state_file: Path) {
+  save_while_stopped(state_file)
   while keeper.changed.wait_for_item(() => Desk.booking()) is :ok(booking) {
-    send_turn(programs, grid, booking)
+    send_turn(programs, grid, state_file, booking)
+    save_while_stopped(state_file)
   }
 }
 
-fn send_turn(programs: Commands, grid: Grid, booking: Booking) {
+// If this fails, the file still has the last turn as unfinished, which errs on the safe side.
+fn save_while_stopped(state_file: Path) {
+  tasks.uncanceled(forever, () => saved.save(state_file, Desk.snapshot())) catch e {
+    Log.line("the state couldn't be saved: {e}")
+  }
+}
+
+fn send_turn(programs: Commands, grid: Grid, state_file: Path, booking: Booking) {
   // A turn is started at most once, and only if the last look at the clocks found it on time.
   claim Commands.start_transmit.calls.size <= 1
   claim before Commands.start_transmit(_, started) {
@@ -41,6 +52,13 @@ fn send_turn(programs: Commands, grid: Grid, booking: Booking) {
   claim before Desk.put_back(_, _) { Commands.start_transmit never called }
   claim before Desk.finish(_, _) {
     after Commands.start_transmit returned _ { Commands.stop returned _ }
+  }
+
+  // A crash can't hide a turn's heat from the next run.
+  claim before Commands.start_transmit(_, _) { io.save returned _ }
+
+  saved.save(state_file, Desk.snapshot()) catch e {
+    return Desk.put_back(:disk, "its heat couldn't be recorded: {e}")
   }
 
   wait_for_slot(grid, booking.slot)

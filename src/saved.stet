@@ -1,0 +1,82 @@
+// What outlasts the daemon: the heat, the listening time, and whether a turn may be on the air.
+import error
+import io
+import json { Json }
+import time
+import ./heat { Millijoules, Model, Watts }
+import ./keeper { Snapshot }
+import ./slots { Grid, Now }
+import ./transmitter { Listening, Transmitter }
+import ./turns { Name }
+
+// Its times are since boot, so a wall clock that's wrong after a restart can't shorten a wait.
+data State {
+  booted: Moment,
+  stopped_at: time.Seconds,
+  heat_millijoules: Millijoules,
+  listening: Reserved?,
+  unfinished: Unfinished?,
+}
+
+data Reserved { name: Name, until: time.Seconds }
+data Unfinished { name: Name, watts: Watts, listen_for: time.Seconds }
+
+State is Json { is_saved = true }
+
+pub fn save(file: Path, snapshot: Snapshot) {
+  io.save(file, json.encode(state_of(snapshot.transmitter, snapshot.booted)) + "\n")
+}
+
+// Call this just after a stop has succeeded. With no file, the transmitter is taken to be cold.
+pub fn load(file: Path, grid: Grid, model: Model, now: Now) -> Snapshot {
+  contents = io.read(file) catch io.Error { reason: :missing, .. } {
+    return Snapshot {
+      transmitter: Transmitter(grid, model, now.uptime),
+      booted: now.wall - now.uptime,
+    }
+  }
+
+  state = json.decode_saved<State>(contents) catch e {
+    fail error.other("{file.display()} is damaged ({e}). Remove it once the transmitter is cold")
+  }
+
+  restore(state, grid, model, now)
+}
+
+fn state_of(transmitter: Transmitter, booted: Moment) -> State {
+  State {
+    booted,
+    stopped_at: transmitter.stopped_at,
+    heat_millijoules: transmitter.heat,
+    listening: transmitter.listening.map(kept => Reserved { name: kept.name, until: kept.until }),
+    unfinished: transmitter.booking.map(booking => Unfinished {
+      name: booking.turn.name,
+      watts: booking.turn.watts,
+      listen_for: transmitter.grid.length * booking.turn.listen,
+    }),
+  }
+}
+
+fn restore(state: State, grid: Grid, model: Model, now: Now) -> Snapshot {
+  booted = now.booted(state.booted)
+
+  // If the machine has restarted, assume that it did so right after the stop. A restart that goes
+  // unnoticed, because the new uptime is the greater, also only understates the time that has
+  // passed.
+  restarted_at = if now.uptime < state.stopped_at { state.stopped_at } else { 0s }
+  rested = now.uptime - (state.stopped_at - restarted_at)
+  var heat = model.after_resting(state.heat_millijoules, rested)
+  var listening =
+    state.listening.map(kept => Listening { name: kept.name, until: kept.until - restarted_at })
+
+  // The transmitter may have been on from that turn's slot until just now.
+  if state.unfinished is some(turn) {
+    heat = if turn.watts > model.cooling { model.ceiling() } else { state.heat_millijoules }
+    if turn.listen_for > 0s {
+      next = grid.next_slot(booted, now.uptime)
+      listening = Listening { name: turn.name, until: next.start + turn.listen_for }
+    }
+  }
+
+  Snapshot { transmitter: Transmitter(grid, model, now.uptime, heat, listening), booted }
+}

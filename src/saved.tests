@@ -1,0 +1,28 @@
+import ./station { grid, model, slot }
+import ./turns { Turn }
+
+fn sending(watts: Watts) -> Transmitter {
+  var transmitter = Transmitter(grid, model, 1500s, 500_000)
+  expect transmitter.book(Turn { name: "call", length: 9s, watts, listen: 1 }, slot(100)) is none
+  transmitter
+}
+
+fn restarted(before: Transmitter, uptime: Duration) -> Transmitter {
+  now = Now { wall: Moment.epoch() + uptime, uptime }
+  restore(state_of(before, Moment.epoch()), grid, model, now).transmitter
+}
+
+test "only time that's sure to have passed counts toward cooling and listening" {
+  var before = sending(125)
+  before.release(1510s)
+  same_boot = restarted(before, 1514s)
+  expect same_boot.heat == 1_400_000 and same_boot.listening?.until == 1530s
+  new_boot = restarted(before, 4s)
+  expect new_boot.heat == 1_400_000 and new_boot.listening?.until == 20s
+}
+
+test "an unfinished turn may have been on the air all along" {
+  after = restarted(sending(26), 9001s)
+  expect after.heat == 6_000_000 and after.listening?.until == 9030s
+  expect restarted(sending(25), 9001s).heat == 500_000
+}
