@@ -1,0 +1,89 @@
+"""What the scripts share: the built daemon, with commands that log to air.log, and its clients."""
+import atexit
+import json
+import os
+import socket
+import subprocess
+import time
+from pathlib import Path
+
+SLOT = 2
+TOLERANCE = 0.5
+
+# With the message "hang", it ignores SIGTERM and leaves a process in another session.
+TRANSMIT = """#!/bin/sh
+echo "$(date +%s.%N) on $TX_NAME $TX_SECONDS $TX_WATTS $TX_SLOT_MS $TX_MESSAGE" >> air.log
+if [ "$TX_MESSAGE" = hang ]; then
+  trap '' TERM
+  setsid sleep 40 &
+  echo $PPID $$ $! > pids.new && mv pids.new pids
+  wait
+fi
+sleep "$TX_SECONDS"
+"""
+STOP = """#!/bin/sh
+echo "$(date +%s.%N) off" >> air.log
+"""
+
+
+def wait_until(condition, seconds=15):
+    deadline = time.monotonic() + seconds
+    while not condition():
+        assert time.monotonic() < deadline, "waited too long"
+        time.sleep(0.01)
+
+
+def launch(*options, log=None):
+    for name, script in [("transmit", TRANSMIT), ("stop", STOP)]:
+        if not Path(name).exists():
+            Path(name).write_text(script)
+            Path(name).chmod(0o755)
+
+    command = "-d station serve --transmit ./transmit --stop ./stop"
+    timing = f"--slot {SLOT}s --tolerance {TOLERANCE}s"
+    words = [os.environ["PROGRAM"], *command.split(), *timing.split(), *options]
+    daemon = subprocess.Popen(words, stderr=log)
+    atexit.register(daemon.kill)
+    return daemon
+
+
+def start(*options, log=None):
+    daemon = launch(*options, log=log)
+    wait_until(is_listening)
+    return daemon
+
+
+def is_listening():
+    with socket.socket(socket.AF_UNIX) as probe:
+        return probe.connect_ex("station/socket") == 0
+
+
+def air():
+    """Returns the time and the words of each command so far."""
+    lines = [line.split() for line in Path("air.log").read_text().splitlines()]
+    return [(float(words[0]), words[1:]) for words in lines]
+
+
+def commands():
+    return " ".join(words[0] for _, words in air())
+
+
+class Client:
+    def __init__(self, request="turn", **fields):
+        self.socket = socket.socket(socket.AF_UNIX)
+        self.socket.connect("station/socket")
+        self.socket.settimeout(30)
+        self.socket.sendall(json.dumps({"request": request, **fields}).encode() + b"\n")
+        self.lines = self.socket.makefile()
+        self.reasons = []
+
+    def expect(self, kind):
+        """Returns the next event of this kind. The turn mustn't end in any other way first."""
+        for line in self.lines:
+            event = json.loads(line)
+            if event["event"] == "postponed":
+                self.reasons.append(event["reason"])
+            if event["event"] == kind:
+                return event
+            assert event["event"] in ("queued", "postponed", "started"), event
+        raise AssertionError(f"the daemon hung up before {kind}")

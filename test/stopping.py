@@ -1,0 +1,49 @@
+#!/usr/bin/env python3
+"""However a turn ends, its processes are gone and the transmitter is stopped."""
+import signal
+from pathlib import Path
+
+from station import Client, commands, start, wait_until
+
+
+def start_hanging_turn(seconds):
+    """Returns the client, and the ids of the command's watcher and processes."""
+    pids = Path("pids")
+    pids.unlink(missing_ok=True)
+    client = Client(name="stuck", seconds=seconds, watts=5, message="hang")
+    client.expect("started")
+    wait_until(pids.exists)
+    return client, [int(pid) for pid in pids.read_text().split()]
+
+
+def is_running(pid):
+    try:
+        return "zombie" not in Path(f"/proc/{pid}/status").read_text()
+    except (FileNotFoundError, ProcessLookupError):
+        return False
+
+
+# A command overruns, and Ctrl-Z doesn't keep the daemon from cutting it off.
+daemon = start()
+client, pids = start_hanging_turn(1)
+daemon.send_signal(signal.SIGTSTP)
+assert "overran" in client.expect("failed")["explanation"]
+assert not any(map(is_running, pids))
+assert commands() == "off on off", commands()
+
+# The daemon crashes during a turn.
+client, pids = start_hanging_turn(30)
+daemon.kill()
+daemon.wait()
+wait_until(lambda: not any(map(is_running, pids)))
+daemon = start()
+assert commands() == "off on off on off", commands()
+
+# It's told to exit during a turn.
+Path("air.log").unlink()
+client, pids = start_hanging_turn(30)
+daemon.terminate()
+client.expect("failed")
+assert daemon.wait(15) == 0
+assert not any(map(is_running, pids))
+assert commands() == "on off", commands()
