@@ -1,6 +1,7 @@
 // Runs the operator's programs, which are the only way to reach the transmitter.
 import cli
 import exec
+import net
 import system
 import tasks
 import ./transmitter { Booking }
@@ -20,13 +21,16 @@ const stop_time_limit = 5s
 const pause_between_stops = 1s
 const stops_at_exit = 3
 
-// The command is started as a tree, so whatever it starts ends with it, and with the daemon.
-pub fn Commands.start_transmit(self, booking: Booking) -> exec.StartResult {
+// The command is started as a tree, so whatever it starts ends with it, and with the daemon. It
+// inherits `lock`, which lets the next daemon tell whether any of that is still running.
+pub fn Commands.start_transmit(self, booking: Booking, lock: net.ConnId) -> exec.StartResult {
   turn = booking.turn
   options = exec.Start {
     output: :inherit,
     error: :inherit,
     group: :tree(0s),
+    extra_fds: [lock],
+    input_permit: exec.any_input(),
     overrides: exec.any_environment(),
     settings: [
       exec.any_env("TX_NAME", turn.name),

@@ -1,7 +1,7 @@
 // slotkeeper: the command line, and the order in which the daemon starts.
 import cli
 import error
-import exec
+import exec { Exec }
 import io
 import net
 import serving
@@ -12,7 +12,7 @@ import ./clocks
 import ./commands { Commands }
 import ./heat
 import ./keeper { Desk, Keeper }
-import ./radio
+import ./radio { Radio }
 import ./saved
 import ./sessions
 import ./slots
@@ -22,11 +22,11 @@ import ./turns
 // stop command has succeeded.
 claim before saved.load(_, _, _, _) { Commands.stop returned _ }
 claim before net.listen_at(_) { Commands.stop returned _ }
-claim before Commands.start_transmit(_, _) { Commands.stop returned _ }
+claim before Commands.start_transmit(_, _, _) { Commands.stop returned _ }
 
 // There's no way onto the air that avoids send_turn's claims.
-claim never uses Commands.start_transmit except [radio.send_turn]
-claim never uses exec.Exec.spawn except [Commands.start_transmit, Commands.stop]
+claim never uses Commands.start_transmit except [Radio.send_turn]
+claim never uses Exec.spawn except [Commands.start_transmit, Commands.stop]
 
 // Shares one transmitter among programs that send in fixed time slots.
 data Options {
@@ -96,19 +96,19 @@ fn serve(folder: Path, options: Serve) {
   }
 
   programs.stop()
+  transmit_lock = wait_for_leftovers(folder, programs)
+  :ok(inherited) =
+    Exec.from_file(transmit_lock.file, 0) else fail error.other("the transmit lock can't be shared")
 
   grid = slots.Grid { length: options.slot, tolerance: options.tolerance }
   model = heat.Model { limit: options.heat_limit, cooling: options.cooling }
   state_file: Path = "{folder}/state.json"
   restored = saved.load(state_file, grid, model, clocks.now())
+  sender = Radio { programs, grid, state_file, transmit_lock: inherited.id() }
   listener = net.listen_at(socket_in(folder))
   Log.line("ready")
   with Desk = Keeper(restored.transmitter, restored.booted) {
-    _ = tasks.all(
-      () => radio.send_turns(programs, grid, state_file),
-      radio.plan_slots,
-      () => sessions.serve(listener),
-    )
+    _ = tasks.all(() => sender.send_turns(), radio.plan_slots, () => sessions.serve(listener))
   }
 }
 
@@ -117,6 +117,18 @@ fn socket_in(folder: Path) -> Path { "{folder}/socket" }
 fn lock_folder(folder: Path) -> io.Lock {
   io.make_private_folders(folder)
   io.lock("{folder}/daemon.lock", 0s)
+}
+
+// A transmit command that has outlived a crash could key the transmitter again after the stop. It
+// holds this lock, so wait for that, and then stop once more.
+fn wait_for_leftovers(folder: Path, programs: Commands) -> io.Lock {
+  file: Path = "{folder}/transmit.lock"
+  io.lock(file, 0s) catch io.Error { reason: :busy, .. } {
+    Log.line("waiting for the last run's transmit command, which has {file.display()} open")
+    lock = io.lock(file)
+    programs.stop()
+    lock
+  }
 }
 
 // Neither Ctrl-Z nor a second Ctrl-C has any effect, since either could leave the transmitter on.

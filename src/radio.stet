@@ -2,6 +2,7 @@
 // them. They're separate so that postponements are still explained during a long turn.
 import exec
 import io
+import net
 import tasks
 import ./clocks
 import ./commands { Commands }
@@ -17,35 +18,37 @@ const longest_sleep = 50ms
 const overrun = 250ms
 const grace = 100ms
 
+pub data Radio { programs: Commands, grid: Grid, state_file: Path, transmit_lock: net.ConnId }
+
 // Gives out each slot as it comes, until it's canceled.
 pub fn plan_slots() {
   while tasks.sleep(min(Desk.tick(clocks.now()), longest_sleep)) is :woke {}
 }
 
 // Sends each turn that's booked, until it's canceled.
-pub fn send_turns(programs: Commands, grid: Grid, state_file: Path) {
-  save_while_stopped(state_file)
+pub fn Radio.send_turns(self) {
+  @save_while_stopped()
   while keeper.changed.wait_for_item(() => Desk.booking()) is :ok(booking) {
-    send_turn(programs, grid, state_file, booking)
-    save_while_stopped(state_file)
+    @send_turn(booking)
+    @save_while_stopped()
   }
 }
 
 // If this fails, the file still has the last turn as unfinished, which errs on the safe side.
-fn save_while_stopped(state_file: Path) {
-  tasks.uncanceled(forever, () => saved.save(state_file, Desk.snapshot())) catch e {
+fn Radio.save_while_stopped(self) {
+  tasks.uncanceled(forever, () => saved.save(@state_file, Desk.snapshot())) catch e {
     Log.line("the state couldn't be saved: {e}")
   }
 }
 
-fn send_turn(programs: Commands, grid: Grid, state_file: Path, booking: Booking) {
+fn Radio.send_turn(self, booking: Booking) {
   // A turn is started at most once, and only if the last look at the clocks found it on time.
   claim Commands.start_transmit.calls.size <= 1
-  claim before Commands.start_transmit(_, started) {
+  claim before Commands.start_transmit(_, started, _) {
     started == booking
       and last clocks.now returned now
-      and 0s <= now.wall - booking.slot.wall <= grid.tolerance
-      and 0s <= now.uptime - booking.slot.start <= grid.tolerance
+      and 0s <= now.wall - booking.slot.wall <= @grid.tolerance
+      and 0s <= now.uptime - booking.slot.start <= @grid.tolerance
   }
 
   // Once it has been started, nobody else gets the transmitter until a stop has succeeded.
@@ -55,43 +58,43 @@ fn send_turn(programs: Commands, grid: Grid, state_file: Path, booking: Booking)
   }
 
   // A crash can't hide a turn's heat from the next run.
-  claim before Commands.start_transmit(_, _) { io.save returned _ }
+  claim before Commands.start_transmit(_, _, _) { io.save returned _ }
 
-  saved.save(state_file, Desk.snapshot()) catch e {
+  saved.save(@state_file, Desk.snapshot()) catch e {
     return Desk.put_back(:disk, "its heat couldn't be recorded: {e}")
   }
 
-  wait_for_slot(grid, booking.slot)
+  @wait_for_slot(booking.slot)
   if tasks.is_canceled() or Desk.is_withdrawn() {
     return Desk.put_back(:missed, "the turn was called off")
   }
 
-  if grid.timing(booking.slot, clocks.now()) is not :on_time {
+  if @grid.timing(booking.slot, clocks.now()) is not :on_time {
     return Desk.put_back(:missed, keeper.missed_explanation)
   }
 
-  problem: Text? = match programs.start_transmit(booking) {
-    :started(child) => supervise(programs, grid, booking, child)
+  problem: Text? = match @programs.start_transmit(booking, @transmit_lock) {
+    :started(child) => @supervise(booking, child)
     :not_runnable => "the transmit command isn't a program"
     :failed(cause) => "the transmit command didn't start: {cause}"
   }
 
-  programs.stop()
+  @programs.stop()
   Desk.finish(clocks.now(), problem)
 }
 
-fn wait_for_slot(grid: Grid, slot: Slot) {
+fn Radio.wait_for_slot(self, slot: Slot) {
   loop {
     now = clocks.now()
-    if grid.timing(slot, now) is not :early { return }
+    if @grid.timing(slot, now) is not :early { return }
     if tasks.sleep((slot.wall - now.wall).clamp(1ms, longest_sleep)) is not :woke { return }
   }
 }
 
 // Returns once the transmit command is gone, with what went wrong if anything did.
-fn supervise(programs: Commands, grid: Grid, booking: Booking, child: exec.Child) -> Text? {
-  ending = wait_for_end(grid, booking, child) catch Cutoff(cutoff) {
-    cut_off(programs, child)
+fn Radio.supervise(self, booking: Booking, child: exec.Child) -> Text? {
+  ending = @wait_for_end(booking, child) catch Cutoff(cutoff) {
+    @cut_off(child)
     return cutoff.explanation
   }
 
@@ -109,9 +112,9 @@ table Cutoff | explanation: Str {
   called_off | "the turn was called off"
 }
 
-fn wait_for_end(grid: Grid, booking: Booking, child: exec.Child) -> exec.StopResult {
+fn Radio.wait_for_end(self, booking: Booking, child: exec.Child) -> exec.StopResult {
   started = clocks.now()
-  if grid.timing(booking.slot, started) is :missed { fail Cutoff.slow_start }
+  if @grid.timing(booking.slot, started) is :missed { fail Cutoff.slow_start }
   Desk.announce_start()
 
   deadline = started.uptime + booking.turn.length + overrun
@@ -123,11 +126,11 @@ fn wait_for_end(grid: Grid, booking: Booking, child: exec.Child) -> exec.StopRes
   }
 }
 
-fn cut_off(programs: Commands, child: exec.Child) {
+fn Radio.cut_off(self, child: exec.Child) {
   if exec.stop(child, :term, grace) is not :timed_out { return }
 
   // It may be stuck in a driver. Don't wait for that to stop the transmitter, but keep the booking.
   Log.line("the transmit command can't be killed, so nothing else is sent until it ends")
-  programs.stop()
+  @programs.stop()
   _ = exec.wait_for_end(child)
 }

@@ -1,9 +1,11 @@
 #!/usr/bin/env python3
 """However a turn ends, its processes are gone and the transmitter is stopped."""
+import os
 import signal
+import time
 from pathlib import Path
 
-from station import Client, commands, start, wait_until
+from station import Client, commands, is_listening, launch, start, wait_until
 
 
 def start_hanging_turn(seconds):
@@ -38,6 +40,22 @@ daemon.wait()
 wait_until(lambda: not any(map(is_running, pids)))
 daemon = start()
 assert commands() == "off on off on off", commands()
+
+# The command's watcher dies in the crash too, so a process is left. The new daemon waits for it.
+Path("air.log").unlink()
+client, (watcher, command, leftover) = start_hanging_turn(30)
+daemon.send_signal(signal.SIGSTOP)
+os.waitpid(daemon.pid, os.WUNTRACED)
+os.kill(watcher, signal.SIGKILL)
+daemon.kill()
+daemon.wait()
+daemon = launch()
+wait_until(lambda: commands() == "on off")
+time.sleep(0.5)
+assert not is_listening()
+os.kill(leftover, signal.SIGKILL)
+wait_until(is_listening)
+assert commands() == "on off off", commands()
 
 # It's told to exit during a turn.
 Path("air.log").unlink()
