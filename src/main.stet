@@ -85,8 +85,8 @@ fn serve(folder: Path, options: Serve) {
   _serving = serving.begin()
   programs = Commands { transmit_program: options.transmit, stop_program: options.stop }
 
-  // Only the lock comes before the stop, so that a second copy can't cut off the first one's turn.
-  _lock = lock_folder(folder) catch e {
+  // Only the locks come before the stop, so that a second copy can't cut off the first one's turn.
+  (_daemon_lock, free_lock) = lock_folder(folder) catch e {
     if e.reason is :busy {
       fail error.other("another daemon is using {folder.display()}")
     }
@@ -96,7 +96,7 @@ fn serve(folder: Path, options: Serve) {
   }
 
   programs.stop()
-  transmit_lock = wait_for_leftovers(folder, programs)
+  transmit_lock = (take free_lock) else wait_for_leftovers(transmit_lock_in(folder), programs)
   :ok(inherited) =
     Exec.from_file(transmit_lock.file, 0) else fail error.other("the transmit lock can't be shared")
 
@@ -113,22 +113,26 @@ fn serve(folder: Path, options: Serve) {
 }
 
 fn socket_in(folder: Path) -> Path { "{folder}/socket" }
+fn transmit_lock_in(folder: Path) -> Path { "{folder}/transmit.lock" }
 
-fn lock_folder(folder: Path) -> io.Lock {
+// Returns the daemon's lock, and the one that transmit commands inherit if that's free too.
+fn lock_folder(folder: Path) -> (io.Lock, io.Lock?) {
   io.make_private_folders(folder)
-  io.lock("{folder}/daemon.lock", 0s)
+  daemon_lock = io.lock("{folder}/daemon.lock", 0s)
+  transmit_lock = io.lock(transmit_lock_in(folder), 0s) catch io.Error { reason: :busy, .. } {
+    return (daemon_lock, none)
+  }
+
+  (daemon_lock, transmit_lock)
 }
 
-// A transmit command that has outlived a crash could key the transmitter again after the stop. It
-// holds this lock, so wait for that, and then stop once more.
-fn wait_for_leftovers(folder: Path, programs: Commands) -> io.Lock {
-  file: Path = "{folder}/transmit.lock"
-  io.lock(file, 0s) catch io.Error { reason: :busy, .. } {
-    Log.line("waiting for the last run's transmit command, which has {file.display()} open")
-    lock = io.lock(file)
-    programs.stop()
-    lock
-  }
+// A transmit command that has outlived a crash could key the transmitter again after the stop. So
+// wait until it lets go of its lock, and then stop once more.
+fn wait_for_leftovers(file: Path, programs: Commands) -> io.Lock {
+  Log.line("waiting for the last run's transmit command, which has {file.display()} open")
+  lock = io.lock(file)
+  programs.stop()
+  lock
 }
 
 // Neither Ctrl-Z nor a second Ctrl-C has any effect, since either could leave the transmitter on.

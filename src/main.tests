@@ -353,3 +353,24 @@ test "whatever fails, a stop comes between two turns and replies are heard" {
     }
   })
 }
+
+test "a stop doesn't count if the last run's transmit command was alive when it began" {
+  at_station(() => {
+    Exec.register_once("unkey", Script { steps: [:sleep(2s)] })
+    _ = tasks.all(
+      () => main_host().run_function(() => hold_transmit_lock(1s) catch e { panic("{e}") }),
+      () => {
+        wait(500ms)
+        start_daemon()
+      },
+    )
+    wait(5s)
+    expect Air.heard() == "2 stop"
+  })
+}
+
+fn hold_transmit_lock(time: Duration) {
+  io.make_private_folders("station")
+  _lock = io.lock("station/transmit.lock")
+  _ = tasks.sleep(time)
+}
