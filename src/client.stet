@@ -9,7 +9,7 @@ import ./protocol { Event, Request }
 
 // Sends a request and prints each event as it comes. Returns the exit code.
 pub fn ask(socket: Path, request: Request) -> u8 {
-  connection = net.connect_at(socket)
+  connection = net.connect_at(socket) catch e { fail error.other("can't reach the daemon: {e}") }
   connection.add(json.encode(request) + "\n")
 
   var lines = streams.LineReader.new(system.no_limit)

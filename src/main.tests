@@ -78,7 +78,8 @@ test "a stop command that fails or hangs is run again, and the daemon waits for 
     Exec.register_once("unkey", Script { steps: [:sleep(1h)] })
     daemon = start_daemon()
     expect daemon.stderr() == "the stop command failed with exit code 1: \"no port\"\n"
-    expect run_command("-d station status").exit_code == 1
+    asked = run_command("-d station status")
+    expect asked.exit_code == 1 and asked.stderr.contains("can't reach the daemon")
     wait(10s)
     expect Air.heard() == "7 stop" and daemon.stderr().contains("ready")
   })
