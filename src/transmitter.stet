@@ -28,6 +28,26 @@ pub type Transmitter {
   }
   claim every period in @history { period.to <= free_from(@stopped_at, @listening) }
   claim if @booking is some(booked) { free_from(@stopped_at, @listening) <= booked.slot.start }
+  claim if @booking is some(booked) {
+    stays_cool(@model, @heat, booked.slot.start - @stopped_at, booked.turn)
+  }
+
+// The heat after a rest and then a transmission, if there were no ceiling.
+spec fn exact_heat(model: Model, heat: Int, rest: Duration, watts: Int, keyed: Duration) -> Int {
+  max(max(heat - model.cooling * rest.ms(), 0) + (watts - model.cooling) * keyed.ms(), 0)
+}
+
+spec fn stays_cool(model: Model, heat: Int, rest: Duration, turn: Turn) -> Bool {
+  exact_heat(model, heat, rest, turn.watts, 0s) <= model.limit * 1000
+    and exact_heat(model, heat, rest, turn.watts, turn.length + 1s) <= model.limit * 1000
+}
+
+// Heat changes at a steady rate during a turn, so it's highest at one end or the other.
+proof fn cool_throughout(model: Model, heat: Int, rest: Duration, turn: Turn, keyed: Duration) {
+  claim if stays_cool(model, heat, rest, turn) and 0s <= keyed <= turn.length + 1s {
+    exact_heat(model, heat, rest, turn.watts, keyed) <= model.limit * 1000
+  }
+}
 
 fn free_from(stopped_at: Uptime, listening: Listening?) -> Uptime {
   if listening is some(reserved) { max(stopped_at, reserved.until) } else { stopped_at }
@@ -78,20 +98,18 @@ pub fn Transmitter.obstacle(self, turn: Turn, slot: Slot) -> Obstacle? {
 }
 
 spec fn is_safe(transmitter: Transmitter, turn: Turn, slot: Slot) -> Bool {
-  cooling = transmitter.model.cooling
-  at_start = max(transmitter.heat - cooling * (slot.start - transmitter.stopped_at).ms(), 0)
-  at_end = at_start + (turn.watts - cooling) * (turn.length + 1s).ms()
   transmitter.booking is none
     and transmitter.stopped_at <= slot.start
     and (if transmitter.listening is some(reserved) { reserved.until <= slot.start } else { true })
     and turn.slots != (if slot.number % 2 == 0 { :odd } else { :even })
-    and max(at_start, at_end) <= transmitter.model.limit * 1000
+    and stays_cool(transmitter.model, transmitter.heat, slot.start - transmitter.stopped_at, turn)
 }
 
 // Gives the slot to the turn, or returns why it can't.
 pub fn Transmitter.book(edit self, turn: Turn, slot: Slot) -> Obstacle? {
   claim (result is none) == is_safe(old self, turn, slot)
   claim if result is none { @booking == Booking { turn, slot } } else { @booking == old @booking }
+  claim identical(self, Transmitter { ..old self, booking: @booking })
 
   if @obstacle(turn, slot) is some(obstacle) { return obstacle }
   @booking = Booking { turn, slot }
@@ -99,24 +117,37 @@ pub fn Transmitter.book(edit self, turn: Turn, slot: Slot) -> Obstacle? {
 }
 
 // Gives up a booking whose transmit command was never run.
-pub fn Transmitter.cancel(edit self) { @booking = none }
+pub fn Transmitter.cancel(edit self) {
+  claim identical(self, Transmitter { ..old self, booking: none })
+
+  @booking = none
+}
 
 // Ends the booked turn, whose stop command succeeded at `now`. Its heat and its listening slots go
 // by that time and not by the plan, so that a slow stop takes nothing from either.
 pub fn Transmitter.release(edit self, now: Uptime) {
   claim @booking is none
   claim if old @booking is some(ended) and now >= ended.slot.start {
-    @stopped_at == now and @heat == (old self).heat_at(now)
+    rest = ended.slot.start - old @stopped_at
+    exact = exact_heat(@model, old @heat, rest, ended.turn.watts, now - ended.slot.start)
+    @stopped_at == now and @heat == min(exact, @model.limit * 2000)
+  }
+
+  // A turn that's stopped in time never leaves the transmitter too hot.
+  claim if old @booking is some(ended) and now - ended.slot.start <= ended.turn.length + 1s {
+    @heat <= @model.limit * 1000
   }
 
   claim if old @booking is some(ended) and ended.turn.listen > 0 {
     @listening is some(reserved) and reserved.until >= now + @grid.length * ended.turn.listen
   }
 
-  heat = @heat_at(now)
-  Booking { turn, slot } = @booking.take() else panic("only a booked transmitter is released")
-  @heat = heat
-  @stopped_at = max(now, slot.start)
+  Booking { turn, slot } = (copy @booking) else panic("only a booked transmitter is released")
+  end = max(now, slot.start)
+  proof cool_throughout(@model, @heat, slot.start - @stopped_at, turn, end - slot.start)
+  @heat = @heat_at(end)
+  @stopped_at = end
+  @booking = none
   @history = proof_only(@history + [Period { from: slot.start, to: @stopped_at }])
 
   if turn.listen > 0 {
