@@ -13,3 +13,20 @@
 4. A turn starts at the beginning of a slot of the kind that it asked for. It's never started late.
 5. After a crash, my transmitter is told to stop before anything else happens.
 6. Whenever my turn is passed over, I'm told why.
+
+## Other rules
+- The oldest turn that can use a slot gets it, but a later turn may not delay the oldest, by its airtime, its heat or its listening.
+- A slot is given out 500 ms before it begins. A turn that's asked for after that waits for the next, and so do all turns if the transmitter hasn't been stopped by then.
+- A turn may be longer than a slot. Even or odd refers to the slot that it starts in.
+- Listening takes the whole slots that follow the stop, even if the turn failed or was cut off. It keeps the same program's next turn out too.
+- A turn is planned as one second longer than it asks for, to allow for starting and stopping. Its heat is then counted from the start of its slot until the stop succeeds.
+- A turn that would overheat even a cold transmitter is refused at once.
+- A transmit command that overruns by 250 ms gets SIGTERM, and SIGKILL 100 ms later, along with all that it started. A turn that fails is never repeated.
+- The stop command gets 5 s, and is tried again a second later until it succeeds. When the daemon is told to exit, it gives up after three tries, and exits with 1.
+- Neither command can gain privileges, as with sudo.
+- SIGINT, SIGTERM, SIGHUP and SIGQUIT cut off the turn, stop the transmitter and end the daemon. Ctrl-Z is ignored.
+- Only making and locking the daemon's folder come before its first stop. A second daemon on the same folder exits without sending one. A new folder is private to its user, and anyone who can reach the socket may transmit.
+- If a transmit command has outlived a crash, the new daemon sends a stop, waits for it to end and sends another.
+- Heat and listening time outlast a restart, and waiting turns don't. Setting the clock shortens neither wait, and time that the machine was switched off doesn't count toward them.
+- No turn is sent unless it could be recorded in state.json. If that file is damaged, the daemon sends its stop and exits.
+- At most 200 turns can wait. Each can have up to an hour, 5,000 W, 1,000 listening slots and a message of 4,096 bytes. A request has to arrive within 10 s.
