@@ -262,7 +262,7 @@ test "a turn is cut off when its client hangs up or the daemon is told to exit" 
     beacon = ask("beacon")
     wait(16s)
     expect status().contains("sending: beacon")
-    each(daemon, beacon).signal(each(:int, :term))
+    each(daemon, beacon).signal(each(:int, :term, :hup, :quit))
     wait(30s)
     expect Air.heard() == "0 stop, 15 beacon, 17 stop"
   })

@@ -33,7 +33,7 @@ def wait_until(condition, seconds=15):
         time.sleep(0.01)
 
 
-def launch(*options, log=None):
+def launch(*options, log=None, **process):
     for name, script in [("transmit", TRANSMIT), ("stop", STOP)]:
         if not Path(name).exists():
             Path(name).write_text(script)
@@ -42,13 +42,13 @@ def launch(*options, log=None):
     command = "-d station serve --transmit ./transmit --stop ./stop"
     timing = f"--slot {SLOT}s --tolerance {TOLERANCE}s"
     words = [os.environ["PROGRAM"], *command.split(), *timing.split(), *options]
-    daemon = subprocess.Popen(words, stderr=log)
+    daemon = subprocess.Popen(words, stderr=log, **process)
     atexit.register(daemon.kill)
     return daemon
 
 
-def start(*options, log=None):
-    daemon = launch(*options, log=log)
+def start(*options, log=None, **process):
+    daemon = launch(*options, log=log, **process)
     wait_until(is_listening)
     return daemon
 
