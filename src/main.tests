@@ -256,6 +256,18 @@ test "nothing more is sent until the stop command succeeds" {
   })
 }
 
+test "a slow stop adds heat, and takes nothing from the listening slots" {
+  // After a prompt stop, the second turn would be sent at 45 in both cases.
+  (options, watts, next_start) = each(("--listen 1", 5, 60), ("", 200, 105))
+  at_station(() => {
+    _ = start_daemon()
+    for _ in 0..7 { Exec.register_once("unkey", Script { code: 1 }) }
+    _ = ask("first", options, watts)
+    expect ask("second", options, watts).wait_for_exit(3m) == 0
+    expect Air.heard() == "0 stop, 15 first, 31 stop, {next_start} second, {next_start + 9} stop"
+  })
+}
+
 test "a turn is cut off when its client hangs up or the daemon is told to exit" {
   at_station(() => {
     daemon = start_daemon()

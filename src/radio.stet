@@ -57,6 +57,11 @@ fn Radio.send_turn(self, booking: Booking) {
     after Commands.start_transmit returned _ { Commands.stop returned _ }
   }
 
+  // Its heat and its listening slots go by a time that was read after that stop.
+  claim before Desk.finish(stopped, _) {
+    last clocks.now returned stopped and after Commands.stop returned _ { clocks.now returned _ }
+  }
+
   // A crash can't hide a turn's heat from the next run.
   claim before Commands.start_transmit(_, _, _) { io.save returned _ }
 
