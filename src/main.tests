@@ -159,6 +159,22 @@ test "hanging up withdraws a turn" {
   })
 }
 
+test "a turn that's called off after its booking is never keyed, and reserves nothing" {
+  at_station(() => {
+    daemon = start_daemon()
+    beacon = ask("beacon", "--listen 4", watts: 300)
+    wait(13.7s)
+    expect status().contains("sending: beacon") and Air.heard() == "0 stop"
+    each(daemon, beacon).signal(:term)
+    wait(2s)
+    daemon.signal(:kill)
+    wait(1s)
+    _ = start_daemon()
+    expect ask("next", watts: 300).wait_for_exit(1m) == 0
+    expect Air.heard() == "0 stop, 17 stop, 30 next, 39 stop"
+  })
+}
+
 test "a turn is refused if it can never be sent, or if the daemon exits first" {
   at_station(() => {
     daemon = start_daemon()

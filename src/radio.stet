@@ -51,6 +51,13 @@ fn Radio.send_turn(self, booking: Booking) {
       and 0s <= now.uptime - booking.slot.start <= @grid.tolerance
   }
 
+  // It isn't started if its client hung up while it waited for its slot.
+  claim before Commands.start_transmit(_, _, _) {
+    last Desk.is_withdrawn returned false
+      and Radio.wait_for_slot returned _
+      and after Radio.wait_for_slot returned _ { Desk.is_withdrawn called }
+  }
+
   // Once it has been started, nobody else gets the transmitter until a stop has succeeded.
   claim before Desk.put_back(_, _) { Commands.start_transmit never called }
   claim before Desk.finish(_, _) {
