@@ -29,6 +29,9 @@ fn radio_program(program: Str) -> u8 {
   }
 
   Air.note("{Env.get("TX_NAME") else panic("no name")}", Clock.monotonic())
+
+  // A number as the message holds the daemon up for that many milliseconds while it starts this.
+  if Env.get("TX_MESSAGE")?.to_int() is some(ms) { main_host().pause(1ms * ms) }
   _ = tasks.sleep(1s * (Env.get("TX_SECONDS")?.to_int() else panic("no length")))
   0
 }
@@ -230,6 +233,24 @@ test "a missed slot isn't started late, whether or not it had been given out" {
     expect beacon.wait_for_exit(1m) == 0
     expect beacon.stdout().count("the slot was missed") == 1
     expect Air.heard() == "0 stop, 30 beacon, 39 stop"
+  })
+}
+
+test "a transmit command that the system starts late is cut off" {
+  (start_delay, last_line, heard) = each(
+    (80, "finished, with the heat at 0 J", "0 stop, 15 beacon, 24 stop"),
+    (
+      120,
+      "failed: the transmit command was too slow to start, and was cut off",
+      "0 stop, 15 beacon, 15 stop",
+    ),
+  )
+  at_station(() => {
+    _ = start_daemon()
+    beacon = ask("beacon", "--message {start_delay}")
+    wait(1m)
+    expect beacon.stdout().lines().last() == last_line
+    expect Air.heard() == heard
   })
 }
 

@@ -105,6 +105,8 @@ fn Radio.wait_for_slot(self, slot: Slot) {
 
 // Returns once the transmit command is gone, with what went wrong if anything did.
 fn Radio.supervise(self, booking: Booking, child: exec.Child) -> Text? {
+  claim was_in_time(booking.slot, @grid) or exec.stop called
+
   ending = @wait_for_end(booking, child) catch Cutoff(cutoff) {
     @cut_off(child)
     return cutoff.explanation
@@ -118,6 +120,13 @@ fn Radio.supervise(self, booking: Booking, child: exec.Child) -> Text? {
   }
 }
 
+// Whether the clocks were read once the command had started, and its slot wasn't yet missed.
+spec fn was_in_time(slot: Slot, grid: Grid) -> Bool {
+  any clocks.now returned now {
+    now.wall - slot.wall <= grid.tolerance and now.uptime - slot.start <= grid.tolerance
+  }
+}
+
 table Cutoff | explanation: Str {
   slow_start | "the transmit command was too slow to start, and was cut off"
   overran    | "the transmit command overran its turn, and was cut off"
@@ -125,6 +134,10 @@ table Cutoff | explanation: Str {
 }
 
 fn Radio.wait_for_end(self, booking: Booking, child: exec.Child) -> exec.StopResult {
+  // A command that started late isn't left to run, or announced.
+  claim before exec.wait_for_end(_) { was_in_time(booking.slot, @grid) }
+  claim before Desk.announce_start() { was_in_time(booking.slot, @grid) }
+
   started = clocks.now()
   if @grid.timing(booking.slot, started) is :missed { fail Cutoff.slow_start }
   Desk.announce_start()
