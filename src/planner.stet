@@ -1,7 +1,7 @@
 // Chooses which of the waiting turns gets a slot.
 must only panic explicitly
 
-import ./slots { Slot }
+import ./slots { Slot, Uptime }
 import ./transmitter { Obstacle, Transmitter }
 import ./turns { Name, Turn }
 
@@ -30,6 +30,15 @@ pub fn plan(edit transmitter: Transmitter, oldest_first: [Turn], slot: Slot) -> 
 }
 
 fn offer(edit transmitter: Transmitter, turn: Turn, ahead: [Turn], slot: Slot) -> Verdict {
+  // A turn only goes ahead of the oldest if it's over before the slot that the oldest could have
+  // had is given out, and the oldest can still have it then.
+  claim if result is :chosen and ahead.first() is some(oldest) {
+    end = slot.start + turn.length + 1s
+    (old transmitter).earliest_slot(oldest, slot) is some(due)
+      and end < due.start - 500ms
+      and released(transmitter, end).obstacle(oldest, due) is none
+  }
+
   if ahead.first() is some(oldest) and transmitter.obstacle(turn, slot) is none {
     due = transmitter.earliest_slot(oldest, slot) else panic("an impossible turn is never queued")
     if would_delay(transmitter, turn, slot, oldest, due) { return :gives_way(oldest.name, due) }
@@ -38,10 +47,14 @@ fn offer(edit transmitter: Transmitter, turn: Turn, ahead: [Turn], slot: Slot) -
   if transmitter.book(turn, slot) is some(obstacle) { :blocked(obstacle) } else { :chosen }
 }
 
+fn released(take transmitter: Transmitter, end: Uptime) -> Transmitter {
+  transmitter.release(end)
+  transmitter
+}
+
 // Tries the turn on a copy of the transmitter, for all of its airtime.
 fn would_delay(take trial: Transmitter, turn: Turn, slot: Slot, oldest: Turn, due: Slot) -> Bool {
   if trial.book(turn, slot) is not none { panic("the turn has no obstacle") }
   end = slot.start + turn.airtime()
-  trial.release(end)
-  end >= due.start - lead or trial.obstacle(oldest, due) is not none
+  end >= due.start - lead or released(trial, end).obstacle(oldest, due) is not none
 }

@@ -18,6 +18,12 @@ test "a later turn may not listen in the oldest one's slot" {
   expect plan_first_slot([beacon, Turn { ..call, listen: 1 }])[1] == :gives_way("beacon", slot(1))
 }
 
+test "a later turn has to be over by the time that the oldest one's slot is given out" {
+  (length, verdict) =
+    each((13_499ms, Verdict.chosen), (13_500ms, Verdict.gives_way("beacon", slot(1))))
+  expect plan_first_slot([beacon, Turn { ..call, length }])[1] == verdict
+}
+
 test "while the oldest turn waits for cooling, only a turn that won't delay it is sent" {
   strong = Turn { name: "strong", length: 9s, watts: 125 }
   expect plan_first_slot([strong, Turn { ..call, watts: 25 }, call], joules: 3000)
