@@ -7,7 +7,7 @@ import tasks
 import ./heat { whole_joules }
 import ./planner { Verdict }
 import ./protocol { Event, Reason }
-import ./slots { Now, Slot }
+import ./slots { Now, Slot, is_on_grid }
 import ./transmitter { Booking, Transmitter }
 import ./turns { Turn }
 
@@ -186,6 +186,8 @@ fn Keeper.client(self, ticket: Ticket) -> read Client {
 }
 
 fn Keeper.plan(edit self, slot: Slot) {
+  proved require is_on_grid(slot, @transmitter.grid)
+
   tickets = @waiting()
   waiting = tickets.map(ticket => copy @client(ticket).turn)
   for position, verdict in planner.plan(edit @transmitter, waiting, slot) {

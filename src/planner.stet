@@ -1,7 +1,7 @@
 // Chooses which of the waiting turns gets a slot.
 must only panic explicitly
 
-import ./slots { Slot, Uptime }
+import ./slots { Slot, Uptime, is_on_grid }
 import ./transmitter { Obstacle, Transmitter }
 import ./turns { Name, Turn }
 
@@ -19,6 +19,7 @@ pub type Verdict =
 // turn never delays the oldest. Otherwise a run of weak turns could keep the transmitter too warm
 // for a strong one, and a program that listens in every odd slot could shut out all the odd turns.
 pub fn plan(edit transmitter: Transmitter, oldest_first: [Turn], slot: Slot) -> List<Verdict> {
+  proved require is_on_grid(slot, transmitter.grid)
   claim result.size == oldest_first.size
 
   var verdicts = List<Verdict>()
@@ -30,6 +31,8 @@ pub fn plan(edit transmitter: Transmitter, oldest_first: [Turn], slot: Slot) -> 
 }
 
 fn offer(edit transmitter: Transmitter, turn: Turn, ahead: [Turn], slot: Slot) -> Verdict {
+  proved require is_on_grid(slot, transmitter.grid)
+
   // A turn only goes ahead of the oldest if it's over before the slot that the oldest could have
   // had is given out, and the oldest can still have it then.
   claim if result is :chosen and ahead.first() is some(oldest) {
@@ -54,6 +57,8 @@ fn released(take transmitter: Transmitter, end: Uptime) -> Transmitter {
 
 // Tries the turn on a copy of the transmitter, for all of its airtime.
 fn would_delay(take trial: Transmitter, turn: Turn, slot: Slot, oldest: Turn, due: Slot) -> Bool {
+  proved require is_on_grid(slot, trial.grid)
+
   if trial.book(turn, slot) is not none { panic("the turn has no obstacle") }
   end = slot.start + turn.airtime()
   end >= due.start - lead or released(trial, end).obstacle(oldest, due) is not none

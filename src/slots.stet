@@ -28,20 +28,48 @@ pub fn Parity.accepts(self, slot: Slot) -> Bool {
   }
 }
 
+pub spec fn suits(parity: Parity, number: Int) -> Bool {
+  parity != (if number % 2 == 0 { :odd } else { :even })
+}
+
+// Whether a slot begins when other stations would expect one with its number to begin.
+pub spec fn is_on_grid(slot: Slot, grid: Grid) -> Bool {
+  slot.wall.micros() == slot.number * grid.length.micros()
+}
+
+// Sums of times are exact up to this, which is over 2,000 years. Linux's clocks stop well short.
+const horizon = 24h * 800_000
+
 // Returns the first slot that begins after `time`, on a machine that started at `booted`.
 pub fn Grid.next_slot(self, booted: Moment, time: Uptime) -> Slot {
+  claim is_on_grid(result, self) and result.wall - booted == result.start
+  claim time < result.start <= time + @length
+
+  if max((booted - Moment.epoch()).abs(), time.abs()) > horizon { panic("no clock reads that") }
   wall = (booted + time).round_down(@length) + @length
   Slot { number: (wall - Moment.epoch()) / @length, wall, start: wall - booted }
 }
 
 // Returns the first slot, from `slot` on, that doesn't begin before `time`.
 pub fn Grid.first_from(self, slot: Slot, time: Uptime) -> Slot {
+  claim if is_on_grid(slot, self) and is_within_horizon(slot, time) {
+    is_on_grid(result, self) and result.wall - slot.wall == result.start - slot.start
+  }
+
+  claim if is_within_horizon(slot, time) {
+    max(time, slot.start) <= result.start < max(time, slot.start) + @length
+  }
+
   skipped = max(time - slot.start, 0s).round_up(@length)
   Slot {
     number: slot.number.checked_add(skipped / @length) else panic("slots are numbered from 1970"),
     wall: slot.wall + skipped,
     start: slot.start + skipped,
   }
+}
+
+spec fn is_within_horizon(slot: Slot, time: Uptime) -> Bool {
+  max((slot.wall - Moment.epoch()).abs(), max(slot.start.abs(), time.abs())) <= horizon
 }
 
 pub type Timing = early | on_time | missed

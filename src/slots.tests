@@ -11,6 +11,13 @@ test "the slot on the minute is even, and the next is odd" {
   expect Parity.all.filter(parity => parity.accepts(next)) == [:odd, :either]
 }
 
+test "slots stay in step before 1970, and at the last time that Linux's clock can show" {
+  (seconds, number) = each((-16, -1), (-15, 0), (9_223_372_036, 614_891_470))
+  slot = grid.next_slot(Moment.from_seconds(seconds), 0s)
+  expect slot.number == number and slot.wall == Moment.from_seconds(15 * number)
+  expect slot.start == 1s * (15 * number - seconds)
+}
+
 test "a time inside a slot is rounded up to the next" {
   expect grid.first_from(on_the_minute, each(-1h, 7s)) == on_the_minute
   expect grid.first_from(on_the_minute, each(7001ms, 22s)) == grid.next_slot(booted, 7s)

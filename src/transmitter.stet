@@ -3,7 +3,7 @@
 must only panic explicitly
 
 import ./heat { Millijoules, Model }
-import ./slots { Grid, Slot, Uptime }
+import ./slots { Grid, Slot, Uptime, is_on_grid, suits }
 import ./turns { Name, Turn }
 
 pub data Booking { turn: Turn, slot: Slot }
@@ -28,6 +28,9 @@ pub type Transmitter {
   }
   claim every period in @history { period.to <= free_from(@stopped_at, @listening) }
   claim if @booking is some(booked) { free_from(@stopped_at, @listening) <= booked.slot.start }
+  claim if @booking is some(booked) {
+    is_on_grid(booked.slot, @grid) and suits(booked.turn.slots, booked.slot.number)
+  }
   claim if @booking is some(booked) {
     stays_cool(@model, @heat, booked.slot.start - @stopped_at, booked.turn)
   }
@@ -101,12 +104,13 @@ spec fn is_safe(transmitter: Transmitter, turn: Turn, slot: Slot) -> Bool {
   transmitter.booking is none
     and transmitter.stopped_at <= slot.start
     and (if transmitter.listening is some(reserved) { reserved.until <= slot.start } else { true })
-    and turn.slots != (if slot.number % 2 == 0 { :odd } else { :even })
+    and suits(turn.slots, slot.number)
     and stays_cool(transmitter.model, transmitter.heat, slot.start - transmitter.stopped_at, turn)
 }
 
 // Gives the slot to the turn, or returns why it can't.
 pub fn Transmitter.book(edit self, turn: Turn, slot: Slot) -> Obstacle? {
+  proved require is_on_grid(slot, @grid)
   claim (result is none) == is_safe(old self, turn, slot)
   claim if result is none { @booking == Booking { turn, slot } } else { @booking == old @booking }
   claim identical(self, Transmitter { ..old self, booking: @booking })
