@@ -8,7 +8,7 @@ import ./heat { whole_joules }
 import ./planner { Verdict }
 import ./protocol { Event, Reason }
 import ./slots { Now, Slot, is_on_grid }
-import ./transmitter { Booking, Transmitter }
+import ./transmitter { Transmitter }
 import ./turns { Turn }
 
 pub shared port Desk = Keeper {
@@ -19,8 +19,8 @@ pub shared port Desk = Keeper {
   take_events,
   status,
   tick,
-  booking,
   snapshot,
+  booked,
   is_withdrawn,
   put_back,
   announce_start,
@@ -137,9 +137,12 @@ pub fn Keeper.tick(edit self, now: Now) -> Duration {
 
 pub const missed_explanation = "the slot was missed, as the daemon was held up or the clock was set"
 
-pub fn Keeper.booking(self) -> Booking? { @transmitter.booking }
-
 pub fn Keeper.snapshot(self) -> Snapshot { Snapshot { transmitter: @transmitter, booted: @booted } }
+
+// Returns the snapshot if it has a booking, so that the turn which is saved is the one that's sent.
+pub fn Keeper.booked(self) -> Snapshot? {
+  if @transmitter.booking is none { none } else { @snapshot() }
+}
 
 // Whether the client that the transmitter is booked for has hung up.
 pub fn Keeper.is_withdrawn(self) -> Bool { @holder is some(ticket) and not @clients.has(ticket) }

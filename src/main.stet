@@ -27,6 +27,7 @@ claim before Commands.start_transmit(_, _, _) { Commands.stop returned _ }
 // There's no way onto the air that avoids send_turn's claims.
 claim never uses Commands.start_transmit except [Radio.send_turn]
 claim never uses Exec.spawn except [Commands.start_transmit, Commands.stop]
+claim never uses io.save except [saved.save]
 
 // Shares one transmitter among programs that send in fixed time slots.
 data Options {

@@ -6,10 +6,11 @@ import net
 import tasks
 import ./clocks
 import ./commands { Commands }
-import ./keeper { Desk }
+import ./keeper { Desk, Snapshot }
 import ./saved
-import ./slots { Grid, Slot }
-import ./transmitter { Booking }
+import ./slots { Grid, Now, Slot, suits }
+import ./transmitter { Booking, Transmitter }
+import ./turns { Turn }
 
 // A sleep doesn't notice that the clock was set or that the machine slept, so none is long.
 const longest_sleep = 50ms
@@ -28,8 +29,8 @@ pub fn plan_slots() {
 // Sends each turn that's booked, until it's canceled.
 pub fn Radio.send_turns(self) {
   @save_while_stopped()
-  while keeper.changed.wait_for_item(() => Desk.booking()) is :ok(booking) {
-    @send_turn(booking)
+  while keeper.changed.wait_for_item(() => Desk.booked()) is :ok(booked) {
+    @send_turn(booked)
     @save_while_stopped()
   }
 }
@@ -41,14 +42,21 @@ fn Radio.save_while_stopped(self) {
   }
 }
 
-fn Radio.send_turn(self, booking: Booking) {
+fn Radio.send_turn(self, booked: Snapshot) {
   // A turn is started at most once, and only if the last look at the clocks found it on time.
   claim Commands.start_transmit.calls.size <= 1
   claim before Commands.start_transmit(_, started, _) {
-    started == booking
+    started == booked.transmitter.booking
       and last clocks.now returned now
-      and 0s <= now.wall - booking.slot.wall <= @grid.tolerance
-      and 0s <= now.uptime - booking.slot.start <= @grid.tolerance
+      and 0s <= now.wall - started.slot.wall <= @grid.tolerance
+      and 0s <= now.uptime - started.slot.start <= @grid.tolerance
+  }
+
+  // By that same look, other stations are just into a slot of the kind that it asked for, and the
+  // last turn and its listening time are over.
+  claim before Commands.start_transmit(_, started, _) {
+    last clocks.now returned now
+      and may_begin(started.turn, now, booked.transmitter, @grid.tolerance)
   }
 
   // It isn't started if its client hung up while it waited for its slot.
@@ -70,9 +78,17 @@ fn Radio.send_turn(self, booking: Booking) {
   }
 
   // A crash can't hide a turn's heat from the next run.
-  claim before Commands.start_transmit(_, _, _) { io.save returned _ }
+  claim before Commands.start_transmit(_, started, _) {
+    last saved.save(file, kept) returned _
+      and file == @state_file
+      and kept.transmitter.booking == started
+  }
 
-  saved.save(@state_file, Desk.snapshot()) catch e {
+  // Nor is the file written again until the turn has ended.
+  claim io.save.calls.size <= 1
+
+  booking = booked.transmitter.booking else panic("only a booked turn is sent")
+  saved.save(@state_file, booked) catch e {
     return Desk.put_back(:disk, "its heat couldn't be recorded: {e}")
   }
 
@@ -93,6 +109,15 @@ fn Radio.send_turn(self, booking: Booking) {
 
   @programs.stop()
   Desk.finish(clocks.now(), problem)
+}
+
+spec fn may_begin(turn: Turn, now: Now, transmitter: Transmitter, tolerance: Duration) -> Bool {
+  length = transmitter.grid.length.micros()
+  any number: Int {
+    0 <= now.wall.micros() - number * length <= tolerance.micros() and suits(turn.slots, number)
+  }
+    and now.uptime >= transmitter.stopped_at
+    and if transmitter.listening is some(reserved) { now.uptime >= reserved.until }
 }
 
 fn Radio.wait_for_slot(self, slot: Slot) {

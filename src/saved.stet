@@ -24,6 +24,14 @@ data Unfinished { name: Name, watts: Watts, listen_for: time.Seconds }
 State is Json { is_saved = true }
 
 pub fn save(file: Path, snapshot: Snapshot) {
+  // The file is on the disk when this returns.
+  claim if succeeds {
+    last io.save(path, bytes, durable) returned _
+      and path == file
+      and durable
+      and bytes == (json.encode(state_of(snapshot.transmitter, snapshot.booted)) + "\n").bytes
+  }
+
   io.save(file, json.encode(state_of(snapshot.transmitter, snapshot.booted)) + "\n")
 }
 
