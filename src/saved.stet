@@ -29,14 +29,25 @@ pub fn save(file: Path, snapshot: Snapshot) {
     last io.save(path, bytes, durable) returned _
       and path == file
       and durable
-      and bytes == (json.encode(state_of(snapshot.transmitter, snapshot.booted)) + "\n").bytes
+      and bytes == encode(snapshot).bytes
   }
 
-  io.save(file, json.encode(state_of(snapshot.transmitter, snapshot.booted)) + "\n")
+  io.save(file, encode(snapshot))
 }
 
 // Call this just after a stop has succeeded. With no file, the transmitter is taken to be cold.
 pub fn load(file: Path, grid: Grid, model: Model, now: Now) -> Snapshot {
+  claim if succeeds {
+    every io.read(path, _) returned contents {
+      path == file and identical(result, restore(decode(contents), grid, model, now))
+    }
+  }
+
+  // A file that's there but can't be read is never taken for a cold transmitter.
+  claim if succeeds {
+    io.read returned _ or io.read failed io.Error { reason: :missing, .. }
+  }
+
   contents = io.read(file) catch io.Error { reason: :missing, .. } {
     return Snapshot {
       transmitter: Transmitter(grid, model, now.uptime),
@@ -44,11 +55,24 @@ pub fn load(file: Path, grid: Grid, model: Model, now: Now) -> Snapshot {
     }
   }
 
-  state = json.decode_saved<State>(contents) catch e {
+  state = decode(contents) catch e {
     fail error.other("{file.display()} is damaged ({e}). Remove it once the transmitter is cold")
   }
 
   restore(state, grid, model, now)
+}
+
+fn encode(snapshot: Snapshot) -> Text {
+  json.encode(state_of(snapshot.transmitter, snapshot.booted)) + "\n"
+}
+
+fn decode(contents: [u8]) -> State { json.decode_saved<State>(contents) }
+
+// What's saved can always be read back, unchanged.
+pub fn reads_back(snapshot: Snapshot) -> Bool {
+  claim succeeds and result
+
+  decode(encode(snapshot)) == state_of(snapshot.transmitter, snapshot.booted)
 }
 
 fn state_of(transmitter: Transmitter, booted: Moment) -> State {
