@@ -103,7 +103,7 @@ fn restore(state: State, grid: Grid, model: Model, now: Now) -> Snapshot {
 
   // The transmitter may have been on from that turn's slot until just now.
   if state.unfinished is some(turn) {
-    heat = if turn.watts > model.cooling { model.ceiling() } else { state.heat_millijoules }
+    heat = max(state.heat_millijoules, if turn.watts > model.cooling { model.ceiling() } else { 0 })
     if turn.listen_for > 0s {
       next = grid.next_slot(booted, now.uptime)
       listening = Listening { name: turn.name, until: next.start + turn.listen_for }

@@ -26,3 +26,10 @@ test "an unfinished turn may have been on the air all along" {
   expect after.heat == 6_000_000 and after.listening?.until == 9030s
   expect restarted(sending(25), 9001s).heat == 500_000
 }
+
+test "a crash during a turn doesn't cool the transmitter, even if the limit is then lowered" {
+  now = Now { wall: Moment.epoch() + 1501s, uptime: 1501s }
+  lowered = Model { ..model, limit: 100 }
+  after = restore(state_of(sending(26), Moment.epoch()), grid, lowered, now).transmitter
+  expect after.heat == 500_000
+}
