@@ -9,6 +9,8 @@ import ./slots { Grid, Now }
 import ./transmitter { Listening, Transmitter }
 import ./turns { Name }
 
+part restarts
+
 // Its times are since boot, so a wall clock that's wrong after a restart can't shorten a wait.
 data State {
   booted: Moment,
@@ -67,13 +69,6 @@ fn encode(snapshot: Snapshot) -> Text {
 }
 
 fn decode(contents: [u8]) -> State { json.decode_saved<State>(contents) }
-
-// What's saved can always be read back, unchanged.
-pub fn reads_back(snapshot: Snapshot) -> Bool {
-  claim succeeds and result
-
-  decode(encode(snapshot)) == state_of(snapshot.transmitter, snapshot.booted)
-}
 
 fn state_of(transmitter: Transmitter, booted: Moment) -> State {
   State {

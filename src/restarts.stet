@@ -1,0 +1,65 @@
+// What's proved about a restart. Each rule compares the transmitter that was saved with the one
+// that's restored, however the wall clock has been set, and whichever options the new run has.
+part of saved
+
+// What's saved can always be read back, unchanged.
+pub fn reads_back(snapshot: Snapshot) -> Bool {
+  claim succeeds and result
+
+  decode(encode(snapshot)) == state_of(snapshot.transmitter, snapshot.booted)
+}
+
+// `passed` is the time that has really gone by since the last stop, which the daemon doesn't know.
+data Restart { saved: Snapshot, grid: Grid, model: Model, now: Now, passed: Duration }
+
+const millennium = 24h * 365_250
+
+spec fn Restart.is_possible(self) -> Bool {
+  0s <= @saved.transmitter.stopped_at <= millennium
+    and 0s <= @now.uptime <= millennium
+    and (@now.wall - Moment.epoch()).abs() <= millennium
+    and @passed >= 0s
+    and (@is_same_boot() or @passed >= @now.uptime)
+}
+
+spec fn Restart.is_same_boot(self) -> Bool {
+  @passed == @now.uptime - @saved.transmitter.stopped_at
+}
+
+fn Restart.restored(self) -> Transmitter {
+  restore(state_of(@saved.transmitter, @saved.booted), @grid, @model, @now).transmitter
+}
+
+pub proof fn restart_is_safe(restart: Restart) {
+  require restart.is_possible()
+
+  spec before = restart.saved.transmitter
+  spec after = restart.restored()
+  spec cooled = max(before.heat - restart.model.cooling * restart.passed.ms(), 0)
+
+  claim after.booking is none and after.stopped_at == restart.now.uptime
+  claim after.grid == restart.grid and after.model == restart.model
+
+  // The transmitter gets no credit for cooling that it may not have had.
+  claim after.heat >= cooled
+
+  // A turn that was booked may have been on the air for any length of time.
+  claim if before.booking is some(booked) {
+    after.heat >= before.heat
+      and (booked.turn.watts <= restart.model.cooling or after.heat >= restart.model.limit * 2000)
+  }
+
+  // No time for replies is lost. If a booked turn listens, its slots follow the new run's stop.
+  claim if before.booking is some(booked) and booked.turn.listen > 0 {
+    after.listening is some(kept)
+      and kept.until - after.stopped_at >= before.grid.length * booked.turn.listen
+  } else if before.listening is some(reserved) and 0s <= reserved.until <= millennium {
+    after.listening is some(kept)
+      and kept.until - after.stopped_at >= reserved.until - before.stopped_at - restart.passed
+  }
+
+  // Between turns, a restart of the daemon alone adds nothing to either wait.
+  claim if before.booking is none and restart.is_same_boot() {
+    after.heat == cooled and after.listening == before.listening
+  }
+}
