@@ -15,12 +15,39 @@ pub type Verdict =
   // It could be sent, but would delay the oldest turn, which is due in that slot.
   | gives_way(Name, Slot)
 
+pub spec fn Verdict.is_true(
+  self,
+  position: Int,
+  oldest_first: [Turn],
+  transmitter: Transmitter,
+  slot: Slot,
+) -> Bool {
+  oldest_first.get(position) is some(turn) and match self {
+    :chosen => transmitter.booking is some(booked) and booked.turn == turn and booked.slot == slot
+    :blocked(obstacle) => obstacle.is_real(transmitter, turn, slot)
+    :gives_way(name, _) => position > 0 and name == oldest_first[0].name
+  }
+}
+
 // Books the slot for the oldest turn that can have it, and returns a verdict for each turn. A later
 // turn never delays the oldest. Otherwise a run of weak turns could keep the transmitter too warm
 // for a strong one, and a program that listens in every odd slot could shut out all the odd turns.
 pub fn plan(edit transmitter: Transmitter, oldest_first: [Turn], slot: Slot) -> List<Verdict> {
   proved require is_on_grid(slot, transmitter.grid)
   claim result.size == oldest_first.size
+  claim every position, verdict in result {
+    verdict.is_true(position, oldest_first, transmitter, slot)
+  }
+
+  claim identical(transmitter, old transmitter)
+    or (old transmitter).booking is none and result.has(:chosen)
+  claim transmitter.differs_only_in_booking(old transmitter)
+
+  // The slot only goes to a free transmitter, and to one turn. Only younger ones find it busy.
+  claim every position, verdict in result {
+    is_taken = (old transmitter).booking is not none or result[..position].has(:chosen)
+    if is_taken { verdict is not :chosen } else { verdict is not :blocked(:busy(_)) }
+  }
 
   var verdicts = List<Verdict>()
   for position, turn in oldest_first {

@@ -88,6 +88,20 @@ pub type Obstacle =
   | already_begun
   | too_hot(Millijoules)
 
+pub spec fn Obstacle.is_real(self, transmitter: Transmitter, turn: Turn, slot: Slot) -> Bool {
+  rest = slot.start - transmitter.stopped_at
+  match self {
+    :wrong_parity => not suits(turn.slots, slot.number)
+    :busy(name) => transmitter.booking is some(booked) and booked.turn.name == name
+    :listening(name) => transmitter.listening is some(reserved)
+      and reserved.name == name
+      and slot.start < reserved.until
+    :already_begun => rest < 0s
+    :too_hot(heat) => heat == exact_heat(transmitter.model, transmitter.heat, rest, turn.watts, 0s)
+      and not stays_cool(transmitter.model, transmitter.heat, rest, turn)
+  }
+}
+
 pub fn Transmitter.obstacle(self, turn: Turn, slot: Slot) -> Obstacle? {
   if not turn.slots.accepts(slot) { return :wrong_parity }
   if @booking is some(booked) { return :busy(booked.turn.name) }
@@ -108,12 +122,17 @@ spec fn is_safe(transmitter: Transmitter, turn: Turn, slot: Slot) -> Bool {
     and stays_cool(transmitter.model, transmitter.heat, slot.start - transmitter.stopped_at, turn)
 }
 
+pub spec fn Transmitter.differs_only_in_booking(self, other: Transmitter) -> Bool {
+  identical(self, Transmitter { ..other, booking: @booking })
+}
+
 // Gives the slot to the turn, or returns why it can't.
 pub fn Transmitter.book(edit self, turn: Turn, slot: Slot) -> Obstacle? {
   proved require is_on_grid(slot, @grid)
   claim (result is none) == is_safe(old self, turn, slot)
+  claim if result is some(obstacle) { obstacle.is_real(self, turn, slot) }
   claim if result is none { @booking == Booking { turn, slot } } else { @booking == old @booking }
-  claim identical(self, Transmitter { ..old self, booking: @booking })
+  claim @differs_only_in_booking(old self)
 
   if @obstacle(turn, slot) is some(obstacle) { return obstacle }
   @booking = Booking { turn, slot }
