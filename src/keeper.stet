@@ -45,17 +45,38 @@ pub type Keeper {
   booted: Moment,
   last_planned: Slot? = none,
 }
+  claim every ticket, _ in @clients { ticket < @next_ticket }
+
+  // The booking is its holder's turn, and a new client never inherits one.
+  claim (@holder is none) == (@transmitter.booking is none)
+  claim if @holder is some(ticket) and @transmitter.booking is some(booked) {
+    ticket < @next_ticket and if @clients.get(ticket) is some(client) { client.turn == booked.turn }
+  }
 
 // What one run hands on to the next. With the same `booted`, their slots line up exactly.
 pub data Snapshot { transmitter: Transmitter, booted: Moment }
 
 pub fn Keeper.new(take transmitter: Transmitter, booted: Moment) -> Keeper {
+  proved require transmitter.booking is none
+
   Keeper { transmitter, booted }
+}
+
+spec fn Keeper.is_waiting(self, ticket: Ticket) -> Bool {
+  @clients.get(ticket) is some(client) and not client.is_done and @holder != ticket
 }
 
 pub type Admission = admitted(Ticket) | refused(Text)
 
 pub fn Keeper.submit(edit self, turn: Turn) -> Admission {
+  claim (result is :admitted(_))
+    == ((old @clients).size < 200
+      and (turn.watts - @transmitter.model.cooling) * (turn.length + 1s).ms()
+        <= @transmitter.model.limit * 1000)
+  claim if result is :admitted(ticket) {
+    not (old @clients).has(ticket) and @is_waiting(ticket) and @clients[ticket].turn == turn
+  }
+
   if not @transmitter.model.allows(0, turn.watts, turn.airtime()) {
     return :refused("{turn.length} at {turn.watts} W would overheat even a cold transmitter")
   }
@@ -71,6 +92,12 @@ pub fn Keeper.submit(edit self, turn: Turn) -> Admission {
 
 // Forgets a client that has hung up, and so withdraws its turn.
 pub fn Keeper.leave(edit self, ticket: Ticket) {
+  claim not @is_waiting(ticket)
+    and @is_withdrawn() == (@holder == ticket or (old self).is_withdrawn())
+  claim every other: Ticket {
+    other == ticket or @clients.get(other) == (old @clients).get(other)
+  }
+
   if @clients.get(ticket) is some(client) and not client.is_done {
     Log.line("turn {client.turn.name}: withdrawn")
   }
@@ -193,13 +220,15 @@ fn Keeper.plan(edit self, slot: Slot) {
 
   tickets = @waiting()
   waiting = tickets.map(ticket => copy @client(ticket).turn)
-  for position, verdict in planner.plan(edit @transmitter, waiting, slot) {
-    ticket = tickets[position]
+  verdicts = planner.plan(edit @transmitter, waiting, slot)
+  if verdicts.find(:chosen) is some(position) {
+    @holder = tickets[position]
+    changed.wake_all()
+  }
+
+  for position, verdict in verdicts {
     if @explain(verdict, waiting[position]) is some((reason, explanation)) {
-      @postpone(ticket, slot, reason, explanation)
-    } else {
-      @holder = ticket
-      changed.wake_all()
+      @postpone(tickets[position], slot, reason, explanation)
     }
   }
 }

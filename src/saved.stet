@@ -39,6 +39,7 @@ pub fn save(file: Path, snapshot: Snapshot) {
 
 // Call this just after a stop has succeeded. With no file, the transmitter is taken to be cold.
 pub fn load(file: Path, grid: Grid, model: Model, now: Now) -> Snapshot {
+  claim if succeeds { result.transmitter.booking is none }
   claim if succeeds {
     every io.read(path, _) returned contents {
       path == file and identical(result, restore(decode(contents), grid, model, now))
