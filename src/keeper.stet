@@ -142,12 +142,32 @@ pub fn Keeper.status(self, now: Now) -> protocol.Status {
 
 // Gives out the next slot if it's due, and returns how long it is until there's more to do.
 pub fn Keeper.tick(edit self, now: Now) -> Duration {
+  spec timetable = (old @transmitter).grid
+  spec coming = timetable.next_slot(now.booted(old @booted), now.uptime)
+  spec begun = timetable.next_slot(now.booted(old @booted), now.uptime - timetable.length)
+  spec is_due = coming.start - now.uptime <= 500ms
+
+  // No slot is marked as dealt with unless each waiting turn has got it, or been told why not.
+  claim @last_planned == if is_due { coming } else { begun }
+  claim if is_due and (old @last_planned)?.number != coming.number {
+    every ticket: Ticket {
+      if (old self).is_waiting(ticket) { @holder == ticket or @was_told(ticket, coming, old self) }
+    }
+  }
+
+  // Nor is one skipped without a word, as after a pause or a jump of the clock.
+  claim if old @last_planned is some(planned) and planned.number < begun.number {
+    every ticket: Ticket {
+      if (old self).is_waiting(ticket) { @was_told(ticket, begun, old self) }
+    }
+  }
+
   @booted = now.booted(@booted)
   grid = @transmitter.grid
   slot = grid.next_slot(@booted, now.uptime)
   current = grid.next_slot(@booted, now.uptime - grid.length)
   if @last_planned is some(planned) and planned.number < current.number {
-    for ticket in @waiting() { @postpone(ticket, current, :missed, missed_explanation) }
+    @report_missed(current)
     @last_planned = current
   }
 
@@ -176,6 +196,12 @@ pub fn Keeper.is_withdrawn(self) -> Bool { @holder is some(ticket) and not @clie
 
 // Gives up the booked slot before anything has been sent. The turn keeps its place in the queue.
 pub fn Keeper.put_back(edit self, reason: Reason, explanation: Str) {
+  claim if old @holder is some(ticket) and old @transmitter.booking is some(booked) {
+    if (old @clients).get(ticket) is some(client) and not client.is_done {
+      @is_waiting(ticket) and @was_told(ticket, booked.slot, old self)
+    }
+  }
+
   (ticket, slot) = @held_slot()
   @transmitter.cancel()
   @holder = none
@@ -206,6 +232,8 @@ fn Keeper.held_slot(self) -> (Ticket, Slot) {
 }
 
 fn Keeper.waiting(self) -> List<Ticket> {
+  claim every ticket: Ticket { result.has(ticket) == @is_waiting(ticket) }
+
   @clients.filter_map((ticket, client) => {
     if client.is_done or @holder == ticket { none } else { some(ticket) }
   })
@@ -215,8 +243,27 @@ fn Keeper.client(self, ticket: Ticket) -> read Client {
   @clients.get(ticket) else panic("a ticket isn't used after its client has left")
 }
 
+fn Keeper.report_missed(edit self, slot: Slot) {
+  claim @has_only_told(old self)
+  claim every ticket: Ticket {
+    if @is_waiting(ticket) { @was_told(ticket, slot, old self) }
+  }
+
+  tickets = @waiting()
+  for position, ticket in tickets {
+    invariant @has_only_told(old self)
+    invariant every told in tickets[..position] { @was_told(told, slot, old self) }
+
+    @postpone(ticket, slot, :missed, missed_explanation)
+  }
+}
+
 fn Keeper.plan(edit self, slot: Slot) {
   proved require is_on_grid(slot, @transmitter.grid)
+  claim @has_lost_no_notice(old self)
+  claim every ticket: Ticket {
+    if (old self).is_waiting(ticket) { @holder == ticket or @was_told(ticket, slot, old self) }
+  }
 
   tickets = @waiting()
   waiting = tickets.map(ticket => copy @client(ticket).turn)
@@ -226,7 +273,11 @@ fn Keeper.plan(edit self, slot: Slot) {
     changed.wake_all()
   }
 
+  spec booked = self
   for position, verdict in verdicts {
+    invariant @has_only_told(booked)
+    invariant every told in tickets[..position] { @holder == told or @was_told(told, slot, booked) }
+
     if @explain(verdict, waiting[position]) is some((reason, explanation)) {
       @postpone(tickets[position], slot, reason, explanation)
     }
@@ -254,6 +305,9 @@ fn Keeper.explain_heat(self, before: heat.Millijoules, turn: Turn) -> Text {
 }
 
 fn Keeper.postpone(edit self, ticket: Ticket, slot: Slot, reason: Reason, explanation: Str) {
+  claim @has_only_told(old self)
+  claim if @is_waiting(ticket) { @was_told(ticket, slot, old self) }
+
   @tell(ticket, :postponed(protocol.Postponed { slot: slot.wall, reason, explanation }))
 }
 
@@ -265,4 +319,27 @@ fn Keeper.tell(edit self, ticket: Ticket, take event: Event) {
   client.is_done = event.is_last()
   client.unread.push(event)
   changed.wake_all()
+}
+
+// How many of the client's unread events say that its turn was postponed from that slot.
+spec fn Keeper.notices(self, ticket: Ticket, slot: Slot) -> Int {
+  client = @clients.get(ticket) else return 0
+  client.unread.count(event => event is :postponed(postponed) and postponed.slot == slot.wall)
+}
+
+spec fn Keeper.was_told(self, ticket: Ticket, slot: Slot, before: Keeper) -> Bool {
+  @notices(ticket, slot) > before.notices(ticket, slot)
+}
+
+// Whether nothing has changed, except that clients may have been told of postponements.
+spec fn Keeper.has_only_told(self, before: Keeper) -> Bool {
+  identical(self, Keeper { ..before, clients: @clients })
+    and every ticket: Ticket { @is_waiting(ticket) == before.is_waiting(ticket) }
+    and @has_lost_no_notice(before)
+}
+
+spec fn Keeper.has_lost_no_notice(self, before: Keeper) -> Bool {
+  every ticket: Ticket {
+    every slot: Slot { @notices(ticket, slot) >= before.notices(ticket, slot) }
+  }
 }

@@ -40,6 +40,33 @@ test "a postponement for heat gives the numbers" {
       + "the heat would go from 2250 J to 3250 J, and the limit is 3000 J"
 }
 
+test "a turn that gives way is told to whom" {
+  var keeper = cold_keeper()
+  _ = keeper.admit(call)
+  ticket = keeper.admit(Turn { ..beacon, listen: 1 })
+  _ = keeper.tick(at(14.5s))
+  expect keeper.take_events(ticket)[0].describe()
+    == "postponed from 1970-01-01T00:00:15.000Z: "
+      + "it would delay call, which has waited longer and is due at 1970-01-01T00:00:30.000Z"
+}
+
+test "each postponement carries the reason that a program can act on" {
+  free = Transmitter(grid, model, 0s)
+  replies = transmitter.Listening { name: "call", until: 30s }
+  (state, older, reason) = each<(Transmitter, List<Turn>, Reason)>(
+    (copy free, [copy beacon], :busy),
+    (copy free, [copy call], :older_turn),
+    (Transmitter(grid, model, 0s, listening: replies), [], :listening),
+    (Transmitter(grid, model, 0s, 6_000_000), [], :heat),
+    (Transmitter(grid, model, 16s), [], :missed),
+  )
+  var keeper = Keeper(state, Moment.epoch())
+  for turn in older { _ = keeper.admit(turn) }
+  ticket = keeper.admit(Turn { ..beacon, listen: 1 })
+  _ = keeper.tick(at(14.5s))
+  expect keeper.reasons(ticket) == [reason]
+}
+
 test "a slot that passes during a pause or a jump of the clock is reported, and not used" {
   var keeper = cold_keeper()
   ticket = keeper.admit(beacon)

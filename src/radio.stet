@@ -72,6 +72,9 @@ fn Radio.send_turn(self, booked: Snapshot) {
     after Commands.start_transmit returned _ { Commands.stop returned _ }
   }
 
+  // Its client is always told how it ended, or why it was put back.
+  claim if succeeds { Desk.put_back.calls.size + Desk.finish.calls.size == 1 }
+
   // Its heat and its listening slots go by a time that was read after that stop.
   claim before Desk.finish(stopped, _) {
     last clocks.now returned stopped and after Commands.stop returned _ { clocks.now returned _ }
