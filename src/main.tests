@@ -283,6 +283,36 @@ test "a transmit command that fails or overruns is followed by a stop, and isn't
   })
 }
 
+// Starts a turn whose command ends at second 55, and which no signal reaches.
+fn ask_unkillable() -> HostProcess {
+  Exec.register_once("key", Script { steps: [:sleep(40s)] })
+  for _ in 0..3 { Exec.signal.answer_next(:done) }
+  ask("stuck", watts: 26)
+}
+
+test "a transmit command that can't be killed is stopped, and keeps the transmitter until it ends" {
+  at_station(() => {
+    _ = start_daemon()
+    stuck = ask_unkillable()
+    expect ask("next").wait_for_exit(2m) == 0
+    expect stuck.exit_code() == 1 and stuck.stdout().contains("overran its turn")
+    expect Air.heard() == "0 stop, 25 stop, 55 stop, 60 next, 69 stop"
+  })
+}
+
+test "a daemon that has to exit before its transmit command has ended says so" {
+  at_station(() => {
+    daemon = start_daemon()
+    _ = ask_unkillable()
+    wait(each(16s, 30s))
+    daemon.signal(:term)
+    expect daemon.wait_for_exit(5s) == 1
+    expect daemon.stderr().contains("the transmitter may still be on")
+    _ = start_daemon()
+    expect status().starts_with("heat: 597")
+  })
+}
+
 test "nothing more is sent until the stop command succeeds" {
   at_station(() => {
     _ = start_daemon()

@@ -72,7 +72,13 @@ fn Radio.send_turn(self, booked: Snapshot) {
     after Commands.start_transmit returned _ { Commands.stop returned _ }
   }
 
-  // Its client is always told how it ended, or why it was put back.
+  // That stop came after the command had ended, so the command can't undo it.
+  claim before Desk.finish(_, _) {
+    (not Commands.start_transmit returned :started(_) or Radio.supervise returned _)
+      and after Radio.supervise returned _ { Commands.stop returned _ }
+  }
+
+  // Its client is told how it ended, or why it was put back.
   claim if succeeds { Desk.put_back.calls.size + Desk.finish.calls.size == 1 }
 
   // Its heat and its listening slots go by a time that was read after that stop.
@@ -134,6 +140,12 @@ fn Radio.wait_for_slot(self, slot: Slot) {
 // Returns once the transmit command is gone, with what went wrong if anything did.
 fn Radio.supervise(self, booking: Booking, child: exec.Child) -> Text? {
   claim was_in_time(booking.slot, @grid) or exec.stop called
+  claim if succeeds {
+    (any exec.wait_for_end(waited) returned ending { waited == child and ending is not :timed_out })
+      or any exec.stop(killed, _, _) returned ending {
+        killed == child and ending is not :timed_out
+      }
+  }
 
   ending = @wait_for_end(booking, child) catch Cutoff(cutoff) {
     @cut_off(child)
@@ -185,5 +197,14 @@ fn Radio.cut_off(self, child: exec.Child) {
   // It may be stuck in a driver. Don't wait for that to stop the transmitter, but keep the booking.
   Log.line("the transmit command can't be killed, so nothing else is sent until it ends")
   @programs.stop()
-  _ = exec.wait_for_end(child)
+  if exec.wait_for_end(child) is :timed_out { fail StillRunning {} }
+}
+
+// The daemon was told to exit first. The turn stays unfinished in the state file, as after a crash.
+pub data StillRunning {}
+
+StillRunning is Shown {
+  fn text(self) -> LogLine {
+    "the transmit command is still running, so the transmitter may still be on"
+  }
 }
