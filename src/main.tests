@@ -7,28 +7,34 @@ import server/scenarios {
   CommandResult, DiskFault, HostProcess, main_host, move_clock, run_command, set_disk_fault,
   start_command, wait, write_file,
 }
+import ./audit { Asked, Entry, station_options }
 
 // The radio notes each command with the second that it came in, counted from `start`.
-shared port Air = FakeRadio { begin, note, heard }
+shared port Air = FakeRadio { begin, note, entries, heard }
 
-type FakeRadio { start: MonotonicTime = MonotonicTime.distant_past(), commands: List<Text> = [] }
+type FakeRadio { start: MonotonicTime = MonotonicTime.distant_past(), noted: List<Entry> = [] }
 
 fn FakeRadio.begin(edit self, now: MonotonicTime) { @start = now }
-fn FakeRadio.heard(self) -> Text { @commands.join(", ") }
+fn FakeRadio.note(edit self, take entry: Entry) { @noted.push(entry) }
+fn FakeRadio.entries(self) -> List<Entry> { copy @noted }
 
-fn FakeRadio.note(edit self, command: Text, now: MonotonicTime) {
-  @commands.push("{(now - @start).seconds()} {command}")
+fn FakeRadio.heard(self) -> Text {
+  @noted.map(entry => "{(entry.at - @start).seconds()} {entry.command}").join(", ")
+}
+
+fn note(command: Str) {
+  Air.note(Entry { command, at: Clock.monotonic(), wall: Clock.now() })
 }
 
 with scenarios, Air = FakeRadio {}
 
 fn radio_program(program: Str) -> u8 {
   if program == "unkey" {
-    Air.note("stop", Clock.monotonic())
+    note("stop")
     return 0
   }
 
-  Air.note("{Env.get("TX_NAME") else panic("no name")}", Clock.monotonic())
+  note("{Env.get("TX_NAME") else panic("no name")}")
 
   // A number as the message holds the daemon up for that many milliseconds while it starts this.
   if Env.get("TX_MESSAGE")?.to_int() is some(ms) { main_host().pause(1ms * ms) }
@@ -453,4 +459,92 @@ fn hold_transmit_lock(time: Duration) {
   io.make_private_folders("station")
   _lock = io.lock("station/transmit.lock")
   _ = tasks.sleep(time)
+}
+
+type Few = Int where 0 <= it <= 2
+type Tenths = Int where 0 <= it <= 30
+
+type Mishap =
+  | nothing
+  | hang_up
+  | terminate
+  | crash
+  | power_cut
+  | pause(Tenths)
+  | clock_forward(Tenths)
+  | clock_back(Tenths)
+  | failing_stops
+  | full_disk
+
+// A program asks for a turn, some time passes, and then something may go wrong.
+data Step {
+  seconds: Few,
+  power: Few,
+  slots: slots.Parity,
+  listen: Few,
+  time: Tenths,
+  mishap: Mishap,
+}
+
+type Steps = List<Step> where it.size <= 10
+
+fn launch() -> HostProcess {
+  note("launch")
+  start_daemon(station_options)
+}
+
+fn ask_for(name: Str, turn: Asked) -> HostProcess {
+  start_command(
+    "-d station send --name {name} --seconds {turn.seconds} --watts {turn.watts} "
+      + "--slots {turn.slots.name} --listen {turn.listen}"
+  )
+}
+
+fn suffer(mishap: Mishap, edit daemon: HostProcess, asker: HostProcess) {
+  match mishap {
+    :nothing => {}
+    :hang_up => asker.signal(:kill)
+    :terminate => {
+      daemon.signal(:term)
+      expect daemon.wait_for_exit(1m) is not none
+    }
+    :crash => daemon.signal(:kill)
+    :power_cut => main_host().power_loss()
+    :pause(tenths) => main_host().pause(100ms * tenths)
+    :clock_forward(tenths) => move_clock(100ms * tenths)
+    :clock_back(tenths) => move_clock(-100ms * tenths)
+    :failing_stops => for _ in 0..2 { Exec.register_once("unkey", Script { code: 1 }) }
+    :full_disk => {
+      set_disk_fault(:full, optional: true)
+      wait(3s)
+      set_disk_fault(:ok)
+    }
+  }
+
+  if mishap is :terminate | :crash | :power_cut {
+    wait(100ms)
+    daemon = launch()
+  }
+}
+
+test "whatever goes wrong, the radio sees no rule broken, and turns are still sent" (steps: Steps) {
+  at_station(() => {
+    var daemon = launch(), asked = Map<Text, Asked>(), askers = List<HostProcess>()
+    wait(50ms)
+    for number, step in steps {
+      Step { slots, listen, .. } = step
+      turn = Asked { seconds: 1 + step.seconds, watts: [100, 60, 5][step.power], slots, listen }
+      asked["turn{number}"] = turn
+      askers.push(ask_for("turn{number}", turn))
+      wait(100ms * step.time)
+      suffer(step.mishap, edit daemon, askers[number])
+    }
+
+    scenarios.wait_for(1m, () => status().starts_with("heat"))
+    asked["last"] = Asked { seconds: 3, watts: 100, slots: :either, listen: 0 }
+    expect ask_for("last", asked["last"]).wait_for_exit(5m) == 0
+    for asker in askers { expect asker.wait_for_exit(5m) is not none }
+    wait(10s)
+    audit.audit(Air.entries(), asked)
+  })
 }
