@@ -104,6 +104,19 @@ test "a daemon that has to exit without a successful stop says so" {
   })
 }
 
+test "a daemon that's told to exit tries the stop command three times" {
+  (failures, exit_code) = each((2, 0), (3, 1))
+  at_station(() => {
+    daemon = start_daemon()
+    _ = ask("beacon")
+    wait(16s)
+    for _ in 0..failures { Exec.register_once("unkey", Script { code: 1 }) }
+    daemon.signal(:term)
+    expect daemon.wait_for_exit(5s) == exit_code
+    expect daemon.stderr().count("the stop command failed") == failures
+  })
+}
+
 fn status() -> Text { copy run_command("-d station status").stdout }
 
 // Writes to the socket as a program of the operator's would, and returns every line that it's sent.
@@ -230,6 +243,27 @@ test "a turn waits until the transmitter has cooled" {
   })
 }
 
+test "the heat limit and the cooling are the operator's" {
+  at_station(() => {
+    _ = start_daemon("--heat-limit 1000 --cooling 10")
+    _ = ask("first", watts: 100)
+    expect ask("second", watts: 100).wait_for_exit(3m) == 0
+    expect Air.heard() == "0 stop, 15 first, 24 stop, 105 second, 114 stop"
+  })
+}
+
+test "a turn that's put back keeps its place" {
+  at_station(() => {
+    _ = start_daemon()
+    _ = ask("first")
+    second = ask("second")
+    wait(13.7s)
+    main_host().pause(1s)
+    expect second.wait_for_exit(1m) == 0
+    expect Air.heard() == "0 stop, 30 first, 39 stop, 45 second, 54 stop"
+  })
+}
+
 test "a missed slot isn't started late, whether or not it had been given out" {
   at_station(() => {
     _ = start_daemon()
@@ -286,6 +320,19 @@ test "a transmit command that fails or overruns is followed by a stop, and isn't
     expect ask("next").wait_for_exit(1m) == 0
     expect broken.exit_code() == 1 and broken.stdout().contains(explanation)
     expect Air.heard() == "0 stop, {stopped} stop, 30 next, 39 stop"
+  })
+}
+
+test "a command that overruns gets SIGTERM after 250 ms, and SIGKILL 100 ms later" {
+  (ignores_signals, due) = each((false, 9250ms), (true, 9350ms))
+  at_station(() => {
+    Exec.register_once("key", Script { steps: [:sleep(1h)], ignores_signals })
+    _ = start_daemon()
+    expect ask("long").wait_for_exit(1m) == 1
+
+    // The daemon looks at the time every 50 ms.
+    stopped = Air.entries()[1].wall
+    expect due <= stopped - stopped.round_down(15s) <= due + 60ms
   })
 }
 
@@ -375,6 +422,22 @@ test "after a crash during a turn, the stop comes first and the transmitter coun
     _ = start_daemon()
     expect ask("second").wait_for_exit(3m) == 0
     expect Air.heard() == "0 stop, 15 first, 17 stop, 150 second, 159 stop"
+  })
+}
+
+test "the cooling since a crash isn't lost by another restart" {
+  at_station(() => {
+    crashing = start_daemon()
+    _ = ask("first", watts: 100)
+    wait(16s)
+    crashing.signal(:kill)
+    wait(1s)
+    restarted = start_daemon()
+    wait(4m)
+    restarted.signal(:kill)
+    wait(1s)
+    _ = start_daemon()
+    expect status() == "heat: 0 J of 3000 J\n"
   })
 }
 
