@@ -150,6 +150,15 @@ test "a request that's malformed, too long or never finished is refused" {
   })
 }
 
+test "a request gets 10 s to arrive" {
+  at_station(() => {
+    _ = start_daemon()
+    began = Clock.monotonic()
+    expect exchange("").size == 1
+    expect 10s <= Clock.monotonic() - began < 10.1s
+  })
+}
+
 // Asks for a turn of 9s. It returns a moment later, so that turns are queued in a known order.
 fn ask(name: Str, options: Str = "", watts: Int = 5) -> HostProcess {
   asker = start_command("-d station send --name {name} --seconds 9 --watts {watts} {options}")
@@ -208,6 +217,17 @@ test "a turn is refused if it can never be sent, or if the daemon exits first" {
     daemon.signal(:term)
     expect beacon.wait_for_exit(1s) == 1
     expect beacon.stdout().ends_with("refused: the daemon is exiting\n")
+  })
+}
+
+test "with a full queue, one more turn is refused and the status is still given" {
+  at_station(() => {
+    _ = start_daemon()
+    for _ in 0..200 { _ = ask("beacon") }
+    extra = ask("extra")
+    expect extra.wait_for_exit(1s) == 1
+    expect extra.stdout() == "refused: 200 turns are already waiting\n"
+    expect status().count("waiting: beacon") == 200
   })
 }
 

@@ -21,6 +21,20 @@ test "a turn with a missing, unknown or impossible field is rejected" {
   expect turn_with(fields) fails json.Error { .. }
 }
 
+test "a turn may reach each limit, and not pass it" {
+  (field, most, too_much) = each<(Text, Text, Text)>(
+    (`"name":"cq","watts":5,"seconds"`, "3600", "3600.001"),
+    (`"name":"cq","seconds":1,"watts"`, "5000", "5001"),
+    (`"name":"cq","seconds":1,"watts":5,"listen"`, "1000", "1001"),
+    (`"name":"cq","seconds":1,"watts":5,"message"`, letters(4096), letters(4097)),
+    (`"seconds":1,"watts":5,"name"`, letters(60), letters(61)),
+  )
+  expect turn_with("{field}:{most}") is :turn(_)
+  expect turn_with("{field}:{too_much}") fails json.Error { .. }
+}
+
+fn letters(count: Size) -> Text { json.encode("x".repeat(count)) }
+
 test "an event names its kind" {
   event = Event.started(Started { slot: Moment.epoch() })
   expect json.encode(event) == `{"event":"started","slot":"1970-01-01T00:00:00.000Z"}`

@@ -13,6 +13,7 @@ TOLERANCE = 0.5
 # With the message "hang", it ignores SIGTERM and leaves a process in another session.
 TRANSMIT = """#!/bin/sh
 echo "$(date +%s.%N) on $TX_NAME $TX_SECONDS $TX_WATTS $TX_SLOT_MS $TX_MESSAGE" >> air.log
+grep NoNewPrivs /proc/self/status > transmit.privileges
 if [ "$TX_MESSAGE" = hang ]; then
   trap '' TERM
   setsid sleep 40 &
@@ -23,6 +24,7 @@ sleep "$TX_SECONDS"
 """
 STOP = """#!/bin/sh
 echo "$(date +%s.%N) off" >> air.log
+grep NoNewPrivs /proc/self/status > stop.privileges
 """
 
 
