@@ -215,6 +215,10 @@ pub fn Keeper.announce_start(edit self) {
 
 // Ends the booked turn, whose stop command has just succeeded.
 pub fn Keeper.finish(edit self, now: Now, problem: Text?) {
+  // Its heat and its listening count whether or not it failed.
+  claim Transmitter.release called
+  claim @transmitter.stopped_at >= now.uptime
+
   (ticket, _) = @held_slot()
   @transmitter.release(now.uptime)
   @holder = none

@@ -12,10 +12,12 @@ import ./clocks
 import ./commands { Commands }
 import ./heat
 import ./keeper { Desk, Keeper }
+import ./planner
 import ./radio { Radio }
 import ./saved
 import ./sessions
 import ./slots
+import ./transmitter { Transmitter }
 import ./turns
 
 // However the last run ended, this one reads no state, takes no request and sends nothing until the
@@ -28,6 +30,13 @@ claim before Commands.start_transmit(_, _, _) { Commands.stop returned _ }
 claim never uses Commands.start_transmit except [Radio.send_turn]
 claim never uses Exec.spawn except [Commands.start_transmit, Commands.stop]
 claim never uses io.save except [saved.save]
+
+// Nor is there another way to end a booking, or to forget the heat and the listening time.
+claim never uses Desk.put_back except [Radio.send_turn]
+claim never uses Desk.finish except [Radio.send_turn]
+claim never uses Transmitter.cancel except [Keeper.put_back]
+claim never uses Transmitter.release except [Keeper.finish, planner.released]
+claim never uses Transmitter.new except [saved.load]
 
 // Shares one transmitter among programs that send in fixed time slots.
 data Options {
