@@ -2,7 +2,7 @@
 
 ## Open questions about the spec
 - **Does a turn whose slot was missed still want to be sent?** We assume so. It keeps its place and waits for another slot. A program whose message has gone stale hangs up.
-- **How hot is the transmitter after a crash during a turn?** It may have stayed keyed for any length of time, so we assume the worst that the model allows, which is twice the limit. With the defaults, that costs at least two minutes of silence. Without such a ceiling, a power cut overnight would lock the station out for days.
+- **How hot is the transmitter after a crash during a turn?** It may have stayed keyed for any length of time, so we assume the worst that the model allows, which is twice the limit, or the saved heat if that's more. With the defaults, that costs at least two minutes of silence. A turn that's no stronger than the cooling adds nothing. Without such a ceiling, a power cut overnight would lock the station out for days.
 - **Is steady cooling a good enough model?** A real heat sink cools faster when it's hotter. We chose a constant rate, since an operator can read it off the transmitter's continuous rating.
 - **Should a contact in progress outrank a beacon?** The spec gives no priorities, so there are none.
 
@@ -17,6 +17,7 @@
 ## Other rules
 - The oldest turn that can use a slot gets it, but a later turn may not delay the oldest, by its airtime, its heat or its listening.
 - A slot is given out 500 ms before it begins. A turn that's asked for after that waits for the next, and so do all turns if the transmitter hasn't been stopped by then.
+- If several slots in a row are missed, a waiting turn is told once, about the last.
 - A turn may be longer than a slot. Even or odd refers to the slot that it starts in.
 - Listening takes the whole slots that follow the stop, even if the turn failed or was cut off. It keeps the same program's next turn out too.
 - A turn is planned as one second longer than it asks for, to allow for starting and stopping. Its heat is then counted from the start of its slot until the stop succeeds.
@@ -28,6 +29,6 @@
 - SIGINT, SIGTERM, SIGHUP and SIGQUIT cut off the turn, stop the transmitter and end the daemon. Ctrl-Z is ignored.
 - Only making and locking the daemon's folder come before its first stop. A second daemon on the same folder exits without sending one. A new folder is private to its user, and anyone who can reach the socket may transmit.
 - If a transmit command has outlived a crash, the new daemon sends a stop, waits for it to end and sends another.
-- Heat and listening time outlast a restart, and waiting turns don't. Setting the clock shortens neither wait, and time that the machine was switched off doesn't count toward them.
+- Heat and listening time outlast a restart, and waiting turns don't. Setting the clock shortens neither wait. After a reboot, only the time since the machine started counts toward them, so a wait that had run out may come back.
 - No turn is sent unless it could be recorded in state.json. If that file is damaged, the daemon sends its stop and exits.
 - At most 200 turns can wait. Each can have up to an hour, 5,000 W, 1,000 listening slots and a message of 4,096 bytes. A request has to arrive within 10 s.

@@ -50,11 +50,24 @@ The last three fields are optional. `slots` is `even`, `odd` or `either`, and `l
 
 ## What's proved
 
-- **Overlaps.** A slot is given to a turn only when the transmitter is free, the slot is of the right kind and isn't reserved for listening, and the heat allows it. In the daemon's record of one run, no two transmissions or listening times overlap. After a transmit command has been started, its turn isn't ended until a stop command has exited with 0.
+- **Overlaps and replies.** A slot is given to at most one turn, and only if the transmitter is free and the slot isn't reserved for listening. In the daemon's record of one run, no two transmissions or listening times overlap. Once a transmit command has been started, its turn isn't ended until the command has ended and a stop command has then exited with 0. Listening is counted from a reading of the clock after that stop.
 - **Heat.** A turn that's given a slot keeps the modeled heat within the limit, provided that it's stopped within a second of its planned end. If stopping takes longer, the extra heat is counted, up to twice the limit.
-- **Lateness.** The transmit command is started at most once for each booking, and only if the last reading of the clocks was within the tolerance of its slot's start. The system can still delay a start after that reading, so the time is checked again on every start, and a late command is cut off.
-- **Crashes.** The daemon doesn't load its state, open its socket or transmit until a stop command has exited with 0. Each transmission follows a successful save.
+- **Slots.** The transmit command is started at most once for each booking. By the last reading of the clocks before that, a slot of the kind that it asked for has begun within the tolerance, and the last turn's listening time is over. The system can still delay a start after that reading, so the time is checked again on every start, and a late command is cut off.
+- **Withdrawing.** When its slot comes, a booked turn isn't started if the daemon has noticed that its client hung up.
+- **Postponements.** When a slot is given out, each waiting turn gets it or is given a `postponed` event for it. One is also given when slots are missed, and when a booked turn is put back. If the planner finds a turn blocked by parity, another turn, listening or heat, that's really so. The oldest turn gets any slot that it can use. A later one only goes ahead if, ending as planned, it leaves the oldest the slot that it was due in.
+- **Crashes.** The daemon doesn't load its state, open its socket or transmit until a stop command has exited with 0. Each transmission follows a successful save to the disk that holds its booking, and what's saved reads back unchanged.
+- **Restarts.** After a crash or a reboot, however the clock was set, the transmitter gets no credit for cooling or listening time that may not have passed. A turn that was booked counts as having been on the air until the new stop, and if it listens, its slots replace any earlier ones. Between turns, restarting just the daemon adds nothing to either wait.
 
-The rest is only tested. That includes the order of turns and that each is sent in the end, the explanations, working out slots from the clock, handing a booking to the task that sends it, what's saved and restored, and killing a command's processes. src/main.tests runs the daemon on a simulated machine with pauses, clock changes, crashes and a failing disk. The scripts in test/ use real processes and signals.
+The proofs take the clocks, the disk and the commands' exit codes at their word. They don't say that the daemon never panics, or that its tasks keep running. The one about restarts covers clocks that read under 1,000 years.
+
+## What's only tested
+
+- That every turn is sent in the end, that the queue is in order of arrival, and working out when the oldest is due.
+- The `reason` and wording of each postponement, and getting events to the client.
+- That the options and the restored state reach the code that's proved, and that the command is given its turn's length and power.
+- Noticing a hangup or a signal, cutting off a turn that overruns or is called off, and killing a command's processes.
+- The locks, the wait for a command that outlived a crash, the private folder and the limits on requests.
+
+src/main.tests runs the daemon on a simulated machine with pauses, clock changes, crashes and a failing disk. One of its tests generates runs of those, and src/audit.tests judges each by what reached the radio. The scripts in test/ use real processes, signals and a terminal.
 
 NOTES.md has the finer rules and the open questions.
