@@ -49,6 +49,15 @@ pub fn plan(edit transmitter: Transmitter, oldest_first: [Turn], slot: Slot) -> 
     if is_taken { verdict is not :chosen } else { verdict is not :blocked(:busy(_)) }
   }
 
+  // A turn only goes ahead of the oldest if it's over before the slot that the oldest could have
+  // had is given out, and the oldest can still have it then.
+  claim if result.find(:chosen) is some(position) and position > 0 {
+    end = slot.start + oldest_first[position].length + 1s
+    (old transmitter).earliest_slot(oldest_first[0], slot) is some(due)
+      and end < due.start - 500ms
+      and released(transmitter, end).obstacle(oldest_first[0], due) is none
+  }
+
   var verdicts = List<Verdict>()
   for position, turn in oldest_first {
     verdicts.push(offer(edit transmitter, turn, oldest_first[..position], slot))
@@ -59,15 +68,6 @@ pub fn plan(edit transmitter: Transmitter, oldest_first: [Turn], slot: Slot) -> 
 
 fn offer(edit transmitter: Transmitter, turn: Turn, ahead: [Turn], slot: Slot) -> Verdict {
   proved require is_on_grid(slot, transmitter.grid)
-
-  // A turn only goes ahead of the oldest if it's over before the slot that the oldest could have
-  // had is given out, and the oldest can still have it then.
-  claim if result is :chosen and ahead.first() is some(oldest) {
-    end = slot.start + turn.length + 1s
-    (old transmitter).earliest_slot(oldest, slot) is some(due)
-      and end < due.start - 500ms
-      and released(transmitter, end).obstacle(oldest, due) is none
-  }
 
   if ahead.first() is some(oldest) and transmitter.obstacle(turn, slot) is none {
     due = transmitter.earliest_slot(oldest, slot) else panic("an impossible turn is never queued")
