@@ -1,23 +1,51 @@
 #!/usr/bin/env python3
-"""A transmit command that prints before it keys is on time, even if nobody reads the log."""
+"""Commands that print before they act are on time, whatever has become of the daemon's output."""
 import fcntl
 import os
-import time
+import termios
 from pathlib import Path
 
-from station import TOLERANCE, TRANSMIT, Client, air, start
+from station import STOP, TOLERANCE, TRANSMIT, Client, air, commands, start
 
-Path("transmit").write_text(TRANSMIT.replace("\n", "\necho keying >&2\n", 1))
-Path("transmit").chmod(0o755)
+# This is more than a pipe holds, on each stream.
+for name, script in [("transmit", TRANSMIT + "printf 'all sent'\n"), ("stop", STOP)]:
+    chatter = "yes QQQQQQQQQQ | head -n 7000"
+    Path(name).write_text(script.replace("\n", f"\n{chatter}\n{chatter} >&2\n", 1))
+    Path(name).chmod(0o755)
 
-reader, log = os.pipe()
-os.write(log, b"x" * fcntl.fcntl(log, fcntl.F_GETPIPE_SZ))
-start(log=log)
-client = Client(name="beacon", seconds=3, watts=5)
-client.expect("started")
-time.sleep(1)
-os.read(reader, 1 << 20)
-time.sleep(0.5)
 
-keyed, (_, _, _, _, slot_ms) = air()[1]
-assert keyed - int(slot_ms) / 1000 <= TOLERANCE, (keyed, slot_ms)
+def full_pipe():
+    _, writer = os.pipe()
+    os.write(writer, b"x" * fcntl.fcntl(writer, fcntl.F_GETPIPE_SZ))
+    return writer
+
+
+def closed_pipe():
+    reader, writer = os.pipe()
+    os.close(reader)
+    return writer
+
+
+def paused_terminal():
+    _, terminal = os.openpty()
+    termios.tcflow(terminal, termios.TCOOFF)
+    return terminal
+
+
+def file():
+    return open("daemon.log", "w")
+
+
+for open_output in [full_pipe, closed_pipe, paused_terminal, file]:
+    Path("air.log").write_text("")
+    output = open_output()
+    daemon = start(log=output, stdout=output)
+    Client(name="beacon", seconds=0.2, watts=5).expect("finished")
+    assert commands() == "off on off", (open_output, commands())
+    keyed, (_, _, _, _, slot_ms) = air()[1]
+    assert keyed - int(slot_ms) / 1000 <= TOLERANCE, (open_output, keyed, slot_ms)
+    daemon.kill()
+    daemon.wait()
+
+log = Path("daemon.log").read_text()
+assert log.count("Q") == 140_000 and "all sent" in log
