@@ -25,6 +25,7 @@
 - A transmit command that overruns by 250 ms gets SIGTERM, and SIGKILL 100 ms later, along with all that it started. A turn that fails is never repeated.
 - If a transmit command can't be killed, a stop is sent at once, and another when it ends. Nothing else is sent until then. If the daemon is told to exit first, it exits with 1, and the next run treats that as a crash.
 - The stop command gets 5 s, and is tried again a second later until it succeeds. When the daemon is told to exit, it gives up after three tries, and exits with 1.
+- What the transmit command prints goes into the daemon's log. If nobody reads the log, lines are dropped, and neither command waits.
 - Neither command can gain privileges, as with sudo.
 - SIGINT, SIGTERM, SIGHUP and SIGQUIT cut off the turn, stop the transmitter and end the daemon. Ctrl-Z is ignored.
 - Only making and locking the daemon's folder come before its first stop. A second daemon on the same folder exits without sending one. A new folder is private to its user, and anyone who can reach the socket may transmit.

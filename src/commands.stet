@@ -1,4 +1,5 @@
-// Runs the operator's programs, which are the only way to reach the transmitter.
+// Runs the operator's programs, which are the only way to reach the transmitter. Neither is given
+// the daemon's own output, which would hold it up if it were full, and kill it if it were closed.
 import cli
 import exec
 import net
@@ -26,8 +27,8 @@ const stops_at_exit = 3
 pub fn Commands.start_transmit(self, booking: Booking, lock: net.ConnId) -> exec.StartResult {
   turn = booking.turn
   options = exec.Start {
-    output: :inherit,
-    error: :inherit,
+    output: :pipe,
+    error: :same_as_output,
     group: :tree(0s),
     extra_fds: [lock],
     input_permit: exec.any_input(),
@@ -42,6 +43,15 @@ pub fn Commands.start_transmit(self, booking: Booking, lock: net.ConnId) -> exec
   }
 
   exec.start("{@transmit_program.setting()}", options)
+}
+
+// Logs what a transmit command prints, until its output is closed or the wait is interrupted.
+pub fn log_output(output: net.ConnId) {
+  var printed = List<u8>()
+  while tasks.yield_now() and Net.read(output, edit printed, 4096) is :ok(_) {
+    for line in printed.utf8_lossy().lines() { Log.line("the transmit command printed {line}") }
+    printed.clear()
+  }
 }
 
 // Runs the stop command until it succeeds. A cancel doesn't interrupt it, but limits the tries.
@@ -61,7 +71,6 @@ fn Commands.try_stop(self) -> Bool {
     any exec.run returned ran { ran.status is :exited(0) }
   }
 
-  // Its output is collected, since a full or closed standard output of ours mustn't get in its way.
   options = exec.Start { error: :same_as_output, overrides: exec.any_environment() }
   ran = exec.run(
     "{@stop_program.setting()}",

@@ -147,6 +147,22 @@ fn Radio.supervise(self, booking: Booking, child: exec.Child) -> Text? {
       }
   }
 
+  output = Exec.stream(child, :output) else panic("its output is a pipe")
+  problem = tasks.cancel_when(
+    () => @end_command(booking, child),
+    () => {
+      commands.log_output(output)
+      _ = tasks.sleep(forever)
+    },
+  )
+
+  tasks.uncanceled(grace, () => commands.log_output(output))
+  Net.close(output)
+  problem
+}
+
+// Waits for the command to end, or cuts it off.
+fn Radio.end_command(self, booking: Booking, child: exec.Child) -> Text? {
   ending = @wait_for_end(booking, child) catch Cutoff(cutoff) {
     @cut_off(child)
     return cutoff.explanation
