@@ -8,12 +8,19 @@ import signal
 import time
 from pathlib import Path
 
-from station import Client, commands, start, wait_until
+from station import Client, commands, is_listening, launch, start, wait_until
 
 SENDER = """
 echo $WATCHER $$ > pids.new && mv pids.new pids
 exec sleep 20
 """
+
+# Ordinary ways to start the program that does the sending. Each passes on different descriptors.
+LINES = [
+    "sh sender",
+    "sh sender > /dev/null 2>&1 3> port 4> port & wait",
+    """exec python3 -c 'import subprocess; subprocess.run(["sh", "sender"])'""",
+]
 
 
 def start_turn(line):
@@ -28,12 +35,34 @@ def start_turn(line):
     return client, *map(int, pids.read_text().split())
 
 
-start()
-client, watcher, sender = start_turn("sh sender")
-os.kill(watcher, signal.SIGKILL)
-wait_until(lambda: commands() == "off")
-time.sleep(0.5)
-assert "sending" in Client("status").expect("status")
-os.kill(sender, signal.SIGKILL)
-client.expect("failed")
-assert commands() == "off off", commands()
+def expect_wait_for(sender, is_free, line):
+    wait_until(lambda: commands() != "")
+    time.sleep(0.5)
+    was_free = is_free()
+    os.kill(sender, signal.SIGKILL)
+    assert not was_free, line
+    wait_until(is_free)
+    assert commands() == "off off", (line, commands())
+
+
+def is_idle():
+    return "sending" not in Client("status").expect("status")
+
+
+daemon = start()
+for line in LINES:
+    client, watcher, sender = start_turn(line)
+    os.kill(watcher, signal.SIGKILL)
+    expect_wait_for(sender, is_idle, line)
+    client.expect("failed")
+
+# The daemon dies along with the watcher.
+for line in LINES:
+    client, watcher, sender = start_turn(line)
+    daemon.send_signal(signal.SIGSTOP)
+    os.waitpid(daemon.pid, os.WUNTRACED)
+    os.kill(watcher, signal.SIGKILL)
+    daemon.kill()
+    daemon.wait()
+    daemon = launch()
+    expect_wait_for(sender, is_listening, line)
