@@ -23,7 +23,7 @@
 - A turn is planned as one second longer than it asks for, to allow for starting and stopping. Its heat is then counted from the start of its slot until the stop succeeds.
 - A turn that would overheat even a cold transmitter is refused at once.
 - A transmit command that overruns by 250 ms gets SIGTERM, and SIGKILL 100 ms later, along with all that it started. A turn that fails is never repeated.
-- If a transmit command can't be killed, a stop is sent at once, and another when it ends. Nothing else is sent until then. If the daemon is told to exit first, it exits with 1, and the next run treats that as a crash.
+- If a transmit command can't be killed, or a process of its survives it, a stop is sent at once, and another when it ends. Nothing else is sent until then. If the daemon is told to exit first, it exits with 1, and the next run treats that as a crash.
 - The stop command gets 5 s, and is tried again a second later until it succeeds. When the daemon is told to exit, it gives up after three tries, and exits with 1.
 - What the transmit command prints goes into the daemon's log. If nobody reads the log, lines are dropped, and neither command waits.
 - Neither command can gain privileges, as with sudo.

@@ -22,15 +22,29 @@ const stop_time_limit = 5s
 const pause_between_stops = 1s
 const stops_at_exit = 3
 
-// The command is started as a tree, so whatever it starts ends with it, and with the daemon. It
-// inherits `lock`, which lets the next daemon tell whether any of that is still running.
-pub fn Commands.start_transmit(self, booking: Booking, lock: net.ConnId) -> exec.StartResult {
+// A transmit command that has been started. All of its processes hold the other end of `output`.
+pub data Running { child: exec.Child, output: net.Conn }
+
+pub type StartResult = started(Running) | not_runnable | failed(system.FsError)
+
+// The command is started as a tree, so whatever it starts ends with it, and with the daemon. But a
+// process survives if it can't be killed, or if the tree's watcher dies. This run can then tell by
+// the output that it holds open, and the next run by `lock`. Each is passed as a standard stream,
+// which a script may redirect, and as an extra descriptor, which Python closes for its children.
+pub fn Commands.start_transmit(self, booking: Booking, lock: net.ConnId) -> StartResult {
+  (output, writer) = match Exec.pipe() {
+    :ok(read_end, write_end) => (read_end, write_end)
+    :failed(cause) => return :failed(cause)
+  }
+
   turn = booking.turn
   options = exec.Start {
-    output: :pipe,
+    input: :conn(lock),
+    output: :conn(writer.id()),
     error: :same_as_output,
     group: :tree(0s),
-    extra_fds: [lock],
+    extra_fds: [lock, writer.id()],
+    first_extra_fd: 40,  // Scripts use the low numbers for files of their own.
     input_permit: exec.any_input(),
     overrides: exec.any_environment(),
     settings: [
@@ -42,16 +56,26 @@ pub fn Commands.start_transmit(self, booking: Booking, lock: net.ConnId) -> exec
     ],
   }
 
-  exec.start("{@transmit_program.setting()}", options)
+  match exec.start("{@transmit_program.setting()}", options) {
+    :started(child) => :started(Running { child, output })
+    :not_runnable => :not_runnable
+    :failed(cause) => :failed(cause)
+  }
 }
 
-// Logs what a transmit command prints, until its output is closed or the wait is interrupted.
-pub fn log_output(output: net.ConnId) {
-  var printed = List<u8>()
-  while tasks.yield_now() and Net.read(output, edit printed, 4096) is :ok(_) {
+// Logs what the command prints. Returns true once its last process has let go of its output, or
+// false at a cancel or a time limit.
+pub fn log_output(output: net.Conn) -> Bool {
+  claim if result { Net.read(output, _, _) returned :closed }
+
+  while tasks.yield_now() {
+    var printed = List<u8>()
+    outcome = Net.read(output, edit printed, 4096)
+    if outcome is not :ok(_) { return outcome is :closed }
     for line in printed.utf8_lossy().lines() { Log.line("the transmit command printed {line}") }
-    printed.clear()
   }
+
+  false
 }
 
 // Runs the stop command until it succeeds. A cancel doesn't interrupt it, but limits the tries.

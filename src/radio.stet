@@ -5,7 +5,7 @@ import io
 import net
 import tasks
 import ./clocks
-import ./commands { Commands }
+import ./commands { Commands, Running, log_output }
 import ./keeper { Desk, Snapshot }
 import ./saved
 import ./slots { Grid, Now, Slot, suits }
@@ -111,7 +111,7 @@ fn Radio.send_turn(self, booked: Snapshot) {
   }
 
   problem: Text? = match @programs.start_transmit(booking, @transmit_lock) {
-    :started(child) => @supervise(booking, child)
+    :started(Running { child, output }) => @supervise(booking, child, output)
     :not_runnable => "the transmit command isn't a program"
     :failed(cause) => "the transmit command didn't start: {cause}"
   }
@@ -138,7 +138,7 @@ fn Radio.wait_for_slot(self, slot: Slot) {
 }
 
 // Returns once the transmit command is gone, with what went wrong if anything did.
-fn Radio.supervise(self, booking: Booking, child: exec.Child) -> Text? {
+fn Radio.supervise(self, booking: Booking, child: exec.Child, output: net.Conn) -> Text? {
   claim was_in_time(booking.slot, @grid) or exec.stop called
   claim if succeeds {
     (any exec.wait_for_end(waited) returned ending { waited == child and ending is not :timed_out })
@@ -147,17 +147,22 @@ fn Radio.supervise(self, booking: Booking, child: exec.Child) -> Text? {
       }
   }
 
-  output = Exec.stream(child, :output) else panic("its output is a pipe")
+  // Nor is any process left that holds its output.
+  claim if succeeds { log_output(output) returned true }
+
   problem = tasks.cancel_when(
     () => @end_command(booking, child),
     () => {
-      commands.log_output(output)
+      _ = log_output(output)
       _ = tasks.sleep(forever)
     },
   )
 
-  tasks.uncanceled(grace, () => commands.log_output(output))
-  Net.close(output)
+  if not tasks.uncanceled(grace, () => log_output(output)) {
+    @stop_early()
+    if not log_output(output) { fail StillRunning {} }
+  }
+
   problem
 }
 
@@ -209,11 +214,14 @@ fn Radio.wait_for_end(self, booking: Booking, child: exec.Child) -> exec.StopRes
 
 fn Radio.cut_off(self, child: exec.Child) {
   if exec.stop(child, :term, grace) is not :timed_out { return }
+  @stop_early()
+  if exec.wait_for_end(child) is :timed_out { fail StillRunning {} }
+}
 
-  // It may be stuck in a driver. Don't wait for that to stop the transmitter, but keep the booking.
+// Stops the transmitter without waiting for a process that's out of reach. The booking is kept.
+fn Radio.stop_early(self) {
   Log.line("the transmit command can't be killed, so nothing else is sent until it ends")
   @programs.stop()
-  if exec.wait_for_end(child) is :timed_out { fail StillRunning {} }
 }
 
 // The daemon was told to exit first. The turn stays unfinished in the state file, as after a crash.
