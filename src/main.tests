@@ -179,6 +179,22 @@ test "a postponement is explained to the client, in the status and in the log" {
   })
 }
 
+test "a turn that's asked for too late for a slot is told so" {
+  at_station(() => {
+    _ = start_daemon()
+    wait(13.7s)
+    answer = ask("answer")
+    expect answer.wait_for_exit(1m) == 0
+    expect answer.stdout() == """
+      queued, with 0 ahead
+      postponed from 2027-03-01T09:01:15.000Z: it was asked for after the slot had been given out
+      started at 2027-03-01T09:01:30.000Z
+      finished, with the heat at 0 J
+
+      """
+  })
+}
+
 test "hanging up withdraws a turn" {
   at_station(() => {
     _ = start_daemon()
