@@ -91,3 +91,29 @@ test "a turn that could never be sent is refused, and so is one too many" {
   for _ in 0..max_turns { _ = keeper.admit(Turn { ..call, watts: 325 }) }
   expect keeper.submit(beacon) == :refused("200 turns are already waiting")
 }
+
+type Quarters = Int where 0 <= it <= 9
+type Move = pass(Quarters) | ask | give_up_slot | stop
+
+test "no slot goes by a waiting turn without a word" (moves: List<Move>) {
+  seconds = slots.Grid { length: 1s, tolerance: 100ms }
+  var keeper = Keeper(Transmitter(seconds, model, 0s), Moment.epoch())
+  var now = at(0s), asked_at = Map<Ticket, Moment>()
+  _ = keeper.tick(now)
+  for move in moves {
+    is_booked = keeper.booked() is not none
+    match move {
+      :pass(quarters) => now = at(now.uptime + 250ms * quarters)
+      :ask => if keeper.submit(beacon) is :admitted(ticket) { asked_at[ticket] = now.wall }
+      :give_up_slot => if is_booked { keeper.put_back(:disk, "it's full") }
+      :stop => if is_booked { keeper.finish(now, none) }
+    }
+
+    _ = keeper.tick(now)
+    last_closed = (now.wall + 500ms).round_down(1s)
+    for ticket in keeper.waiting().filter(ticket => asked_at[ticket] < last_closed) {
+      events = keeper.client(ticket).unread
+      expect events.any(event => event is :postponed(postponed) and postponed.slot == last_closed)
+    }
+  }
+}
