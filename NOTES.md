@@ -16,8 +16,8 @@
 
 ## Other rules
 - The oldest turn that can use a slot gets it, but a later turn may not delay the oldest, by its airtime, its heat or its listening.
-- A slot is given out 500 ms before it begins. A turn that's asked for after that waits for the next, and so do all turns if the transmitter hasn't been stopped by then.
-- If several slots in a row are missed, a waiting turn is told once, about the last.
+- A slot is given out 500 ms before it begins. A turn that's asked for after that is postponed as `missed`. All turns wait for the next if the transmitter hasn't been stopped by then.
+- If several slots in a row are missed, a waiting turn is told once, about the last. One that had been booked is told about its own slot too.
 - A turn may be longer than a slot. Even or odd refers to the slot that it starts in.
 - Listening takes the whole slots that follow the stop, even if the turn failed or was cut off. It keeps the same program's next turn out too.
 - A turn is planned as one second longer than it asks for, to allow for starting and stopping. Its heat is then counted from the start of its slot until the stop succeeds.

@@ -68,13 +68,18 @@ spec fn Keeper.is_waiting(self, ticket: Ticket) -> Bool {
 
 pub type Admission = admitted(Ticket) | refused(Text)
 
-pub fn Keeper.submit(edit self, turn: Turn) -> Admission {
+pub fn Keeper.submit(edit self, turn: Turn, now: Now) -> Admission {
   claim (result is :admitted(_))
     == ((old @clients).size < 200
       and (turn.watts - @transmitter.model.cooling) * (turn.length + 1s).ms()
         <= @transmitter.model.limit * 1000)
   claim if result is :admitted(ticket) {
     not (old @clients).has(ticket) and @is_waiting(ticket) and @clients[ticket].turn == turn
+  }
+
+  // If the coming slot has been given out already, the turn is told that it's too late for it.
+  claim if result is :admitted(ticket) and @last_planned is some(slot) and now.uptime < slot.start {
+    @notices(ticket, slot) > 0
   }
 
   if not @transmitter.model.allows(0, turn.watts, turn.airtime()) {
@@ -87,6 +92,10 @@ pub fn Keeper.submit(edit self, turn: Turn) -> Admission {
   ahead = @clients.count((_, client) => not client.is_done)
   @clients[ticket] = Client { turn, unread: [] }
   @tell(ticket, :queued(protocol.Queued { ahead }))
+  if @last_planned is some(slot) and now.uptime < slot.start {
+    @postpone(ticket, slot, :missed, "it was asked for after the slot had been given out")
+  }
+
   :admitted(ticket)
 }
 
@@ -198,7 +207,11 @@ pub fn Keeper.is_withdrawn(self) -> Bool { @holder is some(ticket) and not @clie
 pub fn Keeper.put_back(edit self, reason: Reason, explanation: Str) {
   claim if old @holder is some(ticket) and old @transmitter.booking is some(booked) {
     if (old @clients).get(ticket) is some(client) and not client.is_done {
-      @is_waiting(ticket) and @was_told(ticket, booked.slot, old self)
+      @is_waiting(ticket)
+        and @was_told(ticket, booked.slot, old self)
+        and if @last_planned is some(later) and later.number > booked.slot.number {
+          @was_told(ticket, later, old self)
+        }
     }
   }
 
@@ -206,6 +219,11 @@ pub fn Keeper.put_back(edit self, reason: Reason, explanation: Str) {
   @transmitter.cancel()
   @holder = none
   @postpone(ticket, slot, reason, explanation)
+
+  // If the daemon was held up, later slots may have gone by while the turn held this one.
+  if @last_planned is some(later) and later.number > slot.number {
+    @postpone(ticket, later, :missed, missed_explanation)
+  }
 }
 
 pub fn Keeper.announce_start(edit self) {

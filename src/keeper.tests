@@ -10,7 +10,7 @@ fn at(uptime: Duration, clock_moved: Duration = 0s) -> Now {
 fn cold_keeper() -> Keeper { Keeper(Transmitter(grid, model, 0s), Moment.epoch()) }
 
 fn Keeper.admit(edit self, turn: Turn) -> Ticket {
-  :admitted(ticket) = @submit(turn) else panic("the turn was refused")
+  :admitted(ticket) = @submit(turn, at(0s)) else panic("the turn was refused")
   expect @take_events(ticket) is [:queued(_)]
   ticket
 }
@@ -86,10 +86,10 @@ test "a turn whose client has left isn't sent" {
 
 test "a turn that could never be sent is refused, and so is one too many" {
   var keeper = cold_keeper()
-  expect keeper.submit(Turn { ..call, watts: 326 })
+  expect keeper.submit(Turn { ..call, watts: 326 }, at(0s))
     == :refused("9s at 326 W would overheat even a cold transmitter")
   for _ in 0..max_turns { _ = keeper.admit(Turn { ..call, watts: 325 }) }
-  expect keeper.submit(beacon) == :refused("200 turns are already waiting")
+  expect keeper.submit(beacon, at(0s)) == :refused("200 turns are already waiting")
 }
 
 type Quarters = Int where 0 <= it <= 9
@@ -104,7 +104,7 @@ test "no slot goes by a waiting turn without a word" (moves: List<Move>) {
     is_booked = keeper.booked() is not none
     match move {
       :pass(quarters) => now = at(now.uptime + 250ms * quarters)
-      :ask => if keeper.submit(beacon) is :admitted(ticket) { asked_at[ticket] = now.wall }
+      :ask => if keeper.submit(beacon, now) is :admitted(ticket) { asked_at[ticket] = now.wall }
       :give_up_slot => if is_booked { keeper.put_back(:disk, "it's full") }
       :stop => if is_booked { keeper.finish(now, none) }
     }

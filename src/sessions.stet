@@ -27,7 +27,7 @@ fn answer(connection: net.Conn) {
   request = read_request(connection) catch e { return send(connection, protocol.refusal("{e}")) }
   match request else return {
     :status => send(connection, :status(Desk.status(clocks.now())))
-    :turn(turn) => match Desk.submit(turn) {
+    :turn(turn) => match Desk.submit(turn, clocks.now()) {
       :admitted(ticket) => follow_turn(connection, Place { ticket })
       :refused(explanation) => send(connection, protocol.refusal(explanation))
     }
