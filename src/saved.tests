@@ -33,3 +33,10 @@ test "a crash during a turn doesn't cool the transmitter, even if the limit is t
   after = restore(state_of(sending(26), Moment.epoch()), grid, lowered, now).transmitter
   expect after.heat == 500_000
 }
+
+test "the heat of the turn that a crash interrupted counts, whatever the new options" {
+  now = Now { wall: Moment.epoch() + 1509s, uptime: 1509s }
+  changed = each(Model { ..model, limit: 1000 }, Model { ..model, cooling: 275 })
+  after = restore(state_of(sending(275), Moment.epoch()), grid, changed, now).transmitter
+  expect after.heat >= 2_750_000
+}
