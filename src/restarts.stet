@@ -49,6 +49,11 @@ pub proof fn restart_is_safe(restart: Restart) {
       and (booked.turn.watts <= restart.model.cooling or after.heat >= restart.model.limit * 2000)
   }
 
+  // So the heat is at least what the old run would have counted, had the turn lasted until now.
+  claim if before.booking is not none {
+    after.heat >= before.heat_at(before.stopped_at + restart.passed)
+  }
+
   // No time for replies is lost. If a booked turn listens, its slots follow the new run's stop.
   claim if before.booking is some(booked) and booked.turn.listen > 0 {
     after.listening is some(kept)
