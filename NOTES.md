@@ -2,7 +2,7 @@
 
 ## Open questions about the spec
 - **Does a turn whose slot was missed still want to be sent?** We assume so. It keeps its place and waits for another slot. A program whose message has gone stale hangs up.
-- **How hot is the transmitter after a crash during a turn?** It may have stayed keyed for any length of time, so we assume the worst that the model allows, which is twice the limit, or the saved heat if that's more. With the defaults, that costs at least two minutes of silence. A turn that's no stronger than the cooling adds nothing. Without such a ceiling, a power cut overnight would lock the station out for days.
+- **How hot is the transmitter after a crash during a turn?** It may have stayed keyed for any length of time, so we assume the worst that the model allows, which is twice the limit, or the saved heat if that's more. If the options have changed, the worse of the old and the new counts. With the defaults, that costs at least two minutes of silence. A turn that's no stronger than the cooling adds nothing. Without such a ceiling, a power cut overnight would lock the station out for days.
 - **Is steady cooling a good enough model?** A real heat sink cools faster when it's hotter. We chose a constant rate, since an operator can read it off the transmitter's continuous rating.
 - **Should a contact in progress outrank a beacon?** The spec gives no priorities, so there are none.
 

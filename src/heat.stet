@@ -25,6 +25,11 @@ pub fn Model.after_sending(self, heat: Millijoules, watts: Watts, time: Duration
   (heat + (watts - @cooling) * time.ms()).clamp(0, @ceiling())
 }
 
+// The most heat that there could be after sending for any length of time.
+pub fn Model.at_worst(self, heat: Millijoules, watts: Watts) -> Millijoules {
+  if watts > @cooling { max(heat, @ceiling()) } else { heat }
+}
+
 // Whether a transmission that begins at this heat stays within the limit.
 pub fn Model.allows(self, heat: Millijoules, watts: Watts, time: Duration) -> Bool {
   claim result == (max(heat, heat + watts * time.ms() - @cooling * time.ms()) <= @limit * 1000)

@@ -15,7 +15,7 @@ part restarts
 data State {
   booted: Moment,
   stopped_at: time.Seconds,
-  heat_millijoules: Millijoules,
+  heat_millijoules: Millijoules,  // With an unfinished turn, the most that it could come to.
   listening: Reserved?,
   unfinished: Unfinished?,
 }
@@ -72,10 +72,15 @@ fn encode(snapshot: Snapshot) -> Text {
 fn decode(contents: [u8]) -> State { json.decode_saved<State>(contents) }
 
 fn state_of(transmitter: Transmitter, booted: Moment) -> State {
+  var heat = transmitter.heat
+  if transmitter.booking is some(booked) {
+    heat = transmitter.model.at_worst(heat, booked.turn.watts)
+  }
+
   State {
     booted,
     stopped_at: transmitter.stopped_at,
-    heat_millijoules: transmitter.heat,
+    heat_millijoules: heat,
     listening: transmitter.listening.map(kept => Reserved { name: kept.name, until: kept.until }),
     unfinished: transmitter.booking.map(booking => Unfinished {
       name: booking.turn.name,
@@ -97,9 +102,10 @@ fn restore(state: State, grid: Grid, model: Model, now: Now) -> Snapshot {
   var listening =
     state.listening.map(kept => Listening { name: kept.name, until: kept.until - restarted_at })
 
-  // The transmitter may have been on from that turn's slot until just now.
+  // The transmitter may have been on from that turn's slot until just now. This run's model may
+  // make more of that than the last one's did.
   if state.unfinished is some(turn) {
-    heat = max(state.heat_millijoules, if turn.watts > model.cooling { model.ceiling() } else { 0 })
+    heat = model.at_worst(state.heat_millijoules, turn.watts)
     if turn.listen_for > 0s {
       next = grid.next_slot(booted, now.uptime)
       listening = Listening { name: turn.name, until: next.start + turn.listen_for }

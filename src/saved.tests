@@ -30,8 +30,9 @@ test "an unfinished turn may have been on the air all along" {
 test "a crash during a turn doesn't cool the transmitter, even if the limit is then lowered" {
   now = Now { wall: Moment.epoch() + 1501s, uptime: 1501s }
   lowered = Model { ..model, limit: 100 }
-  after = restore(state_of(sending(26), Moment.epoch()), grid, lowered, now).transmitter
-  expect after.heat == 500_000
+  (watts, heat) = each((25, 500_000), (26, 6_000_000))
+  after = restore(state_of(sending(watts), Moment.epoch()), grid, lowered, now).transmitter
+  expect after.heat == heat
 }
 
 test "the heat of the turn that a crash interrupted counts, whatever the new options" {
