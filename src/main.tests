@@ -424,6 +424,22 @@ test "a slow stop adds heat, and takes nothing from the listening slots" {
   })
 }
 
+test "with a slow stop command, later turns can't keep shutting out the oldest" {
+  at_station(() => {
+    _ = start_daemon()
+    Exec.register("unkey", Script { steps: [:sleep(2s)] })
+    wait(15s)
+    oldest = ask("oldest", "--slots odd")
+    later = List.filled_by(3, _ => {
+      start_command("-d station send --name later --seconds 13 --watts 5 --slots even")
+    })
+
+    expect oldest.wait_for_exit(3m) == 0
+    for asker in later { expect asker.wait_for_exit(3m) == 0 }
+    expect Air.heard() == "0 stop, 30 later, 75 oldest, 90 later, 120 later"
+  })
+}
+
 test "a turn is cut off when its client hangs up or the daemon is told to exit" {
   at_station(() => {
     daemon = start_daemon()
