@@ -117,3 +117,33 @@ test "no slot goes by a waiting turn without a word" (moves: List<Move>) {
     }
   }
 }
+
+type UpTo30 = Int where 0 <= it <= 30
+
+data Rival { seconds: UpTo30, watts: UpTo30, listens: Bool, stop_seconds: UpTo30 }
+
+test "however late turns end, the oldest loses its slot only once" (rivals: List<Rival>, heat: u8) {
+  var keeper = Keeper(Transmitter(grid, model, 0s, 6_000_000 - Int(heat) * 20_000), Moment.epoch())
+  oldest = keeper.admit(call)
+  var by_ticket = Map<Ticket, Rival>(), due_in = Set<Int>(), number = 1
+  for rival in rivals.first_items(20) {
+    listen = if rival.listens { 1 } else { 0 }
+    turn = Turn { name: "rival", length: 1s * (1 + rival.seconds), watts: 1 + rival.watts, listen }
+    by_ticket[keeper.admit(turn)] = rival
+  }
+
+  loop {
+    due = keeper.transmitter.earliest_slot(call, slot(number)) else panic("it was admitted")
+    due_in.add(due.number)
+    expect due_in.size <= 2
+
+    _ = keeper.tick(at(slot(number).start - 500ms))
+    if keeper.holder == oldest { return }
+    if keeper.holder is some(ticket) {
+      Rival { seconds, stop_seconds, .. } = by_ticket[ticket]
+      keeper.finish(at(slot(number).start + 1s * (1 + seconds + stop_seconds)), none)
+    }
+
+    number = max(number, keeper.transmitter.stopped_at / 15s) + 1
+  }
+}
