@@ -15,7 +15,7 @@
 6. Whenever my turn is passed over, I'm told why.
 
 ## Other rules
-- The oldest turn that can use a slot gets it, but a later turn may not delay the oldest, by its airtime, its heat or its listening.
+- The oldest turn that can use a slot gets it, but a later turn may not delay the oldest, by its airtime, its heat or its listening. If one goes ahead and then ends later than planned, no other goes ahead of the oldest until the turns that it passed have been sent.
 - A slot is given out 500 ms before it begins. A turn that's asked for after that is postponed as `missed`. All turns wait for the next if the transmitter hasn't been stopped by then.
 - If several slots in a row are missed, a waiting turn is told once, about the last. One that had been booked is told about its own slot too.
 - A turn may be longer than a slot. Even or odd refers to the slot that it starts in.

@@ -8,7 +8,7 @@ import ./heat { whole_joules }
 import ./planner { Verdict }
 import ./protocol { Event, Reason }
 import ./slots { Now, Slot, is_on_grid }
-import ./transmitter { Transmitter }
+import ./transmitter { Booking, Transmitter }
 import ./turns { Turn }
 
 pub shared port Desk = Keeper {
@@ -44,6 +44,9 @@ pub type Keeper {
   holder: Ticket? = none,  // Whose turn the transmitter is booked for.
   booted: Moment,
   last_planned: Slot? = none,
+  // The turns before this one were overtaken by a turn that ended late. None is overtaken again
+  // while it's the oldest, or a slow stop command could keep it waiting forever.
+  in_order_until: Ticket = 0,
 }
   claim every ticket, _ in @clients { ticket < @next_ticket }
 
@@ -215,7 +218,7 @@ pub fn Keeper.put_back(edit self, reason: Reason, explanation: Str) {
     }
   }
 
-  (ticket, slot) = @held_slot()
+  (ticket, Booking { slot, .. }) = @held_booking()
   @transmitter.cancel()
   @holder = none
   @postpone(ticket, slot, reason, explanation)
@@ -227,7 +230,7 @@ pub fn Keeper.put_back(edit self, reason: Reason, explanation: Str) {
 }
 
 pub fn Keeper.announce_start(edit self) {
-  (ticket, slot) = @held_slot()
+  (ticket, Booking { slot, .. }) = @held_booking()
   @tell(ticket, :started(protocol.Started { slot: slot.wall }))
 }
 
@@ -237,7 +240,8 @@ pub fn Keeper.finish(edit self, now: Now, problem: Text?) {
   claim Transmitter.release called
   claim @transmitter.stopped_at >= now.uptime
 
-  (ticket, _) = @held_slot()
+  (ticket, Booking { turn, slot }) = @held_booking()
+  if now.uptime > slot.start + turn.airtime() { @in_order_until = max(@in_order_until, ticket) }
   @transmitter.release(now.uptime)
   @holder = none
   if problem is some(explanation) {
@@ -248,9 +252,9 @@ pub fn Keeper.finish(edit self, now: Now, problem: Text?) {
   @tell(ticket, :finished(protocol.Finished { heat_joules, listening_until }))
 }
 
-fn Keeper.held_slot(self) -> (Ticket, Slot) {
+fn Keeper.held_booking(self) -> (Ticket, Booking) {
   booking = @transmitter.booking else panic("only the radio's task ends a booking")
-  (@holder else panic("a booking has a holder"), booking.slot)
+  (@holder else panic("a booking has a holder"), booking)
 }
 
 fn Keeper.waiting(self) -> List<Ticket> {
@@ -289,7 +293,8 @@ fn Keeper.plan(edit self, slot: Slot) {
 
   tickets = @waiting()
   waiting = tickets.map(ticket => copy @client(ticket).turn)
-  verdicts = planner.plan(edit @transmitter, waiting, slot)
+  is_in_order = tickets.first() is some(oldest) and oldest < @in_order_until
+  verdicts = planner.plan(edit @transmitter, waiting, slot, is_in_order)
   if verdicts.find(:chosen) is some(position) {
     @holder = tickets[position]
     changed.wake_all()
@@ -316,6 +321,8 @@ fn Keeper.explain(self, verdict: Verdict, turn: Turn) -> (Reason, Text)? {
     :blocked(:too_hot(before)) => (:heat, @explain_heat(before, turn))
     :gives_way(name, due) =>
       (:older_turn, "it would delay {name}, which has waited longer and is due at {due.wall}")
+    :stays_behind(name) =>
+      (:older_turn, "{name} has waited longer, and a turn that went ahead of it ended late")
   }
 }
 

@@ -437,6 +437,8 @@ test "with a slow stop command, later turns can't keep shutting out the oldest" 
     expect oldest.wait_for_exit(3m) == 0
     for asker in later { expect asker.wait_for_exit(3m) == 0 }
     expect Air.heard() == "0 stop, 30 later, 75 oldest, 90 later, 120 later"
+    explanation = "oldest has waited longer, and a turn that went ahead of it ended late"
+    expect later.count(asker => asker.stdout().contains(explanation)) == 2
   })
 }
 

@@ -14,6 +14,8 @@ pub type Verdict =
   | blocked(Obstacle)
   // It could be sent, but would delay the oldest turn, which is due in that slot.
   | gives_way(Name, Slot)
+  // It could be sent, but no more turns may go ahead of the oldest.
+  | stays_behind(Name)
 
 pub spec fn Verdict.is_true(
   self,
@@ -25,14 +27,20 @@ pub spec fn Verdict.is_true(
   oldest_first.get(position) is some(turn) and match self {
     :chosen => transmitter.booking is some(booked) and booked.turn == turn and booked.slot == slot
     :blocked(obstacle) => obstacle.is_real(transmitter, turn, slot)
-    :gives_way(name, _) => position > 0 and name == oldest_first[0].name
+    :gives_way(name, _) | :stays_behind(name) => position > 0 and name == oldest_first[0].name
   }
 }
 
 // Books the slot for the oldest turn that can have it, and returns a verdict for each turn. A later
 // turn never delays the oldest. Otherwise a run of weak turns could keep the transmitter too warm
 // for a strong one, and a program that listens in every odd slot could shut out all the odd turns.
-pub fn plan(edit transmitter: Transmitter, oldest_first: [Turn], slot: Slot) -> List<Verdict> {
+// With `is_in_order`, no later turn goes ahead at all.
+pub fn plan(
+  edit transmitter: Transmitter,
+  oldest_first: [Turn],
+  slot: Slot,
+  is_in_order: Bool = false,
+) -> List<Verdict> {
   proved require is_on_grid(slot, transmitter.grid)
   claim result.size == oldest_first.size
   claim every position, verdict in result {
@@ -58,18 +66,27 @@ pub fn plan(edit transmitter: Transmitter, oldest_first: [Turn], slot: Slot) -> 
       and released(transmitter, end).obstacle(oldest_first[0], due) is none
   }
 
+  claim if is_in_order and result.find(:chosen) is some(position) { position == 0 }
+
   var verdicts = List<Verdict>()
   for position, turn in oldest_first {
-    verdicts.push(offer(edit transmitter, turn, oldest_first[..position], slot))
+    verdicts.push(offer(edit transmitter, turn, oldest_first[..position], slot, is_in_order))
   }
 
   verdicts
 }
 
-fn offer(edit transmitter: Transmitter, turn: Turn, ahead: [Turn], slot: Slot) -> Verdict {
+fn offer(
+  edit transmitter: Transmitter,
+  turn: Turn,
+  ahead: [Turn],
+  slot: Slot,
+  is_in_order: Bool,
+) -> Verdict {
   proved require is_on_grid(slot, transmitter.grid)
 
   if ahead.first() is some(oldest) and transmitter.obstacle(turn, slot) is none {
+    if is_in_order { return :stays_behind(oldest.name) }
     due = transmitter.earliest_slot(oldest, slot) else panic("an impossible turn is never queued")
     if would_delay(transmitter, turn, slot, oldest, due) { return :gives_way(oldest.name, due) }
   }
