@@ -479,6 +479,20 @@ test "after a crash during a turn, the stop comes first and the transmitter coun
   })
 }
 
+test "the stop after a crash doesn't wait for the disk to be written" {
+  at_station(() => {
+    daemon = start_daemon()
+    _ = ask("first")
+    wait(16s)
+    daemon.signal(:kill)
+    wait(1s)
+    set_disk_fault(:slow(20s))
+    _ = start_daemon()
+    wait(3m)
+    expect Air.heard() == "0 stop, 15 first, 18 stop"
+  })
+}
+
 test "the cooling since a crash isn't lost by another restart" {
   at_station(() => {
     crashing = start_daemon()
