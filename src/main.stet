@@ -112,6 +112,7 @@ fn serve(folder: Path, options: Serve) {
 
   grid = slots.Grid { length: options.slot, tolerance: options.tolerance }
   model = heat.Model { limit: options.heat_limit, cooling: options.cooling }
+  io.make_private_folders(folder)  // This is the sync that lock_folder left out.
   state_file: Path = "{folder}/state.json"
   restored = saved.load(state_file, grid, model, clocks.now())
   sender = Radio { programs, grid, state_file, transmit_lock: inherited.id() }
@@ -127,7 +128,9 @@ fn transmit_lock_in(folder: Path) -> Path { "{folder}/transmit.lock" }
 
 // Returns the daemon's lock, and the one that transmit commands inherit if that's free too.
 fn lock_folder(folder: Path) -> (io.Lock, io.Lock?) {
-  io.make_private_folders(folder)
+  // If the folder is there, its last run may have left the transmitter on. So don't wait for a
+  // sync.
+  io.make_private_folders(folder, durable: not io.exists(folder))
   daemon_lock = io.lock("{folder}/daemon.lock", 0s)
   transmit_lock = io.lock(transmit_lock_in(folder), 0s) catch io.Error { reason: :busy, .. } {
     return (daemon_lock, none)
