@@ -104,6 +104,18 @@ test "a daemon that has to exit without a successful stop says so" {
   })
 }
 
+test "a daemon that's told to exit while it starts exits with 0, after its stop" (time: Tenths) {
+  at_station(() => {
+    Exec.register_once("unkey", Script { code: 1 })
+    set_disk_fault(:slow(300ms))
+    daemon = start_command(serve_command)
+    wait(50ms + 100ms * time)
+    daemon.signal(:term)
+    expect daemon.wait_for_exit(10s) == 0
+    expect Air.heard() == "1 stop"
+  })
+}
+
 test "a daemon that's told to exit tries the stop command three times" {
   (failures, exit_code) = each((2, 0), (3, 1))
   at_station(() => {
@@ -583,6 +595,21 @@ test "a stop doesn't count if the last run's transmit command was alive when it 
     )
     wait(5s)
     expect Air.heard() == "2 stop"
+  })
+}
+
+test "a daemon that has to exit before the last run's transmit command has ended says so" {
+  at_station(() => {
+    _ = tasks.all(
+      () => main_host().run_function(() => hold_transmit_lock(10s) catch e { panic("{e}") }),
+      () => {
+        wait(500ms)
+        daemon = start_daemon()
+        daemon.signal(:term)
+        expect daemon.wait_for_exit(1s) == 1
+        expect daemon.stderr().contains("the transmitter may still be on")
+      },
+    )
   })
 }
 
