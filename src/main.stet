@@ -128,8 +128,7 @@ fn transmit_lock_in(folder: Path) -> Path { "{folder}/transmit.lock" }
 
 // Returns the daemon's lock, and the one that transmit commands inherit if that's free too.
 fn lock_folder(folder: Path) -> (io.Lock, io.Lock?) {
-  // If the folder is there, its last run may have left the transmitter on. So don't wait for a
-  // sync.
+  // If the folder is there, a crash may have left the transmitter on, so don't wait for a sync.
   io.make_private_folders(folder, durable: not io.exists(folder))
   daemon_lock = io.lock("{folder}/daemon.lock", 0s)
   transmit_lock = io.lock(transmit_lock_in(folder), 0s) catch io.Error { reason: :busy, .. } {
@@ -143,7 +142,7 @@ fn lock_folder(folder: Path) -> (io.Lock, io.Lock?) {
 // wait until it lets go of its lock, and then stop once more.
 fn wait_for_leftovers(file: Path, programs: Commands) -> io.Lock {
   Log.line("waiting for the last run's transmit command, which has {file.display()} open")
-  lock = io.lock(file)
+  lock = io.lock(file) catch io.Error { reason: :canceled, .. } { fail radio.StillRunning {} }
   programs.stop()
   lock
 }
@@ -161,7 +160,8 @@ fn run(options: Options) -> u8 {
   folder = options.dir.path()
   match options.action {
     :serve(settings) => {
-      until_told_to_exit(() => serve(folder, settings))
+      // A signal during the start cancels whichever call on a file comes next.
+      until_told_to_exit(() => serve(folder, settings)) catch io.Error { reason: :canceled, .. } {}
       0
     }
     :send(send) => client.ask(socket_in(folder), :turn(send.turn()))
