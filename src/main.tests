@@ -324,6 +324,19 @@ test "a missed slot isn't started late, whether or not it had been given out" {
   })
 }
 
+test "the tolerance is the operator's" {
+  (tolerance, heard) =
+    each(("200ms", "0 stop, 30 beacon, 39 stop"), ("400ms", "0 stop, 15 beacon, 24 stop"))
+  at_station(() => {
+    _ = start_daemon("--tolerance {tolerance}")
+    beacon = ask("beacon")
+    wait(13.75s)
+    main_host().pause(500ms)
+    expect beacon.wait_for_exit(1m) == 0
+    expect Air.heard() == heard
+  })
+}
+
 test "a transmit command that the system starts late is cut off" {
   (start_delay, last_line, heard) = each(
     (80, "finished, with the heat at 0 J", "0 stop, 15 beacon, 24 stop"),

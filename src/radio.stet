@@ -78,8 +78,16 @@ fn Radio.send_turn(self, booked: Snapshot) {
       and after Radio.supervise returned _ { Commands.stop returned _ }
   }
 
+  // A stop is tried even if this fails, which ends the daemon.
+  claim after Commands.start_transmit returned _ { Commands.stop called }
+
   // Its client is told how it ended, or why it was put back.
   claim if succeeds { Desk.put_back.calls.size + Desk.finish.calls.size == 1 }
+
+  // It only counts as sent if its command exited with 0.
+  claim before Desk.finish(_, failure) {
+    failure is not none or Radio.wait_for_end returned :exited(0)
+  }
 
   // Its heat and its listening slots go by a time that was read after that stop.
   claim before Desk.finish(stopped, _) {
@@ -149,6 +157,9 @@ fn Radio.supervise(self, booking: Booking, child: exec.Child, output: net.Conn) 
 
   // Nor is any process left that holds its output.
   claim if succeeds { log_output(output) returned true }
+
+  claim if succeeds { result is not none or Radio.wait_for_end returned :exited(0) }
+  claim if fails { Commands.stop called }
 
   problem = tasks.cancel_when(
     () => @end_command(booking, child),
