@@ -19,7 +19,7 @@ The beacon is postponed once for the contact's replies, and once for heat. `send
 
 | Option of `serve` | Default | |
 |-|-|-|
-| `--transmit PROGRAM` | | Sends one turn, and exits. It's given `TX_NAME`, `TX_SECONDS`, `TX_WATTS`, `TX_MESSAGE` and `TX_SLOT_MS`, the slot's start in Unix milliseconds |
+| `--transmit PROGRAM` | | Sends one turn, and exits when that's done. What it prints is logged. It's given `TX_NAME`, `TX_SECONDS`, `TX_WATTS`, `TX_MESSAGE` and `TX_SLOT_MS`, the slot's start in Unix milliseconds |
 | `--stop PROGRAM` | | Takes the transmitter off the air, and exits with 0. It's run at startup and after every turn, so it has to be safe to repeat |
 | `--slot` | 15s | Slots are counted from 1970, so these are even at 0 and 30 seconds past the minute |
 | `--tolerance` | 100ms | How far into its slot a turn may still start |
@@ -50,24 +50,27 @@ The last three fields are optional. `slots` is `even`, `odd` or `either`, and `l
 
 ## What's proved
 
-- **Overlaps and replies.** A slot is given to at most one turn, and only if the transmitter is free and the slot isn't reserved for listening. In the daemon's record of one run, no two transmissions or listening times overlap. Once a transmit command has been started, its turn isn't ended until the command has ended and a stop command has then exited with 0. Listening is counted from a reading of the clock after that stop.
+- **Overlaps and replies.** A slot is given to at most one turn, and only if the transmitter is free and the slot isn't reserved for listening. In the daemon's record of one run, no two transmissions or listening times overlap. Once a transmit command has been started, its turn isn't ended until the command has ended, no process holds its output, and a stop command has then exited with 0. Listening is counted from a reading of the clock after that stop. A stop is tried even if the daemon gives up on the turn and exits.
 - **Heat.** A turn that's given a slot keeps the modeled heat within the limit, provided that it's stopped within a second of its planned end. If stopping takes longer, the extra heat is counted, up to twice the limit.
 - **Slots.** The transmit command is started at most once for each booking. By the last reading of the clocks before that, a slot of the kind that it asked for has begun within the tolerance, and the last turn's listening time is over. The system can still delay a start after that reading, so the time is checked again on every start, and a late command is cut off.
+- **Outcomes.** A turn only ends without a problem if its command exited with 0.
 - **Withdrawing.** When its slot comes, a booked turn isn't started if the daemon has noticed that its client hung up.
-- **Postponements.** When a slot is given out, each waiting turn gets it or is given a `postponed` event for it. One is also given when slots are missed, and when a booked turn is put back. If the planner finds a turn blocked by parity, another turn, listening or heat, that's really so. The oldest turn gets any slot that it can use. A later one only goes ahead if, ending as planned, it leaves the oldest the slot that it was due in.
+- **Postponements.** When a slot is given out, each waiting turn gets it or is given a `postponed` event for it. One is also given when slots are missed, when a turn is asked for after the coming slot was given out, and when a booked turn is put back. If the planner finds a turn blocked by parity, another turn, listening or heat, that's really so. The oldest turn gets any slot that it can use. A later one only goes ahead if, ending as planned, it leaves the oldest the slot that it was due in.
 - **Crashes.** The daemon doesn't load its state, open its socket or transmit until a stop command has exited with 0. Each transmission follows a successful save to the disk that holds its booking, and what's saved reads back unchanged.
-- **Restarts.** After a crash or a reboot, however the clock was set, the transmitter gets no credit for cooling or listening time that may not have passed. A turn that was booked counts as having been on the air until the new stop, and if it listens, its slots replace any earlier ones. Between turns, restarting just the daemon adds nothing to either wait.
+- **Restarts.** After a crash or a reboot, however the clock was set, the transmitter gets no credit for cooling or listening time that may not have passed. A turn that was booked counts as having been on the air until the new stop, up to twice the limit that it was sent under, and if it listens, its slots replace any earlier ones. Between turns, restarting just the daemon adds nothing to either wait.
 
 The proofs take the clocks, the disk and the commands' exit codes at their word. They don't say that the daemon never panics, or that its tasks keep running. The one about restarts covers clocks that read under 1,000 years.
 
 ## What's only tested
 
 - That every turn is sent in the end, that the queue is in order of arrival, and working out when the oldest is due.
+- That a turn gives way to the oldest only when it has to, and that turns which end late can't keep the oldest waiting.
 - The `reason` and wording of each postponement, and getting events to the client.
 - That the options and the restored state reach the code that's proved, and that the command is given its turn's length and power.
-- Noticing a hangup or a signal, cutting off a turn that overruns or is called off, and killing a command's processes.
+- Noticing a hangup or a signal, cutting off a turn that overruns or is called off, and killing a command's processes. One that survives that is only noticed while it keeps a descriptor that it inherited.
+- That a log which nobody reads holds up neither command, and that the stop after a crash doesn't wait for a sync.
 - The locks, the wait for a command that outlived a crash, the private folder and the limits on requests.
 
-src/main.tests runs the daemon on a simulated machine with pauses, clock changes, crashes and a failing disk. One of its tests generates runs of those, and src/audit.tests judges each by what reached the radio. The scripts in test/ use real processes, signals and a terminal.
+src/main.tests runs the daemon on a simulated machine with pauses, clock changes, crashes and a failing disk. One of its tests generates runs of those, and src/audit.tests judges each by what reached the radio. That machine's uptime goes on through a power cut, so no test takes the whole daemon through a reboot. The scripts in test/ use real processes, signals and a terminal.
 
 NOTES.md has the finer rules and the open questions.
