@@ -53,7 +53,7 @@ The last three fields are optional. `slots` is `even`, `odd` or `either`, and `l
 - **Overlaps and replies.** A slot is given to at most one turn, and only if the transmitter is free and the slot isn't reserved for listening. In the daemon's record of one run, no two transmissions or listening times overlap. Once a transmit command has been started, its turn isn't ended until the command has ended, no process holds its output, and a stop command has then exited with 0. Listening is counted from a reading of the clock after that stop. A stop is tried even if the daemon gives up on the turn and exits.
 - **Heat.** A turn that's given a slot keeps the modeled heat within the limit, provided that it's stopped within a second of its planned end. If stopping takes longer, the extra heat is counted, up to twice the limit.
 - **Slots.** The transmit command is started at most once for each booking. By the last reading of the clocks before that, a slot of the kind that it asked for has begun within the tolerance, and the last turn's listening time is over. The system can still delay a start after that reading, so the time is checked again on every start, and a late command is cut off.
-- **Outcomes.** A turn only ends without a problem if its command exited with 0.
+- **Outcomes.** A turn is ended with a problem unless its command exited with 0. Turning that problem into a `failed` event is only tested.
 - **Withdrawing.** When its slot comes, a booked turn isn't started if the daemon has noticed that its client hung up.
 - **Postponements.** When a slot is given out, each waiting turn gets it or is given a `postponed` event for it. One is also given when slots are missed, when a turn is asked for after the coming slot was given out, and when a booked turn is put back. If the planner finds a turn blocked by parity, another turn, listening or heat, that's really so. The oldest turn gets any slot that it can use. A later one only goes ahead if, ending as planned, it leaves the oldest the slot that it was due in.
 - **Crashes.** The daemon doesn't load its state, open its socket or transmit until a stop command has exited with 0. Each transmission follows a successful save to the disk that holds its booking, and what's saved reads back unchanged.
