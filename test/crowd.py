@@ -1,10 +1,14 @@
 #!/usr/bin/env python3
 """Turns stay on time with a full queue of the largest requests, and a log that nobody reads."""
 import subprocess
+import time
 
-from station import Client, start
+from station import SLOT, Client, start
 
 daemon = start(log=subprocess.PIPE)
+
+# Ask as a slot begins, since a turn that comes just before one is told that it has missed it.
+time.sleep(SLOT - time.time() % SLOT)
 clients = []
 for number in range(200):
     clients.append(Client(name=f"{number:060}", seconds=0.2, watts=5, message="\x01" * 4096))
