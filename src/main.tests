@@ -10,13 +10,19 @@ import server/scenarios {
 import ./audit { Asked, Entry, station_options }
 
 // The radio notes each command with the second that it came in, counted from `start`.
-shared port Air = FakeRadio { begin, note, entries, heard }
+shared port Air = FakeRadio { begin, note, entries, heard, set_stop_time, time_to_stop }
 
-type FakeRadio { start: MonotonicTime = MonotonicTime.distant_past(), noted: List<Entry> = [] }
+type FakeRadio {
+  start: MonotonicTime = MonotonicTime.distant_past(),
+  noted: List<Entry> = [],
+  stop_time: Duration = 0s,
+}
 
 fn FakeRadio.begin(edit self, now: MonotonicTime) { @start = now }
 fn FakeRadio.note(edit self, take entry: Entry) { @noted.push(entry) }
 fn FakeRadio.entries(self) -> List<Entry> { copy @noted }
+fn FakeRadio.set_stop_time(edit self, time: Duration) { @stop_time = time }
+fn FakeRadio.time_to_stop(self) -> Duration { @stop_time }
 
 fn FakeRadio.heard(self) -> Text {
   @noted.map(entry => "{(entry.at - @start).seconds()} {entry.command}").join(", ")
@@ -30,6 +36,7 @@ with scenarios, Air = FakeRadio {}
 
 fn radio_program(program: Str) -> u8 {
   if program == "unkey" {
+    _ = tasks.sleep(Air.time_to_stop())
     note("stop")
     return 0
   }
@@ -171,9 +178,10 @@ test "a request gets 10 s to arrive" {
   })
 }
 
-// Asks for a turn of 9s. It returns a moment later, so that turns are queued in a known order.
-fn ask(name: Str, options: Str = "", watts: Int = 5) -> HostProcess {
-  asker = start_command("-d station send --name {name} --seconds 9 --watts {watts} {options}")
+// Asks for a turn. It returns a moment later, so that turns are queued in a known order.
+fn ask(name: Str, options: Str = "", watts: Int = 5, seconds: Int = 9) -> HostProcess {
+  asker =
+    start_command("-d station send --name {name} --seconds {seconds} --watts {watts} {options}")
   wait(50ms)
   asker
 }
@@ -464,6 +472,39 @@ test "with a slow stop command, later turns can't keep shutting out the oldest" 
     expect Air.heard() == "0 stop, 30 later, 75 oldest, 90 later, 120 later"
     explanation = "oldest has waited longer, and a turn that went ahead of it ended late"
     expect later.count(asker => asker.stdout().contains(explanation)) == 2
+  })
+}
+
+// Whether the number that follows `label` is from `low` to `high`.
+fn shows(text: Str, label: Str, low: F64, high: F64) -> Bool {
+  (_, some(rest)) = text.cut_text(label) else return false
+  rest.words().first()?.trim_chars(ascii_set("s,")).to_float() is some(number)
+    and low <= number <= high
+}
+
+test "a slow stop that's allowed for doesn't overheat the transmitter" {
+  at_station(() => {
+    daemon = start_daemon("{station_options} --stop-allowance 4s")
+    Air.set_stop_time(3s)
+    expect ask("strong", watts: 76, seconds: 2).stdout()
+      == "refused: 2s at 76 W would overheat even a cold transmitter\n"
+    weaker = ask("weaker", watts: 75, seconds: 2)
+    expect weaker.wait_for_exit(1m) == 0
+    expect shows(weaker.stdout(), "finished, with the heat at ", 250.0, 251.0)
+    expect not weaker.stdout().contains("late") and not daemon.stderr().contains("late")
+  })
+}
+
+test "a slow stop that isn't allowed for is reported to the client and in the log" {
+  at_station(() => {
+    daemon = start_daemon(station_options)
+    Air.set_stop_time(3s)
+    strong = ask("strong", watts: 125, seconds: 2)
+    expect strong.wait_for_exit(1m) == 0
+    expect shows(strong.stdout(), "with the heat at ", 500.0, 502.0)
+    expect shows(strong.stdout(), "finished late by ", 2.0, 2.02)
+    expect shows(daemon.stderr(), "turn strong: ended late by ", 2.0, 2.02)
+    expect daemon.stderr().contains("--stop-allowance")
   })
 }
 
