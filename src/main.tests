@@ -1,5 +1,6 @@
 // These tests run the real daemon and its clients on a simulated machine, with a fake radio.
 import exec { Script }
+import json
 import net
 import sim
 import streams
@@ -505,6 +506,51 @@ test "a slow stop that isn't allowed for is reported to the client and in the lo
     expect shows(strong.stdout(), "finished late by ", 2.0, 2.02)
     expect shows(daemon.stderr(), "turn strong: ended late by ", 2.0, 2.02)
     expect daemon.stderr().contains("--stop-allowance")
+  })
+}
+
+type Halves = Int where 2 <= it <= 20
+type UpTo6 = Int where 0 <= it <= 6
+
+// Each failed stop costs a second, and the one that succeeds takes up to 4.5s of its 5s.
+data SlowTurn { seconds: Few, power: UpTo6, failed_stops: UpTo6, stop_time: Tenths }
+
+type SlowTurns = List<SlowTurn> where it.size <= 6
+
+test "a turn that's stopped in time doesn't overheat, and any other is told how late it was" (
+  half_seconds: Halves?,
+  slow_turns: SlowTurns,
+) {
+  allowance = 500ms * (half_seconds else 2)
+  option: Text = if half_seconds is none { "" } else { "--stop-allowance {allowance}" }
+  at_station(() => {
+    daemon = start_daemon("{station_options} {option}")
+    var millijoules = 0, late_turns = 0
+    for turn in slow_turns {
+      (seconds, watts) = (1 + turn.seconds, [125, 100, 75, 60, 50, 45, 5][turn.power])
+      for _ in 0..turn.failed_stops { Exec.register_once("unkey", Script { code: 1 }) }
+      Air.set_stop_time(25ms + 150ms * turn.stop_time)
+      request = `{"request":"turn","name":"cq",` + "\"seconds\":{seconds},\"watts\":{watts}}\n"
+      ending = json.parse(exchange(request).last() else panic("no answer"))
+      is_too_strong = (watts - 25) * (1s * seconds + allowance).ms() > 300_000
+      expect ending.at("event").text() == (if is_too_strong { "refused" } else { "finished" })
+      if is_too_strong { continue }
+
+      entries = Air.entries()
+      [rested, keyed, stopped] = entries.last_items(3) else panic("it wasn't sent")
+      millijoules = max(millijoules - 25 * (keyed.at - rested.at).ms(), 0)
+      millijoules = (millijoules + (watts - 25) * (stopped.at - keyed.at).ms()).clamp(0, 600_000)
+      late = stopped.wall - (keyed.wall.round_down(2s) + 1s * seconds + allowance)
+      told = ending.at("late_seconds").opt_float()
+      if late <= 0s {
+        expect millijoules <= 300_000 and told is none
+      } else {
+        expect told is some(amount) and 0.0 <= amount - late.float_seconds() <= 0.01
+        late_turns += 1
+      }
+
+      expect daemon.stderr().count("--stop-allowance") == late_turns
+    }
   })
 }
 
