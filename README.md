@@ -23,10 +23,13 @@ The beacon is postponed once for the contact's replies, and once for heat. `send
 | `--stop PROGRAM` | | Takes the transmitter off the air, and exits with 0. It's run at startup and after every turn, so it has to be safe to repeat |
 | `--slot` | 15s | Slots are counted from 1970, so these are even at 0 and 30 seconds past the minute |
 | `--tolerance` | 100ms | How far into its slot a turn may still start |
+| `--stop-allowance` | 1s | The time that's planned on top of each turn's length, from 1s to 10s. It has to cover your stop command, and any delay in starting or ending the transmit command |
 | `--cooling` | 25 | The watts that the transmitter can send all day |
 | `--heat-limit` | 3000 | The joules that it can take beyond that |
 
 Each watt sent adds a joule of heat a second, and `--cooling` joules leave each second. So by default a cold transmitter can be keyed at 100 W for 40 seconds.
+
+A turn ends late if its stop succeeds after its slot's start, plus its length, plus `--stop-allowance`. It may then have gone over the heat limit, so raise the allowance. The log says by how much it was late, even if it failed. If it finished, `send` shows that too, and still exits with 0.
 
 Run the daemon under something that restarts it, and keep the radio's own time-out timer on, since a daemon that's dead or frozen can't stop anything.
 
@@ -43,7 +46,7 @@ The last three fields are optional. `slots` is `even`, `odd` or `either`, and `l
 | `queued` | `ahead` |
 | `postponed` | `slot`, `explanation` and `reason`: `parity`, `busy`, `listening`, `heat`, `older_turn`, `missed` or `disk` |
 | `started` | `slot` |
-| `finished` | `heat_joules`, and `listening_until` if it reserved any slots |
+| `finished` | `heat_joules`, `listening_until` if it reserved any slots, and `late_seconds`, rounded up to a millisecond, if it ended late |
 | `failed` | `explanation`. Some or all of the turn may have been sent |
 | `refused` | `explanation`. Nothing was sent |
 | `status` | `heat_joules`, `limit_joules`, `waiting`, and where they apply `sending`, `listening_for` and `listening_until` |
@@ -51,7 +54,7 @@ The last three fields are optional. `slots` is `even`, `odd` or `either`, and `l
 ## What's proved
 
 - **Overlaps and replies.** A slot is given to at most one turn, and only if the transmitter is free and the slot isn't reserved for listening. In the daemon's record of one run, no two transmissions or listening times overlap. Once a transmit command has been started, its turn isn't ended until the command has ended, no process holds its output, and a stop command has then exited with 0. Listening is counted from a reading of the clock after that stop. A stop is tried even if the daemon gives up on the turn and exits.
-- **Heat.** A turn that's given a slot keeps the modeled heat within the limit, provided that it's stopped within a second of its planned end. If stopping takes longer, the extra heat is counted, up to twice the limit.
+- **Heat.** A turn that's given a slot keeps the modeled heat within the limit, provided that it's stopped by its slot's start, plus its length, plus the allowance. If stopping takes longer, the extra heat is counted, up to twice the limit.
 - **Slots.** The transmit command is started at most once for each booking. By the last reading of the clocks before that, a slot of the kind that it asked for has begun within the tolerance, and the last turn's listening time is over. The system can still delay a start after that reading, so the time is checked again on every start, and a late command is cut off.
 - **Outcomes.** A turn is ended with a problem unless its command exited with 0. Turning that problem into a `failed` event is only tested.
 - **Withdrawing.** When its slot comes, a booked turn isn't started if the daemon has noticed that its client hung up.

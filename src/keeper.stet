@@ -74,7 +74,8 @@ pub type Admission = admitted(Ticket) | refused(Text)
 pub fn Keeper.submit(edit self, turn: Turn, now: Now) -> Admission {
   claim (result is :admitted(_))
     == ((old @clients).size < 200
-      and (turn.watts - @transmitter.model.cooling) * (turn.length + 1s).ms()
+      and (turn.watts - @transmitter.model.cooling)
+          * (turn.length + @transmitter.grid.stop_allowance).ms()
         <= @transmitter.model.limit * 1000)
   claim if result is :admitted(ticket) {
     not (old @clients).has(ticket) and @is_waiting(ticket) and @clients[ticket].turn == turn
@@ -85,7 +86,7 @@ pub fn Keeper.submit(edit self, turn: Turn, now: Now) -> Admission {
     @notices(ticket, slot) > 0
   }
 
-  if not @transmitter.model.allows(0, turn.watts, turn.airtime()) {
+  if not @transmitter.model.allows(0, turn.watts, turn.airtime(@transmitter.grid)) {
     return :refused("{turn.length} at {turn.watts} W would overheat even a cold transmitter")
   }
 
@@ -240,8 +241,29 @@ pub fn Keeper.finish(edit self, now: Now, problem: Text?) {
   claim Transmitter.release called
   claim @transmitter.stopped_at >= now.uptime
 
+  // It's late only if the stop came after its allowance. Then its client is told by how much, to
+  // the next millisecond, and the turns that it passed aren't passed again.
+  claim if old @holder is some(ticket) and old @transmitter.booking is some(ended) {
+    excess = now.uptime - (ended.slot.start + ended.turn.length + @transmitter.grid.stop_allowance)
+    @in_order_until
+        == (if excess > 0s { max(old @in_order_until, ticket) } else { old @in_order_until })
+      and if problem is none and (old @clients).get(ticket) is some(client) and not client.is_done {
+        @clients[ticket].unread.last() is some(:finished(finished))
+          and finished.late_seconds == if excess > 0s { some(excess.round_up(1ms)) } else { none }
+      }
+  }
+
   (ticket, Booking { turn, slot }) = @held_booking()
-  if now.uptime > slot.start + turn.airtime() { @in_order_until = max(@in_order_until, ticket) }
+  grid = @transmitter.grid
+  due = slot.start + turn.airtime(grid)
+  late_seconds = if now.uptime > due { some((now.uptime - due).round_up(1ms)) } else { none }
+  if late_seconds is some(late) {
+    Log.line(
+      "turn {turn.name}: ended late by {late}, beyond the --stop-allowance of {grid.stop_allowance}"
+    )
+    @in_order_until = max(@in_order_until, ticket)
+  }
+
   @transmitter.release(now.uptime)
   @holder = none
   if problem is some(explanation) {
@@ -249,7 +271,7 @@ pub fn Keeper.finish(edit self, now: Now, problem: Text?) {
   }
 
   protocol.Status { heat_joules, listening_until, .. } = @status(now)
-  @tell(ticket, :finished(protocol.Finished { heat_joules, listening_until }))
+  @tell(ticket, :finished(protocol.Finished { heat_joules, listening_until, late_seconds }))
 }
 
 fn Keeper.held_booking(self) -> (Ticket, Booking) {
@@ -328,7 +350,7 @@ fn Keeper.explain(self, verdict: Verdict, turn: Turn) -> (Reason, Text)? {
 
 fn Keeper.explain_heat(self, before: heat.Millijoules, turn: Turn) -> Text {
   model = @transmitter.model
-  after = model.after_sending(before, turn.watts, turn.airtime())
+  after = model.after_sending(before, turn.watts, turn.airtime(@transmitter.grid))
   "the heat would go from {whole_joules(before)} J to {whole_joules(after)} J, "
     + "and the limit is {model.limit} J"
 }

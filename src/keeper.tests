@@ -1,3 +1,4 @@
+import json
 import ./station { grid, model, slot }
 
 const call = Turn { name: "call", length: 9s, watts: 125, slots: :even, listen: 1 }
@@ -92,11 +93,26 @@ test "a turn that could never be sent is refused, and so is one too many" {
   expect keeper.submit(beacon, at(0s)) == :refused("200 turns are already waiting")
 }
 
+test "a turn is late from the end of its allowance, and the amount is rounded up" {
+  (stopped, field) = each(
+    (25s, ""),
+    (25s + 1us, `,"late_seconds":0.001`),
+    (25_001ms, `,"late_seconds":0.001`),
+    (27_001ms + 1us, `,"late_seconds":2.002`),
+  )
+  var keeper = cold_keeper()
+  ticket = keeper.admit(beacon)
+  _ = keeper.tick(at(14.5s))
+  keeper.finish(at(stopped, clock_moved: each(0s, 1h, -1h)), none)
+  expect json.encode(keeper.take_events(ticket))
+    == `[{"event":"finished","heat_joules":0` + field + `}]`
+}
+
 type Quarters = Int where 0 <= it <= 9
 type Move = pass(Quarters) | ask | give_up_slot | stop
 
 test "no slot goes by a waiting turn without a word" (moves: List<Move>) {
-  seconds = slots.Grid { length: 1s, tolerance: 100ms }
+  seconds = slots.Grid { length: 1s, tolerance: 100ms, stop_allowance: 1s }
   var keeper = Keeper(Transmitter(seconds, model, 0s), Moment.epoch())
   var now = at(0s), asked_at = Map<Ticket, Moment>()
   _ = keeper.tick(now)

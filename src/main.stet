@@ -52,12 +52,13 @@ type Action =
   | status        // show the heat and the waiting turns
 
 data Serve {
-  transmit: cli.Setting,               // the program that sends one turn
-  stop: cli.Setting,                   // the program that takes the transmitter off the air
-  slot: slots.SlotLength = 15s,        // the length of a slot
-  tolerance: slots.Tolerance = 100ms,  // how far into its slot a turn may start
-  heat_limit: heat.Joules = 3000,      // the most heat that the transmitter may hold
-  cooling: heat.Watts = 25,            // the power that it can send without warming up
+  transmit: cli.Setting,                     // the program that sends one turn
+  stop: cli.Setting,                         // the program that takes the transmitter off the air
+  slot: slots.SlotLength = 15s,              // the length of a slot
+  tolerance: slots.Tolerance = 100ms,        // how far into its slot a turn may start
+  stop_allowance: slots.StopAllowance = 1s,  // the time to plan for stopping each turn
+  heat_limit: heat.Joules = 3000,            // the most heat that the transmitter may hold
+  cooling: heat.Watts = 25,                  // the power that it can send without warming up
 }
 
 Serve is cli.Cli {
@@ -65,6 +66,7 @@ Serve is cli.Cli {
   stop as "--stop PROGRAM"
   slot as "--slot DURATION"
   tolerance as "--tolerance DURATION"
+  stop_allowance as "--stop-allowance DURATION"
   heat_limit as "--heat-limit JOULES"
   cooling as "--cooling WATTS"
 }
@@ -110,7 +112,12 @@ fn serve(folder: Path, options: Serve) {
   :ok(inherited) =
     Exec.from_file(transmit_lock.file, 0) else fail error.other("the transmit lock can't be shared")
 
-  grid = slots.Grid { length: options.slot, tolerance: options.tolerance }
+  grid = slots.Grid {
+    length: options.slot,
+    tolerance: options.tolerance,
+    stop_allowance: options.stop_allowance,
+  }
+
   model = heat.Model { limit: options.heat_limit, cooling: options.cooling }
   io.make_private_folders(folder)  // This is the sync that lock_folder left out.
   state_file: Path = "{folder}/state.json"

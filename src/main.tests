@@ -509,6 +509,59 @@ test "a slow stop that isn't allowed for is reported to the client and in the lo
   })
 }
 
+test "a turn that ends late is logged even if it failed, or its client has gone" {
+  hangs_up = each(false, true)
+  at_station(() => {
+    daemon = start_daemon()
+    Exec.register_once("key", Script { code: 3, steps: [:sleep(9s)] })
+    Air.set_stop_time(3s)
+    broken = ask("broken")
+    wait(24s)
+    if hangs_up { broken.signal(:kill) }
+    wait(5s)
+    expect hangs_up or broken.stdout().ends_with("failed: the transmit command exited with 3\n")
+    expect shows(daemon.stderr(), "turn broken: ended late by ", 2.0, 2.02)
+    expect daemon.stderr().contains("--stop-allowance")
+  })
+}
+
+test "the allowance may be from 1s to 10s" {
+  (allowance, exit_code) =
+    each<(Str, Int?)>(("999ms", 2), ("1s", none), ("10s", none), ("10001ms", 2))
+  at_station(() => {
+    expect start_daemon("--stop-allowance {allowance}").exit_code() == exit_code
+  })
+}
+
+test "a turn waits until there's room for the heat of its allowance" {
+  at_station(() => {
+    _ = start_daemon("--stop-allowance 6s")
+    _ = ask("first", watts: 225)
+    second = ask("second", watts: 225)
+    expect second.wait_for_exit(2m) == 0
+
+    // It's planned at the whole 3,000 J, and the first turn's 1,800 J take 72s to leave.
+    expect Air.heard() == "0 stop, 15 first, 24 stop, 105 second, 114 stop"
+    expect shows(second.stdout(), " J to ", 4650.0, 4655.0)
+  })
+}
+
+test "a turn only goes ahead of the oldest if there's time for its allowance" {
+  (options, heard, gives_way) = each(
+    ("", "0 stop, 30 even, 42 stop, 45 odd, 57 stop", false),
+    ("--stop-allowance 3s", "0 stop, 45 odd, 57 stop, 60 even, 72 stop", true),
+  )
+  at_station(() => {
+    _ = start_daemon(options)
+    wait(15s)
+    _ = ask("odd", "--slots odd", seconds: 12)
+    even = exchange(`{"request":"turn","name":"even","seconds":12,"watts":5,"slots":"even"}` + "\n")
+    wait(1m)
+    expect Air.heard() == heard
+    expect even[1].contains(`"reason":"older_turn"`) == gives_way
+  })
+}
+
 type Halves = Int where 2 <= it <= 20
 type UpTo6 = Int where 0 <= it <= 6
 

@@ -60,7 +60,7 @@ pub fn plan(
   // A turn only goes ahead of the oldest if it's over before the slot that the oldest could have
   // had is given out, and the oldest can still have it then.
   claim if result.find(:chosen) is some(position) and position > 0 {
-    end = slot.start + oldest_first[position].length + 1s
+    end = slot.start + oldest_first[position].length + transmitter.grid.stop_allowance
     (old transmitter).earliest_slot(oldest_first[0], slot) is some(due)
       and end < due.start - 500ms
       and released(transmitter, end).obstacle(oldest_first[0], due) is none
@@ -104,6 +104,6 @@ fn would_delay(take trial: Transmitter, turn: Turn, slot: Slot, oldest: Turn, du
   proved require is_on_grid(slot, trial.grid)
 
   if trial.book(turn, slot) is not none { panic("the turn has no obstacle") }
-  end = slot.start + turn.airtime()
+  end = slot.start + turn.airtime(trial.grid)
   end >= due.start - lead or released(trial, end).obstacle(oldest, due) is not none
 }

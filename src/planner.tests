@@ -53,7 +53,7 @@ fn send_all(arrivals: [Arrival]) -> List<(Int, Turn)> {
     }
 
     if transmitter.booking is some(booked) {
-      end = booked.slot.start + booked.turn.airtime()
+      end = booked.slot.start + booked.turn.airtime(grid)
       if end <= slot(number).start - lead { transmitter.release(end) }
     }
 

@@ -1,6 +1,7 @@
 // What's said on the socket. A client sends one request, and is sent events until the last one.
 // Each is a line of JSON.
 import json { Json }
+import time
 import ./turns { Turn }
 
 pub type Request = turn(Turn) | status
@@ -22,7 +23,7 @@ pub type Reason = parity | busy | listening | heat | older_turn | missed | disk
 pub data Queued { ahead: Int }
 pub data Postponed { slot: Moment, reason: Reason, explanation: Text }
 pub data Started { slot: Moment }
-pub data Finished { heat_joules: Int, listening_until: Moment? }
+pub data Finished { heat_joules: Int, listening_until: Moment?, late_seconds: time.Seconds? }
 pub data Problem { explanation: Text }
 
 pub data Status {
@@ -57,7 +58,8 @@ pub fn Event.describe(self) -> Text {
     :started(started) => "started at {started.slot}"
     :finished(finished) => {
       listening = finished.listening_until.map(until => ", and listening until {until}") else ""
-      "finished, with the heat at {finished.heat_joules} J{listening}"
+      late = finished.late_seconds.map(amount => " late by {amount}") else ""
+      "finished{late}, with the heat at {finished.heat_joules} J{listening}"
     }
     :failed(problem) => "failed: {problem.explanation}"
     :refused(problem) => "refused: {problem.explanation}"

@@ -10,9 +10,11 @@ pub data Now { wall: Moment, uptime: Uptime }
 
 pub type SlotLength = Duration where 1s <= it <= 1h, "must be 1s to 1h"
 pub type Tolerance = Duration where 10ms <= it <= 500ms, "must be 10ms to 500ms"
+pub type StopAllowance = Duration where 1s <= it <= 10s, "must be 1s to 10s"
 
 // `tolerance` is how long after the beginning of its slot a turn still counts as on time.
-pub data Grid { length: SlotLength, tolerance: Tolerance }
+// `stop_allowance` is planned on top of each turn's length, for starting and stopping it.
+pub data Grid { length: SlotLength, tolerance: Tolerance, stop_allowance: StopAllowance }
 
 // Slots are numbered from the start of 1970, so one of 15s is even at 0 and 30 seconds past the
 // minute.

@@ -1,4 +1,4 @@
-const grid = Grid { length: 15s, tolerance: 100ms }
+const grid = Grid { length: 15s, tolerance: 100ms, stop_allowance: 1s }
 const minute = Moment.from_seconds(1_800_000_000)
 const booted = minute - 7s
 const on_the_minute = grid.next_slot(booted, 0s)

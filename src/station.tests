@@ -2,7 +2,7 @@
 import ./heat { Model }
 import ./slots { Grid, Slot }
 
-pub const grid = Grid { length: 15s, tolerance: 100ms }
+pub const grid = Grid { length: 15s, tolerance: 100ms, stop_allowance: 1s }
 pub const model = Model { limit: 3000, cooling: 25 }
 
 pub fn slot(number: Int) -> Slot {

@@ -32,7 +32,7 @@ pub type Transmitter {
     is_on_grid(booked.slot, @grid) and suits(booked.turn.slots, booked.slot.number)
   }
   claim if @booking is some(booked) {
-    stays_cool(@model, @heat, booked.slot.start - @stopped_at, booked.turn)
+    stays_cool(@grid, @model, @heat, booked.slot.start - @stopped_at, booked.turn)
   }
 
 // The heat after a rest and then a transmission, if there were no ceiling.
@@ -40,14 +40,23 @@ spec fn exact_heat(model: Model, heat: Int, rest: Duration, watts: Int, keyed: D
   max(max(heat - model.cooling * rest.ms(), 0) + (watts - model.cooling) * keyed.ms(), 0)
 }
 
-spec fn stays_cool(model: Model, heat: Int, rest: Duration, turn: Turn) -> Bool {
+spec fn stays_cool(grid: Grid, model: Model, heat: Int, rest: Duration, turn: Turn) -> Bool {
   exact_heat(model, heat, rest, turn.watts, 0s) <= model.limit * 1000
-    and exact_heat(model, heat, rest, turn.watts, turn.length + 1s) <= model.limit * 1000
+    and exact_heat(model, heat, rest, turn.watts, turn.length + grid.stop_allowance)
+      <= model.limit * 1000
 }
 
 // Heat changes at a steady rate during a turn, so it's highest at one end or the other.
-proof fn cool_throughout(model: Model, heat: Int, rest: Duration, turn: Turn, keyed: Duration) {
-  claim if stays_cool(model, heat, rest, turn) and 0s <= keyed <= turn.length + 1s {
+proof fn cool_throughout(
+  grid: Grid,
+  model: Model,
+  heat: Int,
+  rest: Duration,
+  turn: Turn,
+  keyed: Duration,
+) {
+  claim if stays_cool(grid, model, heat, rest, turn)
+      and 0s <= keyed <= turn.length + grid.stop_allowance {
     exact_heat(model, heat, rest, turn.watts, keyed) <= model.limit * 1000
   }
 }
@@ -98,7 +107,7 @@ pub spec fn Obstacle.is_real(self, transmitter: Transmitter, turn: Turn, slot: S
       and slot.start < reserved.until
     :already_begun => rest < 0s
     :too_hot(heat) => heat == exact_heat(transmitter.model, transmitter.heat, rest, turn.watts, 0s)
-      and not stays_cool(transmitter.model, transmitter.heat, rest, turn)
+      and not stays_cool(transmitter.grid, transmitter.model, transmitter.heat, rest, turn)
   }
 }
 
@@ -111,15 +120,16 @@ pub fn Transmitter.obstacle(self, turn: Turn, slot: Slot) -> Obstacle? {
 
   if slot.start < @stopped_at { return :already_begun }
   heat = @heat_at(slot.start)
-  if @model.allows(heat, turn.watts, turn.airtime()) { none } else { :too_hot(heat) }
+  if @model.allows(heat, turn.watts, turn.airtime(@grid)) { none } else { :too_hot(heat) }
 }
 
 spec fn is_safe(transmitter: Transmitter, turn: Turn, slot: Slot) -> Bool {
+  rest = slot.start - transmitter.stopped_at
   transmitter.booking is none
     and transmitter.stopped_at <= slot.start
     and (if transmitter.listening is some(reserved) { reserved.until <= slot.start } else { true })
     and suits(turn.slots, slot.number)
-    and stays_cool(transmitter.model, transmitter.heat, slot.start - transmitter.stopped_at, turn)
+    and stays_cool(transmitter.grid, transmitter.model, transmitter.heat, rest, turn)
 }
 
 pub spec fn Transmitter.differs_only_in_booking(self, other: Transmitter) -> Bool {
@@ -157,7 +167,8 @@ pub fn Transmitter.release(edit self, now: Uptime) {
   }
 
   // A turn that's stopped in time never leaves the transmitter too hot.
-  claim if old @booking is some(ended) and now - ended.slot.start <= ended.turn.length + 1s {
+  claim if old @booking is some(ended)
+      and now - ended.slot.start <= ended.turn.length + @grid.stop_allowance {
     @heat <= @model.limit * 1000
   }
 
@@ -167,7 +178,7 @@ pub fn Transmitter.release(edit self, now: Uptime) {
 
   Booking { turn, slot } = (copy @booking) else panic("only a booked transmitter is released")
   end = max(now, slot.start)
-  proof cool_throughout(@model, @heat, slot.start - @stopped_at, turn, end - slot.start)
+  proof cool_throughout(@grid, @model, @heat, slot.start - @stopped_at, turn, end - slot.start)
   @heat = @heat_at(end)
   @stopped_at = end
   @booking = none
@@ -184,7 +195,7 @@ pub fn Transmitter.release(edit self, now: Uptime) {
 // Returns the first slot, from `slot` on, that a free transmitter could give the turn if nothing
 // else were sent. It's none if the turn is too much even for a cold transmitter.
 pub fn Transmitter.earliest_slot(self, turn: Turn, slot: Slot) -> Slot? {
-  rest = try @model.rest_needed(@heat, turn.watts, turn.airtime())
+  rest = try @model.rest_needed(@heat, turn.watts, turn.airtime(@grid))
   first = @grid.first_from(slot, max(@stopped_at + rest, free_from(@stopped_at, @listening)))
   if turn.slots.accepts(first) {
     first

@@ -3,8 +3,8 @@ import ./station { grid, model, slot }
 const beacon = Turn { name: "beacon", length: 9s, watts: 5 }
 const call = Turn { name: "call", length: 9s, watts: 125, slots: :even, listen: 2 }
 
-fn sending(turn: Turn) -> Transmitter {
-  var transmitter = Transmitter(grid, model, 0s)
+fn sending(turn: Turn, stop_allowance: slots.StopAllowance = 1s) -> Transmitter {
+  var transmitter = Transmitter(Grid { ..grid, stop_allowance }, model, 0s)
   expect transmitter.book(turn, slot(0)) is none
   transmitter
 }
@@ -48,7 +48,7 @@ test "heat is counted until the stop, and holds back only the turns that it has 
 }
 
 test "the earliest slot is the first that has no obstacle" (turn: Turn, stopped_ms: u16) {
-  var transmitter = sending(call)
+  var transmitter = sending(call, stop_allowance: each(1s, 10s))
   transmitter.release(Duration.from_ms(stopped_ms))
   var first_free: Slot? = none
   for number in reverse 0..40 {

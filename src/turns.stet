@@ -2,7 +2,7 @@
 import json { Json }
 import time
 import ./heat { Watts }
-import ./slots { Parity }
+import ./slots { Grid, Parity }
 
 pub type Name = Text
   where 1 <= it.size <= 60 and it.bytes.all(byte => is_allowed_in_name(byte)),
@@ -30,8 +30,5 @@ fn is_allowed_in_name(byte: u8) -> Bool {
   byte.is_letter() or byte.is_digit() or byte is '-' | '_' | '.' | '/'
 }
 
-// The time that's allowed for starting the transmit command and running the stop command.
-const switching_time = 1s
-
 // How long the transmitter is expected to be keyed, at most.
-pub fn Turn.airtime(self) -> Duration { @length + switching_time }
+pub fn Turn.airtime(self, grid: Grid) -> Duration { @length + grid.stop_allowance }
