@@ -19,6 +19,7 @@
 6. Whenever my turn is passed over, I'm told why.
 7. If my transmitter is stopped within the allowance that I gave, no turn takes it over its heat limit.
 8. Whenever a turn finishes late, its client is told by how much.
+9. None of the signals that README.md says the daemon catches ends it without a stop being sent.
 
 ## Other rules
 - The oldest turn that can use a slot gets it, but a later turn may not delay the oldest, by its planned airtime, its heat or its listening. If one goes ahead and then ends late, no other goes ahead of the oldest until the turns that it passed have been sent.
@@ -33,7 +34,6 @@
 - The stop command gets 5 s, and is tried again a second later until it succeeds. When the daemon is told to exit, it gives up after three tries, and exits with 1.
 - What the transmit command prints goes into the daemon's log. If nobody reads the log, lines are dropped, and neither command waits.
 - Neither command can gain privileges, as with sudo, or be kept in the daemon's folder.
-- SIGINT, SIGTERM, SIGHUP and SIGQUIT cut off the turn, stop the transmitter and end the daemon. Ctrl-Z is ignored.
 - Only making and locking the daemon's folder come before its first stop. A second daemon on the same folder exits without sending one. A new folder is private to its user, and anyone who can reach the socket may transmit.
 - If a transmit command has outlived a crash, the new daemon sends a stop, waits for it to end and sends another. If it's told to exit first, it exits with 1.
 - Heat and listening time outlast a restart, and waiting turns don't. Setting the clock shortens neither wait.

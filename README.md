@@ -31,6 +31,10 @@ Each watt sent adds a joule of heat a second, and `--cooling` joules leave each 
 
 A turn ends late if its stop succeeds after its slot's start, plus its length, plus `--stop-allowance`. It may then have gone over the heat limit, so raise the allowance. The log says by how much it was late, even if it failed. If it finished, `send` shows that too, and still exits with 0.
 
+The daemon catches SIGTERM, SIGINT, SIGHUP, SIGQUIT, SIGUSR1, SIGUSR2, SIGALRM, SIGVTALRM, SIGPROF, SIGXCPU, SIGIO, SIGPWR and SIGRTMIN to SIGRTMAX. At any of them, it cuts off the turn, stops the transmitter and exits with 0. It ignores Ctrl-Z. SIGKILL, SIGSTKFLT and the signals for faults, such as SIGSEGV and SIGABRT, kill it with no stop, and SIGSTOP, SIGTTIN and SIGTTOU freeze it.
+
+**Don't let it log from the background to a terminal that has `stty tostop` set.** Its next line would freeze it, even on the air. Send the log to a file, with `2>> daemon.log`, or run `stty -tostop`.
+
 Run the daemon under something that restarts it, and keep the radio's own time-out timer on, since a daemon that's dead or frozen can't stop anything.
 
 ## The socket

@@ -7,6 +7,7 @@ import net
 import serving
 import sockets
 import tasks
+import unix { SignalKind }
 import ./client
 import ./clocks
 import ./commands { Commands }
@@ -154,9 +155,14 @@ fn wait_for_leftovers(file: Path, programs: Commands) -> io.Lock {
   lock
 }
 
+// Left to itself, each of these would end or suspend the daemon with no stop.
+const caught_signals: List<SignalKind> = SignalKind.all.filter(signal => {
+  signal.can_be_received and signal is not :chld | :cont | :urg | :winch
+})
+
 // Neither Ctrl-Z nor a second Ctrl-C has any effect, since either could leave the transmitter on.
 fn until_told_to_exit<E>(work: fn() fails E) {
-  sockets.receive_signals([:int, :term, :hup, :quit, :tstp], signals => {
+  sockets.receive_signals(caught_signals, signals => {
     tasks.cancel_when(work, () => {
       while signals.next() is some(:tstp) {}
     })

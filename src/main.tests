@@ -620,11 +620,13 @@ test "a turn is cut off when its client hangs up or the daemon is told to exit" 
 }
 
 test "a stray signal cuts off the turn, stops the transmitter and ends the daemon" {
+  named: List<SignalKind> = [:usr1, :usr2, :alrm, :vtalrm, :prof, :xcpu, :io, :pwr]
+  signal = each(named + SignalKind.all.filter(kind => kind.name.starts_with("rt")))
   at_station(() => {
     daemon = start_daemon()
     beacon = ask("beacon", seconds: 2)
     wait(14.25s)
-    daemon.signal(:usr1)
+    daemon.signal(signal)
     expect daemon.wait_for_exit(1s) == 0 and beacon.wait_for_exit(1s) == 1
     expect beacon.stdout().ends_with("failed: the daemon is exiting\n")
     expect Air.heard() == "0 stop, 15 beacon, 15 stop"
