@@ -2,9 +2,22 @@
 """If the stop command keeps the daemon from starting, the log says why."""
 from pathlib import Path
 
-from station import Client, is_listening, launch, start, wait_until
+from station import Client, is_listening, launch, side_by_side, start, wait_until
 
 LEFT_RUNNING = "a process that it left running still holds its output"
+
+# Each way for a stop command to fail, with what the log should blame.
+FAILURES = [
+    ("echo no port >&2; exit 3", 'exit code 3: "no port"'),
+    ("kill -KILL $$", "exit code 137"),
+    ("sleep 8", "it timed out"),
+    ("sleep 8 & wait", "it timed out"),
+    ("sleep 8 & exit 3", "it exited with code 3"),
+    ("sleep 8 >/dev/null &", LEFT_RUNNING),
+    ("sleep 8 2>/dev/null &", LEFT_RUNNING),
+    ("setsid sleep 8 &", LEFT_RUNNING),
+    ("sleep 8 &", LEFT_RUNNING),
+]
 
 
 def write_stop(line):
@@ -12,7 +25,8 @@ def write_stop(line):
     Path("stop").chmod(0o755)
 
 
-def expect_blame(line, cause):
+def expect_blame(failure):
+    line, cause = failure
     write_stop(line)
     log = Path("daemon.log")
     daemon = launch(log=log.open("w"))
@@ -22,11 +36,11 @@ def expect_blame(line, cause):
         assert not is_listening(), line
     finally:
         daemon.kill()
-        daemon.wait()
 
 
-expect_blame("sleep 8 &", LEFT_RUNNING)
+if __name__ == "__main__":
+    side_by_side(expect_blame, FAILURES)
 
-write_stop("sleep 8 >/dev/null 2>&1 &")
-start()
-Client(name="beacon", seconds=0.2, watts=5).expect("finished")
+    write_stop("sleep 8 >/dev/null 2>&1 &")
+    start()
+    Client(name="beacon", seconds=0.2, watts=5).expect("finished")

@@ -1,19 +1,14 @@
 #!/usr/bin/env python3
 """Each signal that would end a process ends the daemon with a stop, if it can be caught at all."""
-import os
 import signal
-import tempfile
 import time
-from concurrent.futures import ProcessPoolExecutor
 
-from station import Client, commands, start, wait_until
+from station import Client, commands, side_by_side, start, wait_until
 
 HARMLESS = "CHLD CONT URG WINCH TSTP PIPE XFSZ"
 
 # README.md gives these as limits. The runtime can't catch them.
 OUT_OF_REACH = "KILL STOP TTIN TTOU ABRT BUS FPE ILL SEGV STKFLT SYS TRAP"
-
-TOP = os.getcwd()
 
 
 def named(names):
@@ -21,7 +16,6 @@ def named(names):
 
 
 def interrupt_turn(number):
-    os.chdir(tempfile.mkdtemp(dir=TOP))
     daemon = start()
     try:
         client = Client(name="long", seconds=30, watts=5)
@@ -42,5 +36,4 @@ def interrupt_turn(number):
 
 if __name__ == "__main__":
     fatal = signal.valid_signals() - named(HARMLESS) - named(OUT_OF_REACH)
-    with ProcessPoolExecutor(8) as stations:
-        list(stations.map(interrupt_turn, sorted(fatal)))
+    side_by_side(interrupt_turn, sorted(fatal))

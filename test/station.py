@@ -4,7 +4,9 @@ import json
 import os
 import socket
 import subprocess
+import tempfile
 import time
+from concurrent.futures import ProcessPoolExecutor
 from pathlib import Path
 
 SLOT = 2
@@ -53,6 +55,18 @@ def start(*options, log=None, **process):
     daemon = launch(*options, log=log, **process)
     wait_until(is_listening)
     return daemon
+
+
+def side_by_side(check, cases):
+    """Checks each case in its own process and folder. The check has to kill its own daemon."""
+    with ProcessPoolExecutor(8) as pool:
+        folders = [tempfile.mkdtemp(dir=os.getcwd()) for _ in cases]
+        list(pool.map(check_in, folders, [check] * len(cases), cases))
+
+
+def check_in(folder, check, case):
+    os.chdir(folder)
+    check(case)
 
 
 def is_listening():
