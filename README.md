@@ -27,6 +27,10 @@ The beacon is postponed once for the contact's replies, and once for heat. `send
 | `--cooling` | 25 | The watts that the transmitter can send all day |
 | `--heat-limit` | 3000 | The joules that it can take beyond that |
 
+**Each command has to do its work in the foreground.**
+- A background process of the transmit command is killed when the command exits. The turn still counts as finished, even if that process was playing the message.
+- A background process of the stop command is waited for while it holds the command's stdout or stderr. If it still does when the try's 5 s are up, the stop has failed even with exit code 0, and the process is killed unless it has left the command's process group. The log says so, and nothing is sent until a stop succeeds. One that holds neither, as after `>/dev/null 2>&1 &`, is left running, and the stop counts without it.
+
 Each watt sent adds a joule of heat a second, and `--cooling` joules leave each second. So by default a cold transmitter can be keyed at 100 W for 40 seconds.
 
 A turn ends late if its stop succeeds after its slot's start, plus its length, plus `--stop-allowance`. It may then have gone over the heat limit, so raise the allowance. The log says by how much it was late, even if it failed. If it finished, `send` shows that too, and still exits with 0.

@@ -102,7 +102,12 @@ fn Commands.try_stop(self) -> Bool {
     timeout: stop_time_limit,
     stop: exec.StopOptions { grace: 0s },
   ) catch e {
-    Log.line("the stop command failed: {e}")
+    if e.reason is :output_incomplete {
+      Log.line("the stop command failed: a process that it left running still holds its output")
+    } else {
+      Log.line("the stop command failed: {e}")
+    }
+
     return false
   }
 
