@@ -476,6 +476,47 @@ test "with a slow stop command, later turns can't keep shutting out the oldest" 
   })
 }
 
+// The first is sent at second 15, and the second has to cool until 180, so `a` goes ahead of it.
+fn ask_two_strong_turns_and_a_weak_one() {
+  for name in ["first", "second"] { _ = ask(name, watts: 100, seconds: 39) }
+  _ = ask("a", watts: 1, seconds: 5)
+}
+
+test "a turn that went ahead and ended on time doesn't keep others from going ahead" {
+  at_station(() => {
+    _ = start_daemon()
+    Air.set_stop_time(100ms)
+    ask_two_strong_turns_and_a_weak_one()
+    _ = ask("b", watts: 1, seconds: 5)
+    wait(4m)
+    expect Air.heard()
+      == "0 stop, 15 first, 54 stop, 60 a, 65 stop, 75 b, 80 stop, 180 second, 219 stop"
+  })
+}
+
+test "after a late turn, others stay behind the turns that it passed, and no later ones" {
+  at_station(() => {
+    _ = start_daemon()
+    Air.set_stop_time(100ms)
+    for time in [100ms, 2s] {
+      Exec.register_once("unkey", Script { steps: [:sleep(time)] })
+    }
+
+    ask_two_strong_turns_and_a_weak_one()
+    reasons = exchange(`{"request":"turn","name":"b","seconds":5,"watts":1}` + "\n")
+      .filter_map(event => json.parse(event).at("reason").opt_text())
+
+    // There's one for each slot, from the first turn's on.
+    expect reasons.size == 14 and reasons[4..11].all(reason => reason == "older_turn")
+    expect Air.heard() == "0 stop, 15 first, 60 a, 180 second, 219 stop, 225 b, 230 stop"
+
+    odd = ask("odd", "--slots odd", seconds: 12)
+    _ = ask("even", "--slots even", seconds: 12)
+    expect odd.wait_for_exit(1m) == 0
+    expect Air.heard().ends_with("230 stop, 240 even, 252 stop, 255 odd, 267 stop")
+  })
+}
+
 // Whether the number that follows `label` is from `low` to `high`.
 fn shows(text: Str, label: Str, low: F64, high: F64) -> Bool {
   (_, some(rest)) = text.cut_text(label) else return false
