@@ -27,6 +27,9 @@ claim before saved.load(_, _, _, _) { Commands.stop returned _ }
 claim before net.listen_at(_) { Commands.stop returned _ }
 claim before Commands.start_transmit(_, _, _) { Commands.stop returned _ }
 
+// Nothing is sent until the folder has been synced, or a power cut could lose the saved heat.
+claim before Commands.start_transmit(_, _, _) { io.make_private_folders(_, true) returned _ }
+
 // There's no way onto the air that avoids send_turn's claims.
 claim never uses Commands.start_transmit except [Radio.send_turn]
 claim never uses Exec.spawn except [Commands.start_transmit, Commands.stop]

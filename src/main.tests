@@ -743,6 +743,21 @@ test "heat and listening time outlast a kill or a power cut between turns" {
   })
 }
 
+test "heat outlasts a power cut, even in a folder that its maker never synced" {
+  at_station(() => {
+    main_host().run_function(() => {
+      io.make_private_folders("station", durable: false) catch e { panic("{e}") }
+    })
+
+    _ = start_daemon()
+    _ = ask("first", watts: 100)
+    wait(16s)
+    main_host().power_loss()
+    _ = start_daemon()
+    expect shows(status(), "heat: ", 5970.0, 6000.0)
+  })
+}
+
 test "a turn is postponed while the disk is full or too slow" {
   (fault, explanation) =
     each((DiskFault.full, "couldn't be recorded"), (DiskFault.slow(1s), "missed"))
