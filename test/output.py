@@ -5,7 +5,7 @@ import os
 import termios
 from pathlib import Path
 
-from station import STOP, TOLERANCE, TRANSMIT, Client, air, commands, start
+from station import STOP, TOLERANCE, TRANSMIT, Client, air, commands, launch, start
 
 # This is more than a pipe holds, on each stream.
 for name, script in [("transmit", TRANSMIT + "printf 'all sent'\n"), ("stop", STOP)]:
@@ -49,3 +49,10 @@ for open_output in [full_pipe, closed_pipe, paused_terminal, file]:
 
 log = Path("daemon.log").read_text()
 assert log.count("Q") == 140_000 and "all sent" in log
+
+# Nor does the output keep a daemon that has given up from exiting.
+Path("station/state.json").write_text("damaged")
+for open_output in [full_pipe, closed_pipe, paused_terminal, file]:
+    assert launch(log=open_output()).wait(15) == 1, open_output
+
+assert "is damaged" in Path("daemon.log").read_text()
