@@ -97,8 +97,6 @@ fn Send.turn(self) -> turns.Turn {
 }
 
 fn serve(folder: Path, options: Serve) {
-  // From here on, a log that nobody reads is dropped. It could otherwise hold up a stop.
-  _serving = serving.begin()
   programs = Commands { transmit_program: options.transmit, stop_program: options.stop }
 
   // Only the locks come before the stop, so that a second copy can't cut off the first one's turn.
@@ -172,14 +170,21 @@ fn until_told_to_exit<E>(work: fn() fails E) {
   })
 }
 
+fn run_daemon(folder: Path, options: Serve) -> u8 {
+  // From here on, a log that nobody reads is dropped, or it could hold up a stop or the exit.
+  _serving = serving.begin()
+  until_told_to_exit(() => serve(folder, options)) catch e {
+    // A signal during the start cancels whichever call on a file comes next.
+    if e is not io.Error { reason: :canceled, .. } { return io.report(1, "slotkeeper: {e}") }
+  }
+
+  0
+}
+
 fn run(options: Options) -> u8 {
   folder = options.dir.path()
   match options.action {
-    :serve(settings) => {
-      // A signal during the start cancels whichever call on a file comes next.
-      until_told_to_exit(() => serve(folder, settings)) catch io.Error { reason: :canceled, .. } {}
-      0
-    }
+    :serve(settings) => run_daemon(folder, settings)
     :send(send) => client.ask(socket_in(folder), :turn(send.turn()))
     :status => client.ask(socket_in(folder), :status)
   }
