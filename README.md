@@ -35,7 +35,7 @@ Each watt sent adds a joule of heat a second, and `--cooling` joules leave each 
 
 A turn ends late if its stop succeeds after its slot's start, plus its length, plus `--stop-allowance`. It may then have gone over the heat limit, so raise the allowance. The log says by how much it was late, even if it failed. If it finished, `send` shows that too, and still exits with 0.
 
-The daemon catches SIGTERM, SIGINT, SIGHUP, SIGQUIT, SIGUSR1, SIGUSR2, SIGALRM, SIGVTALRM, SIGPROF, SIGXCPU, SIGIO, SIGPWR and SIGRTMIN to SIGRTMAX. At any of them, it cuts off the turn, stops the transmitter and exits with 0. It ignores Ctrl-Z. SIGKILL, SIGSTKFLT and the signals for faults, such as SIGSEGV and SIGABRT, kill it with no stop, and SIGSTOP, SIGTTIN and SIGTTOU freeze it.
+The daemon catches SIGTERM, SIGINT, SIGHUP, SIGQUIT, SIGUSR1, SIGUSR2, SIGALRM, SIGVTALRM, SIGPROF, SIGXCPU, SIGIO, SIGPWR and SIGRTMIN to SIGRTMAX. At any of them, it cuts off the turn, stops the transmitter and exits with 0, or with 1 if the transmitter may still be on. It ignores Ctrl-Z. SIGKILL, SIGSTKFLT and the signals for faults, such as SIGSEGV and SIGABRT, kill it with no stop, and SIGSTOP, SIGTTIN and SIGTTOU freeze it.
 
 **Don't let it log from the background to a terminal that has `stty tostop` set.** Its next line would freeze it, even on the air. Send the log to a file, with `2>> daemon.log`, or run `stty -tostop`.
 
@@ -63,11 +63,12 @@ The last three fields are optional. `slots` is `even`, `odd` or `either`, and `l
 
 - **Overlaps and replies.** A slot is given to at most one turn, and only if the transmitter is free and the slot isn't reserved for listening. In the daemon's record of one run, no two transmissions or listening times overlap. Once a transmit command has been started, its turn isn't ended until the command has ended, no process holds its output, and a stop command has then exited with 0. Listening is counted from a reading of the clock after that stop. A stop is tried even if the daemon gives up on the turn and exits.
 - **Heat.** A turn that's given a slot keeps the modeled heat within the limit, provided that it's stopped by its slot's start, plus its length, plus the allowance. If stopping takes longer, the extra heat is counted, up to twice the limit.
+- **Ending late.** A turn's `finished` event has `late_seconds` exactly when the clock, read after its stop, is past that time. It's the difference, rounded up to a millisecond.
 - **Slots.** The transmit command is started at most once for each booking. By the last reading of the clocks before that, a slot of the kind that it asked for has begun within the tolerance, and the last turn's listening time is over. The system can still delay a start after that reading, so the time is checked again on every start, and a late command is cut off.
 - **Outcomes.** A turn is ended with a problem unless its command exited with 0. Turning that problem into a `failed` event is only tested.
 - **Withdrawing.** When its slot comes, a booked turn isn't started if the daemon has noticed that its client hung up.
 - **Postponements.** When a slot is given out, each waiting turn gets it or is given a `postponed` event for it. One is also given when slots are missed, when a turn is asked for after the coming slot was given out, and when a booked turn is put back. If the planner finds a turn blocked by parity, another turn, listening or heat, that's really so. The oldest turn gets any slot that it can use. A later one only goes ahead if, ending as planned, it leaves the oldest the slot that it was due in.
-- **Crashes.** The daemon doesn't load its state, open its socket or transmit until a stop command has exited with 0. Each transmission follows a successful save to the disk that holds its booking, and what's saved reads back unchanged.
+- **Crashes.** The daemon doesn't load its state, open its socket or transmit until a stop command has exited with 0. Each transmission follows a sync of the daemon's folder and a successful save to the disk that holds its booking, and what's saved reads back unchanged.
 - **Restarts.** After a crash or a reboot, however the clock was set, the transmitter gets no credit for cooling or listening time that may not have passed. A turn that was booked counts as having been on the air until the new stop, up to twice the limit that it was sent under, and if it listens, its slots replace any earlier ones. Between turns, restarting just the daemon adds nothing to either wait.
 
 The proofs take the clocks, the disk and the commands' exit codes at their word. They don't say that the daemon never panics, or that its tasks keep running. The one about restarts covers clocks that read under 1,000 years.
@@ -75,11 +76,12 @@ The proofs take the clocks, the disk and the commands' exit codes at their word.
 ## What's only tested
 
 - That every turn is sent in the end, that the queue is in order of arrival, and working out when the oldest is due.
-- That a turn gives way to the oldest only when it has to, and that turns which end late can't keep the oldest waiting.
+- That a turn gives way to the oldest only when it has to, that turns which end late can't keep the oldest waiting, and that others go ahead again once the turns that were passed have been sent.
 - The `reason` and wording of each postponement, and getting events to the client.
-- That the options and the restored state reach the code that's proved, and that the command is given its turn's length and power.
+- What the log says about a late turn or a failed stop, and what `send` shows.
+- That the options, the folder's path and the restored state reach the code that's proved, and that the command is given its turn's length and power.
 - Noticing a hangup or a signal, cutting off a turn that overruns or is called off, and killing a command's processes. One that survives that is only noticed while it keeps a descriptor that it inherited.
-- That a log which nobody reads holds up neither command, and that the stop after a crash doesn't wait for a sync.
+- That a log which nobody reads holds up neither the commands nor the daemon's exit, and that the stop after a crash doesn't wait for a sync.
 - The locks, the wait for a command that outlived a crash, the private folder and the limits on requests.
 
 src/main.tests runs the daemon on a simulated machine with pauses, clock changes, crashes and a failing disk. One of its tests generates runs of those, and src/audit.tests judges each by what reached the radio. That machine's uptime goes on through a power cut, so no test takes the whole daemon through a reboot. The scripts in test/ use real processes, signals and a terminal.
