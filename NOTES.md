@@ -1,7 +1,7 @@
 # Notes
 
 ## Open questions about the spec
-- **Should a contact in progress outrank a beacon?** The spec gives no priorities, so there are none.
+None.
 
 ## Rules that must always hold
 1. Two of my programs are never on the air at once.
@@ -13,9 +13,17 @@
 7. If my transmitter is stopped within the allowance that I gave, no turn takes it over its heat limit.
 8. Whenever a turn finishes late, its client is told by how much.
 9. None of SIGUSR1, SIGUSR2, SIGALRM, SIGVTALRM, SIGPROF, SIGXCPU, SIGIO, SIGPWR and the real-time signals ends a running daemon without a stop being sent.
+10. While my turn is the oldest one waiting, no more than `--hold-limit` holds begin.
+11. While my hold lasts, nothing is sent before its slot, and my follow-up gets that slot if it's waiting and the heat allows.
+12. A hold never puts a turn into a listening slot or over the heat limit, and never passes one over without telling it why.
 
 ## Other rules
-- The oldest turn that can use a slot gets it, but a later turn may not delay the oldest, by its planned airtime, its heat or its listening. If one goes ahead and then ends late, no other goes ahead of the oldest until the turns that it passed have been sent.
+- A hold is the only priority. Otherwise the oldest turn that can use a slot gets it, but a later turn may not delay the oldest, by its planned airtime, its heat or its listening. If one goes ahead and then ends late, no other goes ahead of the oldest until the turns that it passed have been sent.
+- Asking for a hold doesn't keep a turn from going ahead of the oldest, though the hold may then delay the oldest. A follow-up that ends late counts as a turn that went ahead and ended late.
+- A turn whose client hangs up before its stop has succeeded is withdrawn, and begins no hold, even if all of it was sent.
+- A turn keeps the holds that have counted against it, even if it's given a slot and then put back.
+- During a hold, a turn is still postponed as `missed` from a slot that was missed, or given out before it was asked for. Only missing the held slot ends the hold.
+- When the clock is set past the start of a held slot, that slot is missed. If the slot would now fall in listening time, or be two slots or more further off, the hold moves to the first slot of its kind from the moment when it was first due. That isn't a new hold, and only `status` shows it.
 - A slot is given out 500 ms before it begins. A turn that's asked for after that is postponed as `missed`. All turns wait for the next if the transmitter hasn't been stopped by then.
 - A turn whose slot was missed keeps its place and waits for another. A program whose message has gone stale hangs up.
 - If several slots in a row are missed, a waiting turn is told once, about the last. One that had been booked is told about its own slot too.
@@ -34,7 +42,7 @@
 - Neither command can gain privileges, as with sudo, or be kept in the daemon's folder.
 - Only making and locking the daemon's folder come before its first stop, so a disk that has hung delays it. A second daemon on the same folder exits without sending one. A new folder is private to its user, and anyone who can reach the socket may transmit.
 - If a transmit command has outlived a crash, the new daemon sends a stop, waits for it to end and sends another. If it's told to exit first, it exits with 1.
-- Heat and listening time outlast a restart, and waiting turns don't. Setting the clock shortens neither wait.
+- Heat and listening time outlast a restart, and waiting turns and holds don't. Setting the clock shortens neither wait.
 - A wait that had run out may come back after a reboot, because only the time since the machine started counts.
 - No turn is sent unless it could be recorded in state.json. If that takes longer than 500 ms and the tolerance, the slot is missed. If that file is damaged, the daemon sends its stop and exits.
 - At most 200 turns can wait. Each can have up to an hour, 5,000 W, 1,000 listening slots and a message of 4,096 bytes. A request has to arrive within 10 s.
