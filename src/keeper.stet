@@ -41,7 +41,7 @@ pub type Keeper {
   transmitter: Transmitter,
   clients: Map<Ticket, Client> = Map(),  // The oldest is first.
   next_ticket: Ticket = 0,
-  holder: Ticket? = none,  // Whose turn the transmitter is booked for.
+  sender: Ticket? = none,  // Whose turn the transmitter is booked for.
   booted: Moment,
   last_planned: Slot? = none,
   // The turns before this one were overtaken by a turn that ended late. None is overtaken again
@@ -50,9 +50,9 @@ pub type Keeper {
 }
   claim every ticket, _ in @clients { ticket < @next_ticket }
 
-  // The booking is its holder's turn, and a new client never inherits one.
-  claim (@holder is none) == (@transmitter.booking is none)
-  claim if @holder is some(ticket) and @transmitter.booking is some(booked) {
+  // The booking is its sender's turn, and a new client never inherits one.
+  claim (@sender is none) == (@transmitter.booking is none)
+  claim if @sender is some(ticket) and @transmitter.booking is some(booked) {
     ticket < @next_ticket and if @clients.get(ticket) is some(client) { client.turn == booked.turn }
   }
 
@@ -66,7 +66,7 @@ pub fn Keeper.new(take transmitter: Transmitter, booted: Moment) -> Keeper {
 }
 
 spec fn Keeper.is_waiting(self, ticket: Ticket) -> Bool {
-  @clients.get(ticket) is some(client) and not client.is_done and @holder != ticket
+  @clients.get(ticket) is some(client) and not client.is_done and @sender != ticket
 }
 
 pub type Admission = admitted(Ticket) | refused(Text)
@@ -106,7 +106,7 @@ pub fn Keeper.submit(edit self, turn: Turn, now: Now) -> Admission {
 // Forgets a client that has hung up, and so withdraws its turn.
 pub fn Keeper.leave(edit self, ticket: Ticket) {
   claim not @is_waiting(ticket)
-    and @is_withdrawn() == (@holder == ticket or (old self).is_withdrawn())
+    and @is_withdrawn() == (@sender == ticket or (old self).is_withdrawn())
   claim every other: Ticket {
     other == ticket or @clients.get(other) == (old @clients).get(other)
   }
@@ -122,7 +122,7 @@ pub fn Keeper.leave(edit self, ticket: Ticket) {
 pub fn Keeper.dismiss(edit self, ticket: Ticket) {
   if @client(ticket).is_done { return }
   problem = protocol.Problem { explanation: "the daemon is exiting" }
-  @tell(ticket, if @holder == ticket { :failed(problem) } else { :refused(problem) })
+  @tell(ticket, if @sender == ticket { :failed(problem) } else { :refused(problem) })
 }
 
 pub fn Keeper.has_events(self, ticket: Ticket) -> Bool { not @client(ticket).unread.is_empty() }
@@ -164,7 +164,7 @@ pub fn Keeper.tick(edit self, now: Now) -> Duration {
   claim @last_planned == if is_due { coming } else { begun }
   claim if is_due and (old @last_planned)?.number != coming.number {
     every ticket: Ticket {
-      if (old self).is_waiting(ticket) { @holder == ticket or @was_told(ticket, coming, old self) }
+      if (old self).is_waiting(ticket) { @sender == ticket or @was_told(ticket, coming, old self) }
     }
   }
 
@@ -205,11 +205,11 @@ pub fn Keeper.booked(self) -> Snapshot? {
 }
 
 // Whether the client that the transmitter is booked for has hung up.
-pub fn Keeper.is_withdrawn(self) -> Bool { @holder is some(ticket) and not @clients.has(ticket) }
+pub fn Keeper.is_withdrawn(self) -> Bool { @sender is some(ticket) and not @clients.has(ticket) }
 
 // Gives up the booked slot before anything has been sent. The turn keeps its place in the queue.
 pub fn Keeper.put_back(edit self, reason: Reason, explanation: Str) {
-  claim if old @holder is some(ticket) and old @transmitter.booking is some(booked) {
+  claim if old @sender is some(ticket) and old @transmitter.booking is some(booked) {
     if (old @clients).get(ticket) is some(client) and not client.is_done {
       @is_waiting(ticket)
         and @was_told(ticket, booked.slot, old self)
@@ -219,9 +219,9 @@ pub fn Keeper.put_back(edit self, reason: Reason, explanation: Str) {
     }
   }
 
-  (ticket, Booking { slot, .. }) = @held_booking()
+  (ticket, Booking { slot, .. }) = @current_booking()
   @transmitter.cancel()
-  @holder = none
+  @sender = none
   @postpone(ticket, slot, reason, explanation)
 
   // If the daemon was held up, later slots may have gone by while the turn held this one.
@@ -231,7 +231,7 @@ pub fn Keeper.put_back(edit self, reason: Reason, explanation: Str) {
 }
 
 pub fn Keeper.announce_start(edit self) {
-  (ticket, Booking { slot, .. }) = @held_booking()
+  (ticket, Booking { slot, .. }) = @current_booking()
   @tell(ticket, :started(protocol.Started { slot: slot.wall }))
 }
 
@@ -243,7 +243,7 @@ pub fn Keeper.finish(edit self, now: Now, problem: Text?) {
 
   // It's late only if the stop came after its allowance. Then its client is told by how much, to
   // the next millisecond, and the turns that it passed aren't passed again.
-  claim if old @holder is some(ticket) and old @transmitter.booking is some(ended) {
+  claim if old @sender is some(ticket) and old @transmitter.booking is some(ended) {
     excess = now.uptime - (ended.slot.start + ended.turn.length + @transmitter.grid.stop_allowance)
     @in_order_until
         == (if excess > 0s { max(old @in_order_until, ticket) } else { old @in_order_until })
@@ -253,7 +253,7 @@ pub fn Keeper.finish(edit self, now: Now, problem: Text?) {
       }
   }
 
-  (ticket, Booking { turn, slot }) = @held_booking()
+  (ticket, Booking { turn, slot }) = @current_booking()
   grid = @transmitter.grid
   due = slot.start + turn.airtime(grid)
   late_seconds = if now.uptime > due { some((now.uptime - due).round_up(1ms)) } else { none }
@@ -265,7 +265,7 @@ pub fn Keeper.finish(edit self, now: Now, problem: Text?) {
   }
 
   @transmitter.release(now.uptime)
-  @holder = none
+  @sender = none
   if problem is some(explanation) {
     return @tell(ticket, :failed(protocol.Problem { explanation }))
   }
@@ -274,16 +274,16 @@ pub fn Keeper.finish(edit self, now: Now, problem: Text?) {
   @tell(ticket, :finished(protocol.Finished { heat_joules, listening_until, late_seconds }))
 }
 
-fn Keeper.held_booking(self) -> (Ticket, Booking) {
+fn Keeper.current_booking(self) -> (Ticket, Booking) {
   booking = @transmitter.booking else panic("only the radio's task ends a booking")
-  (@holder else panic("a booking has a holder"), booking)
+  (@sender else panic("a booking has a sender"), booking)
 }
 
 fn Keeper.waiting(self) -> List<Ticket> {
   claim every ticket: Ticket { result.has(ticket) == @is_waiting(ticket) }
 
   @clients.filter_map((ticket, client) => {
-    if client.is_done or @holder == ticket { none } else { some(ticket) }
+    if client.is_done or @sender == ticket { none } else { some(ticket) }
   })
 }
 
@@ -310,7 +310,7 @@ fn Keeper.plan(edit self, slot: Slot) {
   proved require is_on_grid(slot, @transmitter.grid)
   claim @has_lost_no_notice(old self)
   claim every ticket: Ticket {
-    if (old self).is_waiting(ticket) { @holder == ticket or @was_told(ticket, slot, old self) }
+    if (old self).is_waiting(ticket) { @sender == ticket or @was_told(ticket, slot, old self) }
   }
 
   tickets = @waiting()
@@ -318,14 +318,14 @@ fn Keeper.plan(edit self, slot: Slot) {
   is_in_order = tickets.first() is some(oldest) and oldest < @in_order_until
   verdicts = planner.plan(edit @transmitter, waiting, slot, is_in_order)
   if verdicts.find(:chosen) is some(position) {
-    @holder = tickets[position]
+    @sender = tickets[position]
     changed.wake_all()
   }
 
   spec booked = self
   for position, verdict in verdicts {
     invariant @has_only_told(booked)
-    invariant every told in tickets[..position] { @holder == told or @was_told(told, slot, booked) }
+    invariant every told in tickets[..position] { @sender == told or @was_told(told, slot, booked) }
 
     if @explain(verdict, waiting[position]) is some((reason, explanation)) {
       @postpone(tickets[position], slot, reason, explanation)
@@ -363,7 +363,7 @@ fn Keeper.postpone(edit self, ticket: Ticket, slot: Slot, reason: Reason, explan
 }
 
 fn Keeper.tell(edit self, ticket: Ticket, take event: Event) {
-  edit client = @clients.get(ticket) else return  // The holder may have hung up.
+  edit client = @clients.get(ticket) else return  // The sender may have hung up.
   if client.is_done { return }                    // It may have been dismissed, too.
   Log.line("turn {client.turn.name}: {system.unquoted_line(event.describe())}")
   if event is :postponed(postponed) { client.explanation = postponed.explanation }

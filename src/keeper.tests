@@ -154,8 +154,8 @@ test "however late turns end, the oldest loses its slot only once" (rivals: List
     expect due_in.size <= 2
 
     _ = keeper.tick(at(slot(number).start - 500ms))
-    if keeper.holder == oldest { return }
-    if keeper.holder is some(ticket) {
+    if keeper.sender == oldest { return }
+    if keeper.sender is some(ticket) {
       Rival { seconds, stop_seconds, .. } = by_ticket[ticket]
       keeper.finish(at(slot(number).start + 1s * (1 + seconds + stop_seconds)), none)
     }
