@@ -5,6 +5,7 @@ must only panic explicitly
 import system
 import tasks
 import ./heat { whole_joules }
+import ./holds { Hold }
 import ./planner { Verdict }
 import ./protocol { Event, Reason }
 import ./slots { Now, Slot, is_on_grid }
@@ -47,6 +48,7 @@ pub type Keeper {
   // The turns before this one were overtaken by a turn that ended late. None is overtaken again
   // while it's the oldest, or a slow stop command could keep it waiting forever.
   in_order_until: Ticket = 0,
+  hold: Hold? = none,
 }
   claim every ticket, _ in @clients { ticket < @next_ticket }
 
@@ -133,12 +135,15 @@ pub fn Keeper.take_events(edit self, ticket: Ticket) -> List<Event> {
 }
 
 pub fn Keeper.status(self, now: Now) -> protocol.Status {
+  hold = @hold_at(now)
   var status = protocol.Status {
     heat_joules: whole_joules(@transmitter.heat_at(now.uptime)),
     limit_joules: @transmitter.model.limit,
     sending: @transmitter.booking?.turn.name,
     listening_for: none,
     listening_until: none,
+    held_for: hold?.name,
+    held_slot: hold?.slot.wall,
     waiting: @waiting().map(ticket => {
       client = @client(ticket)
       protocol.Waiting { name: client.turn.name, explanation: client.explanation }
@@ -175,6 +180,7 @@ pub fn Keeper.tick(edit self, now: Now) -> Duration {
     }
   }
 
+  @hold = @hold_at(now)
   @booted = now.booted(@booted)
   grid = @transmitter.grid
   slot = grid.next_slot(@booted, now.uptime)
@@ -270,8 +276,27 @@ pub fn Keeper.finish(edit self, now: Now, problem: Text?) {
     return @tell(ticket, :failed(protocol.Problem { explanation }))
   }
 
-  protocol.Status { heat_joules, listening_until, .. } = @status(now)
-  @tell(ticket, :finished(protocol.Finished { heat_joules, listening_until, late_seconds }))
+  // Its client may have hung up or been dismissed while the stop command ran.
+  if turn.hold and @clients.get(ticket) is some(client) and not client.is_done {
+    @hold = Hold { name: turn.name, slot: holds.slot_to_hold(@transmitter, slot, @open_slot(now)) }
+  }
+
+  protocol.Status { heat_joules, listening_until, held_slot, .. } = @status(now)
+  finished = protocol.Finished { heat_joules, listening_until, late_seconds, held_slot }
+  @tell(ticket, :finished(finished))
+}
+
+// Returns the first slot that's still to be given out.
+fn Keeper.open_slot(self, now: Now) -> Slot {
+  grid = @transmitter.grid
+  coming = grid.next_slot(now.booted(@booted), now.uptime)
+  if @last_planned?.number == coming.number { grid.following(coming) } else { coming }
+}
+
+// Returns the hold, unless its slot has been missed.
+fn Keeper.hold_at(self, now: Now) -> Hold? {
+  hold = try @hold
+  if now.wall < hold.slot.wall and now.uptime < hold.slot.start { hold } else { none }
 }
 
 fn Keeper.current_booking(self) -> (Ticket, Booking) {
@@ -316,7 +341,8 @@ fn Keeper.plan(edit self, slot: Slot) {
   tickets = @waiting()
   waiting = tickets.map(ticket => copy @client(ticket).turn)
   is_in_order = tickets.first() is some(oldest) and oldest < @in_order_until
-  verdicts = planner.plan(edit @transmitter, waiting, slot, is_in_order)
+  verdicts =
+    @apply_hold(waiting, slot) else planner.plan(edit @transmitter, waiting, slot, is_in_order)
   if verdicts.find(:chosen) is some(position) {
     @sender = tickets[position]
     changed.wake_all()
@@ -333,6 +359,14 @@ fn Keeper.plan(edit self, slot: Slot) {
   }
 }
 
+// Returns a verdict for each turn, or none if the slot is to be given out by the ordinary rules.
+fn Keeper.apply_hold(edit self, waiting: [Turn], slot: Slot) -> List<Verdict>? {
+  hold = try @hold
+  if slot.number < hold.slot.number { return planner.pass_over(@transmitter, waiting, slot, hold) }
+  @hold = none
+  planner.plan_held(edit @transmitter, waiting, hold)
+}
+
 fn Keeper.explain(self, verdict: Verdict, turn: Turn) -> (Reason, Text)? {
   match verdict {
     :chosen => none
@@ -345,6 +379,7 @@ fn Keeper.explain(self, verdict: Verdict, turn: Turn) -> (Reason, Text)? {
       (:older_turn, "it would delay {name}, which has waited longer and is due at {due.wall}")
     :stays_behind(name) =>
       (:older_turn, "{name} has waited longer, and a turn that went ahead of it ended late")
+    :held(hold) => (:held, "{hold.name} holds the slot at {hold.slot.wall}")
   }
 }
 

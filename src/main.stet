@@ -82,6 +82,7 @@ data Send {
   slots: slots.Parity = :either,  // the kind of slot that it needs
   listen: turns.SlotCount = 0,    // how many slots to keep quiet afterward
   message: turns.Message = "",    // what to pass to the transmit command
+  hold: Bool,                     // keep a slot for the next turn of this name
 }
 
 Send is cli.Cli {
@@ -92,8 +93,8 @@ Send is cli.Cli {
 }
 
 fn Send.turn(self) -> turns.Turn {
-  Send { name, length, watts, slots: parity, listen, message } = self
-  turns.Turn { name, length, watts, slots: parity, listen, message }
+  Send { name, length, watts, slots: parity, listen, message, hold } = self
+  turns.Turn { name, length, watts, slots: parity, listen, message, hold }
 }
 
 fn serve(folder: Path, options: Serve) {

@@ -9,6 +9,8 @@ import server/scenarios {
   start_command, wait, write_file,
 }
 import ./audit { Asked, Entry, station_options }
+import ./protocol { Event, Request }
+import ./turns { Turn }
 
 // The radio notes each command with the second that it came in, counted from `start`.
 shared port Air = FakeRadio { begin, note, entries, heard, set_stop_time, time_to_stop }
@@ -927,5 +929,124 @@ test "whatever goes wrong, the radio sees no rule broken, and turns are still se
     for asker in askers { expect asker.wait_for_exit(5m) is not none }
     wait(10s)
     audit.audit(Air.entries(), asked)
+  })
+}
+
+// The tests of holds number the slots from the one at second 30, in which the first over is sent.
+const over = Turn { name: "contact", length: 12s, watts: 50, slots: :even, listen: 1, hold: true }
+const last_over = Turn { ..over, hold: false }
+const long_beacon = Turn { name: "beacon", length: 110s, watts: 5 }
+const slot_zero = Moment.from_seconds(1_803_891_690)
+
+fn slot_number(wall: Moment) -> Int { (wall - slot_zero) / 15s }
+fn mid_slot(number: Int) -> Duration { 15s * number + 7.5s }
+fn wait_until(time: Duration) { wait(slot_zero + time - Clock.now()) }
+
+// Makes each request at its time, and returns an outline of what it was told.
+fn play(requests: [(Duration, Request)]) -> List<Text> {
+  tasks.map_index(requests.size, position => {
+    (time, request) = requests[position]
+    wait_until(time)
+    exchange(json.encode(request) + "\n")
+      .filter_map(line => outline(json.decode<Event>(line)))
+      .join(", ")
+  })
+}
+
+fn outline(event: Event) -> Text? {
+  match event {
+    :queued(_) => none
+    :postponed(postponed) => "{postponed.reason.name} {slot_number(postponed.slot)}"
+    :started(started) => "sent {slot_number(started.slot)}"
+    :finished(finished) => finished.held_slot.map(slot => "holds {slot_number(slot)}")
+    :failed(_) | :refused(_) => event.describe()
+    :status(shown) => "{try shown.held_for} holds {slot_number(try shown.held_slot)}"
+  }
+}
+
+// The first over starts in slot 0, and the long beacon is asked for a second later.
+fn play_contact(first: Turn, later: [(Duration, Request)] = []) -> List<Text> {
+  opening: List<(Duration, Request)> = [(-5s, :turn(first)), (1s, :turn(long_beacon))]
+  play(opening + later)
+}
+
+test "a contact keeps every second slot, even if its overs finish late" {
+  stop_time = each(0s, 2s)
+  at_station(() => {
+    daemon = start_daemon()
+    Air.set_stop_time(stop_time)
+    told = play_contact(over, [
+      (mid_slot(1), :turn(over)),
+      (mid_slot(3), :turn(last_over)),
+      (mid_slot(1), :status),
+    ])
+    expect told == [
+      "sent 0, holds 2",
+      "listening 1, held 2, listening 3, held 4, listening 5, sent 6",
+      "sent 2, holds 4",
+      "sent 4",
+      "contact holds 2",
+    ]
+    expect daemon.stderr().count("contact: finished late") == (if stop_time == 0s { 0 } else { 3 })
+  })
+}
+
+test "with no follow-up, the held slot is given out as usual" {
+  (first, told) = each<(Turn, List<Text>)>(
+    (over, ["sent 0, holds 2", "listening 1, sent 2"]),
+    (Turn { ..over, listen: 2 }, ["sent 0, holds 4", "listening 1, listening 2, held 3, sent 4"]),
+    (Turn { ..over, listen: 0, slots: :either }, ["sent 0, holds 2", "held 1, sent 2"]),
+  )
+  at_station(() => {
+    _ = start_daemon()
+    expect play_contact(first) == told
+  })
+}
+
+test "an over that's asked for after the held slot was given out joins the queue" {
+  at_station(() => {
+    _ = start_daemon()
+    told = play_contact(over, [(30s - 200ms, :turn(over))])
+    expect told[1] == "listening 1, sent 2"
+    expect told[2].starts_with("missed 2, ") and told[2].contains("sent 10")
+  })
+}
+
+test "an over that fails begins no hold" {
+  at_station(() => {
+    _ = start_daemon()
+    Exec.register_once("key", Script { code: 1, steps: [:sleep(12s)] })
+    told = play_contact(over, [(mid_slot(1), :turn(over))])
+    expect told[0] == "sent 0, failed: the transmit command exited with 1"
+    expect told[1] == "listening 1, sent 2" and told[2].contains("sent 10")
+  })
+}
+
+test "a turn of the holder's that can't use the held slot isn't its follow-up" {
+  at_station(() => {
+    _ = start_daemon()
+    odd = Turn { ..last_over, slots: :odd }
+    told = play_contact(over, [(16s, :turn(odd)), (mid_slot(1), :turn(last_over))])
+    expect told[1] == "listening 1, held 2, listening 3, sent 4"
+    expect told[2].starts_with("parity 2, ") and told[2].ends_with("sent 13")
+    expect told[3] == "sent 2"
+  })
+}
+
+test "send asks for a hold, and the commands show it" {
+  at_station(() => {
+    _ = start_daemon()
+    contact = ask("contact", "--hold")
+    beacon = ask("beacon")
+    expect contact.wait_for_exit(1m) == 0
+    slot = "the slot at 2027-03-01T09:01:45.000Z"
+    expect contact.stdout().ends_with("finished, with the heat at 0 J; {slot} is held\n")
+    expect status().contains("\nheld: for contact, {slot}\n")
+    expect exchange(`{"request":"status"}` + "\n")[0]
+      .contains(`"held_for":"contact","held_slot":"2027-03-01T09:01:45.000Z"`)
+
+    expect beacon.wait_for_exit(1m) == 0
+    expect beacon.stdout().contains("from 2027-03-01T09:01:30.000Z: contact holds {slot}\n")
+    expect status() == "heat: 0 J of 3000 J\n"
   })
 }

@@ -1,7 +1,8 @@
 // Chooses which of the waiting turns gets a slot.
 must only panic explicitly
 
-import ./slots { Slot, Uptime, is_on_grid }
+import ./holds { Hold }
+import ./slots { Slot, Uptime, is_on_grid, suits }
 import ./transmitter { Obstacle, Transmitter }
 import ./turns { Name, Turn }
 
@@ -16,6 +17,8 @@ pub type Verdict =
   | gives_way(Name, Slot)
   // It could be sent, but no more turns may go ahead of the oldest.
   | stays_behind(Name)
+  // A hold keeps the slot from it.
+  | held(Hold)
 
 pub spec fn Verdict.is_true(
   self,
@@ -28,6 +31,8 @@ pub spec fn Verdict.is_true(
     :chosen => transmitter.booking is some(booked) and booked.turn == turn and booked.slot == slot
     :blocked(obstacle) => obstacle.is_real(transmitter, turn, slot)
     :gives_way(name, _) | :stays_behind(name) => position > 0 and name == oldest_first[0].name
+    :held(_) => suits(turn.slots, slot.number)
+      and if transmitter.listening is some(reserved) { reserved.until <= slot.start }
   }
 }
 
@@ -76,6 +81,34 @@ pub fn plan(
   verdicts
 }
 
+// Returns a verdict for each turn, in a slot that the hold keeps from all of them.
+pub fn pass_over(
+  transmitter: Transmitter,
+  oldest_first: [Turn],
+  slot: Slot,
+  hold: Hold,
+) -> List<Verdict> {
+  oldest_first.map(turn => match transmitter.obstacle(turn, slot) {
+    some(obstacle) if obstacle is :wrong_parity | :listening(_) => Verdict.blocked(obstacle)
+    else => Verdict.held(hold)
+  })
+}
+
+// Books the held slot for the follow-up if the heat allows, and returns a verdict for each turn.
+// It's none if there's no follow-up.
+pub fn plan_held(
+  edit transmitter: Transmitter,
+  oldest_first: [Turn],
+  hold: Hold,
+) -> List<Verdict>? {
+  proved require is_on_grid(hold.slot, transmitter.grid)
+
+  position = try hold.follow_up(oldest_first)
+  var verdicts = pass_over(transmitter, oldest_first, hold.slot, hold)
+  verdicts[position] = book(edit transmitter, oldest_first[position], hold.slot)
+  verdicts
+}
+
 fn offer(
   edit transmitter: Transmitter,
   turn: Turn,
@@ -90,6 +123,12 @@ fn offer(
     due = transmitter.earliest_slot(oldest, slot) else panic("an impossible turn is never queued")
     if would_delay(transmitter, turn, slot, oldest, due) { return :gives_way(oldest.name, due) }
   }
+
+  book(edit transmitter, turn, slot)
+}
+
+fn book(edit transmitter: Transmitter, turn: Turn, slot: Slot) -> Verdict {
+  proved require is_on_grid(slot, transmitter.grid)
 
   if transmitter.book(turn, slot) is some(obstacle) { :blocked(obstacle) } else { :chosen }
 }

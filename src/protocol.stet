@@ -18,13 +18,19 @@ pub type Event =
 
 pub Event is Json { tag = :member("event") }
 
-pub type Reason = parity | busy | listening | heat | older_turn | missed | disk
+pub type Reason = parity | busy | listening | heat | older_turn | held | missed | disk
 
 pub data Queued { ahead: Int }
 pub data Postponed { slot: Moment, reason: Reason, explanation: Text }
 pub data Started { slot: Moment }
-pub data Finished { heat_joules: Int, listening_until: Moment?, late_seconds: time.Seconds? }
 pub data Problem { explanation: Text }
+
+pub data Finished {
+  heat_joules: Int,
+  listening_until: Moment?,
+  late_seconds: time.Seconds?,
+  held_slot: Moment?,
+}
 
 pub data Status {
   heat_joules: Int,
@@ -32,6 +38,8 @@ pub data Status {
   sending: Text?,
   listening_for: Text?,
   listening_until: Moment?,
+  held_for: Text?,
+  held_slot: Moment?,
   waiting: List<Waiting>,
 }
 
@@ -59,7 +67,8 @@ pub fn Event.describe(self) -> Text {
     :finished(finished) => {
       listening = finished.listening_until.map(until => ", and listening until {until}") else ""
       late = finished.late_seconds.map(amount => " late by {amount}") else ""
-      "finished{late}, with the heat at {finished.heat_joules} J{listening}"
+      held = finished.held_slot.map(slot => "; the slot at {slot} is held") else ""
+      "finished{late}, with the heat at {finished.heat_joules} J{listening}{held}"
     }
     :failed(problem) => "failed: {problem.explanation}"
     :refused(problem) => "refused: {problem.explanation}"
@@ -72,6 +81,10 @@ fn Status.describe(self) -> Text {
   if @sending is some(name) { text.add("\nsending: {name}") }
   if @listening_for is some(name) and @listening_until is some(until) {
     text.add("\nlistening: for {name}, until {until}")
+  }
+
+  if @held_for is some(name) and @held_slot is some(slot) {
+    text.add("\nheld: for {name}, the slot at {slot}")
   }
 
   for turn in @waiting {

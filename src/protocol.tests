@@ -16,6 +16,7 @@ test "a turn with a missing, unknown or impossible field is rejected" {
     `"name":"cq","seconds":1,"watts":5,"slots":"third"`,
     `"name":"cq","seconds":1,"watts":5,"listen":-1`,
     `"name":"cq","seconds":1,"watts":5,"lisen":1`,
+    `"name":"cq","seconds":1,"watts":5,"hold":"yes"`,
     `"name":"cq","seconds":1,"watts":5,"message":"\u0000"`,
   )
   expect turn_with(fields) fails json.Error { .. }

@@ -70,6 +70,15 @@ pub fn Grid.first_from(self, slot: Slot, time: Uptime) -> Slot {
   }
 }
 
+pub fn Grid.following(self, slot: Slot) -> Slot { @first_from(slot, slot.start + @length) }
+
+// Returns the first slot, from `slot` on, that doesn't begin before `time` and is even or odd like
+// `example`.
+pub fn Grid.first_like(self, example: Slot, slot: Slot, time: Uptime) -> Slot {
+  first = @first_from(slot, time)
+  if first.number.floor_mod(2) == example.number.floor_mod(2) { first } else { @following(first) }
+}
+
 spec fn is_within_horizon(slot: Slot, time: Uptime) -> Bool {
   max((slot.wall - Moment.epoch()).abs(), max(slot.start.abs(), time.abs())) <= horizon
 }

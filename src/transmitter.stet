@@ -197,9 +197,5 @@ pub fn Transmitter.release(edit self, now: Uptime) {
 pub fn Transmitter.earliest_slot(self, turn: Turn, slot: Slot) -> Slot? {
   rest = try @model.rest_needed(@heat, turn.watts, turn.airtime(@grid))
   first = @grid.first_from(slot, max(@stopped_at + rest, free_from(@stopped_at, @listening)))
-  if turn.slots.accepts(first) {
-    first
-  } else {
-    @grid.first_from(first, first.start + @grid.length)
-  }
+  if turn.slots.accepts(first) { first } else { @grid.following(first) }
 }

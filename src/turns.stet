@@ -22,6 +22,7 @@ pub data Turn {
   slots: Parity = :either,
   listen: SlotCount = 0,
   message: Message = "",
+  hold: Bool = false,
 }
 
 pub Turn is Json { length as "seconds" }
