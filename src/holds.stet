@@ -5,6 +5,9 @@ import ./slots { Slot }
 import ./transmitter { Transmitter }
 import ./turns { Name, Turn }
 
+// How many holds may begin while one turn is the oldest that's waiting.
+pub type Limit = Int where 1 <= it <= 100
+
 pub data Hold { name: Name, slot: Slot }
 
 // Returns the slot to hold after a turn that began in `started`. `open` is the first slot that

@@ -10,7 +10,7 @@ import ./planner { Verdict }
 import ./protocol { Event, Reason }
 import ./slots { Now, Slot, is_on_grid }
 import ./transmitter { Booking, Transmitter }
-import ./turns { Turn }
+import ./turns { Name, Turn }
 
 pub shared port Desk = Keeper {
   submit,
@@ -36,7 +36,13 @@ pub const max_turns = 200
 // Identifies a client's turn.
 pub type Ticket = Int
 
-type Client { turn: Turn, unread: List<Event>, explanation: Text? = none, is_done: Bool = false }
+type Client {
+  turn: Turn,
+  unread: List<Event>,
+  explanation: Text? = none,
+  is_done: Bool = false,
+  holds_against: Int = 0,  // How many holds have begun while its turn was the oldest waiting.
+}
 
 pub type Keeper {
   transmitter: Transmitter,
@@ -49,6 +55,7 @@ pub type Keeper {
   // while it's the oldest, or a slow stop command could keep it waiting forever.
   in_order_until: Ticket = 0,
   hold: Hold? = none,
+  hold_limit: holds.Limit,
 }
   claim every ticket, _ in @clients { ticket < @next_ticket }
 
@@ -61,10 +68,14 @@ pub type Keeper {
 // What one run hands on to the next. With the same `booted`, their slots line up exactly.
 pub data Snapshot { transmitter: Transmitter, booted: Moment }
 
-pub fn Keeper.new(take transmitter: Transmitter, booted: Moment) -> Keeper {
+pub fn Keeper.new(
+  take transmitter: Transmitter,
+  booted: Moment,
+  hold_limit: holds.Limit,
+) -> Keeper {
   proved require transmitter.booking is none
 
-  Keeper { transmitter, booted }
+  Keeper { transmitter, booted, hold_limit }
 }
 
 spec fn Keeper.is_waiting(self, ticket: Ticket) -> Bool {
@@ -270,6 +281,7 @@ pub fn Keeper.finish(edit self, now: Now, problem: Text?) {
     @in_order_until = max(@in_order_until, ticket)
   }
 
+  oldest = @waiting().first()  // Once it's released, this turn would seem to be waiting too.
   @transmitter.release(now.uptime)
   @sender = none
   if problem is some(explanation) {
@@ -277,13 +289,38 @@ pub fn Keeper.finish(edit self, now: Now, problem: Text?) {
   }
 
   // Its client may have hung up or been dismissed while the stop command ran.
+  var hold_refused: Text? = none
   if turn.hold and @clients.get(ticket) is some(client) and not client.is_done {
-    @hold = Hold { name: turn.name, slot: holds.slot_to_hold(@transmitter, slot, @open_slot(now)) }
+    held = holds.slot_to_hold(@transmitter, slot, @open_slot(now))
+    hold_refused = @begin_hold(turn.name, held, oldest)
   }
 
   protocol.Status { heat_joules, listening_until, held_slot, .. } = @status(now)
-  finished = protocol.Finished { heat_joules, listening_until, late_seconds, held_slot }
+  finished = protocol.Finished {
+    heat_joules,
+    listening_until,
+    late_seconds,
+    held_slot,
+    hold_refused,
+  }
+
   @tell(ticket, :finished(finished))
+}
+
+// Begins a hold and counts it against the oldest waiting turn, or says why the limit prevents it.
+fn Keeper.begin_hold(edit self, name: Name, slot: Slot, oldest: Ticket?) -> Text? {
+  if oldest is some(ticket) {
+    edit client = @clients.get(ticket) else panic("a waiting turn has a client")
+    if client.holds_against >= @hold_limit {
+      count = @hold_limit.with_noun("hold", "holds")
+      return "{client.turn.name} has waited through {count}, which is the limit"
+    }
+
+    client.holds_against += 1
+  }
+
+  @hold = Hold { name, slot }
+  none
 }
 
 // Returns the first slot that's still to be given out.

@@ -3,12 +3,15 @@ import ./station { grid, model, slot }
 
 const call = Turn { name: "call", length: 9s, watts: 125, slots: :even, listen: 1 }
 const beacon = Turn { name: "beacon", length: 9s, watts: 5 }
+const hold_limit = 2
 
 fn at(uptime: Duration, clock_moved: Duration = 0s) -> Now {
   Now { wall: Moment.epoch() + uptime + clock_moved, uptime }
 }
 
-fn cold_keeper() -> Keeper { Keeper(Transmitter(grid, model, 0s), Moment.epoch()) }
+fn cold_keeper() -> Keeper {
+  Keeper(Transmitter(grid, model, 0s), Moment.epoch(), hold_limit)
+}
 
 fn Keeper.admit(edit self, turn: Turn) -> Ticket {
   :admitted(ticket) = @submit(turn, at(0s)) else panic("the turn was refused")
@@ -33,7 +36,7 @@ test "a slot is given out once, shortly before it begins" {
 }
 
 test "a postponement for heat gives the numbers" {
-  var keeper = Keeper(Transmitter(grid, model, 0s, 3_000_000), Moment.epoch())
+  var keeper = Keeper(Transmitter(grid, model, 0s, 3_000_000), Moment.epoch(), hold_limit)
   ticket = keeper.admit(call)
   _ = keeper.tick(at(29.5s))
   expect keeper.take_events(ticket)[0].describe()
@@ -61,7 +64,7 @@ test "each postponement carries the reason that a program can act on" {
     (Transmitter(grid, model, 0s, 6_000_000), [], :heat),
     (Transmitter(grid, model, 16s), [], :missed),
   )
-  var keeper = Keeper(state, Moment.epoch())
+  var keeper = Keeper(state, Moment.epoch(), hold_limit)
   for turn in older { _ = keeper.admit(turn) }
   ticket = keeper.admit(Turn { ..beacon, listen: 1 })
   _ = keeper.tick(at(14.5s))
@@ -113,7 +116,7 @@ type Move = pass(Quarters) | ask | give_up_slot | stop
 
 test "no slot goes by a waiting turn without a word" (moves: List<Move>) {
   seconds = slots.Grid { length: 1s, tolerance: 100ms, stop_allowance: 1s }
-  var keeper = Keeper(Transmitter(seconds, model, 0s), Moment.epoch())
+  var keeper = Keeper(Transmitter(seconds, model, 0s), Moment.epoch(), hold_limit)
   var now = at(0s), asked_at = Map<Ticket, Moment>()
   _ = keeper.tick(now)
   for move in moves {
@@ -139,7 +142,8 @@ type UpTo30 = Int where 0 <= it <= 30
 data Rival { seconds: UpTo30, watts: UpTo30, listens: Bool, stop_seconds: UpTo30 }
 
 test "however late turns end, the oldest loses its slot only once" (rivals: List<Rival>, heat: u8) {
-  var keeper = Keeper(Transmitter(grid, model, 0s, 6_000_000 - Int(heat) * 20_000), Moment.epoch())
+  var keeper =
+    Keeper(Transmitter(grid, model, 0s, 6_000_000 - Int(heat) * 20_000), Moment.epoch(), hold_limit)
   oldest = keeper.admit(call)
   var by_ticket = Map<Ticket, Rival>(), due_in = Set<Int>(), number = 1
   for rival in rivals.first_items(20) {
@@ -162,4 +166,13 @@ test "however late turns end, the oldest loses its slot only once" (rivals: List
 
     number = max(number, keeper.transmitter.stopped_at / 15s) + 1
   }
+}
+
+test "a hold counts against the oldest waiting turn alone" {
+  var keeper = cold_keeper()
+  _ = keeper.admit(Turn { ..beacon, hold: true })
+  tickets = [keeper.admit(beacon), keeper.admit(call)]
+  _ = keeper.tick(at(14.5s))
+  keeper.finish(at(24s), none)
+  expect tickets.map(ticket => keeper.client(ticket).holds_against) == [1, 0]
 }

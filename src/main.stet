@@ -12,6 +12,7 @@ import ./client
 import ./clocks
 import ./commands { Commands }
 import ./heat
+import ./holds
 import ./keeper { Desk, Keeper }
 import ./planner
 import ./radio { Radio }
@@ -63,6 +64,7 @@ data Serve {
   stop_allowance: slots.StopAllowance = 1s,  // the time to plan for stopping each turn
   heat_limit: heat.Joules = 3000,            // the most heat that the transmitter may hold
   cooling: heat.Watts = 25,                  // the power that it can send without warming up
+  hold_limit: holds.Limit = 6,               // the most holds that the oldest turn waits for
 }
 
 Serve is cli.Cli {
@@ -73,6 +75,7 @@ Serve is cli.Cli {
   stop_allowance as "--stop-allowance DURATION"
   heat_limit as "--heat-limit JOULES"
   cooling as "--cooling WATTS"
+  hold_limit as "--hold-limit N"
 }
 
 data Send {
@@ -128,7 +131,7 @@ fn serve(folder: Path, options: Serve) {
   sender = Radio { programs, grid, state_file, transmit_lock: inherited.id() }
   listener = net.listen_at(socket_in(folder))
   Log.line("ready")
-  with Desk = Keeper(restored.transmitter, restored.booted) {
+  with Desk = Keeper(restored.transmitter, restored.booted, options.hold_limit) {
     _ = tasks.all(() => sender.send_turns(), radio.plan_slots, () => sessions.serve(listener))
   }
 }

@@ -958,7 +958,10 @@ fn outline(event: Event) -> Text? {
     :queued(_) => none
     :postponed(postponed) => "{postponed.reason.name} {slot_number(postponed.slot)}"
     :started(started) => "sent {slot_number(started.slot)}"
-    :finished(finished) => finished.held_slot.map(slot => "holds {slot_number(slot)}")
+    :finished(finished) => {
+      expect finished.held_slot is none or finished.hold_refused is none
+      finished.held_slot.map(slot => "holds {slot_number(slot)}") else finished.hold_refused
+    }
     :failed(_) | :refused(_) => event.describe()
     :status(shown) => "{try shown.held_for} holds {slot_number(try shown.held_slot)}"
   }
@@ -1048,5 +1051,47 @@ test "send asks for a hold, and the commands show it" {
     expect beacon.wait_for_exit(1m) == 0
     expect beacon.stdout().contains("from 2027-03-01T09:01:30.000Z: contact holds {slot}\n")
     expect status() == "heat: 0 J of 3000 J\n"
+  })
+}
+
+test "a contact gives way once the oldest turn has waited through the limit of holds" {
+  at_station(() => {
+    _ = start_daemon("--hold-limit 2")
+    told = play_contact(over, [1, 3, 5].map(number => (mid_slot(number), Request.turn(over))))
+    expect told[..4] == [
+      "sent 0, holds 2",
+      "listening 1, held 2, listening 3, held 4, listening 5, sent 6",
+      "sent 2, holds 4",
+      "sent 4, beacon has waited through 2 holds, which is the limit",
+    ]
+    expect told[4].ends_with("sent 14, holds 16")
+  })
+}
+
+test "the limit is 6 by default, and send shows a refused hold and exits with 0" {
+  at_station(() => {
+    _ = start_daemon()
+    for number in 1..=10 {
+      contact = ask("contact", "--hold")
+      if number == 4 { _ = ask("beacon") }  // The first three holds count against nobody.
+      expect contact.wait_for_exit(1m) == 0
+      refusal = "; no hold: beacon has waited through 6 holds, which is the limit\n"
+      expect contact.stdout().ends_with(if number < 10 { " is held\n" } else { refusal })
+    }
+  })
+}
+
+test "the limit of holds may be from 1 to 100" {
+  (limit, exit_code) = each<(Int, Int?)>((0, 2), (1, none), (100, none), (101, 2))
+  at_station(() => {
+    expect start_daemon("--hold-limit {limit}").exit_code() == exit_code
+  })
+}
+
+test "a request whose hold isn't true or false is refused" {
+  at_station(() => {
+    _ = start_daemon()
+    request = `{"request":"turn","name":"contact","seconds":12,"watts":50,"hold":"yes"}` + "\n"
+    expect exchange(request) is [answer] and answer.starts_with(`{"event":"refused",`)
   })
 }

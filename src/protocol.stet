@@ -30,6 +30,7 @@ pub data Finished {
   listening_until: Moment?,
   late_seconds: time.Seconds?,
   held_slot: Moment?,
+  hold_refused: Text?,
 }
 
 pub data Status {
@@ -68,7 +69,8 @@ pub fn Event.describe(self) -> Text {
       listening = finished.listening_until.map(until => ", and listening until {until}") else ""
       late = finished.late_seconds.map(amount => " late by {amount}") else ""
       held = finished.held_slot.map(slot => "; the slot at {slot} is held") else ""
-      "finished{late}, with the heat at {finished.heat_joules} J{listening}{held}"
+      refused = finished.hold_refused.map(explanation => "; no hold: {explanation}") else ""
+      "finished{late}, with the heat at {finished.heat_joules} J{listening}{held}{refused}"
     }
     :failed(problem) => "failed: {problem.explanation}"
     :refused(problem) => "refused: {problem.explanation}"
