@@ -378,8 +378,8 @@ fn Keeper.plan(edit self, slot: Slot) {
   tickets = @waiting()
   waiting = tickets.map(ticket => copy @client(ticket).turn)
   is_in_order = tickets.first() is some(oldest) and oldest < @in_order_until
-  verdicts =
-    @apply_hold(waiting, slot) else planner.plan(edit @transmitter, waiting, slot, is_in_order)
+  verdicts = @apply_hold(waiting, slot, tickets.first())
+    else planner.plan(edit @transmitter, waiting, slot, is_in_order)
   if verdicts.find(:chosen) is some(position) {
     @sender = tickets[position]
     changed.wake_all()
@@ -397,11 +397,17 @@ fn Keeper.plan(edit self, slot: Slot) {
 }
 
 // Returns a verdict for each turn, or none if the slot is to be given out by the ordinary rules.
-fn Keeper.apply_hold(edit self, waiting: [Turn], slot: Slot) -> List<Verdict>? {
+fn Keeper.apply_hold(edit self, waiting: [Turn], slot: Slot, oldest: Ticket?) -> List<Verdict>? {
   hold = try @hold
   if slot.number < hold.slot.number { return planner.pass_over(@transmitter, waiting, slot, hold) }
   @hold = none
-  planner.plan_held(edit @transmitter, waiting, hold)
+  verdicts = try planner.plan_held(edit @transmitter, waiting, hold)
+  if verdicts.has(:chosen) { return verdicts }
+
+  // The follow-up is too hot, so the slot is left for cooling if the limit allows another hold.
+  grid = @transmitter.grid
+  two_later = grid.following(grid.following(slot))
+  if @begin_hold(hold.name, two_later, oldest) is none { verdicts } else { none }
 }
 
 fn Keeper.explain(self, verdict: Verdict, turn: Turn) -> (Reason, Text)? {

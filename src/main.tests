@@ -1095,3 +1095,26 @@ test "a request whose hold isn't true or false is refused" {
     expect exchange(request) is [answer] and answer.starts_with(`{"event":"refused",`)
   })
 }
+
+const hot_over = Turn { ..over, watts: 200 }
+
+test "while a follow-up is too hot, every second slot is held for it" {
+  at_station(() => {
+    _ = start_daemon()
+    expect play_contact(hot_over, [(mid_slot(1), :turn(hot_over)), (mid_slot(3), :status)]) == [
+      "sent 0, holds 2",
+      "listening 1, held 2, held 3, held 4, held 5, held 6, listening 7, sent 8",
+      "heat 2, parity 3, heat 4, parity 5, sent 6, holds 8",
+      "contact holds 4",
+    ]
+  })
+}
+
+test "a follow-up that's still too hot at the limit of holds loses the slot" {
+  at_station(() => {
+    _ = start_daemon("--hold-limit 2")
+    told = play_contact(hot_over, [(mid_slot(1), :turn(hot_over))])
+    expect told[1] == "listening 1, held 2, held 3, sent 4"
+    expect told[2].starts_with("heat 2, parity 3, busy 4, ") and told[2].contains("sent 12")
+  })
+}
