@@ -23,7 +23,7 @@ None.
 - A turn whose client hangs up before its stop has succeeded is withdrawn, and begins no hold, even if all of it was sent.
 - A turn keeps the holds that have counted against it, even if it's given a slot and then put back.
 - During a hold, a turn is still postponed as `missed` from a slot that was missed, or given out before it was asked for. Only missing the held slot ends the hold.
-- When the clock is set past the start of a held slot, that slot is missed. If the slot would now fall in listening time, or be two slots or more further off, the hold moves to the first slot of its kind from the moment when it was first due. That isn't a new hold, and only `status` shows it.
+- When the clock is set past the start of a held slot, that slot is missed. If the slot would now fall in listening time, or be two slots or more further off, the hold moves to the first slot of its kind from the earliest moment at which it has been due. That isn't a new hold, and only `status` shows it.
 - A slot is given out 500 ms before it begins. A turn that's asked for after that is postponed as `missed`. All turns wait for the next if the transmitter hasn't been stopped by then.
 - A turn whose slot was missed keeps its place and waits for another. A program whose message has gone stale hangs up.
 - If several slots in a row are missed, a waiting turn is told once, about the last. One that had been booked is told about its own slot too.

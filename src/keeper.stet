@@ -319,7 +319,7 @@ fn Keeper.begin_hold(edit self, name: Name, slot: Slot, oldest: Ticket?) -> Text
     client.holds_against += 1
   }
 
-  @hold = Hold { name, slot }
+  @hold = Hold(name, slot)
   none
 }
 
@@ -330,10 +330,10 @@ fn Keeper.open_slot(self, now: Now) -> Slot {
   if @last_planned?.number == coming.number { grid.following(coming) } else { coming }
 }
 
-// Returns the hold, unless its slot has been missed.
+// Since the last tick, the clock may have been set or the held slot missed.
 fn Keeper.hold_at(self, now: Now) -> Hold? {
   hold = try @hold
-  if now.wall < hold.slot.wall and now.uptime < hold.slot.start { hold } else { none }
+  hold.at(now.uptime, now.booted(@booted), @transmitter)
 }
 
 fn Keeper.current_booking(self) -> (Ticket, Booking) {

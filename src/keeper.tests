@@ -13,8 +13,8 @@ fn cold_keeper() -> Keeper {
   Keeper(Transmitter(grid, model, 0s), Moment.epoch(), hold_limit)
 }
 
-fn Keeper.admit(edit self, turn: Turn) -> Ticket {
-  :admitted(ticket) = @submit(turn, at(0s)) else panic("the turn was refused")
+fn Keeper.admit(edit self, turn: Turn, time: Duration = 0s) -> Ticket {
+  :admitted(ticket) = @submit(turn, at(time)) else panic("the turn was refused")
   expect @take_events(ticket) is [:queued(_)]
   ticket
 }
@@ -175,4 +175,60 @@ test "a hold counts against the oldest waiting turn alone" {
   _ = keeper.tick(at(14.5s))
   keeper.finish(at(24s), none)
   expect tickets.map(ticket => keeper.client(ticket).holds_against) == [1, 0]
+}
+
+// Its turn is booked for slot 2, and asks for a hold.
+fn keeper_in_contact(listen: turns.SlotCount) -> Keeper {
+  var keeper = cold_keeper()
+  _ = keeper.admit(Turn { ..call, listen, hold: true })
+  _ = keeper.tick(at(29.5s))
+  keeper
+}
+
+test "a slot that was given out or went by before the stop isn't the one that's held" {
+  (ticked, stopped, held) = each((59s, 59.6s, 4), (59.5s, 59.6s, 6), (59s, 60s, 6), (30s, 95s, 8))
+  var keeper = keeper_in_contact(listen: 0)
+  _ = keeper.tick(at(ticked))
+  keeper.finish(at(stopped), none)
+  expect keeper.status(at(stopped)).held_slot == slot(held).wall
+}
+
+test "a turn that's withdrawn while its stop runs begins no hold" {
+  var keeper = keeper_in_contact(listen: 0)
+  if each(true, false) { keeper.leave(0) } else { keeper.dismiss(0) }
+  keeper.finish(at(39s), none)
+  expect keeper.status(at(39s)).held_for is none
+}
+
+test "when the clock is set, a hold keeps its slot if it can" {
+  (listen, clock_moved, held) = each<(turns.SlotCount, Duration, Int?)>(
+    (1, -20ms, 4),
+    (0, 20ms, 4),
+    (1, 20ms, 6),  // Slot 4 now begins before the replies are over.
+    (1, -29s, 4),
+    (1, -31s, 2),
+    (1, -1h, 4 - 240),
+    (1, 20s, none),
+    (0, 1h, none),
+  )
+  var keeper = keeper_in_contact(listen)
+  keeper.finish(at(39s), none)
+  expect keeper.status(at(40s, clock_moved)).held_slot == held.map(number => slot(number).wall)
+
+  var time = 40s
+  (older, follow_up) = (keeper.admit(beacon, time), keeper.admit(call, time))
+  while keeper.sender is none { time += keeper.tick(at(time, clock_moved)) }
+  expect keeper.sender == if held is none { older } else { follow_up }
+  expect held is none or keeper.transmitter.booking?.slot.number == held
+}
+
+test "however often the clock is set, a hold lasts under two slots longer" (moves: [i8; 50]) {
+  var keeper = keeper_in_contact(listen: each(0, 1)), clock_moved = 0s
+  keeper.finish(at(39s), none)
+  for second, move in moves {
+    clock_moved += 100ms * move - 10s
+    _ = keeper.tick(at(40s + 1s * second, clock_moved))
+  }
+
+  expect keeper.status(at(90s, clock_moved)).held_for is none
 }
