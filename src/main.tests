@@ -865,6 +865,7 @@ data Step {
   power: Few,
   slots: slots.Parity,
   listen: Few,
+  hold: Bool,
   time: Tenths,
   mishap: Mishap,
 }
@@ -877,9 +878,10 @@ fn launch() -> HostProcess {
 }
 
 fn ask_for(name: Str, turn: Asked) -> HostProcess {
+  hold = if turn.hold { "--hold" } else { "" }
   start_command(
     "-d station send --name {name} --seconds {turn.seconds} --watts {turn.watts} "
-      + "--slots {turn.slots.name} --listen {turn.listen}"
+      + "--slots {turn.slots.name} --listen {turn.listen} {hold}"
   )
 }
 
@@ -915,8 +917,15 @@ test "whatever goes wrong, the radio sees no rule broken, and turns are still se
     var daemon = launch(), asked = Map<Text, Asked>(), askers = List<HostProcess>()
     wait(50ms)
     for number, step in steps {
-      Step { slots, listen, .. } = step
-      turn = Asked { seconds: 1 + step.seconds, watts: [100, 60, 5][step.power], slots, listen }
+      Step { slots, listen, hold, .. } = step
+      turn = Asked {
+        seconds: 1 + step.seconds,
+        watts: [100, 60, 5][step.power],
+        slots,
+        listen,
+        hold,
+      }
+
       asked["turn{number}"] = turn
       askers.push(ask_for("turn{number}", turn))
       wait(100ms * step.time)
@@ -1116,5 +1125,68 @@ test "a follow-up that's still too hot at the limit of holds loses the slot" {
     told = play_contact(hot_over, [(mid_slot(1), :turn(hot_over))])
     expect told[1] == "listening 1, held 2, held 3, sent 4"
     expect told[2].starts_with("heat 2, parity 3, busy 4, ") and told[2].contains("sent 12")
+  })
+}
+
+// The second over is asked for in the middle of slot 1, and the trouble comes a moment later.
+fn play_contact_with(trouble: fn(), first: Turn = over) -> List<Text> {
+  (told, _) = tasks.all(
+    () => play_contact(first, [(mid_slot(1), :turn(last_over))]),
+    () => {
+      wait_until(mid_slot(1) + 100ms)
+      trouble()
+    },
+  )
+  told
+}
+
+test "a hold ends if its slot is missed, whether or not the follow-up had been given it" {
+  (until_frozen, reason) = each((0s, "missed"), (7.2s, "held"))
+  at_station(() => {
+    _ = start_daemon()
+    told = play_contact_with(() => {
+      wait(until_frozen)
+      main_host().pause(15s - until_frozen)
+    })
+
+    expect told[1] == "listening 1, {reason} 2, sent 3"
+    expect told[2].starts_with("missed 2, parity 3, busy 4, ") and told[2].ends_with("sent 12")
+  })
+}
+
+test "a hold outlasts a missed slot that comes before its own" {
+  at_station(() => {
+    _ = start_daemon()
+    told = play_contact_with(() => main_host().pause(15s), Turn { ..over, listen: 2 })
+    expect told[1] == "listening 1, missed 2, held 3, held 4, listening 5, sent 6"
+    expect told[2] == "missed 2, parity 3, sent 4"
+  })
+}
+
+test "a follow-up that can't be recorded goes back to its place, with no hold" {
+  at_station(() => {
+    _ = start_daemon()
+    told = play_contact_with(() => {
+      set_disk_fault(:full)
+      wait(10s)
+      set_disk_fault(:ok)
+      expect not status().contains("held: ")
+    })
+
+    expect told[1] == "listening 1, held 2, sent 3"
+    expect told[2].starts_with("disk 2, parity 3, busy 4, ") and told[2].ends_with("sent 12")
+  })
+}
+
+test "a restart ends a hold, and keeps the listening" {
+  at_station(() => {
+    daemon = start_daemon()
+    expect play([(-5s, :turn(over))]) == ["sent 0, holds 2"]
+    wait_until(16s)
+    daemon.signal(each(:term, :kill))
+    wait(1s)
+    _ = start_daemon()
+    expect status().ends_with(" J\nlistening: for contact, until 2027-03-01T09:02:00.000Z\n")
+    expect play([(20s, :turn(long_beacon)), (mid_slot(1), :turn(over))])[0] == "sent 2"
   })
 }
