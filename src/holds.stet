@@ -13,12 +13,6 @@ pub type Hold { pub readonly name: Name, pub readonly slot: Slot, pub readonly s
 
 pub fn Hold.new(name: Name, slot: Slot) -> Hold { Hold { name, slot, soonest: slot.start } }
 
-// Returns the slot to hold after a turn that began in `started`. `open` is the first slot that
-// hasn't been given out.
-pub fn slot_to_hold(transmitter: Transmitter, started: Slot, open: Slot) -> Slot {
-  transmitter.grid.first_like(started, open, transmitter.listening?.until else open.start)
-}
-
 // Returns the position of the turn that the slot is held for.
 pub fn Hold.follow_up(self, oldest_first: [Turn]) -> Size? {
   oldest_first.find_where(turn => turn.name == @name and turn.slots.accepts(@slot))
@@ -31,9 +25,8 @@ pub fn Hold.at(self, time: Uptime, booted: Moment, transmitter: Transmitter) -> 
   if slot.start <= time { return none }
 
   grid = transmitter.grid
-  is_reserved = transmitter.listening is some(reserved) and slot.start < reserved.until
-  if is_reserved or slot.start >= @soonest + grid.length * 2 {
-    slot = grid.first_like(@slot, grid.next_slot(booted, @soonest - grid.length), @soonest)
+  if slot.start < transmitter.free_at() or slot.start >= @soonest + grid.length * 2 {
+    slot = grid.first_like(@slot, booted, @soonest)
     if slot.start <= time { return none }
   }
 

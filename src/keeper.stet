@@ -291,8 +291,7 @@ pub fn Keeper.finish(edit self, now: Now, problem: Text?) {
   // Its client may have hung up or been dismissed while the stop command ran.
   var hold_refused: Text? = none
   if turn.hold and @clients.get(ticket) is some(client) and not client.is_done {
-    held = holds.slot_to_hold(@transmitter, slot, @open_slot(now))
-    hold_refused = @begin_hold(turn.name, held, oldest)
+    hold_refused = @begin_hold(turn.name, @slot_to_hold(slot, now), oldest)
   }
 
   protocol.Status { heat_joules, listening_until, held_slot, .. } = @status(now)
@@ -323,11 +322,17 @@ fn Keeper.begin_hold(edit self, name: Name, slot: Slot, oldest: Ticket?) -> Text
   none
 }
 
-// Returns the first slot that's still to be given out.
-fn Keeper.open_slot(self, now: Now) -> Slot {
-  grid = @transmitter.grid
-  coming = grid.next_slot(now.booted(@booted), now.uptime)
-  if @last_planned?.number == coming.number { grid.following(coming) } else { coming }
+// Returns the first slot that's even or odd like `started`, and is neither reserved nor given out.
+fn Keeper.slot_to_hold(self, started: Slot, now: Now) -> Slot {
+  (grid, booted) = (@transmitter.grid, now.booted(@booted))
+  coming = grid.next_slot(booted, now.uptime)
+  open = if @last_planned?.number == coming.number {
+    coming.start + grid.length
+  } else {
+    coming.start
+  }
+
+  grid.first_like(started, booted, max(open, @transmitter.free_at()))
 }
 
 // Since the last tick, the clock may have been set or the held slot missed.
@@ -377,13 +382,8 @@ fn Keeper.plan(edit self, slot: Slot) {
 
   tickets = @waiting()
   waiting = tickets.map(ticket => copy @client(ticket).turn)
-  is_in_order = tickets.first() is some(oldest) and oldest < @in_order_until
-  verdicts = @apply_hold(waiting, slot, tickets.first())
-    else planner.plan(edit @transmitter, waiting, slot, is_in_order)
-  if verdicts.find(:chosen) is some(position) {
-    @sender = tickets[position]
-    changed.wake_all()
-  }
+  verdicts = @plan_by_hold(tickets, waiting, slot) else @plan_by_age(tickets, waiting, slot)
+  if verdicts.has(:chosen) { changed.wake_all() }
 
   spec booked = self
   for position, verdict in verdicts {
@@ -396,18 +396,40 @@ fn Keeper.plan(edit self, slot: Slot) {
   }
 }
 
-// Returns a verdict for each turn, or none if the slot is to be given out by the ordinary rules.
-fn Keeper.apply_hold(edit self, waiting: [Turn], slot: Slot, oldest: Ticket?) -> List<Verdict>? {
+fn Keeper.plan_by_age(edit self, tickets: [Ticket], waiting: [Turn], slot: Slot) -> List<Verdict> {
+  proved require is_on_grid(slot, @transmitter.grid)
+
+  is_in_order = tickets.first() is some(oldest) and oldest < @in_order_until
+  verdicts = planner.plan(edit @transmitter, waiting, slot, is_in_order)
+  if verdicts.find(:chosen) is some(position) { @sender = tickets[position] }
+  verdicts
+}
+
+// Returns none if no hold decides who gets the slot.
+fn Keeper.plan_by_hold(
+  edit self,
+  tickets: [Ticket],
+  waiting: [Turn],
+  slot: Slot,
+) -> List<Verdict>? {
+  proved require is_on_grid(slot, @transmitter.grid)
+
   hold = try @hold
-  if slot.number < hold.slot.number { return planner.pass_over(@transmitter, waiting, slot, hold) }
+  var verdicts = waiting.map(turn => planner.pass_over(@transmitter, turn, slot, hold))
+  if slot.number < hold.slot.number { return verdicts }
+
   @hold = none
-  verdicts = try planner.plan_held(edit @transmitter, waiting, hold)
-  if verdicts.has(:chosen) { return verdicts }
+  position = try hold.follow_up(waiting)
+  verdicts[position] = planner.book(edit @transmitter, waiting[position], slot)
+  if verdicts[position] is :chosen {
+    @sender = tickets[position]
+    return verdicts
+  }
 
   // The follow-up is too hot, so the slot is left for cooling if the limit allows another hold.
   grid = @transmitter.grid
-  two_later = grid.following(grid.following(slot))
-  if @begin_hold(hold.name, two_later, oldest) is none { verdicts } else { none }
+  two_later = grid.first_like(slot, @booted, slot.start + grid.length)
+  if @begin_hold(hold.name, two_later, tickets.first()) is none { verdicts } else { none }
 }
 
 fn Keeper.explain(self, verdict: Verdict, turn: Turn) -> (Reason, Text)? {

@@ -81,32 +81,12 @@ pub fn plan(
   verdicts
 }
 
-// Returns a verdict for each turn, in a slot that the hold keeps from all of them.
-pub fn pass_over(
-  transmitter: Transmitter,
-  oldest_first: [Turn],
-  slot: Slot,
-  hold: Hold,
-) -> List<Verdict> {
-  oldest_first.map(turn => match transmitter.obstacle(turn, slot) {
-    some(obstacle) if obstacle is :wrong_parity | :listening(_) => Verdict.blocked(obstacle)
-    else => Verdict.held(hold)
-  })
-}
-
-// Books the held slot for the follow-up if the heat allows, and returns a verdict for each turn.
-// It's none if there's no follow-up.
-pub fn plan_held(
-  edit transmitter: Transmitter,
-  oldest_first: [Turn],
-  hold: Hold,
-) -> List<Verdict>? {
-  proved require is_on_grid(hold.slot, transmitter.grid)
-
-  position = try hold.follow_up(oldest_first)
-  var verdicts = pass_over(transmitter, oldest_first, hold.slot, hold)
-  verdicts[position] = book(edit transmitter, oldest_first[position], hold.slot)
-  verdicts
+// Returns the verdict for a turn that the hold keeps out of the slot.
+pub fn pass_over(transmitter: Transmitter, turn: Turn, slot: Slot, hold: Hold) -> Verdict {
+  match transmitter.obstacle(turn, slot) {
+    some(obstacle) if obstacle is :wrong_parity | :listening(_) => :blocked(obstacle)
+    else => :held(hold)
+  }
 }
 
 fn offer(
@@ -127,7 +107,7 @@ fn offer(
   book(edit transmitter, turn, slot)
 }
 
-fn book(edit transmitter: Transmitter, turn: Turn, slot: Slot) -> Verdict {
+pub fn book(edit transmitter: Transmitter, turn: Turn, slot: Slot) -> Verdict {
   proved require is_on_grid(slot, transmitter.grid)
 
   if transmitter.book(turn, slot) is some(obstacle) { :blocked(obstacle) } else { :chosen }

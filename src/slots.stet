@@ -52,6 +52,13 @@ pub fn Grid.next_slot(self, booted: Moment, time: Uptime) -> Slot {
   Slot { number: (wall - Moment.epoch()) / @length, wall, start: wall - booted }
 }
 
+// Returns the first slot that's even or odd like `example`, and doesn't begin before `time`.
+pub fn Grid.first_like(self, example: Slot, booted: Moment, time: Uptime) -> Slot {
+  first = @next_slot(booted, time - 1us)
+  if first.number.floor_mod(2) == example.number.floor_mod(2) { return first }
+  @next_slot(booted, first.start)
+}
+
 // Returns the first slot, from `slot` on, that doesn't begin before `time`.
 pub fn Grid.first_from(self, slot: Slot, time: Uptime) -> Slot {
   claim if is_on_grid(slot, self) and is_within_horizon(slot, time) {
@@ -68,15 +75,6 @@ pub fn Grid.first_from(self, slot: Slot, time: Uptime) -> Slot {
     wall: slot.wall + skipped,
     start: slot.start + skipped,
   }
-}
-
-pub fn Grid.following(self, slot: Slot) -> Slot { @first_from(slot, slot.start + @length) }
-
-// Returns the first slot, from `slot` on, that doesn't begin before `time` and is even or odd like
-// `example`.
-pub fn Grid.first_like(self, example: Slot, slot: Slot, time: Uptime) -> Slot {
-  first = @first_from(slot, time)
-  if first.number.floor_mod(2) == example.number.floor_mod(2) { first } else { @following(first) }
 }
 
 spec fn is_within_horizon(slot: Slot, time: Uptime) -> Bool {

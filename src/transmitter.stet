@@ -75,6 +75,9 @@ pub fn Transmitter.new(
   Transmitter { grid, model, stopped_at, heat, listening }
 }
 
+// When the last turn and its listening time are over.
+pub fn Transmitter.free_at(self) -> Uptime { free_from(@stopped_at, @listening) }
+
 // A booked transmitter counts as keyed from the start of its slot until it's released.
 pub fn Transmitter.heat_at(self, time: Uptime) -> Millijoules {
   if @booking is some(booked) and time > booked.slot.start {
@@ -197,5 +200,9 @@ pub fn Transmitter.release(edit self, now: Uptime) {
 pub fn Transmitter.earliest_slot(self, turn: Turn, slot: Slot) -> Slot? {
   rest = try @model.rest_needed(@heat, turn.watts, turn.airtime(@grid))
   first = @grid.first_from(slot, max(@stopped_at + rest, free_from(@stopped_at, @listening)))
-  if turn.slots.accepts(first) { first } else { @grid.following(first) }
+  if turn.slots.accepts(first) {
+    first
+  } else {
+    @grid.first_from(first, first.start + @grid.length)
+  }
 }
