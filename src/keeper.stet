@@ -65,6 +65,9 @@ pub type Keeper {
     ticket < @next_ticket and if @clients.get(ticket) is some(client) { client.turn == booked.turn }
   }
 
+  // While a hold lasts, no turn has the transmitter.
+  claim if @hold is some(hold) { hold.is_usable(@transmitter) }
+
 // What one run hands on to the next. With the same `booted`, their slots line up exactly.
 pub data Snapshot { transmitter: Transmitter, booted: Moment }
 
@@ -308,6 +311,8 @@ pub fn Keeper.finish(edit self, now: Now, problem: Text?) {
 
 // Begins a hold and counts it against the oldest waiting turn, or says why the limit prevents it.
 fn Keeper.begin_hold(edit self, name: Name, slot: Slot, oldest: Ticket?) -> Text? {
+  proved require Hold(name, slot).is_usable(@transmitter)
+
   if oldest is some(ticket) {
     edit client = @clients.get(ticket) else panic("a waiting turn has a client")
     if client.holds_against >= @hold_limit {
@@ -374,7 +379,7 @@ fn Keeper.report_missed(edit self, slot: Slot) {
 }
 
 fn Keeper.plan(edit self, slot: Slot) {
-  proved require is_on_grid(slot, @transmitter.grid)
+  proved require is_on_grid(slot, @transmitter.grid), @is_within_hold(slot)
   claim @has_lost_no_notice(old self)
   claim every ticket: Ticket {
     if (old self).is_waiting(ticket) { @sender == ticket or @was_told(ticket, slot, old self) }
@@ -397,7 +402,9 @@ fn Keeper.plan(edit self, slot: Slot) {
 }
 
 fn Keeper.plan_by_age(edit self, tickets: [Ticket], waiting: [Turn], slot: Slot) -> List<Verdict> {
-  proved require is_on_grid(slot, @transmitter.grid)
+  proved require is_on_grid(slot, @transmitter.grid), @are_waiting(tickets, waiting), @hold is none
+  claim @has_verdicts(tickets, result)
+  claim identical(self, Keeper { ..old self, transmitter: @transmitter, sender: @sender })
 
   is_in_order = tickets.first() is some(oldest) and oldest < @in_order_until
   verdicts = planner.plan(edit @transmitter, waiting, slot, is_in_order)
@@ -412,7 +419,14 @@ fn Keeper.plan_by_hold(
   waiting: [Turn],
   slot: Slot,
 ) -> List<Verdict>? {
-  proved require is_on_grid(slot, @transmitter.grid)
+  proved require is_on_grid(slot, @transmitter.grid), @are_waiting(tickets, waiting)
+  proved require @is_within_hold(slot)
+  claim @has_lost_no_notice(old self) and @transmitter.grid == old @transmitter.grid
+  claim if result is some(verdicts) {
+    @has_verdicts(tickets, verdicts)
+  } else {
+    @hold is none and @are_waiting(tickets, waiting)
+  }
 
   hold = try @hold
   var verdicts = waiting.map(turn => planner.pass_over(@transmitter, turn, slot, hold))
@@ -470,6 +484,23 @@ fn Keeper.tell(edit self, ticket: Ticket, take event: Event) {
   client.is_done = event.is_last()
   client.unread.push(event)
   changed.wake_all()
+}
+
+spec fn Keeper.is_within_hold(self, slot: Slot) -> Bool {
+  if @hold is some(hold) { slot.number < hold.slot.number or slot == hold.slot }
+}
+
+spec fn Keeper.are_waiting(self, tickets: [Ticket], waiting: [Turn]) -> Bool {
+  tickets.size == waiting.size and every position, ticket in tickets {
+    @is_waiting(ticket) and @clients[ticket].turn == waiting[position]
+  }
+}
+
+// Whether there's a verdict for each turn, and all are still waiting but the one that was chosen.
+spec fn Keeper.has_verdicts(self, tickets: [Ticket], verdicts: [Verdict]) -> Bool {
+  tickets.size == verdicts.size and every position, ticket in tickets {
+    @sender == ticket or @is_waiting(ticket) and verdicts[position] is not :chosen
+  }
 }
 
 // How many of the client's unread events say that its turn was postponed from that slot.

@@ -54,6 +54,10 @@ pub fn Grid.next_slot(self, booted: Moment, time: Uptime) -> Slot {
 
 // Returns the first slot that's even or odd like `example`, and doesn't begin before `time`.
 pub fn Grid.first_like(self, example: Slot, booted: Moment, time: Uptime) -> Slot {
+  claim is_on_grid(result, self) and result.wall - booted == result.start
+  claim result.number.floor_mod(2) == example.number.floor_mod(2)
+  claim time <= result.start < time + @length * 2
+
   first = @next_slot(booted, time - 1us)
   if first.number.floor_mod(2) == example.number.floor_mod(2) { return first }
   @next_slot(booted, first.start)

@@ -40,7 +40,7 @@ spec fn exact_heat(model: Model, heat: Int, rest: Duration, watts: Int, keyed: D
   max(max(heat - model.cooling * rest.ms(), 0) + (watts - model.cooling) * keyed.ms(), 0)
 }
 
-spec fn stays_cool(grid: Grid, model: Model, heat: Int, rest: Duration, turn: Turn) -> Bool {
+pub spec fn stays_cool(grid: Grid, model: Model, heat: Int, rest: Duration, turn: Turn) -> Bool {
   exact_heat(model, heat, rest, turn.watts, 0s) <= model.limit * 1000
     and exact_heat(model, heat, rest, turn.watts, turn.length + grid.stop_allowance)
       <= model.limit * 1000
