@@ -58,6 +58,7 @@ pub type Keeper {
   hold_limit: holds.Limit,
 }
   claim every ticket, _ in @clients { ticket < @next_ticket }
+  claim @clients.keys().is_sorted()
 
   // The booking is its sender's turn, and a new client never inherits one.
   claim (@sender is none) == (@transmitter.booking is none)
@@ -353,6 +354,7 @@ fn Keeper.current_booking(self) -> (Ticket, Booking) {
 
 fn Keeper.waiting(self) -> List<Ticket> {
   claim every ticket: Ticket { result.has(ticket) == @is_waiting(ticket) }
+  claim result.is_sorted()
 
   @clients.filter_map((ticket, client) => {
     if client.is_done or @sender == ticket { none } else { some(ticket) }
