@@ -8,9 +8,11 @@ import ./heat { whole_joules }
 import ./holds { Hold }
 import ./planner { Verdict }
 import ./protocol { Event, Reason }
-import ./slots { Now, Slot, is_on_grid }
-import ./transmitter { Booking, Transmitter }
+import ./slots { Now, Slot, is_on_grid, suits }
+import ./transmitter { Booking, Transmitter, stays_cool }
 import ./turns { Name, Turn }
+
+part hold_rules
 
 pub shared port Desk = Keeper {
   submit,
@@ -68,6 +70,14 @@ pub type Keeper {
 
   // While a hold lasts, no turn has the transmitter.
   claim if @hold is some(hold) { hold.is_usable(@transmitter) }
+
+  // No turn waits through more holds than the limit. `tick` and `finish` count each that they
+  // begin.
+  claim every _, client in @clients { 0 <= client.holds_against <= @hold_limit }
+  claim every method { @hold_limit == old @hold_limit }
+  claim every pub method except [tick, finish] {
+    @hold == old @hold and @has_counted(old self, false)
+  }
 
 // What one run hands on to the next. With the same `booted`, their slots line up exactly.
 pub data Snapshot { transmitter: Transmitter, booted: Moment }
@@ -195,6 +205,19 @@ pub fn Keeper.tick(edit self, now: Now) -> Duration {
     }
   }
 
+  // A hold lasts until its slot is given out or missed.
+  spec lasting = (old self).hold_at(now)
+  claim if lasting is some(hold)
+      and hold.slot.number <= coming.number
+      and is_due
+      and (old @last_planned)?.number != coming.number {
+    @has_honored(hold, old self)
+  } else {
+    @hold == lasting
+  }
+
+  claim @has_counted(old self, @hold is not none and @hold != lasting)
+
   @hold = @hold_at(now)
   @booted = now.booted(@booted)
   grid = @transmitter.grid
@@ -211,6 +234,12 @@ pub fn Keeper.tick(edit self, now: Now) -> Duration {
     return left - planner.lead
   }
 
+  prove @has_same_turns(old self) and @sender == old @sender
+  prove every ticket: Ticket { @is_waiting(ticket) == (old self).is_waiting(ticket) }
+  prove every ticket: Ticket { @is_oldest(ticket) == (old self).is_oldest(ticket) }
+  prove every ticket: Ticket { @holds_against(ticket) == (old self).holds_against(ticket) }
+  prove @may_hold() == (old self).may_hold()
+  prove @hold == lasting
   if @last_planned?.number != slot.number { @plan(slot) }
   @last_planned = slot
   left
@@ -274,6 +303,18 @@ pub fn Keeper.finish(edit self, now: Now, problem: Text?) {
       }
   }
 
+  // A hold begins just when a turn that asked for one has been sent, and the limit allows it.
+  claim @has_counted(old self, @hold is not none)
+  claim if old @sender is some(ticket) and old @transmitter.booking is some(ended) {
+    is_sent = problem is none and (old @clients).get(ticket) is some(client) and not client.is_done
+    (@hold is not none) == (is_sent and ended.turn.hold and (old self).may_hold())
+      and if @hold is some(hold) {
+        hold.name == ended.turn.name
+          and hold.slot.number.floor_mod(2) == ended.slot.number.floor_mod(2)
+          and hold.slot.start > now.uptime
+      }
+  }
+
   (ticket, Booking { turn, slot }) = @current_booking()
   grid = @transmitter.grid
   due = slot.start + turn.airtime(grid)
@@ -286,6 +327,7 @@ pub fn Keeper.finish(edit self, now: Now, problem: Text?) {
   }
 
   oldest = @waiting().first()  // Once it's released, this turn would seem to be waiting too.
+  prove every other: Ticket { @is_oldest(other) == (oldest == other) }
   @transmitter.release(now.uptime)
   @sender = none
   if problem is some(explanation) {
@@ -313,6 +355,15 @@ pub fn Keeper.finish(edit self, now: Now, problem: Text?) {
 // Begins a hold and counts it against the oldest waiting turn, or says why the limit prevents it.
 fn Keeper.begin_hold(edit self, name: Name, slot: Slot, oldest: Ticket?) -> Text? {
   proved require Hold(name, slot).is_usable(@transmitter)
+  claim (result is none)
+    == if oldest is some(ticket) { (old self).holds_against(ticket) < @hold_limit }
+  claim @hold == if result is none { some(Hold(name, slot)) } else { old @hold }
+  claim identical(self, Keeper { ..old self, clients: @clients, hold: @hold })
+  claim @has_same_turns(old self) and @has_lost_no_notice(old self)
+  claim every ticket: Ticket {
+    added = if result is none and oldest == ticket { 1 } else { 0 }
+    @holds_against(ticket) == (old self).holds_against(ticket) + added
+  }
 
   if oldest is some(ticket) {
     edit client = @clients.get(ticket) else panic("a waiting turn has a client")
@@ -343,6 +394,14 @@ fn Keeper.slot_to_hold(self, started: Slot, now: Now) -> Slot {
 
 // Since the last tick, the clock may have been set or the held slot missed.
 fn Keeper.hold_at(self, now: Now) -> Hold? {
+  claim if @hold is some(hold) and hold.slot.wall - now.booted(@booted) == hold.slot.start {
+    result == if now.uptime < hold.slot.start { some(hold) } else { none }
+  }
+
+  claim if result is some(kept) {
+    @hold is some(hold) and kept.soonest <= hold.soonest and now.uptime < kept.slot.start
+  }
+
   hold = try @hold
   hold.at(now.uptime, now.booted(@booted), @transmitter)
 }
@@ -387,6 +446,8 @@ fn Keeper.plan(edit self, slot: Slot) {
     if (old self).is_waiting(ticket) { @sender == ticket or @was_told(ticket, slot, old self) }
   }
 
+  claim @has_followed_hold(slot, old self)
+
   tickets = @waiting()
   waiting = tickets.map(ticket => copy @client(ticket).turn)
   verdicts = @plan_by_hold(tickets, waiting, slot) else @plan_by_age(tickets, waiting, slot)
@@ -423,6 +484,7 @@ fn Keeper.plan_by_hold(
 ) -> List<Verdict>? {
   proved require is_on_grid(slot, @transmitter.grid), @are_waiting(tickets, waiting)
   proved require @is_within_hold(slot)
+  claim @has_followed_hold(slot, old self)
   claim @has_lost_no_notice(old self) and @transmitter.grid == old @transmitter.grid
   claim if result is some(verdicts) {
     @has_verdicts(tickets, verdicts)
@@ -430,12 +492,23 @@ fn Keeper.plan_by_hold(
     @hold is none and @are_waiting(tickets, waiting)
   }
 
+  prove every ticket: Ticket { @is_oldest(ticket) == (tickets.first() == ticket) }
   hold = try @hold
   var verdicts = waiting.map(turn => planner.pass_over(@transmitter, turn, slot, hold))
   if slot.number < hold.slot.number { return verdicts }
 
   @hold = none
   position = try hold.follow_up(waiting)
+  prove (old self).could_follow(tickets[position], hold)
+  prove every at, ticket in tickets {
+    if (old self).could_follow(ticket, hold) { position <= at }
+  }
+
+  prove (old self).is_follow_up(tickets[position], hold)
+  prove every ticket: Ticket {
+    (old self).is_follow_up(ticket, hold) == (tickets[position] == ticket)
+  }
+
   verdicts[position] = planner.book(edit @transmitter, waiting[position], slot)
   if verdicts[position] is :chosen {
     @sender = tickets[position]
@@ -445,6 +518,8 @@ fn Keeper.plan_by_hold(
   // The follow-up is too hot, so the slot is left for cooling if the limit allows another hold.
   grid = @transmitter.grid
   two_later = grid.first_like(slot, @booted, slot.start + grid.length)
+  prove two_later.number == slot.number + 2
+  prove (old self).may_hold() == (@holds_against(tickets[0]) < @hold_limit)
   if @begin_hold(hold.name, two_later, tickets.first()) is none { verdicts } else { none }
 }
 
@@ -488,14 +563,15 @@ fn Keeper.tell(edit self, ticket: Ticket, take event: Event) {
   changed.wake_all()
 }
 
-spec fn Keeper.is_within_hold(self, slot: Slot) -> Bool {
-  if @hold is some(hold) { slot.number < hold.slot.number or slot == hold.slot }
-}
-
 spec fn Keeper.are_waiting(self, tickets: [Ticket], waiting: [Turn]) -> Bool {
-  tickets.size == waiting.size and every position, ticket in tickets {
-    @is_waiting(ticket) and @clients[ticket].turn == waiting[position]
-  }
+  tickets.is_sorted()
+    and (every ticket: Ticket {
+      if @is_waiting(ticket) { tickets.has(ticket) }
+    })
+    and tickets.size == waiting.size
+    and every position, ticket in tickets {
+      @is_waiting(ticket) and @clients[ticket].turn == waiting[position]
+    }
 }
 
 // Whether there's a verdict for each turn, and all are still waiting but the one that was chosen.
@@ -518,8 +594,16 @@ spec fn Keeper.was_told(self, ticket: Ticket, slot: Slot, before: Keeper) -> Boo
 // Whether nothing has changed, except that clients may have been told of postponements.
 spec fn Keeper.has_only_told(self, before: Keeper) -> Bool {
   identical(self, Keeper { ..before, clients: @clients })
-    and every ticket: Ticket { @is_waiting(ticket) == before.is_waiting(ticket) }
+    and @has_same_turns(before)
+    and every ticket: Ticket { @holds_against(ticket) == before.holds_against(ticket) }
     and @has_lost_no_notice(before)
+}
+
+spec fn Keeper.has_same_turns(self, before: Keeper) -> Bool {
+  every ticket: Ticket {
+    (client, earlier) = (@clients.get(ticket), before.clients.get(ticket))
+    client?.turn == earlier?.turn and client?.is_done == earlier?.is_done
+  }
 }
 
 spec fn Keeper.has_lost_no_notice(self, before: Keeper) -> Bool {

@@ -1,0 +1,75 @@
+// The terms that the keeper's claims about holds are written in. None of this is run.
+part of keeper
+
+spec fn Keeper.is_oldest(self, ticket: Ticket) -> Bool {
+  @is_waiting(ticket) and every other: Ticket {
+    if @is_waiting(other) { ticket <= other }
+  }
+}
+
+spec fn Keeper.holds_against(self, ticket: Ticket) -> Int {
+  @clients.get(ticket)?.holds_against else 0
+}
+
+spec fn Keeper.may_hold(self) -> Bool {
+  every ticket: Ticket {
+    if @is_oldest(ticket) { @holds_against(ticket) < @hold_limit }
+  }
+}
+
+// Whether a hold that began was counted against the oldest turn, and no other count has changed.
+spec fn Keeper.has_counted(self, before: Keeper, has_begun: Bool) -> Bool {
+  every ticket, client in @clients {
+    added = if has_begun and before.is_oldest(ticket) { 1 } else { 0 }
+    client.holds_against == before.holds_against(ticket) + added
+  }
+}
+
+spec fn Keeper.could_follow(self, ticket: Ticket, hold: Hold) -> Bool {
+  @is_waiting(ticket)
+    and @clients[ticket].turn.name == hold.name
+    and suits(@clients[ticket].turn.slots, hold.slot.number)
+}
+
+spec fn Keeper.is_follow_up(self, ticket: Ticket, hold: Hold) -> Bool {
+  @could_follow(ticket, hold) and every other: Ticket {
+    if @could_follow(other, hold) { ticket <= other }
+  }
+}
+
+// Whether the held slot went to the follow-up if the heat allowed. If it didn't, the slot two later
+// is held if the limit allowed.
+spec fn Keeper.has_honored(self, hold: Hold, before: Keeper) -> Bool {
+  idle = before.transmitter
+  rest = hold.slot.start - idle.stopped_at
+  (every ticket, client in before.clients {
+    if before.is_follow_up(ticket, hold) {
+      if stays_cool(idle.grid, idle.model, idle.heat, rest, client.turn) {
+        @sender == ticket and @transmitter.booking?.slot == hold.slot
+      } else {
+        (@hold is not none) == before.may_hold()
+      }
+    }
+  })
+    and if @hold is some(next) {
+      next.name == hold.name
+        and next.slot.number == hold.slot.number + 2
+        and any ticket: Ticket { before.could_follow(ticket, hold) }
+    }
+}
+
+// What giving out `slot` does to any hold.
+spec fn Keeper.has_followed_hold(self, slot: Slot, before: Keeper) -> Bool {
+  @has_counted(before, @hold is not none and @hold != before.hold)
+    and if before.hold is some(hold) and slot == hold.slot {
+      @has_honored(hold, before)
+    } else {
+      @hold == before.hold
+    }
+}
+
+spec fn Keeper.is_within_hold(self, slot: Slot) -> Bool {
+  if @hold is some(hold) {
+    slot.number < hold.slot.number or slot == hold.slot and slot.start == slot.wall - @booted
+  }
+}
