@@ -108,6 +108,10 @@ pub fn Keeper.submit(edit self, turn: Turn, now: Now) -> Admission {
     not (old @clients).has(ticket) and @is_waiting(ticket) and @clients[ticket].turn == turn
   }
 
+  claim if result is :admitted(ticket) {
+    every older, _ in old @clients { older < ticket }
+  }
+
   // If the coming slot has been given out already, the turn is told that it's too late for it.
   claim if result is :admitted(ticket) and @last_planned is some(slot) and now.uptime < slot.start {
     @notices(ticket, slot) > 0

@@ -49,7 +49,7 @@ pub fn plan(
   proved require is_on_grid(slot, transmitter.grid)
   claim result.size == oldest_first.size
   claim every position, verdict in result {
-    verdict.is_true(position, oldest_first, transmitter, slot)
+    verdict is not :held(_) and verdict.is_true(position, oldest_first, transmitter, slot)
   }
 
   claim identical(transmitter, old transmitter)
@@ -83,6 +83,10 @@ pub fn plan(
 
 // Returns the verdict for a turn that the hold keeps out of the slot.
 pub fn pass_over(transmitter: Transmitter, turn: Turn, slot: Slot, hold: Hold) -> Verdict {
+  proved require transmitter.booking is none
+  claim result is :held(_) | :blocked(:wrong_parity) | :blocked(:listening(_))
+  claim result.is_true(0, [turn], transmitter, slot)
+
   match transmitter.obstacle(turn, slot) {
     some(obstacle) if obstacle is :wrong_parity | :listening(_) => :blocked(obstacle)
     else => :held(hold)
