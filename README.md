@@ -26,6 +26,7 @@ The beacon is postponed once for the contact's replies, and once for heat. `send
 | `--stop-allowance` | 1s | The time that's planned on top of each turn's length, from 1s to 10s. It has to cover your stop command, and any delay in starting or ending the transmit command |
 | `--cooling` | 25 | The watts that the transmitter can send all day |
 | `--heat-limit` | 3000 | The joules that it can take beyond that |
+| `--hold-limit` | 6 | How many holds may begin while one turn is the oldest waiting, from 1 to 100 |
 
 **Each command has to do its work in the foreground.**
 - A background process of the transmit command is killed when the command exits. The turn still counts as finished, even if that process was playing the message.
@@ -41,23 +42,52 @@ The daemon catches SIGTERM, SIGINT, SIGHUP, SIGQUIT, SIGUSR1, SIGUSR2, SIGALRM, 
 
 Run the daemon under something that restarts it, and keep the radio's own time-out timer on, since a daemon that's dead or frozen can't stop anything.
 
+## Making a contact
+
+With `--hold`, a turn keeps a slot for the next turn of the same name. This contact sends in every second slot, and the beacon waits until it's over, though it asked before the second turn did.
+
+    tmp/main -d run serve --transmit demo/transmit --stop demo/stop --slot 3s &
+    daemon=$!
+    sleep 1
+    over() { tmp/main -d run send --name contact --seconds 2 --watts 50 --slots even --listen 1 "$@"; }
+    over --hold --message "CQ N0CALL"
+    tmp/main -d run send --name beacon --seconds 5 --watts 5 &
+    sleep 1
+    over --hold --message "K1ABC N0CALL -10"
+    over --message "K1ABC N0CALL 73"
+    wait $!
+    kill $daemon
+
+A hold begins when such a turn finishes, even late, but not if it fails or is withdrawn. The **held slot** is the first that's even or odd like the one in which the turn started, isn't reserved for listening, and hasn't been given out. No turn gets a slot before it.
+
+That slot is given out 500 ms before it begins, so ask before then. The **follow-up** is the oldest waiting turn of that name whose `slots` suits it.
+- If the heat allows, it gets the slot ahead of every older turn, and the hold ends.
+- If it's too hot, it's postponed as `heat`, nobody gets the slot, and a new hold begins on the slot two later.
+- If there's none, the hold ends, and the slot is given out as usual.
+
+The turns that a hold passes over are postponed as `parity` or `listening` where that applies, and otherwise as `held`.
+
+Each hold counts against the oldest turn that's waiting when it begins, whatever its name. No hold begins while the oldest has `--hold-limit` against it. A turn that asked for one then finishes as usual and is told why, and the slot of a follow-up that's too hot is given out as usual.
+
+A hold ends if its slot is missed or the daemon restarts. A follow-up that gets its slot and can't be started goes back to its place in the queue, with no hold.
+
 ## The socket
 
 Connect to `socket` in the daemon's folder, write one line of JSON, and read events until the daemon hangs up. **Closing your end, even just for writing, withdraws the turn,** and cuts it off if it's on the air.
 
-    {"request":"turn","name":"contact","seconds":2,"watts":100,"slots":"even","listen":1,"message":"CQ N0CALL"}
+    {"request":"turn","name":"contact","seconds":2,"watts":100,"slots":"even","listen":1,"message":"CQ N0CALL","hold":true}
 
-The last three fields are optional. `slots` is `even`, `odd` or `either`, and `listen` is how many slots to keep quiet afterward. The other request is `{"request":"status"}`.
+The last four fields are optional. `slots` is `even`, `odd` or `either`, `listen` is how many slots to keep quiet afterward, and `hold` is false by default. The other request is `{"request":"status"}`.
 
 | `event` | Fields |
 |-|-|
 | `queued` | `ahead` |
-| `postponed` | `slot`, `explanation` and `reason`: `parity`, `busy`, `listening`, `heat`, `older_turn`, `missed` or `disk` |
+| `postponed` | `slot`, `explanation` and `reason`: `parity`, `busy`, `listening`, `heat`, `older_turn`, `held`, `missed` or `disk` |
 | `started` | `slot` |
-| `finished` | `heat_joules`, `listening_until` if it reserved any slots, and `late_seconds`, rounded up to a millisecond, if it ended late |
+| `finished` | `heat_joules`, `listening_until` if it reserved any slots, and `late_seconds`, rounded up to a millisecond, if it ended late. If it asked for a hold, either `held_slot`, or `hold_refused`, an explanation that names the oldest turn |
 | `failed` | `explanation`. Some or all of the turn may have been sent |
 | `refused` | `explanation`. Nothing was sent |
-| `status` | `heat_joules`, `limit_joules`, `waiting`, and where they apply `sending`, `listening_for` and `listening_until` |
+| `status` | `heat_joules`, `limit_joules`, `waiting`, and where they apply `sending`, `listening_for`, `listening_until`, `held_for` and `held_slot` |
 
 ## What's proved
 
@@ -67,7 +97,10 @@ The last three fields are optional. `slots` is `even`, `odd` or `either`, and `l
 - **Slots.** The transmit command is started at most once for each booking. By the last reading of the clocks before that, a slot of the kind that it asked for has begun within the tolerance, and the last turn's listening time is over. The system can still delay a start after that reading, so the time is checked again on every start, and a late command is cut off.
 - **Outcomes.** A turn is ended with a problem unless its command exited with 0. Turning that problem into a `failed` event is only tested.
 - **Withdrawing.** When its slot comes, a booked turn isn't started if the daemon has noticed that its client hung up.
-- **Postponements.** When a slot is given out, each waiting turn gets it or is given a `postponed` event for it. One is also given when slots are missed, when a turn is asked for after the coming slot was given out, and when a booked turn is put back. If the planner finds a turn blocked by parity, another turn, listening or heat, that's really so. The oldest turn gets any slot that it can use. A later one only goes ahead if, ending as planned, it leaves the oldest the slot that it was due in.
+- **Postponements.** When a slot is given out, each waiting turn gets it or is given a `postponed` event for it. One is also given when slots are missed, when a turn is asked for after the coming slot was given out, and when a booked turn is put back.
+- **Order, where no hold decides.** The queue is in order of arrival. If the planner finds a turn blocked by parity, another turn, listening or heat, that's really so. The oldest turn gets any slot that it can use. A later one only goes ahead if, ending as planned and beginning no hold, it leaves the oldest the slot that it was due in.
+- **Holds.** A hold begins just when a turn that asked for one finishes, or a follow-up is too hot, and the limit allows it. Its slot is even or odd like that turn's, and isn't reserved for listening. While it lasts, no turn is given a slot. When its slot is given out, the follow-up gets it if the heat allows. The rules above about overlaps, replies, heat and postponements cover holds too.
+- **The length of holds.** While a turn is the oldest waiting, no more holds begin than the limit. Unless the clock is set, a hold lasts until its slot is given out or has begun. However often the clock is set, its slot is put off by less than two slots.
 - **Crashes.** The daemon doesn't load its state, open its socket or transmit until a stop command has exited with 0. Each transmission follows a sync of the daemon's folder and a successful save to the disk that holds its booking, and what's saved reads back unchanged.
 - **Restarts.** After a crash or a reboot, however the clock was set, the transmitter gets no credit for cooling or listening time that may not have passed. A turn that was booked counts as having been on the air until the new stop, up to twice the limit that it was sent under, and if it listens, its slots replace any earlier ones. Between turns, restarting just the daemon adds nothing to either wait.
 
@@ -75,8 +108,9 @@ The proofs take the clocks, the disk and the commands' exit codes at their word.
 
 ## What's only tested
 
-- That every turn is sent in the end, that the queue is in order of arrival, and working out when the oldest is due.
+- That every turn is sent in the end, and working out when the oldest is due.
 - That a turn gives way to the oldest only when it has to, that turns which end late can't keep the oldest waiting, and that others go ahead again once the turns that were passed have been sent.
+- That the held slot is the first one possible, which slot is held after the clock is set, that a restart ends a hold, and what `finished` and `status` say about one.
 - The `reason` and wording of each postponement, and getting events to the client.
 - What the log says about a late turn or a failed stop, and what `send` shows.
 - That the options, the folder's path and the restored state reach the code that's proved, and that the command is given its turn's length and power.
@@ -84,6 +118,6 @@ The proofs take the clocks, the disk and the commands' exit codes at their word.
 - That a log which nobody reads holds up neither the commands nor the daemon's exit, and that the stop after a crash doesn't wait for a sync.
 - The locks, the wait for a command that outlived a crash, the private folder and the limits on requests.
 
-src/main.tests runs the daemon on a simulated machine with pauses, clock changes, crashes and a failing disk. One of its tests generates runs of those, and src/audit.tests judges each by what reached the radio. That machine's uptime goes on through a power cut, so no test takes the whole daemon through a reboot. The scripts in test/ use real processes, signals and a terminal.
+src/main.tests runs the daemon on a simulated machine with pauses, clock changes, crashes and a failing disk. One of its tests generates runs of those, and src/audit.tests judges each by what reached the radio. That machine's uptime goes on through a power cut, so no test takes the whole daemon through a reboot. src/keeper.tests compares holds with a plain model of their rules. The scripts in test/ use real processes, signals and a terminal.
 
 NOTES.md has the finer rules and the open questions.
