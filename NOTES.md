@@ -1,7 +1,10 @@
 # Notes
 
 ## Open questions about the spec
-None.
+The ticket for `listen` clashes with rules 2 and 11 in three cases. In each, the rule was kept.
+- **Should a smaller count give slots back?** The ticket says that the count starts afresh, but rule 2 keeps a reserved slot quiet. So the name changes, the later end stays, and `listening_until` gives that end.
+- **Should `listen` cut off a turn that will still be on the air in the next slot?** Rule 2 doesn't let that slot be reserved while it's sent. So the request is refused, and the turn goes on.
+- **Should `listen` move a hold, at least for the holder's own name?** Rule 11 promises the held slot to the follow-up. So a request that would reach it is refused, even once the follow-up has been given it. A contact whose reply runs on can't listen through its own held slot.
 
 ## Rules that must always hold
 1. Two of my programs are never on the air at once.
@@ -16,6 +19,8 @@ None.
 10. While my turn is the oldest one waiting, no more than `--hold-limit` holds begin.
 11. While my hold lasts, nothing is sent before its slot, and my follow-up gets that slot if it's waiting and the heat allows.
 12. A hold never puts a turn into a listening slot or over the heat limit, and never passes one over without telling it why.
+13. Asking to listen never runs my transmit command, and adds no heat.
+14. Once I've been told `listening`, my reservation outlasts a restart or a crash.
 
 ## Other rules
 - A hold is the only priority. Otherwise the oldest turn that can use a slot gets it, but a later turn may not delay the oldest, by its planned airtime, its heat or its listening. If one goes ahead and then ends late, no other goes ahead of the oldest until the turns that it passed have been sent.
@@ -29,6 +34,11 @@ None.
 - If several slots in a row are missed, a waiting turn is told once, about the last. One that had been booked is told about its own slot too.
 - A turn may be longer than a slot. Even or odd refers to the slot that it starts in.
 - Listening takes the whole slots that follow the stop, even if the turn failed or was cut off. It keeps the same program's next turn out too.
+- A request to listen takes the next slot even if that has been given out, unless to a follow-up. The turn that had it keeps its place, and is postponed as `listening` when the slot begins. Until then, `status` shows it as sending.
+- A request to listen during a turn is refused if the turn's length and allowance reach into the next slot, or have already run out. If the turn ends late after the request was granted, the slots aren't made up for.
+- If a turn that listens ends after a request to listen, the reservation that ends later stands, with its name.
+- A request to listen counts its slots from when it arrives, and takes effect once it's in state.json. If a turn is started in one of them meanwhile, or a hold begins on one, it's refused. A refused request is taken out of the file again, but a restart may bring it back if the disk fails or the daemon crashes just then.
+- If the clock has been set back during a hold, a request to listen has to end by the earliest moment at which the held slot has been due.
 - A turn is planned as its length plus `--stop-allowance`, in waiting for heat, in being refused and in going ahead of the oldest. Its heat is then counted from the start of its slot until the stop really succeeds, and the transmitter is free from then.
 - A turn that would overheat even a cold transmitter is refused at once.
 - Cooling is steady, however hot the transmitter is.
