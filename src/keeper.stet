@@ -319,7 +319,7 @@ pub fn Keeper.finish(edit self, now: Now, problem: Text?) {
       }
   }
 
-  (ticket, Booking { turn, slot }) = @current_booking()
+  (ticket, Booking { turn, slot, .. }) = @current_booking()
   grid = @transmitter.grid
   due = slot.start + turn.airtime(grid)
   late_seconds = if now.uptime > due { some((now.uptime - due).round_up(1ms)) } else { none }

@@ -6,8 +6,11 @@ import ./heat { Millijoules, Model }
 import ./slots { Grid, Slot, Uptime, is_on_grid, suits }
 import ./turns { Name, Turn }
 
-pub data Booking { turn: Turn, slot: Slot }
-pub data Listening { name: Name, until: Uptime }
+// Until a booking is firm, a request to listen can take its slot.
+pub data Booking { turn: Turn, slot: Slot, is_firm: Bool = false }
+
+// `asked_at` is none for the listening that follows a turn.
+pub data Listening { name: Name, until: Uptime, asked_at: Uptime? = none }
 
 data Period { from: Uptime, to: Uptime }
 
@@ -27,7 +30,12 @@ pub type Transmitter {
     every earlier in 0..later { @history[earlier].to <= @history[later].from }
   }
   claim every period in @history { period.to <= free_from(@stopped_at, @listening) }
-  claim if @booking is some(booked) { free_from(@stopped_at, @listening) <= booked.slot.start }
+  claim if @booking is some(booked) {
+    @stopped_at <= booked.slot.start
+      and if booked.is_firm {
+        every period in @history { period.to <= booked.slot.start }
+      }
+  }
   claim if @booking is some(booked) {
     is_on_grid(booked.slot, @grid) and suits(booked.turn.slots, booked.slot.number)
   }
@@ -152,6 +160,40 @@ pub fn Transmitter.book(edit self, turn: Turn, slot: Slot) -> Obstacle? {
   none
 }
 
+// Returns the listener that has taken the booked slot, if one has.
+pub fn Transmitter.displaced_by(self) -> Name? {
+  (booked, reserved) = (try @booking, try @listening)
+  if not booked.is_firm and booked.slot.start < reserved.until { reserved.name } else { none }
+}
+
+// Makes the booking firm, or returns the listener that has taken its slot.
+pub fn Transmitter.confirm(edit self) -> Name? {
+  if @displaced_by() is some(listener) { return listener }
+  edit booked = @booking else panic("only a booked transmitter is confirmed")
+  booked.is_firm = true
+  none
+}
+
+// Keeps the transmitter quiet from `from` to `until`, or returns false if a turn is in the way.
+// Time that's already reserved is never given back.
+pub fn Transmitter.listen(edit self, name: Name, now: Uptime, from: Uptime, until: Uptime) -> Bool {
+  is_firm = @booking is some(booked) and booked.is_firm
+  if from < @stopped_at { return false }
+  if @booking is some(booked) and is_firm {
+    // There's no telling when a turn that's overdue will be stopped.
+    if not now <= booked.slot.start + booked.turn.airtime(@grid) <= from { return false }
+  }
+
+  // With a firm booking, `release` records this, after the transmission.
+  if not is_firm and @free_at() < until {
+    @history = proof_only(@history + [Period { from: max(from, @free_at()), to: until }])
+  }
+
+  end = if @listening is some(earlier) { max(earlier.until, until) } else { until }
+  @listening = Listening { name, until: end, asked_at: now }
+  true
+}
+
 // Gives up a booking whose transmit command was never run.
 pub fn Transmitter.cancel(edit self) {
   claim identical(self, Transmitter { ..old self, booking: none })
@@ -179,7 +221,11 @@ pub fn Transmitter.release(edit self, now: Uptime) {
     @listening is some(reserved) and reserved.until >= now + @grid.length * ended.turn.listen
   }
 
-  Booking { turn, slot } = (copy @booking) else panic("only a booked transmitter is released")
+  Booking { turn, slot, .. } = (copy @booking) else panic("only a booked transmitter is released")
+  if @displaced_by() is not none {
+    panic("a turn isn't sent once a listener has taken its slot")
+  }
+
   end = max(now, slot.start)
   proof cool_throughout(@grid, @model, @heat, slot.start - @stopped_at, turn, end - slot.start)
   @heat = @heat_at(end)
@@ -190,9 +236,10 @@ pub fn Transmitter.release(edit self, now: Uptime) {
   if turn.listen > 0 {
     from = max(@grid.first_from(slot, now).start, @stopped_at)
     until = from + @grid.length * turn.listen
-    @listening = Listening { name: turn.name, until }
-    @history = proof_only(@history + [Period { from, to: until }])
+    if @free_at() < until { @listening = Listening { name: turn.name, until } }
   }
+
+  @history = proof_only(@history + [Period { from: @stopped_at, to: @free_at() }])
 }
 
 // Returns the first slot, from `slot` on, that a free transmitter could give the turn if nothing

@@ -57,3 +57,47 @@ test "the earliest slot is the first that has no obstacle" (turn: Turn, stopped_
 
   expect transmitter.earliest_slot(turn, slot(0)) == first_free
 }
+
+test "a request to listen takes the slot of a booking that isn't firm" {
+  var transmitter = sending(beacon)
+  expect transmitter.listen("contact", -200ms, 0s, 30s)
+  expect transmitter.confirm() == "contact"
+  transmitter.cancel()
+  expect transmitter.obstacle(beacon, slot(1)) == :listening("contact")
+  expect transmitter.obstacle(beacon, slot(2)) is none
+}
+
+test "listening only follows a firm booking that's planned to end first, and isn't overdue" {
+  (length, now, is_granted) =
+    each((14s, 7s, true), (14_001ms, 7s, false), (9s, 10s, true), (9s, 10_001ms, false))
+  var transmitter = sending(Turn { ..beacon, length })
+  expect transmitter.confirm() is none
+  expect transmitter.listen("contact", now, 15s, 30s) == is_granted
+  expect transmitter.displaced_by() is none
+  transmitter.release(length)
+  expect (transmitter.obstacle(beacon, slot(1)) == :listening("contact")) == is_granted
+}
+
+test "a slot in which a turn has been sent can't be reserved" {
+  var transmitter = sending(beacon)
+  transmitter.release(1ms)
+  expect not transmitter.listen("contact", -1ms, 0s, 15s)
+}
+
+test "a request to listen renames the reservation, and never shortens it" {
+  (until, kept) = each((30s, 45s), (45s, 45s), (60s, 60s))
+  var transmitter = sending(call)
+  transmitter.release(9s)
+  expect transmitter.listen("message", 10s, 15s, until)
+  expect transmitter.listening == Listening { name: "message", until: kept, asked_at: 10s }
+}
+
+test "a turn's own listening doesn't shorten what was asked for while it was sent" {
+  (until, name, kept) = each((30s, "call", 45s), (45s, "message", 45s), (60s, "message", 60s))
+  var transmitter = sending(call)
+  expect transmitter.confirm() is none and transmitter.listen("message", 5s, 15s, until)
+  transmitter.release(9s)
+  expect transmitter.listening is some(reserved)
+    and reserved.name == name
+    and reserved.until == kept
+}
