@@ -18,8 +18,14 @@ spec fn Restart.is_possible(self) -> Bool {
   0s <= @saved.transmitter.stopped_at <= millennium
     and 0s <= @now.uptime <= millennium
     and (@now.wall - Moment.epoch()).abs() <= millennium
-    and @passed >= 0s
-    and (@is_same_boot() or @passed >= @now.uptime)
+    and 0s <= @until_asked() <= min(@passed, millennium)
+    and (@is_same_boot() or @passed >= @until_asked() + @now.uptime)
+}
+
+// How long after the last stop the daemon was asked to listen. The restart came later than that.
+spec fn Restart.until_asked(self) -> Duration {
+  asked_at = @saved.transmitter.listening?.asked_at else return 0s
+  max(asked_at - @saved.transmitter.stopped_at, 0s)
 }
 
 spec fn Restart.is_same_boot(self) -> Bool {
@@ -61,6 +67,22 @@ pub proof fn restart_is_safe(restart: Restart) {
   } else if before.listening is some(reserved) and 0s <= reserved.until <= millennium {
     after.listening is some(kept)
       and kept.until - after.stopped_at >= reserved.until - before.stopped_at - restart.passed
+  }
+
+  // Nor is any that was asked for, whatever turn was booked.
+  claim if before.listening is some(reserved)
+      and reserved.asked_at is not none
+      and 0s <= reserved.until <= millennium {
+    after.listening is some(kept)
+      and kept.until - after.stopped_at >= reserved.until - before.stopped_at - restart.passed
+  }
+
+  // Between turns, restarting leaves no more of it than there was when it was asked for.
+  claim if before.booking is none
+      and before.listening is some(reserved)
+      and reserved.asked_at is some(asked_at)
+      and 0s <= asked_at <= reserved.until <= millennium {
+    after.listening is some(kept) and kept.until - after.stopped_at <= reserved.until - asked_at
   }
 
   // Between turns, a restart of the daemon alone adds nothing to either wait.

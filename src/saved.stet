@@ -20,7 +20,7 @@ data State {
   unfinished: Unfinished?,
 }
 
-data Reserved { name: Name, until: time.Seconds }
+data Reserved { name: Name, until: time.Seconds, asked_at: time.Seconds? }
 data Unfinished { name: Name, watts: Watts, listen_for: time.Seconds }
 
 State is Json { is_saved = true }
@@ -81,7 +81,11 @@ fn state_of(transmitter: Transmitter, booted: Moment) -> State {
     booted,
     stopped_at: transmitter.stopped_at,
     heat_millijoules: heat,
-    listening: transmitter.listening.map(kept => Reserved { name: kept.name, until: kept.until }),
+    listening: transmitter.listening.map(kept => Reserved {
+      name: kept.name,
+      until: kept.until,
+      asked_at: kept.asked_at,
+    }),
     unfinished: transmitter.booking.map(booking => Unfinished {
       name: booking.turn.name,
       watts: booking.turn.watts,
@@ -93,22 +97,28 @@ fn state_of(transmitter: Transmitter, booted: Moment) -> State {
 fn restore(state: State, grid: Grid, model: Model, now: Now) -> Snapshot {
   booted = now.booted(state.booted)
 
-  // If the machine has restarted, assume that it did so right after the stop. A restart that goes
-  // unnoticed, because the new uptime is the greater, also only understates the time that has
-  // passed.
-  restarted_at = if now.uptime < state.stopped_at { state.stopped_at } else { 0s }
+  // If the machine has restarted, assume that it did so right after the stop or the request to
+  // listen, whichever came last. A restart that goes unnoticed, because the new uptime is the
+  // greater, also only understates the time that has passed.
+  last_seen = max(state.stopped_at, state.listening?.asked_at else state.stopped_at)
+  restarted_at = if now.uptime < last_seen { last_seen } else { 0s }
   rested = now.uptime - (state.stopped_at - restarted_at)
   var heat = model.after_resting(state.heat_millijoules, rested)
-  var listening =
-    state.listening.map(kept => Listening { name: kept.name, until: kept.until - restarted_at })
+  var listening = state.listening.map(kept => Listening {
+    name: kept.name,
+    until: kept.until - restarted_at,
+    asked_at: kept.asked_at.map(asked_at => asked_at - restarted_at),
+  })
 
   // The transmitter may have been on from that turn's slot until just now. This run's model may
   // make more of that than the last one's did.
   if state.unfinished is some(turn) {
     heat = model.at_worst(state.heat_millijoules, turn.watts)
     if turn.listen_for > 0s {
-      next = grid.next_slot(booted, now.uptime)
-      listening = Listening { name: turn.name, until: next.start + turn.listen_for }
+      // What followed an earlier turn was over before this one, but what was asked for may not be.
+      until = grid.next_slot(booted, now.uptime).start + turn.listen_for
+      is_covered = listening is some(kept) and kept.asked_at is not none and kept.until >= until
+      if not is_covered { listening = Listening { name: turn.name, until } }
     }
   }
 

@@ -41,3 +41,30 @@ test "the heat of the turn that a crash interrupted counts, whatever the new opt
   after = restore(state_of(sending(275), Moment.epoch()), grid, changed, now).transmitter
   expect after.heat >= 2_750_000
 }
+
+test "after a reboot, listening counts from the request, and not from a stop long before it" {
+  (uptime, until) = each((9010s, 9030s), (4s, 25s), (2000s, 25s))
+  var before = Transmitter(grid, model, 1500s)
+  expect before.listen("contact", 9005s, 9015s, 9030s)
+  after = restarted(before, uptime)
+  expect after.listening?.until == until
+  expect restarted(after, uptime + 1s).listening?.until == until
+}
+
+test "an unfinished turn's listening doesn't shorten what was asked for while it was sent" {
+  (until, name, kept) = each((1530s, "call", 1545s), (1560s, "message", 1560s))
+  var before = sending(25)
+  expect before.confirm() is none and before.listen("message", 1505s, 1515s, until)
+  after = restarted(before, 1520s)
+  expect after.listening is some(reserved) and reserved.name == name and reserved.until == kept
+}
+
+test "a file from before there were requests to listen reads and is written as it was" {
+  contents = `{"booted":"1970-01-01T00:00:00.000Z","stopped_at":1510,"heat_millijoules":1500000,`
+    + `"listening":{"name":"call","until":1530}}`
+    + "\n"
+  var before = sending(125)
+  before.release(1510s)
+  expect decode(contents) == state_of(before, Moment.epoch())
+  expect encode(Snapshot { transmitter: before, booted: Moment.epoch() }) == contents
+}
