@@ -7,7 +7,7 @@ import tasks
 import ./heat { whole_joules }
 import ./holds { Hold }
 import ./planner { Verdict }
-import ./protocol { Event, Reason }
+import ./protocol { Event, Listen, Reason }
 import ./slots { Now, Slot, is_on_grid, suits }
 import ./transmitter { Booking, Transmitter, stays_cool }
 import ./turns { Name, Turn }
@@ -21,10 +21,13 @@ pub shared port Desk = Keeper {
   has_events,
   take_events,
   status,
+  with_listening,
+  listen,
   tick,
   snapshot,
   booked,
   is_withdrawn,
+  confirm,
   put_back,
   announce_start,
   finish,
@@ -187,6 +190,32 @@ pub fn Keeper.status(self, now: Now) -> protocol.Status {
   status
 }
 
+// Why the slots that were asked for can't be kept quiet.
+pub data Clash { explanation: Text }
+
+// Returns the snapshot that `listen` would leave, so that it can be saved before anything changes.
+pub fn Keeper.with_listening(self, request: Listen, now: Now) -> Snapshot fails Clash {
+  var transmitter = copy @transmitter
+  booted = now.booted(@booted)
+  from = transmitter.grid.next_slot(booted, now.uptime).start
+  until = from + transmitter.grid.length * request.count
+  if @hold is some(hold) and hold.soonest < until { fail Clash { explanation: explain_hold(hold) } }
+
+  if not transmitter.listen(request.name, now.uptime, from, until) {
+    name: Text = transmitter.booking?.turn.name else "a turn"
+    fail Clash {
+      explanation: "{name} has the transmitter, and may not be off it by {booted + from}",
+    }
+  }
+
+  Snapshot { transmitter, booted }
+}
+
+// Reserves the slots that follow `now`.
+pub fn Keeper.listen(edit self, request: Listen, now: Now) fails Clash {
+  @transmitter = @with_listening(request, now).transmitter
+}
+
 // Gives out the next slot if it's due, and returns how long it is until there's more to do.
 pub fn Keeper.tick(edit self, now: Now) -> Duration {
   spec timetable = (old @transmitter).grid
@@ -260,6 +289,11 @@ pub fn Keeper.booked(self) -> Snapshot? {
 
 // Whether the client that the transmitter is booked for has hung up.
 pub fn Keeper.is_withdrawn(self) -> Bool { @sender is some(ticket) and not @clients.has(ticket) }
+
+// Makes the booking firm, just before its turn is started, or says why its slot can't be used.
+pub fn Keeper.confirm(edit self) -> Text? {
+  @transmitter.confirm().map(name => explain_listening(name))
+}
 
 // Gives up the booked slot before anything has been sent. The turn keeps its place in the queue.
 pub fn Keeper.put_back(edit self, reason: Reason, explanation: Str) {
@@ -347,7 +381,7 @@ pub fn Keeper.finish(edit self, now: Now, problem: Text?) {
   protocol.Status { heat_joules, listening_until, held_slot, .. } = @status(now)
   finished = protocol.Finished {
     heat_joules,
-    listening_until,
+    listening_until: if turn.listen > 0 { listening_until } else { none },
     late_seconds,
     held_slot,
     hold_refused,
@@ -516,6 +550,7 @@ fn Keeper.plan_by_hold(
   verdicts[position] = planner.book(edit @transmitter, waiting[position], slot)
   if verdicts[position] is :chosen {
     @sender = tickets[position]
+    _ = @transmitter.confirm()  // The slot was promised, so no listener may take it now.
     return verdicts
   }
 
@@ -532,16 +567,19 @@ fn Keeper.explain(self, verdict: Verdict, turn: Turn) -> (Reason, Text)? {
     :chosen => none
     :blocked(:wrong_parity) => (:parity, "it needs an {turn.slots.name} slot")
     :blocked(:busy(name)) => (:busy, "{name} has the transmitter")
-    :blocked(:listening(name)) => (:listening, "the slot is reserved for replies to {name}")
+    :blocked(:listening(name)) => (:listening, explain_listening(name))
     :blocked(:already_begun) => (:missed, missed_explanation)
     :blocked(:too_hot(before)) => (:heat, @explain_heat(before, turn))
     :gives_way(name, due) =>
       (:older_turn, "it would delay {name}, which has waited longer and is due at {due.wall}")
     :stays_behind(name) =>
       (:older_turn, "{name} has waited longer, and a turn that went ahead of it ended late")
-    :held(hold) => (:held, "{hold.name} holds the slot at {hold.slot.wall}")
+    :held(hold) => (:held, explain_hold(hold))
   }
 }
+
+fn explain_listening(name: Name) -> Text { "the slot is reserved for replies to {name}" }
+fn explain_hold(hold: Hold) -> Text { "{hold.name} holds the slot at {hold.slot.wall}" }
 
 fn Keeper.explain_heat(self, before: heat.Millijoules, turn: Turn) -> Text {
   model = @transmitter.model

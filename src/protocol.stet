@@ -2,10 +2,14 @@
 // Each is a line of JSON.
 import json { Json }
 import time
-import ./turns { Turn }
+import ./turns { Name, Turn }
 
 pub type Request = turn(Turn) | status
 pub Request is Json { tag = :member("request") }
+
+// Asks for quiet slots, from the next one on.
+pub data Listen { name: Name, count: ListenCount }
+pub type ListenCount = Int where 1 <= it <= 1000
 
 pub type Event =
   | queued(Queued)

@@ -114,6 +114,7 @@ fn Radio.send_turn(self, booked: Snapshot) {
     return Desk.put_back(:missed, "the turn was called off")
   }
 
+  if Desk.confirm() is some(explanation) { return Desk.put_back(:listening, explanation) }
   if @grid.timing(booking.slot, clocks.now()) is not :on_time {
     return Desk.put_back(:missed, keeper.missed_explanation)
   }
