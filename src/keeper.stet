@@ -282,10 +282,7 @@ pub const missed_explanation = "the slot was missed, as the daemon was held up o
 
 pub fn Keeper.snapshot(self) -> Snapshot { Snapshot { transmitter: @transmitter, booted: @booted } }
 
-// Returns the snapshot if it has a booking, so that the turn which is saved is the one that's sent.
-pub fn Keeper.booked(self) -> Snapshot? {
-  if @transmitter.booking is none { none } else { @snapshot() }
-}
+pub fn Keeper.booked(self) -> Booking? { @transmitter.booking }
 
 // Whether the client that the transmitter is booked for has hung up.
 pub fn Keeper.is_withdrawn(self) -> Bool { @sender is some(ticket) and not @clients.has(ticket) }

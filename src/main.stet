@@ -4,6 +4,7 @@ import error
 import exec { Exec }
 import io
 import net
+import semaphore
 import serving
 import sockets
 import tasks
@@ -16,7 +17,7 @@ import ./holds
 import ./keeper { Desk, Keeper }
 import ./planner
 import ./radio { Radio }
-import ./saved
+import ./saved { Saving }
 import ./sessions
 import ./slots
 import ./transmitter { Transmitter }
@@ -131,8 +132,13 @@ fn serve(folder: Path, options: Serve) {
   sender = Radio { programs, grid, state_file, transmit_lock: inherited.id() }
   listener = net.listen_at(socket_in(folder))
   Log.line("ready")
-  with Desk = Keeper(restored.transmitter, restored.booted, options.hold_limit) {
-    _ = tasks.all(() => sender.send_turns(), radio.plan_slots, () => sessions.serve(listener))
+  with Desk = Keeper(restored.transmitter, restored.booted, options.hold_limit),
+      Saving = semaphore.Semaphore.new(1) {
+    _ = tasks.all(
+      () => sender.send_turns(),
+      radio.plan_slots,
+      () => sessions.serve(listener, state_file),
+    )
   }
 }
 

@@ -972,6 +972,7 @@ fn outline(event: Event) -> Text? {
       finished.held_slot.map(slot => "holds {slot_number(slot)}") else finished.hold_refused
     }
     :failed(_) | :refused(_) => event.describe()
+    :listening(granted) => "until {slot_number(granted.listening_until)}"
     :status(shown) => "{try shown.held_for} holds {slot_number(try shown.held_slot)}"
   }
 }
@@ -1188,5 +1189,94 @@ test "a restart ends a hold, and keeps the listening" {
     _ = start_daemon()
     expect status().ends_with(" J\nlistening: for contact, until 2027-03-01T09:02:00.000Z\n")
     expect play([(20s, :turn(long_beacon)), (mid_slot(1), :turn(over))])[0] == "sent 2"
+  })
+}
+
+const short_beacon = Turn { name: "beacon", length: 12s, watts: 5 }
+
+fn listen(name: turns.Name, count: protocol.ListenCount) -> Request {
+  :listen(protocol.Listen { name, count })
+}
+
+test "a waiting turn keeps its place while slots are reserved, even if it's the listener's" {
+  turn = Turn { ..short_beacon, name: each("beacon", "contact"), slots: :even }
+  at_station(() => {
+    _ = start_daemon()
+    expect play([(1s, :turn(turn)), (mid_slot(1), listen("contact", 1))])
+      == ["parity 1, listening 2, parity 3, sent 4", "until 3"]
+  })
+}
+
+test "another request to listen counts afresh, under its own name" {
+  at_station(() => {
+    daemon = start_daemon()
+    told = play([
+      (mid_slot(0), listen("contact", 2)),
+      (mid_slot(0) + 1s, :turn(short_beacon)),
+      (mid_slot(2), listen("message", 2)),
+    ])
+    expect told
+      == ["until 3", "listening 1, listening 2, listening 3, listening 4, sent 5", "until 5"]
+    for number in 1..=4 {
+      name = if number <= 2 { "contact" } else { "message" }
+      expect daemon.stderr()
+        .contains("{slot_zero + 15s * number}: the slot is reserved for replies to {name}\n")
+    }
+  })
+}
+
+test "a request to listen adds to the listening that follows a turn" {
+  at_station(() => {
+    _ = start_daemon()
+    call = Turn { name: "contact", length: 12s, watts: 50, listen: 1 }
+    expect play([
+      (-5s, :turn(call)),
+      (1s, :turn(short_beacon)),
+      (mid_slot(1), listen("contact", 1)),
+    ]) == ["sent 0", "listening 1, listening 2, sent 3", "until 3"]
+  })
+}
+
+test "the transmitter cools as usual while a listener has it" {
+  at_station(() => {
+    _ = start_daemon()
+    hot = Request.turn(Turn { ..short_beacon, watts: 200 })
+    expect play([(-5s, copy hot), (mid_slot(1), listen("contact", 1)), (mid_slot(1) + 1s, hot)])
+      == ["sent 0", "until 3", "listening 2, heat 3, heat 4, sent 5"]
+  })
+}
+
+test "a request to listen outlasts a kill or a power cut as soon as it's answered" {
+  loses_power = each(false, true)
+  at_station(() => {
+    _ = start_daemon()
+    expect play([(mid_slot(0), listen("contact", 4))]) == ["until 5"]
+    if loses_power { main_host().power_loss() } else { main_host().kill() }
+    _ = start_daemon()
+    expect status() == "heat: 0 J of 3000 J\nlistening: for contact, until {slot_zero + 75s}\n"
+    expect play([(mid_slot(1), :turn(short_beacon))])
+      == ["listening 2, listening 3, listening 4, sent 5"]
+  })
+}
+
+test "a request to listen needs a name and a count from 1 to 1,000, and nothing else" {
+  at_station(() => {
+    _ = start_daemon()
+    wait_until(mid_slot(0))
+    for fields in [
+      `"name":"contact","count":0`,
+      `"name":"contact","count":1001`,
+      `"name":"contact"`,
+      `"count":2`,
+      `"name":"two words","count":2`,
+      `"name":"contact","count":2,"slots":"even"`,
+    ] {
+      expect exchange(`{"request":"listen",` + fields + "}\n") is [answer]
+        and answer.starts_with(`{"event":"refused","explanation":`)
+    }
+
+    expect status() == "heat: 0 J of 3000 J\n"
+    expect exchange(`{"request":"listen","name":"contact","count":1000}` + "\n")
+      == [`{"event":"listening","listening_until":"` + "{slot_zero + 15s * 1001}\"}"]
   })
 }

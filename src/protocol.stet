@@ -4,7 +4,7 @@ import json { Json }
 import time
 import ./turns { Name, Turn }
 
-pub type Request = turn(Turn) | status
+pub type Request = turn(Turn) | listen(Listen) | status
 pub Request is Json { tag = :member("request") }
 
 // Asks for quiet slots, from the next one on.
@@ -18,6 +18,7 @@ pub type Event =
   | finished(Finished)
   | failed(Problem)   // Some or all of the turn may have been sent.
   | refused(Problem)  // Nothing was sent.
+  | listening(Listening)
   | status(Status)
 
 pub Event is Json { tag = :member("event") }
@@ -27,6 +28,7 @@ pub type Reason = parity | busy | listening | heat | older_turn | held | missed 
 pub data Queued { ahead: Int }
 pub data Postponed { slot: Moment, reason: Reason, explanation: Text }
 pub data Started { slot: Moment }
+pub data Listening { listening_until: Moment }
 pub data Problem { explanation: Text }
 
 pub data Finished {
@@ -56,7 +58,7 @@ pub fn refusal(explanation: Str) -> Event { :refused(Problem { explanation }) }
 pub fn Event.is_last(self) -> Bool {
   match self {
     :queued(_) | :postponed(_) | :started(_) => false
-    :finished(_) | :failed(_) | :refused(_) | :status(_) => true
+    :finished(_) | :failed(_) | :refused(_) | :listening(_) | :status(_) => true
   }
 }
 
@@ -78,6 +80,7 @@ pub fn Event.describe(self) -> Text {
     }
     :failed(problem) => "failed: {problem.explanation}"
     :refused(problem) => "refused: {problem.explanation}"
+    :listening(listening) => "listening until {listening.listening_until}"
     :status(status) => status.describe()
   }
 }

@@ -3,11 +3,12 @@
 import exec
 import io
 import net
+import semaphore
 import tasks
 import ./clocks
 import ./commands { Commands, Running, log_output }
 import ./keeper { Desk, Snapshot }
-import ./saved
+import ./saved { Saving }
 import ./slots { Grid, Now, Slot, suits }
 import ./transmitter { Booking, Transmitter }
 import ./turns { Turn }
@@ -29,24 +30,33 @@ pub fn plan_slots() {
 // Sends each turn that's booked, until it's canceled.
 pub fn Radio.send_turns(self) {
   @save_while_stopped()
-  while keeper.changed.wait_for_item(() => Desk.booked()) is :ok(booked) {
-    @send_turn(booked)
+  while keeper.changed.wait_for_item(() => Desk.booked()) is :ok(_) {
+    @send_turn()
     @save_while_stopped()
   }
 }
 
 // If this fails, the file still has the last turn as unfinished, which errs on the safe side.
 fn Radio.save_while_stopped(self) {
-  tasks.uncanceled(forever, () => saved.save(@state_file, Desk.snapshot())) catch e {
+  _ = tasks.uncanceled(forever, () => @save()) catch e {
     Log.line("the state couldn't be saved: {e}")
   }
 }
 
-fn Radio.send_turn(self, booked: Snapshot) {
+fn Radio.save(self) -> Snapshot {
+  semaphore.with_permit(Saving, () => {
+    snapshot = Desk.snapshot()
+    saved.save(@state_file, snapshot)
+    snapshot
+  })
+}
+
+fn Radio.send_turn(self) {
   // A turn is started at most once, and only if the last look at the clocks found it on time.
   claim Commands.start_transmit.calls.size <= 1
   claim before Commands.start_transmit(_, started, _) {
-    started == booked.transmitter.booking
+    last saved.save(_, booked) returned _
+      and started == booked.transmitter.booking
       and last clocks.now returned now
       and 0s <= now.wall - started.slot.wall <= @grid.tolerance
       and 0s <= now.uptime - started.slot.start <= @grid.tolerance
@@ -55,7 +65,8 @@ fn Radio.send_turn(self, booked: Snapshot) {
   // By that same look, other stations are just into a slot of the kind that it asked for, and the
   // last turn and its listening time are over.
   claim before Commands.start_transmit(_, started, _) {
-    last clocks.now returned now
+    last saved.save(_, booked) returned _
+      and last clocks.now returned now
       and may_begin(started.turn, now, booked.transmitter, @grid.tolerance)
   }
 
@@ -101,14 +112,14 @@ fn Radio.send_turn(self, booked: Snapshot) {
       and kept.transmitter.booking == started
   }
 
-  // Nor is the file written again until the turn has ended.
+  // Nor does this task write the file again until the turn has ended.
   claim io.save.calls.size <= 1
 
-  booking = booked.transmitter.booking else panic("only a booked turn is sent")
-  saved.save(@state_file, booked) catch e {
+  booked = @save() catch e {
     return Desk.put_back(:disk, "its heat couldn't be recorded: {e}")
   }
 
+  booking = booked.transmitter.booking else panic("only a booked turn is sent")
   @wait_for_slot(booking.slot)
   if tasks.is_canceled() or Desk.is_withdrawn() {
     return Desk.put_back(:missed, "the turn was called off")

@@ -2,6 +2,7 @@
 import error
 import io
 import json { Json }
+import semaphore
 import time
 import ./heat { Millijoules, Model, Watts }
 import ./keeper { Snapshot }
@@ -24,6 +25,10 @@ data Reserved { name: Name, until: time.Seconds, asked_at: time.Seconds? }
 data Unfinished { name: Name, watts: Watts, listen_for: time.Seconds }
 
 State is Json { is_saved = true }
+
+// Its one permit is held from taking a snapshot until that's saved, or an older one could land
+// last.
+pub shared port Saving = semaphore.Semaphore
 
 pub fn save(file: Path, snapshot: Snapshot) {
   // The file is on the disk when this returns.

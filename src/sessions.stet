@@ -2,31 +2,38 @@
 import json
 import net
 import streams
+import system
 import tasks
 import ./clocks
 import ./keeper { Desk, Ticket }
 import ./protocol { Event, Request }
+import ./reservations
 
 // This leaves room to ask for the status when the queue is full.
 const max_clients = keeper.max_turns + 50
 const max_request_bytes = 32 << 10
 const request_time_limit = 10s
 
-pub fn serve(listener: net.Conn) {
+pub fn serve(listener: net.Conn, state_file: Path) {
   tasks.workers(
     max_tasks: max_clients,
     () => listener.next_client(),
     connection => {
       // Only a write can fail here, and then there's nobody left to tell.
-      answer(connection) catch _ {}
+      answer(connection, state_file) catch _ {}
     },
   )
 }
 
-fn answer(connection: net.Conn) {
+fn answer(connection: net.Conn, state_file: Path) {
   request = read_request(connection) catch e { return send(connection, protocol.refusal("{e}")) }
   match request else return {
     :status => send(connection, :status(Desk.status(clocks.now())))
+    :listen(listen) => {
+      event = reservations.reserve(state_file, listen)
+      Log.line("listener {listen.name}: {system.unquoted_line(event.describe())}")
+      as_cleanup(() => send(connection, event))  // It's owed even if the daemon is exiting.
+    }
     :turn(turn) => match Desk.submit(turn, clocks.now()) {
       :admitted(ticket) => follow_turn(connection, Place { ticket })
       :refused(explanation) => send(connection, protocol.refusal(explanation))

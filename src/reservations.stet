@@ -1,0 +1,44 @@
+// Answers a request to listen. It only takes effect once it's on the disk.
+import cores
+import semaphore
+import tasks
+import ./clocks
+import ./keeper { Desk, Snapshot }
+import ./protocol { Event, Listen, refusal }
+import ./saved { Saving }
+import ./slots { Now }
+
+pub fn reserve(state_file: Path, request: Listen) -> Event {
+  now = clocks.now()
+  semaphore.with_permit(Saving, () => {
+    tasks.uncanceled(forever, () => record(state_file, request, now))
+  }) catch _ {
+    refusal("the daemon is exiting")
+  }
+}
+
+fn record(state_file: Path, request: Listen, now: Now) -> Event {
+  proposed = Desk.with_listening(request, now) catch e { return refusal(e.explanation) }
+  save_without_blocking(state_file, proposed) catch e {
+    return take_back(state_file, "the reservation couldn't be recorded: {e}")
+  }
+
+  // A turn or a hold may have begun during the save.
+  Desk.listen(request, now) catch e { return take_back(state_file, e.explanation) }
+  reserved = proposed.transmitter.listening else panic("the proposal has the reservation")
+  :listening(protocol.Listening { listening_until: proposed.booted + reserved.until })
+}
+
+// Even a save that fails may have replaced the file.
+fn take_back(state_file: Path, explanation: Str) -> Event {
+  save_without_blocking(state_file, Desk.snapshot()) catch e {
+    Log.line("the state couldn't be saved: {e}")
+  }
+
+  refusal(explanation)
+}
+
+// A turn may be on the air, and a disk that has hung mustn't hold up its stop.
+fn save_without_blocking(state_file: Path, snapshot: Snapshot) {
+  cores.without_blocking(() => saved.save(state_file, snapshot))
+}
