@@ -71,13 +71,38 @@ Each hold counts against the oldest turn that's waiting when it begins, whatever
 
 A hold ends if its slot is missed or the daemon restarts. A follow-up that gets its slot and can't be started goes back to its place in the queue, with no hold.
 
+## Listening first
+
+`listen` keeps 1 to 1,000 slots quiet, from the next one on, and sends nothing. Here the beacon waits for two slots.
+
+    tmp/main -d run serve --transmit demo/transmit --stop demo/stop --slot 3s &
+    sleep 1
+    tmp/main -d run listen --name contact --count 2
+    tmp/main -d run status
+    tmp/main -d run send --name beacon --seconds 2 --watts 5
+    kill $!
+
+It prints the answer at once, and exits with 0 if the slots are reserved, with 1 if it's refused, and with 2 for a wrong option.
+
+The request doesn't join the queue. Waiting turns keep their places and are postponed as `listening`, even the listener's own, and even one that was about to start. The slots outlast a hangup, a restart and a crash.
+
+Any program may ask again while slots are reserved. The count then starts afresh from the next slot, under the new name, but **a smaller count gives no slot back.**
+
+It's refused, and nothing changes, if
+- a turn that's on the air may still be when the next slot begins, going by its length and `--stop-allowance`
+- one of the slots is held for a contact, even the listener's own
+- the reservation can't be recorded.
+
 ## The socket
 
 Connect to `socket` in the daemon's folder, write one line of JSON, and read events until the daemon hangs up. **Closing your end, even just for writing, withdraws the turn,** and cuts it off if it's on the air.
 
     {"request":"turn","name":"contact","seconds":2,"watts":100,"slots":"even","listen":1,"message":"CQ N0CALL","hold":true}
 
-The last four fields are optional. `slots` is `even`, `odd` or `either`, `listen` is how many slots to keep quiet afterward, and `hold` is false by default. The other request is `{"request":"status"}`.
+The last four fields are optional. `slots` is `even`, `odd` or `either`, `listen` is how many slots to keep quiet afterward, and `hold` is false by default. The other two requests are answered with one event each, and need all of their fields.
+
+    {"request":"listen","name":"contact","count":2}
+    {"request":"status"}
 
 | `event` | Fields |
 |-|-|
@@ -86,7 +111,8 @@ The last four fields are optional. `slots` is `even`, `odd` or `either`, `listen
 | `started` | `slot` |
 | `finished` | `heat_joules`, `listening_until` if it reserved any slots, and `late_seconds`, rounded up to a millisecond, if it ended late. If it asked for a hold, either `held_slot`, or `hold_refused`, an explanation that names the oldest turn |
 | `failed` | `explanation`. Some or all of the turn may have been sent |
-| `refused` | `explanation`. Nothing was sent |
+| `refused` | `explanation`. Nothing was sent or reserved |
+| `listening` | `listening_until`, the end of the last reserved slot |
 | `status` | `heat_joules`, `limit_joules`, `waiting`, and where they apply `sending`, `listening_for`, `listening_until`, `held_for` and `held_slot` |
 
 ## What's proved

@@ -16,6 +16,7 @@ import ./heat
 import ./holds
 import ./keeper { Desk, Keeper }
 import ./planner
+import ./protocol
 import ./radio { Radio }
 import ./saved { Saving }
 import ./sessions
@@ -53,9 +54,10 @@ data Options {
 Options is cli.Cli { dir as "-d --dir FOLDER", action as "COMMAND" }
 
 type Action =
-  | serve(Serve)  // run the daemon
-  | send(Send)    // ask for a turn, and wait until it has been sent
-  | status        // show the heat and the waiting turns
+  | serve(Serve)    // run the daemon
+  | send(Send)      // ask for a turn, and wait until it has been sent
+  | listen(Listen)  // keep the next slots quiet, without sending
+  | status          // show the heat and the waiting turns
 
 data Serve {
   transmit: cli.Setting,                     // the program that sends one turn
@@ -100,6 +102,13 @@ fn Send.turn(self) -> turns.Turn {
   Send { name, length, watts, slots: parity, listen, message, hold } = self
   turns.Turn { name, length, watts, slots: parity, listen, message, hold }
 }
+
+data Listen {
+  name: turns.Name,             // who is listening, for explanations
+  count: protocol.ListenCount,  // how many slots to keep quiet
+}
+
+Listen is cli.Cli { name as "--name NAME" }
 
 fn serve(folder: Path, options: Serve) {
   programs = Commands { transmit_program: options.transmit, stop_program: options.stop }
@@ -196,6 +205,8 @@ fn run(options: Options) -> u8 {
   match options.action {
     :serve(settings) => run_daemon(folder, settings)
     :send(send) => client.ask(socket_in(folder), :turn(send.turn()))
+    :listen(Listen { name, count }) =>
+      client.ask(socket_in(folder), :listen(protocol.Listen { name, count }))
     :status => client.ask(socket_in(folder), :status)
   }
 }

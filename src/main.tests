@@ -1280,3 +1280,57 @@ test "a request to listen needs a name and a count from 1 to 1,000, and nothing 
       == [`{"event":"listening","listening_until":"` + "{slot_zero + 15s * 1001}\"}"]
   })
 }
+
+const listen_command = "-d station listen --name contact"
+
+test "listen keeps the next slots quiet, and sends nothing" {
+  at_station(() => {
+    _ = start_daemon()
+    wait_until(mid_slot(0))
+    until = slot_zero + 45s
+    expect run_command("{listen_command} --count 2")
+      == CommandResult { exit_code: 0, stdout: "listening until {until}\n" }
+
+    wait(1s)
+    beacon = ask("beacon", seconds: 12)
+    wait_until(mid_slot(1))
+    explanation = "the slot is reserved for replies to contact"
+    expect status()
+      == "heat: 0 J of 3000 J\nlistening: for contact, until {until}\nwaiting: beacon ({explanation})\n"
+    expect beacon.wait_for_exit(1m) == 0
+    expect beacon.stdout() == """
+      queued, with 0 ahead
+      postponed from {slot_zero + 15s}: {explanation}
+      postponed from {slot_zero + 30s}: {explanation}
+      started at {until}
+      finished, with the heat at 0 J
+
+      """
+    expect Air.heard() == "0 stop, 75 beacon, 87 stop"
+  })
+}
+
+test "listen exits with 2 for a wrong option" {
+  options =
+    each("--name contact --count 0", "--name contact --count 1001", "--name contact", "--count 2")
+  at_station(() => {
+    _ = start_daemon()
+    expect run_command("-d station listen {options}").exit_code == 2
+    expect status() == "heat: 0 J of 3000 J\n"
+  })
+}
+
+test "a request to listen that can't be recorded is refused, and changes nothing" {
+  fault = each(DiskFault.full, DiskFault.error, DiskFault.error_after(1))
+  at_station(() => {
+    _ = start_daemon()
+    beacon = ask("beacon")
+    set_disk_fault(fault)
+    refused = run_command("{listen_command} --count 2")
+    expect refused.exit_code == 1
+    expect refused.stdout.starts_with("refused: the reservation couldn't be recorded: ")
+    expect status() == "heat: 0 J of 3000 J\nwaiting: beacon\n"
+    set_disk_fault(:ok)
+    expect beacon.wait_for_exit(1m) == 0 and Air.heard() == "0 stop, 15 beacon, 24 stop"
+  })
+}
