@@ -1334,3 +1334,167 @@ test "a request to listen that can't be recorded is refused, and changes nothing
     expect beacon.wait_for_exit(1m) == 0 and Air.heard() == "0 stop, 15 beacon, 24 stop"
   })
 }
+
+test "a request to listen takes a slot that has just been given out" {
+  at_station(() => {
+    _ = start_daemon()
+    strong = Turn { ..short_beacon, watts: 200 }
+    told = play([(1s, :turn(strong)), (2s, :turn(short_beacon)), (14.8s, listen("contact", 1))])
+    expect told == ["listening 1, sent 2", "busy 1, busy 2, sent 3", "until 2"]
+    expect Air.heard() == "0 stop, 60 beacon, 72 stop, 75 beacon, 87 stop"
+  })
+}
+
+test "a turn on the air is left alone, and a listener is refused if it reaches the next slot" {
+  refusal = "refused: beacon has the transmitter, and may not be off it by {slot_zero + 15s}"
+  (length, answer, next) = each<(Duration, Text, Text)>(
+    (14s, "until 3", "listening 1, listening 2, sent 3"),
+    (20s, refusal, "busy 1, sent 2"),
+  )
+  at_station(() => {
+    _ = start_daemon()
+    told = play([
+      (-5s, :turn(Turn { ..short_beacon, length })),
+      (1s, :turn(short_beacon)),
+      (mid_slot(0), listen("contact", 2)),
+    ])
+    expect told == ["sent 0", next, answer]
+  })
+}
+
+test "a smaller count gives no slot back" {
+  at_station(() => {
+    _ = start_daemon()
+    told = play([
+      (1s, listen("contact", 3)),
+      (2s, :turn(short_beacon)),
+      (mid_slot(1), listen("message", 1)),
+    ])
+    expect told == ["until 4", "listening 1, listening 2, listening 3, sent 4", "until 4"]
+  })
+}
+
+test "a listener can't take a held slot, before or after it's given out" {
+  time = each(mid_slot(1), 29.8s)
+  at_station(() => {
+    _ = start_daemon()
+    told = play_contact(over, [(16s, :turn(last_over)), (time, listen(each("contact", "ear"), 1))])
+    expect told[2] == "sent 2" and told[3].starts_with("refused: contact ")
+  })
+}
+
+test "a crash during a turn loses neither its heat nor the slots that were asked for meanwhile" {
+  at_station(() => {
+    _ = start_daemon()
+    _ = ask("first", "--listen 1", watts: 100)
+    wait(16s)
+    expect run_command("{listen_command} --count 20").exit_code == 0
+    main_host().power_loss()
+    _ = start_daemon()
+    expect shows(status(), "heat: ", 5970.0, 6000.0)
+    expect status().ends_with("listening: for contact, until {slot_zero + 15s * 20}\n")
+  })
+}
+
+test "a disk that hangs under a listener doesn't hold up the stop" {
+  at_station(() => {
+    _ = start_daemon()
+    _ = ask("beacon")
+    wait(16s)
+    set_disk_fault(:stalled("station"))
+    listener = start_command("{listen_command} --count 2")
+    wait(10s)
+    expect listener.exit_code() is none and Air.heard() == "0 stop, 15 beacon, 24 stop"
+    set_disk_fault(:ok)
+    expect listener.wait_for_exit(1s) == 0
+  })
+}
+
+// The listener asks at `time`, and the disk doesn't answer until `until`.
+fn listen_beside_beacon(time: Duration, until: Duration) -> List<Text> {
+  (told, _) = tasks.all(
+    () => play([(1s, :turn(short_beacon)), (time, listen("contact", 4))]),
+    () => {
+      wait_until(time - 10ms)
+      set_disk_fault(:stalled("station"))
+      wait_until(until)
+      set_disk_fault(:ok)
+    },
+  )
+  told
+}
+
+test "a turn that's booked while a reservation is being saved neither starts nor overwrites it" {
+  at_station(() => {
+    _ = start_daemon()
+    (told, _) = tasks.all(
+      () => listen_beside_beacon(14.4s, until: each(14.7s, 15.05s)),
+      () => {
+        wait_until(16s)
+        expect scenarios.read_file("station/state.json") is some(state)
+          and state.contains("contact")
+      },
+    )
+    expect told == ["listening 1, listening 2, listening 3, listening 4, sent 5", "until 5"]
+  })
+}
+
+test "a listener is refused if a turn starts while its request is being saved" {
+  at_station(() => {
+    _ = start_daemon()
+    told = listen_beside_beacon(14.9s, until: each(15.2s, 28s))
+    expect told[0] == "sent 1" and told[1].starts_with("refused: ")
+    wait(1s)
+    main_host().kill()
+    _ = start_daemon()
+    expect status() == "heat: 0 J of 3000 J\n"
+  })
+}
+
+test "programs that ask to listen at the same moment each keep their slots through a crash" {
+  counts: List<protocol.ListenCount> = [2, 5, 3]
+  at_station(() => {
+    _ = start_daemon()
+    told = play(counts.map(count => (mid_slot(0), listen("contact", count))))
+    expect told[1] == "until 6" and told.all(answer => answer.starts_with("until "))
+    main_host().power_loss()
+    _ = start_daemon()
+    expect status().ends_with("until {slot_zero + 15s * 6}\n")
+  })
+}
+
+test "whatever fails, a listener that's told its slots are reserved keeps them" {
+  at_station(() => {
+    _ = start_daemon()
+    asked = Clock.monotonic()
+    listener = start_command("{listen_command} --count 4")
+    simulate(() => wait(1s))
+    is_told = listener.stdout().starts_with("listening")
+    main_host().power_loss()
+    _ = start_daemon()
+    expect not is_told or status().starts_with("heat: 0 J of 3000 J\nlistening: for contact, ")
+
+    // The clock may have been set, so this goes by the time that has really passed.
+    expect ask("beacon").wait_for_exit(3m) == 0
+    [sent] = Air.entries().filter(entry => entry.command != "stop") else panic("more was sent")
+    expect not is_told or sent.at - asked >= 60s
+  })
+}
+
+test "a listener is answered even if the daemon is told to exit during its save" {
+  at_station(() => {
+    daemon = start_daemon()
+    set_disk_fault(:stalled("station"))
+    first = start_command("{listen_command} --count 2")
+    wait(100ms)
+    second = start_command("{listen_command} --count 9")
+    wait(100ms)
+    daemon.signal(:term)
+    wait(1s)
+    set_disk_fault(:ok)
+    expect daemon.wait_for_exit(1s) == 0 and first.wait_for_exit(1s) == 0
+    expect second.stdout() == "refused: the daemon is exiting\n"
+    _ = start_daemon()
+    expect status().ends_with("until {slot_zero + 15s}\n")
+  })
+}
