@@ -36,3 +36,15 @@ pub fn audit(entries: [Entry], asked: Map<Text, Asked>) {
 
   expect not owes_stop
 }
+
+// Slots that a listener was told it had.
+pub data Quiet { from: MonotonicTime, until: MonotonicTime }
+
+pub fn audit_quiet(entries: [Entry], asked: Map<Text, Asked>, promised: [Quiet]) {
+  for position, Entry { command, at, .. } in entries {
+    turn = asked.get(command) else continue
+    stop = entries[position..].first_where(entry => entry.command == "stop") else panic("no stop")
+    end = min(stop.at, at + 1s * turn.seconds)
+    for quiet in promised { expect end <= quiet.from or at >= quiet.until }
+  }
+}

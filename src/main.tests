@@ -4,11 +4,12 @@ import json
 import net
 import sim
 import streams
+import time
 import server/scenarios {
   CommandResult, DiskFault, HostProcess, main_host, move_clock, run_command, set_disk_fault,
   start_command, wait, write_file,
 }
-import ./audit { Asked, Entry, station_options }
+import ./audit { Asked, Entry, Quiet, station_options }
 import ./protocol { Event, Request }
 import ./turns { Turn }
 
@@ -859,7 +860,8 @@ type Mishap =
   | failing_stops
   | full_disk
 
-// A program asks for a turn, some time passes, and then something may go wrong.
+// A program asks for a turn, some time passes, another may ask to listen, and then something may go
+// wrong.
 data Step {
   seconds: Few,
   power: Few,
@@ -867,6 +869,7 @@ data Step {
   listen: Few,
   hold: Bool,
   time: Tenths,
+  quiet_slots: Few,
   mishap: Mishap,
 }
 
@@ -883,6 +886,13 @@ fn ask_for(name: Str, turn: Asked) -> HostProcess {
     "-d station send --name {name} --seconds {turn.seconds} --watts {turn.watts} "
       + "--slots {turn.slots.name} --listen {turn.listen} {hold}"
   )
+}
+
+fn ask_for_quiet(count: Int) -> Quiet? {
+  answer = run_command("-d station listen --name ear --count {count}").stdout.trim()
+  shown = try answer.strip_prefix("listening until ")
+  until = Clock.monotonic() + ((time.parse(shown) else panic("no time")) - Clock.now())
+  Quiet { from: until - 2s * count, until }
 }
 
 fn suffer(mishap: Mishap, edit daemon: HostProcess, asker: HostProcess) {
@@ -915,6 +925,7 @@ fn suffer(mishap: Mishap, edit daemon: HostProcess, asker: HostProcess) {
 test "whatever goes wrong, the radio sees no rule broken, and turns are still sent" (steps: Steps) {
   at_station(() => {
     var daemon = launch(), asked = Map<Text, Asked>(), askers = List<HostProcess>()
+    var promised = List<Quiet>()
     wait(50ms)
     for number, step in steps {
       Step { slots, listen, hold, .. } = step
@@ -929,6 +940,10 @@ test "whatever goes wrong, the radio sees no rule broken, and turns are still se
       asked["turn{number}"] = turn
       askers.push(ask_for("turn{number}", turn))
       wait(100ms * step.time)
+      if step.quiet_slots > 0 and ask_for_quiet(step.quiet_slots) is some(quiet) {
+        promised.push(quiet)
+      }
+
       suffer(step.mishap, edit daemon, askers[number])
     }
 
@@ -938,6 +953,7 @@ test "whatever goes wrong, the radio sees no rule broken, and turns are still se
     for asker in askers { expect asker.wait_for_exit(5m) is not none }
     wait(10s)
     audit.audit(Air.entries(), asked)
+    audit.audit_quiet(Air.entries(), asked, promised)
   })
 }
 
