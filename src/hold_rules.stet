@@ -45,7 +45,10 @@ spec fn Keeper.has_honored(self, hold: Hold, before: Keeper) -> Bool {
   (every ticket, client in before.clients {
     if before.is_follow_up(ticket, hold) {
       if stays_cool(idle.grid, idle.model, idle.heat, rest, client.turn) {
-        @sender == ticket and @transmitter.booking?.slot == hold.slot
+        @sender == ticket
+          and @transmitter.booking is some(booked)
+          and booked.slot == hold.slot
+          and booked.is_firm
       } else {
         (@hold is not none) == before.may_hold()
       }

@@ -21,7 +21,7 @@ pub shared port Desk = Keeper {
   has_events,
   take_events,
   status,
-  with_listening,
+  propose,
   listen,
   tick,
   snapshot,
@@ -194,7 +194,28 @@ pub fn Keeper.status(self, now: Now) -> protocol.Status {
 pub data Clash { explanation: Text }
 
 // Returns the snapshot that `listen` would leave, so that it can be saved before anything changes.
-pub fn Keeper.with_listening(self, request: Listen, now: Now) -> Snapshot fails Clash {
+pub fn Keeper.propose(self, request: Listen, now: Now) -> Snapshot fails Clash {
+  claim if succeeds { identical(result, @with_listening(request, now)) }
+
+  @with_listening(request, now)
+}
+
+fn Keeper.with_listening(self, request: Listen, now: Now) -> Snapshot fails Clash {
+  spec next = @transmitter.grid.next_slot(now.booted(@booted), now.uptime)
+  spec end = next.start + @transmitter.grid.length * request.count
+
+  // Only a turn or a hold that's in the way is a reason to refuse.
+  claim succeeds
+    == (@transmitter.is_off_by(next.start, now.uptime)
+      and if @hold is some(hold) { end <= hold.soonest })
+  claim if succeeds {
+    result.transmitter.differs_only_in_listening(@transmitter)
+      and result.transmitter.listening is some(reserved)
+      and reserved.name == request.name
+      and reserved.asked_at == now.uptime
+      and reserved.until == max(end, @transmitter.listening?.until else end)
+  }
+
   var transmitter = copy @transmitter
   booted = now.booted(@booted)
   from = transmitter.grid.next_slot(booted, now.uptime).start
@@ -213,6 +234,15 @@ pub fn Keeper.with_listening(self, request: Listen, now: Now) -> Snapshot fails 
 
 // Reserves the slots that follow `now`.
 pub fn Keeper.listen(edit self, request: Listen, now: Now) fails Clash {
+  claim if fails { identical(self, old self) }
+  claim if succeeds {
+    identical(@transmitter, (old self).with_listening(request, now).transmitter)
+  }
+
+  // It adds no heat, books nothing, and leaves each turn in its place.
+  claim identical(self, Keeper { ..old self, transmitter: @transmitter })
+  claim @transmitter.differs_only_in_listening(old @transmitter)
+
   @transmitter = @with_listening(request, now).transmitter
 }
 
@@ -289,6 +319,10 @@ pub fn Keeper.is_withdrawn(self) -> Bool { @sender is some(ticket) and not @clie
 
 // Makes the booking firm, just before its turn is started, or says why its slot can't be used.
 pub fn Keeper.confirm(edit self) -> Text? {
+  claim old @transmitter.booking is some(booked)
+    and (result is none) == (booked.is_firm or @transmitter.free_at() <= booked.slot.start)
+    and @transmitter.booking?.is_firm == (result is none)
+
   @transmitter.confirm().map(name => explain_listening(name))
 }
 

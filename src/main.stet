@@ -18,6 +18,7 @@ import ./keeper { Desk, Keeper }
 import ./planner
 import ./protocol
 import ./radio { Radio }
+import ./reservations
 import ./saved { Saving }
 import ./sessions
 import ./slots
@@ -44,6 +45,10 @@ claim never uses Desk.finish except [Radio.send_turn]
 claim never uses Transmitter.cancel except [Keeper.put_back]
 claim never uses Transmitter.release except [Keeper.finish, planner.released]
 claim never uses Transmitter.new except [saved.load]
+
+// These hold the permit to save, and nothing else reserves slots for a listener.
+claim never uses saved.save except [Radio.save, reservations.reserve]
+claim never uses Desk.listen except [reservations.reserve]
 
 // Shares one transmitter among programs that send in fixed time slots.
 data Options {

@@ -77,6 +77,9 @@ fn Radio.send_turn(self) {
       and after Radio.wait_for_slot returned _ { Desk.is_withdrawn called }
   }
 
+  // Nor if its slot is reserved by then, as a request to listen may have taken it.
+  claim before Commands.start_transmit(_, _, _) { last Desk.confirm returned none }
+
   // Once it has been started, nobody else gets the transmitter until a stop has succeeded.
   claim before Desk.put_back(_, _) { Commands.start_transmit never called }
   claim before Desk.finish(_, _) {
@@ -146,7 +149,9 @@ spec fn may_begin(turn: Turn, now: Now, transmitter: Transmitter, tolerance: Dur
     0 <= now.wall.micros() - number * length <= tolerance.micros() and suits(turn.slots, number)
   }
     and now.uptime >= transmitter.stopped_at
-    and if transmitter.listening is some(reserved) { now.uptime >= reserved.until }
+    and if transmitter.listening is some(reserved) and reserved.asked_at is none {
+      now.uptime >= reserved.until
+    }
 }
 
 fn Radio.wait_for_slot(self, slot: Slot) {

@@ -9,6 +9,23 @@ import ./saved { Saving }
 import ./slots { Now }
 
 pub fn reserve(state_file: Path, request: Listen) -> Event {
+  claim never uses programs
+
+  // A listener is only told that it has its slots once they're on the disk, and reserved.
+  claim if result is :listening(told) {
+    last Desk.propose(asked, now) returned proposed
+      and asked == request
+      and Desk.listen(request, now) returned _
+      and last saved.save(file, kept) returned _
+      and file == state_file
+      and identical(kept, proposed)
+      and kept.transmitter.listening is some(reserved)
+      and told.listening_until == kept.booted + reserved.until
+  }
+
+  // One that's refused has reserved nothing.
+  claim result is :listening(_) or not Desk.listen returned _
+
   now = clocks.now()
   semaphore.with_permit(Saving, () => {
     tasks.uncanceled(forever, () => record(state_file, request, now))
@@ -18,7 +35,7 @@ pub fn reserve(state_file: Path, request: Listen) -> Event {
 }
 
 fn record(state_file: Path, request: Listen, now: Now) -> Event {
-  proposed = Desk.with_listening(request, now) catch e { return refusal(e.explanation) }
+  proposed = Desk.propose(request, now) catch e { return refusal(e.explanation) }
   save_without_blocking(state_file, proposed) catch e {
     return take_back(state_file, "the reservation couldn't be recorded: {e}")
   }

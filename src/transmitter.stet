@@ -36,12 +36,19 @@ pub type Transmitter {
         every period in @history { period.to <= booked.slot.start }
       }
   }
+  // Only a request to listen, made since the booking, can reach past its start.
+  claim if @booking is some(booked) and @listening is some(reserved) {
+    reserved.until <= booked.slot.start or reserved.asked_at is not none
+  }
   claim if @booking is some(booked) {
     is_on_grid(booked.slot, @grid) and suits(booked.turn.slots, booked.slot.number)
   }
   claim if @booking is some(booked) {
     stays_cool(@grid, @model, @heat, booked.slot.start - @stopped_at, booked.turn)
   }
+
+  // Time that has been reserved for listening is never given back.
+  claim every method { @free_at() >= (old self).free_at() }
 
 // The heat after a rest and then a transmission, if there were no ceiling.
 spec fn exact_heat(model: Model, heat: Int, rest: Duration, watts: Int, keyed: Duration) -> Int {
@@ -168,15 +175,45 @@ pub fn Transmitter.displaced_by(self) -> Name? {
 
 // Makes the booking firm, or returns the listener that has taken its slot.
 pub fn Transmitter.confirm(edit self) -> Name? {
+  claim @differs_only_in_booking(old self)
+  claim old @booking is some(booked)
+    and (result is none) == (booked.is_firm or @free_at() <= booked.slot.start)
+    and @booking == Booking { ..booked, is_firm: result is none }
+
   if @displaced_by() is some(listener) { return listener }
   edit booked = @booking else panic("only a booked transmitter is confirmed")
   booked.is_firm = true
   none
 }
 
+// Whether nothing was sent after `time`, and any turn that can't be put back should be over by
+// then.
+pub spec fn Transmitter.is_off_by(self, time: Uptime, now: Uptime) -> Bool {
+  @stopped_at <= time
+    and if @booking is some(booked) and booked.is_firm {
+      now <= booked.slot.start + booked.turn.length + @grid.stop_allowance <= time
+    }
+}
+
+pub spec fn Transmitter.differs_only_in_listening(self, other: Transmitter) -> Bool {
+  identical(self, Transmitter { ..other, listening: @listening, history: @history })
+}
+
 // Keeps the transmitter quiet from `from` to `until`, or returns false if a turn is in the way.
 // Time that's already reserved is never given back.
 pub fn Transmitter.listen(edit self, name: Name, now: Uptime, from: Uptime, until: Uptime) -> Bool {
+  proved require from <= until
+  claim result == (old self).is_off_by(from, now)
+  claim @differs_only_in_listening(old self)
+  claim if result {
+    @listening is some(reserved)
+      and reserved.name == name
+      and reserved.asked_at == now
+      and reserved.until == max(until, (old @listening)?.until else until)
+  } else {
+    @listening == old @listening
+  }
+
   is_firm = @booking is some(booked) and booked.is_firm
   if from < @stopped_at { return false }
   if @booking is some(booked) and is_firm {
@@ -236,7 +273,8 @@ pub fn Transmitter.release(edit self, now: Uptime) {
   if turn.listen > 0 {
     from = max(@grid.first_from(slot, now).start, @stopped_at)
     until = from + @grid.length * turn.listen
-    if @free_at() < until { @listening = Listening { name: turn.name, until } }
+    is_covered = @listening is some(reserved) and reserved.until >= until
+    if not is_covered { @listening = Listening { name: turn.name, until } }
   }
 
   @history = proof_only(@history + [Period { from: @stopped_at, to: @free_at() }])
