@@ -82,7 +82,7 @@ A hold ends if its slot is missed or the daemon restarts. A follow-up that gets 
     tmp/main -d run send --name beacon --seconds 2 --watts 5
     kill $!
 
-It prints the answer at once, and exits with 0 if the slots are reserved, with 1 if it's refused, and with 2 for a wrong option.
+It prints the answer, and exits with 0 if the slots are reserved, with 1 if it's refused, and with 2 for a wrong option.
 
 The request doesn't join the queue. Waiting turns keep their places and are postponed as `listening`, even the listener's own, and even one that was about to start. The slots outlast a hangup, a restart and a crash.
 
@@ -118,6 +118,7 @@ The last four fields are optional. `slots` is `even`, `odd` or `either`, `listen
 ## What's proved
 
 - **Overlaps and replies.** A slot is given to at most one turn, and only if the transmitter is free and the slot isn't reserved for listening. In the daemon's record of one run, no two transmissions or listening times overlap. Once a transmit command has been started, its turn isn't ended until the command has ended, no process holds its output, and a stop command has then exited with 0. Listening is counted from a reading of the clock after that stop. A stop is tried even if the daemon gives up on the turn and exits.
+- **Listening first.** Answering a request to listen runs no program, and changes neither the heat nor the queue. It's told `listening` only after a successful save that holds its slots, from the next one on, and the time that it's told is the one that was saved. One that's refused reserves nothing in the running daemon. No reservation is ever shortened, and none takes a held slot or one that a follow-up has been given. A turn isn't started if a listener has taken its slot. Once it's started, only slots after its length and allowance can be reserved, so one that ends late may run into them. The record above then counts the listening from its stop.
 - **Heat.** A turn that's given a slot keeps the modeled heat within the limit, provided that it's stopped by its slot's start, plus its length, plus the allowance. If stopping takes longer, the extra heat is counted, up to twice the limit.
 - **Ending late.** A turn's `finished` event has `late_seconds` exactly when the clock, read after its stop, is past that time. It's the difference, rounded up to a millisecond.
 - **Slots.** The transmit command is started at most once for each booking. By the last reading of the clocks before that, a slot of the kind that it asked for has begun within the tolerance, and the last turn's listening time is over. The system can still delay a start after that reading, so the time is checked again on every start, and a late command is cut off.
@@ -128,7 +129,7 @@ The last four fields are optional. `slots` is `even`, `odd` or `either`, `listen
 - **Holds.** A hold begins just when a turn that asked for one finishes, or a follow-up is too hot, and the limit allows it. Its slot is even or odd like that turn's, and isn't reserved for listening. While it lasts, no turn is given a slot. When its slot is given out, the follow-up gets it if the heat allows. The rules above about overlaps, replies, heat and postponements cover holds too.
 - **The length of holds.** While a turn is the oldest waiting, no more holds begin than the limit. Unless the clock is set, a hold lasts until its slot is given out or has begun. However often the clock is set, its slot is put off by less than two slots.
 - **Crashes.** The daemon doesn't load its state, open its socket or transmit until a stop command has exited with 0. Each transmission follows a sync of the daemon's folder and a successful save to the disk that holds its booking, and what's saved reads back unchanged.
-- **Restarts.** After a crash or a reboot, however the clock was set, the transmitter gets no credit for cooling or listening time that may not have passed. A turn that was booked counts as having been on the air until the new stop, up to twice the limit that it was sent under, and if it listens, its slots replace any earlier ones. Between turns, restarting just the daemon adds nothing to either wait.
+- **Restarts.** After a crash or a reboot, however the clock was set, the transmitter gets no credit for cooling or listening time that may not have passed. A turn that was booked counts as having been on the air until the new stop, up to twice the limit that it was sent under, and if it listens, its slots follow that stop. They never cut short the slots that a listener asked for. Between turns, restarting just the daemon adds nothing to either wait, and a reboot leaves no more of a listener's time than there was when it asked.
 
 The proofs take the clocks, the disk and the commands' exit codes at their word. They don't say that the daemon never panics, or that its tasks keep running. The one about restarts covers clocks that read under 1,000 years.
 
@@ -137,8 +138,9 @@ The proofs take the clocks, the disk and the commands' exit codes at their word.
 - That every turn is sent in the end, and working out when the oldest is due.
 - That a turn gives way to the oldest only when it has to, that turns which end late can't keep the oldest waiting, and that others go ahead again once the turns that were passed have been sent.
 - That the held slot is the first one possible, which slot is held after the clock is set, that a restart ends a hold, and what `finished` and `status` say about one.
+- That no other save overwrites a reservation or the record of a turn on the air, that a refused request to listen is taken out of state.json again, and that a disk which hangs under one doesn't hold up a stop.
 - The `reason` and wording of each postponement, and getting events to the client.
-- What the log says about a late turn or a failed stop, and what `send` shows.
+- What the log says about a late turn or a failed stop, and what `send` and `listen` show.
 - That the options, the folder's path and the restored state reach the code that's proved, and that the command is given its turn's length and power.
 - Noticing a hangup or a signal, cutting off a turn that overruns or is called off, and killing a command's processes. One that survives that is only noticed while it keeps a descriptor that it inherited.
 - That a log which nobody reads holds up neither the commands nor the daemon's exit, and that the stop after a crash doesn't wait for a sync.
