@@ -117,27 +117,33 @@ The last four fields are optional. `slots` is `even`, `odd` or `either`, `listen
 
 ## What's proved
 
-- **Overlaps and replies.** A slot is given to at most one turn, and only if the transmitter is free and the slot isn't reserved for listening. In the daemon's record of one run, no two transmissions or listening times overlap. Once a transmit command has been started, its turn isn't ended until the command has ended, no process holds its output, and a stop command has then exited with 0. Listening is counted from a reading of the clock after that stop. A stop is tried even if the daemon gives up on the turn and exits.
-- **Listening first.** Answering a request to listen runs no program, and changes neither the heat nor the queue. It's told `listening` only after a successful save that holds its slots, from the next one on, and the time that it's told is the one that was saved. One that's refused reserves nothing in the running daemon. No reservation is ever shortened, and none takes a held slot or one that a follow-up has been given. A turn isn't started if a listener has taken its slot. Once it's started, only slots after its length and allowance can be reserved, so one that ends late may run into them. The record above then counts the listening from its stop.
-- **Heat.** A turn that's given a slot keeps the modeled heat within the limit, provided that it's stopped by its slot's start, plus its length, plus the allowance. If stopping takes longer, the extra heat is counted, up to twice the limit.
-- **Ending late.** A turn's `finished` event has `late_seconds` exactly when the clock, read after its stop, is past that time. It's the difference, rounded up to a millisecond.
-- **Slots.** The transmit command is started at most once for each booking. By the last reading of the clocks before that, a slot of the kind that it asked for has begun within the tolerance, and the last turn's listening time is over. The system can still delay a start after that reading, so the time is checked again on every start, and a late command is cut off.
-- **Outcomes.** A turn is ended with a problem unless its command exited with 0. Turning that problem into a `failed` event is only tested.
-- **Withdrawing.** When its slot comes, a booked turn isn't started if the daemon has noticed that its client hung up.
-- **Postponements.** When a slot is given out, each waiting turn gets it or is given a `postponed` event for it. One is also given when slots are missed, when a turn is asked for after the coming slot was given out, and when a booked turn is put back.
-- **Order, where no hold decides.** The queue is in order of arrival. If the planner finds a turn blocked by parity, another turn, listening or heat, that's really so. The oldest turn gets any slot that it can use. A later one only goes ahead if, ending as planned and beginning no hold, it leaves the oldest the slot that it was due in.
-- **Holds.** A hold begins just when a turn that asked for one finishes, or a follow-up is too hot, and the limit allows it. Its slot is even or odd like that turn's, and isn't reserved for listening. While it lasts, no turn is given a slot. When its slot is given out, the follow-up gets it if the heat allows. The rules above about overlaps, replies, heat and postponements cover holds too.
+A turn is *booked* once it has been given a slot. Its *planned end* is that slot's start, plus its length, plus the allowance.
+
+- **Overlaps.** Only one turn is booked at a time. Once its transmit command has been started, it keeps the transmitter until the command has ended, no process holds its output, and a stop command has then exited with 0. A stop is tried even if the daemon gives up on the turn and exits.
+- **Replies.** No turn is booked or started in a slot that's reserved for listening, and no reservation is shortened. A turn's own listening is counted from after its stop.
+- **Listening first.** A request to listen runs no program, and changes neither the heat nor the queue. It's told `listening` only once its slots are saved and reserved. If it's refused, the running daemon has reserved nothing. It never gets a held slot, or one before the planned end of a turn on the air or a booked follow-up.
+- **Heat.** A turn that's stopped by its planned end keeps the modeled heat within the limit.
+- **Ending late.** `finished` has `late_seconds` exactly when the stop came after the planned end. It's the difference, rounded up to a millisecond. The extra heat is counted, up to twice the limit.
+- **Slots.** The transmit command is started at most once for each booking, and only if the clock has just shown a slot of the right kind beginning, within the tolerance. The system can still delay the start, so the time is checked again afterward, and a late command is cut off.
+- **Withdrawing.** A booked turn isn't started if the daemon has noticed that its client hung up.
+- **Postponements.** When a slot is given out, each waiting turn gets either the slot or a `postponed` event. A turn also gets that event when slots are missed, when it's asked for after the coming slot was given out, and when it loses its booking.
+- **Order, where no hold decides.** The queue is in order of arrival, and the planner books the oldest turn for any slot that it can use. A later turn only goes ahead if that leaves the oldest the slot that it was due in, supposing that it ends as planned and begins no hold. If the planner finds a turn blocked by parity, another turn, listening or heat, that's really so.
+- **Holds.** If the limit allows, a hold begins exactly when a turn that asked for one finishes, or a follow-up is too hot. Its slot is even or odd like that turn's, and isn't reserved for listening. No turn is booked before that slot, and the follow-up gets it if the heat allows. The rules above about overlaps, replies, heat and postponements cover holds too.
 - **The length of holds.** While a turn is the oldest waiting, no more holds begin than the limit. Unless the clock is set, a hold lasts until its slot is given out or has begun. However often the clock is set, its slot is put off by less than two slots.
-- **Crashes.** The daemon doesn't load its state, open its socket or transmit until a stop command has exited with 0. Each transmission follows a sync of the daemon's folder and a successful save to the disk that holds its booking, and what's saved reads back unchanged.
-- **Restarts.** After a crash or a reboot, however the clock was set, the transmitter gets no credit for cooling or listening time that may not have passed. A turn that was booked counts as having been on the air until the new stop, up to twice the limit that it was sent under, and if it listens, its slots follow that stop. They never cut short the slots that a listener asked for. Between turns, restarting just the daemon adds nothing to either wait, and a reboot leaves no more of a listener's time than there was when it asked.
+- **Crashes.** The daemon doesn't load its state, open its socket or transmit until a stop command has exited with 0. Each booking is safely on the disk before its turn is sent, and what's saved reads back unchanged.
+- **Restarts.** No crash or reboot shortens the wait for cooling or listening, however the clock was set. A booked turn counts as on the air until the new daemon's stop: its heat is counted, up to twice the limit that it was sent under, and its listening follows that stop. Between turns, restarting just the daemon adds nothing to either wait. A reboot may bring back a listener's time, even if it had run out, but no more than there was when it asked.
+
+**A turn that ends late may go over the heat limit, or run into slots that a listener was given while it was on the air.**
 
 The proofs take the clocks, the disk and the commands' exit codes at their word. They don't say that the daemon never panics, or that its tasks keep running. The one about restarts covers clocks that read under 1,000 years.
 
 ## What's only tested
 
-- That every turn is sent in the end, and working out when the oldest is due.
+- That every turn is sent in the end, that the planner is asked about each slot that no hold decides, and working out when the oldest is due.
+- That a turn is reported as `failed` unless its transmit command exited with 0.
 - That a turn gives way to the oldest only when it has to, that turns which end late can't keep the oldest waiting, and that others go ahead again once the turns that were passed have been sent.
 - That the held slot is the first one possible, which slot is held after the clock is set, that a restart ends a hold, and what `finished` and `status` say about one.
+- That a request to listen is granted when nothing is in its way, that its slots are counted from when it arrived, and that `listening_until` is the time at which they really end.
 - That no other save overwrites a reservation or the record of a turn on the air, that a refused request to listen is taken out of state.json again, and that a disk which hangs under one doesn't hold up a stop.
 - The `reason` and wording of each postponement, and getting events to the client.
 - What the log says about a late turn or a failed stop, and what `send` and `listen` show.
