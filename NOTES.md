@@ -1,10 +1,7 @@
 # Notes
 
 ## Open questions about the spec
-The ticket for `listen` clashes with rules 2 and 11 in three cases. In each, the rule was kept.
-- **Should a smaller count give slots back?** The ticket says that the count starts afresh, but rule 2 keeps a reserved slot quiet. So the name changes, the later end stays, and `listening_until` gives that end.
-- **Should `listen` cut off a turn that will still be on the air in the next slot?** Rule 2 doesn't let that slot be reserved while it's sent. So the request is refused, and the turn goes on.
-- **Should `listen` move a hold, at least for the holder's own name?** Rule 11 promises the held slot to the follow-up. So a request that would reach it is refused, even once the follow-up has been given it. A contact whose reply runs on can't listen through its own held slot.
+None.
 
 ## Rules that must always hold
 1. Two of my programs are never on the air at once.
@@ -35,7 +32,9 @@ The ticket for `listen` clashes with rules 2 and 11 in three cases. In each, the
 - A turn may be longer than a slot. Even or odd refers to the slot that it starts in.
 - Listening takes the whole slots that follow the stop, even if the turn failed or was cut off. It keeps the same program's next turn out too.
 - A request to listen takes the next slot even if that has been given out, unless to a follow-up. The turn that had it keeps its place, and is postponed as `listening` when the slot begins. Until then, `status` shows it as sending.
-- A request to listen during a turn is refused if the turn's length and allowance reach into the next slot, or have already run out. If the turn ends late after the request was granted, the slots aren't made up for.
+- A request to listen with a smaller count changes the name, but the later end stays, and `listening_until` gives that end.
+- A request to listen that would reach a held slot is refused, even for the holder's own name, and even once the follow-up has been given that slot.
+- A request to listen never cuts off a turn. It's refused if the turn's length and allowance reach into the next slot, or have already run out. If the turn ends late after the request was granted, the slots aren't made up for.
 - If a turn that listens ends after a request to listen, the reservation that ends later stands, with its name.
 - A request to listen counts its slots from when it arrives, and takes effect once it's in state.json. If a turn is started in one of them meanwhile, or a hold begins on one, it's refused. A refused request is taken out of the file again, but a restart may bring it back if the disk fails or the daemon crashes just then.
 - If the clock has been set back during a hold, a request to listen has to end by the earliest moment at which the held slot has been due.
