@@ -44,6 +44,15 @@ test "a postponement for heat gives the numbers" {
       + "the heat would go from 2250 J to 3250 J, and the limit is 3000 J"
 }
 
+test "a postponement for heat gives the numbers after the limit has been lowered" {
+  hot = Transmitter(grid, heat.Model { ..model, limit: 1000 }, 0s, 2_428_000)
+  var keeper = Keeper(hot, Moment.epoch(), hold_limit)
+  ticket = keeper.admit(Turn { ..beacon, length: 12s, watts: 50 })
+  _ = keeper.tick(at(14.5s))
+  expect keeper.client(ticket).explanation
+    == "the heat would go from 2053 J to 2378 J, and the limit is 1000 J"
+}
+
 test "a turn that gives way is told to whom" {
   var keeper = cold_keeper()
   _ = keeper.admit(call)

@@ -702,6 +702,21 @@ test "after a crash during a turn, the stop comes first and the transmitter coun
   })
 }
 
+test "after a crash, a postponement gives the heat that the turn would reach beyond the cap" {
+  at_station(() => {
+    daemon = start_daemon(station_options)
+    _ = ask("first", watts: 70, seconds: 5)
+    wait(2s)
+    daemon.signal(:kill)
+    wait(100ms)
+    _ = start_daemon(station_options)
+    expect shows(status(), "heat: ", 574.0, 576.0)
+    second = ask("second", watts: 100, seconds: 3)
+    wait(2s)
+    expect [529, 530, 531].any(from => second.stdout().contains("from {from} J to {from + 300} J"))
+  })
+}
+
 test "the stop after a crash doesn't wait for the disk to be written" {
   at_station(() => {
     daemon = start_daemon()
