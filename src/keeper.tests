@@ -53,6 +53,32 @@ test "a postponement for heat gives the numbers after the limit has been lowered
     == "the heat would go from 2053 J to 2378 J, and the limit is 1000 J"
 }
 
+type Seconds = Int where 1 <= it <= 10
+
+test "the figures for heat are apart by what the turn and its allowance would add" (
+  watts: heat.Watts,
+  seconds: Seconds,
+  allowance: Seconds,
+  room: u16,
+  excess: u16,
+) {
+  added = (watts - 25) * (seconds + allowance)
+  limit = max(added, 1) + Int(room)
+  before = min(limit - added, limit) + 1 + Int(excess)
+  hot = Transmitter(
+    slots.Grid { ..grid, stop_allowance: 1s * allowance },
+    heat.Model { ..model, limit },
+    stopped_at: 15s,
+    heat: before * 1000,
+  )
+  var keeper = Keeper(hot, Moment.epoch(), hold_limit)
+  ticket = keeper.admit(Turn { ..beacon, length: 1s * seconds, watts })
+  _ = keeper.tick(at(14.5s))
+  after = max(before + added, 0)
+  expect keeper.client(ticket).explanation
+    == "the heat would go from {before} J to {after} J, and the limit is {limit} J"
+}
+
 test "a turn that gives way is told to whom" {
   var keeper = cold_keeper()
   _ = keeper.admit(call)
