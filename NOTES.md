@@ -41,7 +41,7 @@ None.
 - A turn is planned as its length plus `--stop-allowance`, in waiting for heat, in being refused and in going ahead of the oldest. Its heat is then counted from the start of its slot until the stop really succeeds, and the transmitter is free from then.
 - A turn that would overheat even a cold transmitter is refused at once.
 - Cooling is steady, however hot the transmitter is.
-- Heat is capped at twice the limit, both after a crash and while stops keep failing.
+- Heat is capped at twice the limit, both after a crash and while stops keep failing. A postponement gives the heat that the turn and its allowance would reach with no cap.
 - After a crash during a turn, the heat is taken to be at that cap, or the saved heat if that's more. If the options have changed, the worse of the old and the new counts. A turn that's no stronger than the cooling adds nothing.
 - A command does its work in the foreground. README.md says what becomes of a background process of each.
 - A transmit command that overruns by 250 ms gets SIGTERM, and SIGKILL 100 ms later, along with all that it started. A turn that fails is never repeated.

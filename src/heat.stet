@@ -22,7 +22,11 @@ pub fn Model.after_resting(self, heat: Millijoules, time: Duration) -> Millijoul
 }
 
 pub fn Model.after_sending(self, heat: Millijoules, watts: Watts, time: Duration) -> Millijoules {
-  (heat + (watts - @cooling) * time.ms()).clamp(0, @ceiling())
+  min(@uncapped_after_sending(heat, watts, time), @ceiling())
+}
+
+pub fn Model.uncapped_after_sending(self, heat: Millijoules, watts: Watts, time: Duration) -> Int {
+  max(heat + (watts - @cooling) * time.ms(), 0)
 }
 
 // The most heat that there could be after sending for any length of time.
@@ -58,4 +62,4 @@ pub fn Model.rest_needed(self, heat: Millijoules, watts: Watts, time: Duration) 
 }
 
 // Rounds up, so that heat which is over the limit never looks as if it were within it.
-pub fn whole_joules(heat: Millijoules) -> Int { heat.ceil_div(1000) }
+pub fn whole_joules(millijoules: Int) -> Int { millijoules.ceil_div(1000) }

@@ -614,7 +614,7 @@ fn explain_hold(hold: Hold) -> Text { "{hold.name} holds the slot at {hold.slot.
 
 fn Keeper.explain_heat(self, before: heat.Millijoules, turn: Turn) -> Text {
   model = @transmitter.model
-  after = model.after_sending(before, turn.watts, turn.airtime(@transmitter.grid))
+  after = model.uncapped_after_sending(before, turn.watts, turn.airtime(@transmitter.grid))
   "the heat would go from {whole_joules(before)} J to {whole_joules(after)} J, "
     + "and the limit is {model.limit} J"
 }
