@@ -37,14 +37,14 @@ def wait_until(condition, seconds=15):
         time.sleep(0.01)
 
 
-def launch(*options, log=None, **process):
+def launch(*options, slot=SLOT, log=None, **process):
     for name, script in [("transmit", TRANSMIT), ("stop", STOP)]:
         if not Path(name).exists():
             Path(name).write_text(script)
             Path(name).chmod(0o755)
 
     command = "-d station serve --transmit ./transmit --stop ./stop"
-    timing = f"--slot {SLOT}s --tolerance {TOLERANCE}s"
+    timing = f"--slot {slot}s --tolerance {TOLERANCE}s"
     words = [os.environ["PROGRAM"], *command.split(), *timing.split(), *options]
     daemon = subprocess.Popen(words, stderr=log, **process)
     atexit.register(daemon.kill)
