@@ -18,6 +18,7 @@ None.
 12. A hold never puts a turn into a listening slot or over the heat limit, and never passes one over without telling it why.
 13. Asking to listen never runs my transmit command, and adds no heat.
 14. Once I've been told `listening`, my reservation outlasts a restart or a crash.
+15. Unless the clock is really set, my held slot doesn't move.
 
 ## Other rules
 - A hold is the only priority. Otherwise the oldest turn that can use a slot gets it, but a later turn may not delay the oldest, by its planned airtime, its heat or its listening. If one goes ahead and then ends late, no other goes ahead of the oldest until the turns that it passed have been sent.
@@ -26,6 +27,7 @@ None.
 - A turn keeps the holds that have counted against it, even if it's given a slot and then put back.
 - During a hold, a turn is still postponed as `missed` from a slot that was missed, or given out before it was asked for. Only missing the held slot ends the hold.
 - When the clock is set past the start of a held slot, that slot is missed. If the slot would now fall in listening time, or be two slots or more further off, the hold moves to the first slot of its kind from the earliest moment at which it has been due. That isn't a new hold, and only `status` shows it.
+- A pause of the daemon moves neither a hold nor the end of a reservation, but a slot that begins during one may be missed.
 - A slot is given out 500 ms before it begins. A turn that's asked for after that is postponed as `missed`. All turns wait for the next if the transmitter hasn't been stopped by then.
 - A turn whose slot was missed keeps its place and waits for another. A program whose message has gone stale hangs up.
 - If several slots in a row are missed, a waiting turn is told once, about the last. One that had been booked is told about its own slot too.

@@ -7,8 +7,11 @@ pub fn now() -> Now {
   claim after Clock.now returned _ { uptime returned _ }
   claim last uptime returned later and later - result.uptime <= 1ms
 
-  earlier = uptime()
-  Now { wall: Clock.now(), uptime: earlier }
+  loop {
+    earlier = uptime()
+    wall = Clock.now()
+    if uptime() - earlier <= 1ms { return Now { wall, uptime: earlier } }
+  }
 }
 
 fn uptime() -> Uptime { 1us * (Process.read_clock(:since_boot) / 1000) }
