@@ -1529,3 +1529,25 @@ test "a listener is answered even if the daemon is told to exit during its save"
     expect status().ends_with("until {slot_zero + 15s}\n")
   })
 }
+
+const loss_report = "station or a lock file in it was removed or replaced"
+
+fn change_files(change: fn() fails io.Error) {
+  main_host().run_function(() => change() catch e { panic("{e}") })
+}
+
+test "a daemon whose folder is removed leaves the transmitter to the next one" {
+  at_station(() => {
+    first = start_daemon("--slot 3s")
+    expect run_command("{listen_command} --count 1").exit_code == 0
+    beacon = ask("beacon", seconds: 2)
+    change_files(() => io.remove_tree("station"))
+    _ = start_daemon("--slot 3s")
+    wait(1s)
+    expect ask("contact", seconds: 2).wait_for_exit(1m) == 0
+    expect Air.heard() == "0 stop, 1 stop, 6 contact, 8 stop"
+    expect beacon.stdout().ends_with("refused: the daemon is exiting\n")
+    expect first.exit_code() == 1 and first.stderr().contains(loss_report)
+    expect status() == "heat: 0 J of 3000 J\n"
+  })
+}

@@ -1,0 +1,43 @@
+#!/usr/bin/env python3
+"""A daemon that loses its folder during a turn cuts it off, stops the transmitter and exits."""
+import itertools
+import subprocess
+import time
+from pathlib import Path
+
+from station import Client, commands, side_by_side, start
+
+LOSSES = [
+    "rm station/daemon.lock",
+    "rm station/transmit.lock",
+    "mv station moved",
+    "rm -r station",
+]
+
+
+def lose_folder(case):
+    loss, has_successor = case
+    log = Path("daemon.log")
+    daemons = [start(log=log.open("w"))]
+    try:
+        client = Client(name="long", seconds=5, watts=5)
+        client.expect("started")
+        time.sleep(1)
+        subprocess.run(loss, shell=True, check=True)
+        if has_successor:
+            daemons.append(start())
+
+        client.expect("failed")
+        assert daemons[0].wait(15) == 1, case
+        assert "was removed or replaced" in log.read_text(), case
+        if has_successor:
+            Client(name="next", seconds=0.1, watts=5).expect("finished")
+        else:
+            assert commands() == "off on off", (case, commands())
+    finally:
+        for daemon in daemons:
+            daemon.kill()
+
+
+if __name__ == "__main__":
+    side_by_side(lose_folder, list(itertools.product(LOSSES, [False, True])))
