@@ -4,6 +4,7 @@ import json
 import net
 import sim
 import streams
+import system
 import time
 import server/scenarios {
   CommandResult, DiskFault, HostProcess, main_host, move_clock, run_command, set_disk_fault,
@@ -1549,5 +1550,97 @@ test "a daemon whose folder is removed leaves the transmitter to the next one" {
     expect beacon.stdout().ends_with("refused: the daemon is exiting\n")
     expect first.exit_code() == 1 and first.stderr().contains(loss_report)
     expect status() == "heat: 0 J of 3000 J\n"
+  })
+}
+
+table Part      | path: Str {
+  folder        | "station"
+  daemon_lock   | "station/daemon.lock"
+  transmit_lock | "station/transmit.lock"
+}
+
+type Loss = removed | renamed | replaced
+
+fn lose(lost: Part, loss: Loss) {
+  change_files(() => {
+    path = system.any_path(lost.path)
+    if loss is :renamed { io.rename(path, "moved") } else { io.remove_tree(path) }
+    if loss is not :replaced { return }
+    if lost is :folder { io.make_folders(path) } else { io.save(path, "") }
+  })
+}
+
+test "however and whenever its folder is lost, a daemon starts no turn, and is gone in 250 ms" (
+  lost: Part,
+  loss: Loss,
+  time: u8,
+) {
+  at_station(() => {
+    daemon = start_daemon(station_options)
+    askers = ["a", "b", "c", "d"].map(name => ask(name, seconds: 1))
+    wait(20ms * Int(time) + 10ms)
+    lose(lost, loss)
+    before = Air.entries()
+    expect daemon.wait_for_exit(250ms) == 1 and daemon.stderr().contains(loss_report)
+
+    was_keyed = before.last()?.command != "stop"
+    later = Air.entries()[before.size..].map(entry => copy entry.command)
+    expect later.join(", ") == if was_keyed { "stop" } else { "" }
+    for position, asker in askers {
+      was_sent = before.size >= 3 + 2 * position
+      expect asker.wait_for_exit(1s) == if was_sent { 0 } else { 1 }
+    }
+  })
+}
+
+test "a turn isn't started if the folder is lost an instant before its slot" {
+  (lost, loss) = (each(Part.all), each(Loss.all))
+  at_station(() => {
+    daemon = start_daemon()
+    beacon = ask("beacon")
+    wait_until(-15s - 1ms)
+    lose(lost, loss)
+    expect daemon.wait_for_exit(250ms) == 1 and beacon.wait_for_exit(1s) == 1
+    expect Air.heard() == "0 stop"
+  })
+}
+
+test "a daemon that's slow to leave a lost folder spares the next one's socket and state" {
+  (is_starting, loses_only_locks) = (each(false, true), each(false, true))
+  at_station(() => {
+    slow_stop = Script { steps: [:sleep(4s)] }
+    if is_starting { Exec.register_once("unkey", slow_stop) }
+    first = start_daemon()
+    if not is_starting {
+      _ = ask("beacon", watts: 100)
+      wait(16s)
+      Exec.register_once("unkey", slow_stop)
+    }
+
+    for lost in Part.all.filter(lost => (lost is not :folder) == loses_only_locks) {
+      lose(lost, :removed)
+    }
+
+    wait(250ms)
+    _ = start_daemon()
+    expect run_command("{listen_command} --count 9").exit_code == 0
+    state = scenarios.read_file("station/state.json")
+    expect first.wait_for_exit(5s) == 1
+    expect scenarios.read_file("station/state.json") == state
+    expect status().contains("listening: for contact")
+  })
+}
+
+test "a turn that's cut off by the loss is recorded as at SIGTERM, where no daemon has taken over" {
+  lost = each(Part.all)
+  at_station(() => {
+    daemon = start_daemon()
+    _ = ask("beacon", watts: 125)
+    wait_until(-10s)
+    lose(lost, :renamed)
+    expect daemon.wait_for_exit(250ms) == 1
+    if lost is :folder { change_files(() => io.rename("moved", "station")) }
+    _ = start_daemon()
+    expect shows(status(), "heat: ", 470.0, 500.0)
   })
 }
