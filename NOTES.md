@@ -19,6 +19,7 @@ None.
 13. Asking to listen never runs my transmit command, and adds no heat.
 14. Once I've been told `listening`, my reservation outlasts a restart or a crash.
 15. Unless the clock is really set, my held slot doesn't move.
+16. Once my daemon has lost its folder, it starts no turn.
 
 ## Other rules
 - A hold is the only priority. Otherwise the oldest turn that can use a slot gets it, but a later turn may not delay the oldest, by its planned airtime, its heat or its listening. If one goes ahead and then ends late, no other goes ahead of the oldest until the turns that it passed have been sent.
@@ -52,6 +53,9 @@ None.
 - What the transmit command prints goes into the daemon's log. If nobody reads the log, lines are dropped, and neither the commands nor the daemon's exit wait for it.
 - Neither command can gain privileges, as with sudo, or be kept in the daemon's folder.
 - Only making and locking the daemon's folder come before its first stop, so a disk that has hung delays it. A second daemon on the same folder exits without sending one. A new folder is private to its user, and anyone who can reach the socket may transmit.
+- A daemon that has lost its folder still records its last turn in the one that it had, if that exists under any name and has its own daemon.lock or transmit.lock. Otherwise it saves nothing, and a run that finds its state treats an unfinished turn as a crash.
+- A turn is only started once the disk has confirmed, as its slot begins, that the folder is still there. If the disk fails or hangs then, the turn is postponed, and the daemon goes on.
+- Each save locks the folder itself, so another program that holds an flock on it holds up turns and requests to listen.
 - If a transmit command has outlived a crash, the new daemon sends a stop, waits for it to end and sends another. If it's told to exit first, it exits with 1.
 - Heat and listening time outlast a restart, and waiting turns and holds don't. Setting the clock shortens neither wait.
 - A wait that had run out may come back after a reboot, because only the time since the machine started counts.

@@ -40,6 +40,8 @@ The daemon catches SIGTERM, SIGINT, SIGHUP, SIGQUIT, SIGUSR1, SIGUSR2, SIGALRM, 
 
 **Don't let it log from the background to a terminal that has `stty tostop` set.** Its next line would freeze it, even on the air. Send the log to a file, with `2>> daemon.log`, or run `stty -tostop`.
 
+**Leave its folder alone while it runs.** If the folder, or a lock file in it, is removed, renamed or replaced, the daemon starts no more turns. Within 250 ms it acts as at SIGTERM, but logs why and exits with 1. It leaves a new daemon's socket and saved state alone. **A new or different folder knows nothing of the other's heat, listening or commands,** so let the old daemon exit, and the transmitter cool, before you use one.
+
 Run the daemon under something that restarts it, and keep the radio's own time-out timer on, since a daemon that's dead or frozen can't stop anything.
 
 ## Making a contact

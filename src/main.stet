@@ -12,6 +12,7 @@ import unix { SignalKind }
 import ./client
 import ./clocks
 import ./commands { Commands }
+import ./folders { Folder }
 import ./heat
 import ./holds
 import ./keeper { Desk, Keeper }
@@ -37,7 +38,8 @@ claim before Commands.start_transmit(_, _, _) { io.make_private_folders(_, true)
 // There's no way onto the air that avoids send_turn's claims.
 claim never uses Commands.start_transmit except [Radio.send_turn]
 claim never uses Exec.spawn except [Commands.start_transmit, Commands.stop]
-claim never uses io.save except [saved.save]
+claim never uses io.save
+claim never uses io.Folder.save except [saved.save]
 
 // Nor is there another way to end a booking, or to forget the heat and the listening time.
 claim never uses Desk.put_back except [Radio.send_turn]
@@ -115,23 +117,38 @@ data Listen {
 
 Listen is cli.Cli { name as "--name NAME" }
 
-fn serve(folder: Path, options: Serve) {
+fn serve(path: Path, options: Serve) -> u8 {
   programs = Commands { transmit_program: options.transmit, stop_program: options.stop }
 
   // Only the locks come before the stop, so that a second copy can't cut off the first one's turn.
-  (_daemon_lock, free_lock) = lock_folder(folder) catch e {
-    if e.reason is :busy {
-      fail error.other("another daemon is using {folder.display()}")
-    }
+  (folder, has_transmit_lock) = folders.lock(path) catch e {
+    if e.reason is :busy { fail error.other("another daemon is using {path.display()}") }
 
     programs.stop()
+    if e.reason is :canceled { return 0 }
     fail e
   }
 
+  (code, is_lost) = tasks.race(
+    () => {
+      keep_slots(folder, has_transmit_lock, programs, options) catch e {
+        // A signal during the start cancels whichever call on a file comes next.
+        if e is not io.Error { reason: :canceled, .. } { return io.report(1, "slotkeeper: {e}") }
+      }
+
+      0
+    },
+    () => folder.wait_until_lost(),
+  )
+
+  if is_lost { 1 } else { code }
+}
+
+fn keep_slots(folder: Folder, has_transmit_lock: Bool, programs: Commands, options: Serve) {
   programs.stop()
-  transmit_lock = (take free_lock) else wait_for_leftovers(transmit_lock_in(folder), programs)
-  :ok(inherited) =
-    Exec.from_file(transmit_lock.file, 0) else fail error.other("the transmit lock can't be shared")
+  if not has_transmit_lock { wait_for_leftovers(folder.transmit_lock, programs) }
+  :ok(inherited) = Exec.from_file(folder.transmit_lock.handle, 0)
+    else fail error.other("the transmit lock can't be shared")
 
   grid = slots.Grid {
     length: options.slot,
@@ -140,44 +157,29 @@ fn serve(folder: Path, options: Serve) {
   }
 
   model = heat.Model { limit: options.heat_limit, cooling: options.cooling }
-  io.make_private_folders(folder)  // This is the sync that lock_folder left out.
-  state_file: Path = "{folder}/state.json"
-  restored = saved.load(state_file, grid, model, clocks.now())
-  sender = Radio { programs, grid, state_file, transmit_lock: inherited.id() }
-  listener = net.listen_at(socket_in(folder))
+  io.make_private_folders(folder.path)  // This is the sync that folders.lock left out.
+  restored = saved.load(folder, grid, model, clocks.now())
+  sender = Radio { programs, grid, folder, transmit_lock: inherited.id() }
+  listener = net.listen_at(socket_in(folder.path))
   Log.line("ready")
   with Desk = Keeper(restored.transmitter, restored.booted, options.hold_limit),
       Saving = semaphore.Semaphore.new(1) {
     _ = tasks.all(
       () => sender.send_turns(),
       radio.plan_slots,
-      () => sessions.serve(listener, state_file),
+      () => sessions.serve(listener, folder),
     )
   }
 }
 
 fn socket_in(folder: Path) -> Path { "{folder}/socket" }
-fn transmit_lock_in(folder: Path) -> Path { "{folder}/transmit.lock" }
-
-// Returns the daemon's lock, and the one that transmit commands inherit if that's free too.
-fn lock_folder(folder: Path) -> (io.Lock, io.Lock?) {
-  // If the folder is there, a crash may have left the transmitter on, so don't wait for a sync.
-  io.make_private_folders(folder, durable: not io.exists(folder))
-  daemon_lock = io.lock("{folder}/daemon.lock", 0s)
-  transmit_lock = io.lock(transmit_lock_in(folder), 0s) catch io.Error { reason: :busy, .. } {
-    return (daemon_lock, none)
-  }
-
-  (daemon_lock, transmit_lock)
-}
 
 // A transmit command that has outlived a crash could key the transmitter again after the stop. So
 // wait until it lets go of its lock, and then stop once more.
-fn wait_for_leftovers(file: Path, programs: Commands) -> io.Lock {
-  Log.line("waiting for the last run's transmit command, which has {file.display()} open")
-  lock = io.lock(file) catch io.Error { reason: :canceled, .. } { fail radio.StillRunning {} }
+fn wait_for_leftovers(lock: io.File, programs: Commands) {
+  Log.line("waiting for the last run's transmit command, which has {lock.name} open")
+  lock.lock() catch io.Error { reason: :canceled, .. } { fail radio.StillRunning {} }
   programs.stop()
-  lock
 }
 
 // Left to itself, each of these would end or suspend the daemon with no stop.
@@ -186,7 +188,7 @@ const caught_signals: List<SignalKind> = SignalKind.all.filter(signal => {
 })
 
 // Neither Ctrl-Z nor a second Ctrl-C has any effect, since either could leave the transmitter on.
-fn until_told_to_exit<E>(work: fn() fails E) {
+fn until_told_to_exit<E>(work: fn() -> u8 fails E) -> u8 {
   sockets.receive_signals(caught_signals, signals => {
     tasks.cancel_when(work, () => {
       while signals.next() is some(:tstp) {}
@@ -197,12 +199,7 @@ fn until_told_to_exit<E>(work: fn() fails E) {
 fn run_daemon(folder: Path, options: Serve) -> u8 {
   // From here on, a log that nobody reads is dropped, or it could hold up a stop or the exit.
   _serving = serving.begin()
-  until_told_to_exit(() => serve(folder, options)) catch e {
-    // A signal during the start cancels whichever call on a file comes next.
-    if e is not io.Error { reason: :canceled, .. } { return io.report(1, "slotkeeper: {e}") }
-  }
-
-  0
+  until_told_to_exit(() => serve(folder, options)) catch e { io.report(1, "slotkeeper: {e}") }
 }
 
 fn run(options: Options) -> u8 {

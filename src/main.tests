@@ -1442,25 +1442,37 @@ test "a disk that hangs under a listener doesn't hold up the stop" {
   })
 }
 
-// The listener asks at `time`, and the disk doesn't answer until `until`.
-fn listen_beside_beacon(time: Duration, until: Duration) -> List<Text> {
+// The listener asks at `time`, just after `hold_up_saves` has begun.
+fn listen_beside_beacon(time: Duration, hold_up_saves: concurrent fn()) -> List<Text> {
   (told, _) = tasks.all(
     () => play([(1s, :turn(short_beacon)), (time, listen("contact", 4))]),
     () => {
       wait_until(time - 10ms)
-      set_disk_fault(:stalled("station"))
-      wait_until(until)
-      set_disk_fault(:ok)
+      hold_up_saves()
     },
   )
   told
+}
+
+fn stall_disk(until: Duration) {
+  set_disk_fault(:stalled("station"))
+  wait_until(until)
+  set_disk_fault(:ok)
+}
+
+// The disk still answers meanwhile.
+fn lock_out_saves(time: Duration) {
+  change_files(() => {
+    _lock = io.lock("station/")
+    _ = tasks.sleep(time)
+  })
 }
 
 test "a turn that's booked while a reservation is being saved neither starts nor overwrites it" {
   at_station(() => {
     _ = start_daemon()
     (told, _) = tasks.all(
-      () => listen_beside_beacon(14.4s, until: each(14.7s, 15.05s)),
+      () => listen_beside_beacon(14.4s, () => stall_disk(until: each(14.7s, 15.05s))),
       () => {
         wait_until(16s)
         expect scenarios.read_file("station/state.json") is some(state)
@@ -1474,7 +1486,7 @@ test "a turn that's booked while a reservation is being saved neither starts nor
 test "a listener is refused if a turn starts while its request is being saved" {
   at_station(() => {
     _ = start_daemon()
-    told = listen_beside_beacon(14.9s, until: each(15.2s, 28s))
+    told = listen_beside_beacon(14.9s, () => lock_out_saves(each(310ms, 13.11s)))
     expect told[0] == "sent 1" and told[1].starts_with("refused: ")
     wait(1s)
     main_host().kill()
@@ -1598,7 +1610,7 @@ test "a turn isn't started if the folder is lost an instant before its slot" {
   at_station(() => {
     daemon = start_daemon()
     beacon = ask("beacon")
-    wait_until(-15s - 1ms)
+    wait_until(-15s - 5ms)
     lose(lost, loss)
     expect daemon.wait_for_exit(250ms) == 1 and beacon.wait_for_exit(1s) == 1
     expect Air.heard() == "0 stop"
@@ -1642,5 +1654,16 @@ test "a turn that's cut off by the loss is recorded as at SIGTERM, where no daem
     if lost is :folder { change_files(() => io.rename("moved", "station")) }
     _ = start_daemon()
     expect shows(status(), "heat: ", 470.0, 500.0)
+  })
+}
+
+test "a turn isn't started while the disk can't say whether the folder is there" {
+  at_station(() => {
+    _ = start_daemon()
+    beacon = ask("beacon")
+    wait_until(-15.1s)
+    stall_disk(until: -14s)
+    expect beacon.wait_for_exit(1m) == 0 and beacon.stdout().contains("the slot was missed")
+    expect Air.heard() == "0 stop, 30 beacon, 39 stop"
   })
 }

@@ -7,6 +7,7 @@ import semaphore
 import tasks
 import ./clocks
 import ./commands { Commands, Running, log_output }
+import ./folders { Folder }
 import ./keeper { Desk, Snapshot }
 import ./saved { Saving }
 import ./slots { Grid, Now, Slot, suits }
@@ -20,7 +21,7 @@ const longest_sleep = 50ms
 const overrun = 250ms
 const grace = 100ms
 
-pub data Radio { programs: Commands, grid: Grid, state_file: Path, transmit_lock: net.ConnId }
+pub data Radio { programs: Commands, grid: Grid, folder: read Folder, transmit_lock: net.ConnId }
 
 // Gives out each slot as it comes, until it's canceled.
 pub fn plan_slots() {
@@ -46,7 +47,7 @@ fn Radio.save_while_stopped(self) {
 fn Radio.save(self) -> Snapshot {
   semaphore.with_permit(Saving, () => {
     snapshot = Desk.snapshot()
-    saved.save(@state_file, snapshot)
+    saved.save(@folder, snapshot)
     snapshot
   })
 }
@@ -80,6 +81,12 @@ fn Radio.send_turn(self) {
   // Nor if its slot is reserved by then, as a request to listen may have taken it.
   claim before Commands.start_transmit(_, _, _) { last Desk.confirm returned none }
 
+  // Nor unless the daemon still had its folder when that wait was over.
+  claim before Commands.start_transmit(_, _, _) {
+    last Folder.is_lost returned false
+      and after Radio.wait_for_slot returned _ { Folder.is_lost called }
+  }
+
   // Once it has been started, nobody else gets the transmitter until a stop has succeeded.
   claim before Desk.put_back(_, _) { Commands.start_transmit never called }
   claim before Desk.finish(_, _) {
@@ -110,13 +117,13 @@ fn Radio.send_turn(self) {
 
   // A crash can't hide a turn's heat from the next run.
   claim before Commands.start_transmit(_, started, _) {
-    last saved.save(file, kept) returned _
-      and file == @state_file
+    last saved.save(target, kept) returned _
+      and identical(target, @folder)
       and kept.transmitter.booking == started
   }
 
   // Nor does this task write the file again until the turn has ended.
-  claim io.save.calls.size <= 1
+  claim io.Folder.save.calls.size <= 1
 
   booked = @save() catch e {
     return Desk.put_back(:disk, "its heat couldn't be recorded: {e}")
@@ -124,8 +131,13 @@ fn Radio.send_turn(self) {
 
   booking = booked.transmitter.booking else panic("only a booked turn is sent")
   @wait_for_slot(booking.slot)
+  has_folder = not (@folder.is_lost() catch _ { true })
   if tasks.is_canceled() or Desk.is_withdrawn() {
     return Desk.put_back(:missed, "the turn was called off")
+  }
+
+  if not has_folder {
+    return Desk.put_back(:disk, "the daemon couldn't find its folder and locks")
   }
 
   if Desk.confirm() is some(explanation) { return Desk.put_back(:listening, explanation) }

@@ -3,12 +3,13 @@ import cores
 import semaphore
 import tasks
 import ./clocks
+import ./folders { Folder }
 import ./keeper { Desk, Snapshot }
 import ./protocol { Event, Listen, refusal }
 import ./saved { Saving }
 import ./slots { Now }
 
-pub fn reserve(state_file: Path, request: Listen) -> Event {
+pub fn reserve(folder: Folder, request: Listen) -> Event {
   claim never uses programs
 
   // A listener is only told that it has its slots once they're on the disk, and reserved.
@@ -16,8 +17,8 @@ pub fn reserve(state_file: Path, request: Listen) -> Event {
     last Desk.propose(asked, now) returned proposed
       and asked == request
       and Desk.listen(request, now) returned _
-      and last saved.save(file, kept) returned _
-      and file == state_file
+      and last saved.save(target, kept) returned _
+      and identical(target, folder)
       and identical(kept, proposed)
       and kept.transmitter.listening is some(reserved)
       and told.listening_until == kept.booted + reserved.until
@@ -28,27 +29,27 @@ pub fn reserve(state_file: Path, request: Listen) -> Event {
 
   now = clocks.now()
   semaphore.with_permit(Saving, () => {
-    tasks.uncanceled(forever, () => record(state_file, request, now))
+    tasks.uncanceled(forever, () => record(folder, request, now))
   }) catch _ {
     refusal("the daemon is exiting")
   }
 }
 
-fn record(state_file: Path, request: Listen, now: Now) -> Event {
+fn record(folder: Folder, request: Listen, now: Now) -> Event {
   proposed = Desk.propose(request, now) catch e { return refusal(e.explanation) }
-  save_without_blocking(state_file, proposed) catch e {
-    return take_back(state_file, "the reservation couldn't be recorded: {e}")
+  save_without_blocking(folder, proposed) catch e {
+    return take_back(folder, "the reservation couldn't be recorded: {e}")
   }
 
   // A turn or a hold may have begun during the save.
-  Desk.listen(request, now) catch e { return take_back(state_file, e.explanation) }
+  Desk.listen(request, now) catch e { return take_back(folder, e.explanation) }
   reserved = proposed.transmitter.listening else panic("the proposal has the reservation")
   :listening(protocol.Listening { listening_until: proposed.booted + reserved.until })
 }
 
 // Even a save that fails may have replaced the file.
-fn take_back(state_file: Path, explanation: Str) -> Event {
-  save_without_blocking(state_file, Desk.snapshot()) catch e {
+fn take_back(folder: Folder, explanation: Str) -> Event {
+  save_without_blocking(folder, Desk.snapshot()) catch e {
     Log.line("the state couldn't be saved: {e}")
   }
 
@@ -56,6 +57,6 @@ fn take_back(state_file: Path, explanation: Str) -> Event {
 }
 
 // A turn may be on the air, and a disk that has hung mustn't hold up its stop.
-fn save_without_blocking(state_file: Path, snapshot: Snapshot) {
-  cores.without_blocking(() => saved.save(state_file, snapshot))
+fn save_without_blocking(folder: Folder, snapshot: Snapshot) {
+  cores.without_blocking(() => saved.save(folder, snapshot))
 }

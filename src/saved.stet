@@ -4,6 +4,7 @@ import io
 import json { Json }
 import semaphore
 import time
+import ./folders { Folder }
 import ./heat { Millijoules, Model, Watts }
 import ./keeper { Snapshot }
 import ./slots { Grid, Now }
@@ -11,6 +12,8 @@ import ./transmitter { Listening, Transmitter }
 import ./turns { Name }
 
 part restarts
+
+const file = "state.json"
 
 // Its times are since boot, so a wall clock that's wrong after a restart can't shorten a wait.
 data State {
@@ -30,33 +33,39 @@ State is Json { is_saved = true }
 // last.
 pub shared port Saving = semaphore.Semaphore
 
-pub fn save(file: Path, snapshot: Snapshot) {
+pub fn save(folder: Folder, snapshot: Snapshot) {
   // The file is on the disk when this returns.
   claim if succeeds {
-    last io.save(path, bytes, durable) returned _
+    last io.Folder.save(target, path, bytes, _, durable) returned _
+      and identical(target, folder.files)
       and path == file
       and durable
       and bytes == encode(snapshot).bytes
   }
 
-  io.save(file, encode(snapshot))
+  claim before io.Folder.save(_, _, _, _, _) { Folder.lock_for_saving returned _ }
+
+  _lock = folder.lock_for_saving()
+  folder.files.save(file, encode(snapshot))
 }
 
 // Call this just after a stop has succeeded. With no file, the transmitter is taken to be cold.
-pub fn load(file: Path, grid: Grid, model: Model, now: Now) -> Snapshot {
+pub fn load(folder: Folder, grid: Grid, model: Model, now: Now) -> Snapshot {
   claim if succeeds { result.transmitter.booking is none }
   claim if succeeds {
-    every io.read(path, _) returned contents {
-      path == file and identical(result, restore(decode(contents), grid, model, now))
+    every io.Folder.read(source, path, _) returned contents {
+      identical(source, folder.files)
+        and path == file
+        and identical(result, restore(decode(contents), grid, model, now))
     }
   }
 
   // A file that's there but can't be read is never taken for a cold transmitter.
   claim if succeeds {
-    io.read returned _ or io.read failed io.Error { reason: :missing, .. }
+    io.Folder.read returned _ or io.Folder.read failed io.Error { reason: :missing, .. }
   }
 
-  contents = io.read(file) catch io.Error { reason: :missing, .. } {
+  contents = folder.files.read(file) catch io.Error { reason: :missing, .. } {
     return Snapshot {
       transmitter: Transmitter(grid, model, now.uptime),
       booted: now.wall - now.uptime,
@@ -64,7 +73,8 @@ pub fn load(file: Path, grid: Grid, model: Model, now: Now) -> Snapshot {
   }
 
   state = decode(contents) catch e {
-    fail error.other("{file.display()} is damaged ({e}). Remove it once the transmitter is cold")
+    path: Path = "{folder.path}/{file}"
+    fail error.other("{path.display()} is damaged ({e}). Remove it once the transmitter is cold")
   }
 
   restore(state, grid, model, now)

@@ -5,6 +5,7 @@ import streams
 import system
 import tasks
 import ./clocks
+import ./folders { Folder }
 import ./keeper { Desk, Ticket }
 import ./protocol { Event, Request }
 import ./reservations
@@ -14,23 +15,25 @@ const max_clients = keeper.max_turns + 50
 const max_request_bytes = 32 << 10
 const request_time_limit = 10s
 
-pub fn serve(listener: net.Conn, state_file: Path) {
+pub fn serve(listener: net.Conn, folder: Folder) {
   tasks.workers(
     max_tasks: max_clients,
     () => listener.next_client(),
     connection => {
       // Only a write can fail here, and then there's nobody left to tell.
-      answer(connection, state_file) catch _ {}
+      answer(connection, folder) catch _ {}
     },
   )
+
+  Net.close(listener)  // The last stop may be slow, and a new daemon may need the socket.
 }
 
-fn answer(connection: net.Conn, state_file: Path) {
+fn answer(connection: net.Conn, folder: Folder) {
   request = read_request(connection) catch e { return send(connection, protocol.refusal("{e}")) }
   match request else return {
     :status => send(connection, :status(Desk.status(clocks.now())))
     :listen(listen) => {
-      event = reservations.reserve(state_file, listen)
+      event = reservations.reserve(folder, listen)
       Log.line("listener {listen.name}: {system.unquoted_line(event.describe())}")
       as_cleanup(() => send(connection, event))  // It's owed even if the daemon is exiting.
     }

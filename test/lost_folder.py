@@ -5,7 +5,7 @@ import subprocess
 import time
 from pathlib import Path
 
-from station import Client, commands, side_by_side, start
+from station import Client, commands, is_listening, launch, side_by_side, start, wait_until
 
 LOSSES = [
     "rm station/daemon.lock",
@@ -25,12 +25,16 @@ def lose_folder(case):
         time.sleep(1)
         subprocess.run(loss, shell=True, check=True)
         if has_successor:
-            daemons.append(start())
+            daemons.append(launch())
 
         client.expect("failed")
         assert daemons[0].wait(15) == 1, case
         assert "was removed or replaced" in log.read_text(), case
         if has_successor:
+            # It's turned away if the first one still had daemon.lock.
+            wait_until(lambda: is_listening() or daemons[1].poll() is not None)
+            if loss == "rm station/transmit.lock" and daemons[1].poll() == 1:
+                daemons.append(start())
             Client(name="next", seconds=0.1, watts=5).expect("finished")
         else:
             assert commands() == "off on off", (case, commands())
