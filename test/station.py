@@ -74,6 +74,13 @@ def is_listening():
         return probe.connect_ex("station/socket") == 0
 
 
+def is_running(pid):
+    try:
+        return "zombie" not in Path(f"/proc/{pid}/status").read_text()
+    except (FileNotFoundError, ProcessLookupError):
+        return False
+
+
 def air():
     """Returns the time and the words of each command so far."""
     lines = [line.split() for line in Path("air.log").read_text().splitlines()]

@@ -5,7 +5,7 @@ import signal
 import time
 from pathlib import Path
 
-from station import Client, commands, is_listening, launch, start, wait_until
+from station import Client, commands, is_listening, is_running, launch, start, wait_until
 
 
 def start_hanging_turn(seconds):
@@ -16,13 +16,6 @@ def start_hanging_turn(seconds):
     client.expect("started")
     wait_until(pids.exists)
     return client, [int(pid) for pid in pids.read_text().split()]
-
-
-def is_running(pid):
-    try:
-        return "zombie" not in Path(f"/proc/{pid}/status").read_text()
-    except (FileNotFoundError, ProcessLookupError):
-        return False
 
 
 # A command overruns, and Ctrl-Z doesn't keep the daemon from cutting it off.

@@ -1,0 +1,71 @@
+#!/usr/bin/env python3
+"""No turn starts while a helper of a stop that didn't succeed is still at work."""
+import os
+import signal
+from pathlib import Path
+
+from station import STOP, Client, air, commands, is_running, side_by_side, start, wait_until
+
+HELPER = """
+touch begun
+sleep $1
+echo "$(date +%s.%N) helper" >> air.log
+"""
+
+
+def write_stop(line):
+    Path("stop").write_text(STOP.replace("\n", f"\n{line}\n", 1))
+    Path("stop").chmod(0o755)
+
+
+def outlive_try(case):
+    """The stop after the first turn runs the line. Other stops are quick."""
+    line, crashes = case
+    Path("helper").write_text(HELPER)
+    write_stop(f"if rm slow 2>/dev/null; then\n{line}\nfi")
+    log = Path("daemon.log")
+    daemon = start(slot=1, log=log.open("w"))
+    try:
+        Path("slow").touch()
+        first = Client(name="first", seconds=0.1, watts=5)
+        wait_until(Path("begun").exists)
+        for _ in range(crashes):
+            daemon.kill()
+            daemon.wait()
+            daemon = start(slot=1, log=log.open("w"))
+
+        Client(name="second", seconds=5, watts=5).expect("finished")
+        stops = "off " * max(crashes, 1)
+        assert commands() == f"off on {stops}helper on off", (case, commands())
+        assert "waiting for a helper" in log.read_text(), case
+
+        # The first turn ended with the stop that succeeded, and not with the helper.
+        if not crashes:
+            keyed, stopped = (moment for moment, _ in air()[1:3])
+            assert first.expect("finished").get("late_seconds", 0) < stopped - keyed, case
+    finally:
+        daemon.kill()
+
+
+CASES = [
+    ("sh helper 3", 1),
+    ("sh helper 3 >/dev/null 2>&1", 1),
+    ("timeout 20 sh helper 9", 0),
+]
+
+if __name__ == "__main__":
+    side_by_side(outlive_try, CASES)
+
+    # What a successful stop leaves behind holds nothing up, even after a crash.
+    write_stop("sleep 60 >/dev/null 2>&1 & echo $! >> sleepers")
+    for _ in range(2):
+        daemon = start(slot=1)
+        client = Client(name="beacon", seconds=0.1, watts=5)
+        client.expect("finished")
+        assert set(client.reasons) <= {"missed"}, client.reasons
+        daemon.kill()
+        daemon.wait()
+
+    for sleeper in map(int, Path("sleepers").read_text().split()):
+        assert is_running(sleeper)
+        os.kill(sleeper, signal.SIGKILL)
