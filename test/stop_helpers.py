@@ -47,10 +47,21 @@ def outlive_try(case):
         daemon.kill()
 
 
+PYTHON = """python3 -c 'import subprocess; subprocess.Popen(["sh", "helper", "3"])'"""
+
+# Ordinary ways to run a helper, which pass on different descriptors, with how often the daemon
+# crashes meanwhile. With no crash, the try fails or runs out of time.
 CASES = [
-    ("sh helper 3", 1),
-    ("sh helper 3 >/dev/null 2>&1", 1),
     ("timeout 20 sh helper 9", 0),
+    ("timeout 20 sh helper 9 </dev/null >/dev/null 2>&1", 0),
+    ("setsid sh helper 9 & exit 0", 0),
+    ("sh helper 3 >/dev/null 2>&1 & exit 1", 0),
+    (f"{PYTHON} >/dev/null 2>&1; exit 1", 0),
+    ("sh helper 3", 1),
+    ("sh helper 3", 2),
+    ("sh helper 3 >/dev/null 2>&1", 1),
+    ("echo unkey | setsid sh helper 3 >/dev/null 2>&1 3>port 4>port", 1),
+    (f"{PYTHON}; exec sleep 4", 1),
 ]
 
 if __name__ == "__main__":
