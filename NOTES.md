@@ -1,7 +1,7 @@
 # Notes
 
 ## Open questions about the spec
-None.
+- **Should a hold outlast a stop's helper?** Rules 11 and 17 clash if a helper is still running when the held slot is given out. The follow-up then gets the slot but isn't started: it's postponed as `busy`, and the hold ends, as when the disk fails. Holding a later slot instead would break rule 15.
 
 ## Rules that must always hold
 1. Two of my programs are never on the air at once.
@@ -20,6 +20,7 @@ None.
 14. Once I've been told `listening`, my reservation outlasts a restart or a crash.
 15. Unless the clock is really set, my held slot doesn't move.
 16. Once my daemon has lost its folder, it starts no turn.
+17. A stop command that's still at work, from an earlier try or before a crash, never cuts off my turn.
 
 ## Other rules
 - A hold is the only priority. Otherwise the oldest turn that can use a slot gets it, but a later turn may not delay the oldest, by its planned airtime, its heat or its listening. If one goes ahead and then ends late, no other goes ahead of the oldest until the turns that it passed have been sent.
@@ -50,6 +51,7 @@ None.
 - A transmit command that overruns by 250 ms gets SIGTERM, and SIGKILL 100 ms later, along with all that it started. A turn that fails is never repeated.
 - If a transmit command can't be killed, or a process of its survives it, a stop is sent at once, and another when it ends. Nothing else is sent until then. If the daemon is told to exit first, it exits with 1, and the next run treats that as a crash.
 - The stop command gets 5 s, whatever the allowance, and is tried again a second later until it succeeds. When the daemon is told to exit, it gives up after three tries, and exits with 1.
+- Waiting for a stop's helper only holds up the start of turns. The turn before it still ends, and its heat is counted, by the stop that succeeded. The daemon takes requests meanwhile, and exits with 0 if it's told to. The helper has to be gone when a slot is given out.
 - What the transmit command prints goes into the daemon's log. If nobody reads the log, lines are dropped, and neither the commands nor the daemon's exit wait for it.
 - Neither command can gain privileges, as with sudo, or be kept in the daemon's folder.
 - Only making and locking the daemon's folder come before its first stop, so a disk that has hung delays it. A second daemon on the same folder exits without sending one. A new folder is private to its user, and anyone who can reach the socket may transmit.

@@ -32,6 +32,13 @@ The beacon is postponed once for the contact's replies, and once for heat. `send
 - A background process of the transmit command is killed when the command exits. The turn still counts as finished, even if that process was playing the message.
 - A background process of the stop command is waited for while it holds the command's stdout or stderr. If it still does when the try's 5 s are up, the stop has failed even with exit code 0, and the process is killed unless it has left the command's process group. The log says so, and nothing is sent until a stop succeeds. One that holds neither, as after `>/dev/null 2>&1 &`, is left running, and the stop counts without it.
 
+**A stop's helpers can hold up turns.** If a try of the stop command fails, runs out of time or is under way at a crash, a process that it started might still unkey the radio. So no turn starts until all of them have ended or been killed, however long that takes. The log says that the daemon is waiting, turns are postponed as `busy`, and `fuser run/stop.lock` helps to find the process. A crash leaves a helper to finish, and the new daemon sends its own stop first. What a successful stop leaves behind holds nothing up.
+
+A helper is noticed by `stop.lock` in the daemon's folder, which it inherits as stdin and as descriptor 40. These **can't be noticed:**
+- One that keeps neither, as from Python's `subprocess` with `stdin=` or `input=`.
+- Work that's handed to a process which the stop didn't start, such as `rigctld`, a service or another machine.
+- One from before the folder or `stop.lock` was removed or replaced, or whose try couldn't lock that file, as when the disk has hung.
+
 Each watt sent adds a joule of heat a second, and `--cooling` joules leave each second. So by default a cold transmitter can be keyed at 100 W for 40 seconds.
 
 A turn ends late if its stop succeeds after its slot's start, plus its length, plus `--stop-allowance`. It may then have gone over the heat limit, so raise the allowance. The log says by how much it was late, even if it failed. If it finished, `send` shows that too, and still exits with 0.

@@ -1,13 +1,17 @@
 // Runs the operator's programs, which are the only way to reach the transmitter. Neither is given
 // the daemon's own output, which would hold it up if it were full, and kill it if it were closed.
 import cli
+import cores
 import exec
+import io
 import net
 import system
 import tasks
 import ./transmitter { Booking }
 
-pub data Commands { transmit_program: cli.Setting, stop_program: cli.Setting }
+// Each try of the stop command shares the lock on `stop_lock` with all that it starts. Only success
+// unlocks it, so after a failure or a crash it lasts as long as any of those helpers.
+pub data Commands { transmit_program: cli.Setting, stop_program: cli.Setting, stop_lock: Path }
 
 // The daemon was told to exit, and the stop command kept failing.
 pub data StopUnconfirmed {}
@@ -21,6 +25,7 @@ StopUnconfirmed is Shown {
 const stop_time_limit = 5s
 const pause_between_stops = 1s
 const stops_at_exit = 3
+const first_extra_fd = 40  // Scripts use the low numbers for files of their own.
 
 // A transmit command that has been started. All of its processes hold the other end of `output`.
 pub data Running { child: exec.Child, output: net.Conn }
@@ -44,7 +49,7 @@ pub fn Commands.start_transmit(self, booking: Booking, lock: net.ConnId) -> Star
     error: :same_as_output,
     group: :tree(0s),
     extra_fds: [lock, writer.id()],
-    first_extra_fd: 40,  // Scripts use the low numbers for files of their own.
+    first_extra_fd,
     input_permit: exec.any_input(),
     overrides: exec.any_environment(),
     settings: [
@@ -78,24 +83,76 @@ pub fn log_output(output: net.Conn) -> Bool {
   false
 }
 
-// Runs the stop command until it succeeds. A cancel doesn't interrupt it, but limits the tries.
-pub fn Commands.stop(self) {
-  claim if succeeds { Commands.try_stop returned true }
+// Returns the lock for the next try of the stop command, so that it needn't wait for the disk. It's
+// none while a helper of an earlier try is still running.
+pub fn Commands.prepare_stop(self) -> io.File? {
+  claim if succeeds and result is not none { io.File.lock(_, _, false) returned _ }
 
-  var tries_left = stops_at_exit
-  while not tasks.uncanceled(forever, () => @try_stop()) {
-    if tasks.is_canceled() { tries_left -= 1 }
-    if tries_left == 0 { fail StopUnconfirmed {} }
-    _ = tasks.uncanceled(forever, () => tasks.sleep(pause_between_stops))
+  cores.without_blocking(() => {
+    lock = io.open_to_write(@stop_lock, create: false)
+    lock.lock(0s) catch io.Error { reason: :busy, .. } { return none }
+    lock.lock(shared: true)
+    lock
+  })
+}
+
+pub fn Commands.log_helpers(self) {
+  if (@prepare_stop() catch _ { return }) is none {
+    Log.line("waiting for a helper of the stop command, which has {@stop_lock.display()} open")
   }
 }
 
-fn Commands.try_stop(self) -> Bool {
+// Runs the stop command until it succeeds. A cancel doesn't interrupt it, but limits the tries.
+pub fn Commands.stop(self, take prepared: io.File? = none) {
+  claim if succeeds { Commands.try_stop returned true }
+
+  var tries_left = stops_at_exit, lock = prepared else @lock_for_try()
+  while not tasks.uncanceled(forever, () => @try_stop(lock)) {
+    if tasks.is_canceled() { tries_left -= 1 }
+    if tries_left == 0 { fail StopUnconfirmed {} }
+    (lock, _) = tasks.uncanceled(forever, () => {
+      tasks.all(() => @lock_for_try(), () => tasks.sleep(pause_between_stops))
+    })
+  }
+
+  if lock is some(file) {
+    file.unlock() catch e {
+      Log.line("the stop command's lock couldn't be released: {e}")
+    }
+  }
+}
+
+// A stop matters more than its lock, so this gives up on a disk that fails or hangs.
+fn Commands.lock_for_try(self) -> io.File? {
+  tasks.uncanceled(pause_between_stops, () => cores.without_blocking(() => {
+    lock = io.open_to_write(@stop_lock, create: false)
+    lock.lock(shared: true)
+    some(lock)
+  })) catch e {
+    Log.line("the next stop's helpers won't be noticed: {e}")
+    none
+  }
+}
+
+fn Commands.try_stop(self, lock: io.File?) -> Bool {
   claim if result {
     any exec.run returned ran { ran.status is :exited(0) }
   }
 
-  options = exec.Start { error: :same_as_output, overrides: exec.any_environment() }
+  var options = exec.Start {
+    error: :same_as_output,
+    first_extra_fd,
+    input_permit: exec.any_input(),
+    overrides: exec.any_environment(),
+  }
+
+  // It's passed in both ways, for the same reasons as a transmit command's.
+  shared_lock = lock.map(file => Exec.from_file(file.handle, 0))
+  if shared_lock is some(:ok(inherited)) {
+    options.input = :conn(inherited.id())
+    options.extra_fds = [inherited.id()]
+  }
+
   ran = exec.run(
     "{@stop_program.setting()}",
     options,

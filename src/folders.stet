@@ -6,6 +6,7 @@ import tasks
 
 const daemon_lock_name = "daemon.lock"
 const transmit_lock_name = "transmit.lock"
+const stop_lock_name = "stop.lock"
 const check_interval = 100ms
 
 pub type Folder {
@@ -13,7 +14,10 @@ pub type Folder {
   pub readonly files: io.Folder,
   daemon_lock: io.File,
   pub readonly transmit_lock: io.File,  // Transmit commands inherit this.
+  stop_lock: io.File,                   // Each try of the stop command opens and locks this afresh.
 }
+
+pub fn stop_lock_in(path: Path) -> Path { "{path}/{stop_lock_name}" }
 
 // Takes the daemon's lock, and returns whether the transmit lock could be taken too.
 pub fn lock(path: Path) -> (Folder, Bool) {
@@ -23,7 +27,8 @@ pub fn lock(path: Path) -> (Folder, Bool) {
   daemon_lock = open_lock(files, daemon_lock_name)
   daemon_lock.lock(0s)
   transmit_lock = open_lock(files, transmit_lock_name)
-  folder = Folder { path, files, daemon_lock, transmit_lock }
+  stop_lock = open_lock(files, stop_lock_name)
+  folder = Folder { path, files, daemon_lock, transmit_lock, stop_lock }
   folder.transmit_lock.lock(0s) catch io.Error { reason: :busy, .. } { return (folder, false) }
   (folder, true)
 }
@@ -40,6 +45,7 @@ pub fn Folder.is_lost(self) -> Bool {
       and found.is_same_file(@files.stat() else return false)
       and @has(daemon_lock_name, @daemon_lock)
       and @has(transmit_lock_name, @transmit_lock)
+      and @has(stop_lock_name, @stop_lock)
   })
 }
 
@@ -62,8 +68,9 @@ GivenUp is Shown {
   fn text(self) -> LogLine { "the locks are gone, so another daemon may have the folder" }
 }
 
-// Call this before changing the folder, and hold the result meanwhile. Another daemon needs both of
-// the other locks to get ready, and this one to save, so nothing that it saves is overwritten.
+// Call this before changing the folder, and hold the result meanwhile. Another daemon needs
+// daemon.lock and transmit.lock to get ready, and this to save, so none of its saves is
+// overwritten.
 pub fn Folder.lock_for_saving(self) -> io.Lock {
   lock = @files.lock()
   if not (@has(daemon_lock_name, @daemon_lock) or @has(transmit_lock_name, @transmit_lock)) {

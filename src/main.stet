@@ -118,7 +118,11 @@ data Listen {
 Listen is cli.Cli { name as "--name NAME" }
 
 fn serve(path: Path, options: Serve) -> u8 {
-  programs = Commands { transmit_program: options.transmit, stop_program: options.stop }
+  programs = Commands {
+    transmit_program: options.transmit,
+    stop_program: options.stop,
+    stop_lock: folders.stop_lock_in(path),
+  }
 
   // Only the locks come before the stop, so that a second copy can't cut off the first one's turn.
   (folder, has_transmit_lock) = folders.lock(path) catch e {
@@ -147,6 +151,7 @@ fn serve(path: Path, options: Serve) -> u8 {
 fn keep_slots(folder: Folder, has_transmit_lock: Bool, programs: Commands, options: Serve) {
   programs.stop()
   if not has_transmit_lock { wait_for_leftovers(folder.transmit_lock, programs) }
+  programs.log_helpers()
   :ok(inherited) = Exec.from_file(folder.transmit_lock.handle, 0)
     else fail error.other("the transmit lock can't be shared")
 

@@ -1569,6 +1569,7 @@ table Part      | path: Str {
   folder        | "station"
   daemon_lock   | "station/daemon.lock"
   transmit_lock | "station/transmit.lock"
+  stop_lock     | "station/stop.lock"
 }
 
 type Loss = removed | renamed | replaced
@@ -1665,5 +1666,39 @@ test "a turn isn't started while the disk can't say whether the folder is there"
     stall_disk(until: -14s)
     expect beacon.wait_for_exit(1m) == 0 and beacon.stdout().contains("the slot was missed")
     expect Air.heard() == "0 stop, 30 beacon, 39 stop"
+  })
+}
+
+// Holds the lock as a helper of the stop command would.
+fn play_helper(time: Duration) {
+  change_files(() => {
+    _lock = io.lock("station/stop.lock", shared: true)
+    _ = tasks.sleep(time)
+  })
+}
+
+test "a stop's helper postpones even a follow-up, but holds up no listener" {
+  at_station(() => {
+    _ = start_daemon()
+    (told, _) = tasks.all(
+      () => play_contact(over, [(16s, :turn(last_over)), (mid_slot(2), listen("ear", 1))]),
+      () => {
+        wait_until(5s)
+        play_helper(40s)
+      },
+    )
+    expect told[..2] == ["sent 0, holds 2", "listening 1, held 2, listening 3, sent 4"]
+    expect told[2].starts_with("busy 2, ") and told[3] == "until 4"
+  })
+}
+
+test "a stop that fails is tried again on time, even if the disk has hung" {
+  at_station(() => {
+    _ = start_daemon()
+    _ = ask("beacon")
+    wait(16s)
+    for _ in 0..2 { Exec.register_once("unkey", Script { code: 1 }) }
+    stall_disk(until: 0s)
+    expect Air.heard() == "0 stop, 15 beacon, 26 stop"
   })
 }

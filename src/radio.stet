@@ -87,6 +87,11 @@ fn Radio.send_turn(self) {
       and after Radio.wait_for_slot returned _ { Folder.is_lost called }
   }
 
+  // Nor while an earlier stop's helper holds its lock, and no stop has been run since that look.
+  claim before Commands.start_transmit(_, _, _) {
+    Commands.stop never called and any Commands.prepare_stop returned lock { lock is not none }
+  }
+
   // Once it has been started, nobody else gets the transmitter until a stop has succeeded.
   claim before Desk.put_back(_, _) { Commands.start_transmit never called }
   claim before Desk.finish(_, _) {
@@ -125,6 +130,14 @@ fn Radio.send_turn(self) {
   // Nor does this task write the file again until the turn has ended.
   claim io.Folder.save.calls.size <= 1
 
+  prepared = @programs.prepare_stop() catch e {
+    return Desk.put_back(:disk, "its stop couldn't be prepared: {e}")
+  }
+
+  if prepared is none {
+    return Desk.put_back(:busy, "a helper of an earlier stop command is still running")
+  }
+
   booked = @save() catch e {
     return Desk.put_back(:disk, "its heat couldn't be recorded: {e}")
   }
@@ -151,8 +164,9 @@ fn Radio.send_turn(self) {
     :failed(cause) => "the transmit command didn't start: {cause}"
   }
 
-  @programs.stop()
+  @programs.stop(prepared)
   Desk.finish(clocks.now(), problem)
+  @programs.log_helpers()
 }
 
 spec fn may_begin(turn: Turn, now: Now, transmitter: Transmitter, tolerance: Duration) -> Bool {

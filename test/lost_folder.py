@@ -10,6 +10,7 @@ from station import Client, commands, is_listening, launch, side_by_side, start,
 LOSSES = [
     "rm station/daemon.lock",
     "rm station/transmit.lock",
+    "rm station/stop.lock",
     "mv station moved",
     "rm -r station",
 ]
