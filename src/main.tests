@@ -6,6 +6,7 @@ import sim
 import streams
 import system
 import time
+import unix { FakeProcess }
 import server/scenarios {
   CommandResult, DiskFault, HostProcess, main_host, move_clock, run_command, set_disk_fault,
   start_command, wait, write_file,
@@ -37,7 +38,7 @@ fn note(command: Str) {
   Air.note(Entry { command, at: Clock.monotonic(), wall: Clock.now() })
 }
 
-with scenarios, Air = FakeRadio {}
+with scenarios, Air = FakeRadio {}, Boot = FakeBoot {}
 
 fn radio_program(program: Str) -> u8 {
   if program == "unkey" {
@@ -55,9 +56,11 @@ fn radio_program(program: Str) -> u8 {
 }
 
 // Runs a scene that begins on the minute.
-fn at_station(scene: fn()) {
+fn at_station(scene: fn()) { at_station_with(main, scene) }
+
+fn at_station_with(program: concurrent fn() -> u8, scene: fn()) {
   sim.set_max_delay(1ms)
-  scenarios.run(main, autostart: false, other_programs: radio_program, () => {
+  scenarios.run(program, autostart: false, other_programs: radio_program, () => {
     now = Clock.now()
     left = now.round_up(1m) - now
     Air.begin(Clock.monotonic() + left)
@@ -1700,5 +1703,77 @@ test "a stop that fails is tried again on time, even if the disk has hung" {
     for _ in 0..2 { Exec.register_once("unkey", Script { code: 1 }) }
     stall_disk(until: 0s)
     expect Air.heard() == "0 stop, 15 beacon, 26 stop"
+  })
+}
+
+// The simulated machine's uptime goes on through a power cut, so these tests shift it.
+shared port Boot = FakeBoot { set_shift, uptime_shift }
+
+type FakeBoot { shift: Duration = 0s }
+
+fn FakeBoot.set_shift(edit self, shift: Duration) { @shift = shift }
+fn FakeBoot.uptime_shift(self) -> Duration { @shift }
+
+fn main_with_shifted_uptime() -> u8 {
+  with Process = FakeProcess { time_asleep: Boot.uptime_shift() } { main() }
+}
+
+fn set_uptime(uptime: Duration) {
+  Boot.set_shift(uptime - with Process = FakeProcess {} { clocks.now().uptime })
+}
+
+fn after_a_day_up(scene: fn()) {
+  at_station_with(main_with_shifted_uptime, () => {
+    set_uptime(24h)
+    scene()
+  })
+}
+
+fn reboot(boot_time: Duration) {
+  main_host().power_loss()
+  wait(boot_time)
+  set_uptime(boot_time)
+}
+
+fn listening_until() -> Moment? {
+  :status(shown) =
+    json.decode<Event>(exchange(`{"request":"status"}` + "\n")[0]) else panic("no status")
+  shown.listening_until
+}
+
+fn reserve_slots(count: Int, follows_turn: Bool) -> Moment {
+  asker = if follows_turn {
+    ask("contact", "--listen {count}", seconds: 1)
+  } else {
+    start_command("{listen_command} --count {count}")
+  }
+
+  expect asker.wait_for_exit(1m) == 0
+  listening_until() else panic("nothing is reserved")
+}
+
+test "a reboot doesn't bring back listening that had run out" {
+  after_a_day_up(() => {
+    _ = start_daemon("--slot 1s")
+    end = reserve_slots(1000, follows_turn: each(false, true))
+    wait(end + 1s - Clock.now())
+    reboot(1m)
+    _ = start_daemon("--slot 1s")
+    expect status() == "heat: 0 J of 3000 J\n"
+    beacon = ask("beacon")
+    expect beacon.wait_for_exit(1m) == 0 and not beacon.stdout().contains("postponed")
+  })
+}
+
+test "after a clean exit, a reboot brings back only the listening that was left" {
+  after_a_day_up(() => {
+    daemon = start_daemon("--slot 1s")
+    end = reserve_slots(1000, follows_turn: each(false, true))
+    wait(end - 10m - Clock.now())
+    daemon.signal(:term)
+    expect daemon.wait_for_exit(1s) == 0
+    reboot(1m)
+    _ = start_daemon("--slot 1s")
+    expect listening_until() is some(until) and end <= until < end + 100ms
   })
 }
