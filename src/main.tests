@@ -1777,3 +1777,40 @@ test "after a clean exit, a reboot brings back only the listening that was left"
     expect listening_until() is some(until) and end <= until < end + 100ms
   })
 }
+
+data Outage {
+  follows_turn: Bool,
+  restarts_first: Bool,
+  run_time: Tenths,
+  exits_cleanly: Bool,
+  boot_time: Tenths,
+  is_uptime_short: Bool,  // The new uptime may then pass the old, which hides the reboot.
+}
+
+test "whenever a reboot comes, it neither shortens listening nor brings back what was over" (
+  outage: Outage,
+) {
+  after_a_day_up(() => {
+    if outage.is_uptime_short { set_uptime(0s) }
+    var daemon = start_daemon("--slot 1s")
+    end = reserve_slots(5, outage.follows_turn)
+    if outage.restarts_first {
+      daemon.signal(:term)
+      expect daemon.wait_for_exit(1s) == 0
+      daemon = start_daemon("--slot 1s")
+    }
+
+    wait(300ms * outage.run_time)
+    knew_the_time = outage.exits_cleanly or Clock.now() >= end + 1s
+    if outage.exits_cleanly {
+      daemon.signal(:term)
+      expect daemon.wait_for_exit(1s) == 0
+    }
+
+    reboot(200ms * outage.boot_time)
+    _ = start_daemon("--slot 1s")
+    quiet_until = listening_until() else Clock.now()
+    expect quiet_until >= end - 1ms  // The clocks are only read to within that.
+    if knew_the_time { expect quiet_until < max(end, Clock.now()) + 100ms }
+  })
+}
