@@ -25,6 +25,7 @@ pub shared port Desk = Keeper {
   listen,
   tick,
   snapshot,
+  listening_end,
   booked,
   is_withdrawn,
   confirm,
@@ -311,6 +312,8 @@ pub fn Keeper.tick(edit self, now: Now) -> Duration {
 pub const missed_explanation = "the slot was missed, as the daemon was held up or the clock was set"
 
 pub fn Keeper.snapshot(self) -> Snapshot { Snapshot { transmitter: @transmitter, booted: @booted } }
+
+pub fn Keeper.listening_end(self) -> slots.Uptime? { @transmitter.listening?.until }
 
 pub fn Keeper.booked(self) -> Booking? { @transmitter.booking }
 

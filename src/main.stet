@@ -49,7 +49,7 @@ claim never uses Transmitter.release except [Keeper.finish, planner.released]
 claim never uses Transmitter.new except [saved.load]
 
 // These hold the permit to save, and nothing else reserves slots for a listener.
-claim never uses saved.save except [Radio.save, reservations.reserve]
+claim never uses saved.save except [Radio.save, reservations.reserve, reservations.record_time_left]
 claim never uses Desk.listen except [reservations.reserve]
 
 // Shares one transmitter among programs that send in fixed time slots.
@@ -173,7 +173,10 @@ fn keep_slots(folder: Folder, has_transmit_lock: Bool, programs: Commands, optio
       () => sender.send_turns(),
       radio.plan_slots,
       () => sessions.serve(listener, folder),
+      () => reservations.record_ends(folder),
     )
+
+    reservations.record_time_left(folder, 5s)
   }
 }
 

@@ -1,4 +1,5 @@
-// Answers a request to listen. It only takes effect once it's on the disk.
+// Answers a request to listen, which only takes effect once it's on the disk, and records there
+// when listening runs out.
 import cores
 import semaphore
 import tasks
@@ -7,7 +8,7 @@ import ./folders { Folder }
 import ./keeper { Desk, Snapshot }
 import ./protocol { Event, Listen, refusal }
 import ./saved { Saving }
-import ./slots { Now }
+import ./slots { Now, Uptime }
 
 pub fn reserve(folder: Folder, request: Listen) -> Event {
   claim never uses programs
@@ -54,6 +55,27 @@ fn take_back(folder: Folder, explanation: Str) -> Event {
   }
 
   refusal(explanation)
+}
+
+// Saves the state soon after each reservation ends, so that a reboot can't bring it back.
+pub fn record_ends(folder: Folder) {
+  var recorded: Uptime? = none
+  while tasks.sleep(250ms) is :woke {
+    if Desk.listening_end() is some(end) and end != recorded and end <= clocks.now().uptime {
+      record_time_left(folder, forever)
+      recorded = end
+    }
+  }
+}
+
+// A save that's given up on could land after a later one, so only the last may have a time limit.
+pub fn record_time_left(folder: Folder, time_limit: Duration) {
+  if Desk.listening_end() is none { return }
+  tasks.uncanceled(time_limit, () => {
+    semaphore.with_permit(Saving, () => save_without_blocking(folder, Desk.snapshot()))
+  }) catch e {
+    Log.line("the state couldn't be saved: {e}")
+  }
 }
 
 // A turn may be on the air, and a disk that has hung mustn't hold up its stop.

@@ -3,14 +3,21 @@
 part of saved
 
 // What's saved can always be read back, unchanged.
-pub fn reads_back(snapshot: Snapshot) -> Bool {
+pub fn reads_back(snapshot: Snapshot, now: Uptime) -> Bool {
   claim succeeds and result
 
-  decode(encode(snapshot)) == state_of(snapshot.transmitter, snapshot.booted)
+  decode(encode(snapshot, now)) == state_of(snapshot.transmitter, snapshot.booted, now)
 }
 
 // `passed` is the time that has really gone by since the last stop, which the daemon doesn't know.
-data Restart { saved: Snapshot, grid: Grid, model: Model, now: Now, passed: Duration }
+data Restart {
+  saved: Snapshot,
+  saved_at: Uptime,
+  grid: Grid,
+  model: Model,
+  now: Now,
+  passed: Duration,
+}
 
 const millennium = 24h * 365_250
 
@@ -19,8 +26,12 @@ spec fn Restart.is_possible(self) -> Bool {
     and 0s <= @now.uptime <= millennium
     and (@now.wall - Moment.epoch()).abs() <= millennium
     and 0s <= @until_asked() <= min(@passed, millennium)
-    and (@is_same_boot() or @passed >= @until_asked() + @now.uptime)
+    and 0s <= @saved_at <= millennium
+    and @until_saved() <= @passed
+    and (@is_same_boot() or @passed >= max(@until_asked(), @until_saved()) + @now.uptime)
 }
+
+spec fn Restart.until_saved(self) -> Duration { @saved_at - @saved.transmitter.stopped_at }
 
 // How long after the last stop the daemon was asked to listen. The restart came later than that.
 spec fn Restart.until_asked(self) -> Duration {
@@ -33,7 +44,7 @@ spec fn Restart.is_same_boot(self) -> Bool {
 }
 
 fn Restart.restored(self) -> Transmitter {
-  restore(state_of(@saved.transmitter, @saved.booted), @grid, @model, @now).transmitter
+  restore(state_of(@saved.transmitter, @saved.booted, @saved_at), @grid, @model, @now).transmitter
 }
 
 pub proof fn restart_is_safe(restart: Restart) {
@@ -84,6 +95,18 @@ pub proof fn restart_is_safe(restart: Restart) {
       and 0s <= asked_at <= reserved.until <= millennium {
     after.listening is some(kept) and kept.until - after.stopped_at <= reserved.until - asked_at
   }
+
+  // Nor does it leave more of any listening than there was when it was saved, unless a booked turn
+  // has its own to add.
+  claim if (before.booking?.turn.listen else 0) == 0
+      and before.listening is some(reserved)
+      and reserved.until.abs() <= millennium {
+    after.listening is some(kept)
+      and kept.until - after.stopped_at <= max(reserved.until - restart.saved_at, 0s)
+  }
+
+  // When it was saved makes no difference to the heat.
+  claim after.heat == Restart { ..restart, saved_at: 0s }.restored().heat
 
   // Between turns, a restart of the daemon alone adds nothing to either wait.
   claim if before.booking is none and restart.is_same_boot() {

@@ -4,10 +4,11 @@ import io
 import json { Json }
 import semaphore
 import time
+import ./clocks
 import ./folders { Folder }
 import ./heat { Millijoules, Model, Watts }
 import ./keeper { Snapshot }
-import ./slots { Grid, Now }
+import ./slots { Grid, Now, Uptime }
 import ./transmitter { Listening, Transmitter }
 import ./turns { Name }
 
@@ -24,7 +25,9 @@ data State {
   unfinished: Unfinished?,
 }
 
-data Reserved { name: Name, until: time.Seconds, asked_at: time.Seconds? }
+// `left` is how much of it remained when the file was saved.
+data Reserved { name: Name, until: time.Seconds, asked_at: time.Seconds?, left: time.Seconds? }
+
 data Unfinished { name: Name, watts: Watts, listen_for: time.Seconds }
 
 State is Json { is_saved = true }
@@ -40,13 +43,14 @@ pub fn save(folder: Folder, snapshot: Snapshot) {
       and identical(target, folder.files)
       and path == file
       and durable
-      and bytes == encode(snapshot).bytes
+      and last clocks.now returned now
+      and bytes == encode(snapshot, now.uptime).bytes
   }
 
   claim before io.Folder.save(_, _, _, _, _) { Folder.lock_for_saving returned _ }
 
   _lock = folder.lock_for_saving()
-  folder.files.save(file, encode(snapshot))
+  folder.files.save(file, encode(snapshot, clocks.now().uptime))
 }
 
 // Call this just after a stop has succeeded. With no file, the transmitter is taken to be cold.
@@ -80,13 +84,13 @@ pub fn load(folder: Folder, grid: Grid, model: Model, now: Now) -> Snapshot {
   restore(state, grid, model, now)
 }
 
-fn encode(snapshot: Snapshot) -> Text {
-  json.encode(state_of(snapshot.transmitter, snapshot.booted)) + "\n"
+fn encode(snapshot: Snapshot, now: Uptime) -> Text {
+  json.encode(state_of(snapshot.transmitter, snapshot.booted, now)) + "\n"
 }
 
 fn decode(contents: [u8]) -> State { json.decode_saved<State>(contents) }
 
-fn state_of(transmitter: Transmitter, booted: Moment) -> State {
+fn state_of(transmitter: Transmitter, booted: Moment, now: Uptime) -> State {
   var heat = transmitter.heat
   if transmitter.booking is some(booked) {
     heat = transmitter.model.at_worst(heat, booked.turn.watts)
@@ -100,6 +104,7 @@ fn state_of(transmitter: Transmitter, booted: Moment) -> State {
       name: kept.name,
       until: kept.until,
       asked_at: kept.asked_at,
+      left: max(kept.until - now, 0s),
     }),
     unfinished: transmitter.booking.map(booking => Unfinished {
       name: booking.turn.name,
@@ -112,18 +117,10 @@ fn state_of(transmitter: Transmitter, booted: Moment) -> State {
 fn restore(state: State, grid: Grid, model: Model, now: Now) -> Snapshot {
   booted = now.booted(state.booted)
 
-  // If the machine has restarted, assume that it did so right after the stop or the request to
-  // listen, whichever came last. A restart that goes unnoticed, because the new uptime is the
-  // greater, also only understates the time that has passed.
   last_seen = max(state.stopped_at, state.listening?.asked_at else state.stopped_at)
-  restarted_at = if now.uptime < last_seen { last_seen } else { 0s }
-  rested = now.uptime - (state.stopped_at - restarted_at)
+  rested = now.uptime - (state.stopped_at - rebooted_at(last_seen, now))
   var heat = model.after_resting(state.heat_millijoules, rested)
-  var listening = state.listening.map(kept => Listening {
-    name: kept.name,
-    until: kept.until - restarted_at,
-    asked_at: kept.asked_at.map(asked_at => asked_at - restarted_at),
-  })
+  var listening = state.listening.map(kept => kept.restore(last_seen, now))
 
   // The transmitter may have been on from that turn's slot until just now. This run's model may
   // make more of that than the last one's did.
@@ -138,4 +135,21 @@ fn restore(state: State, grid: Grid, model: Model, now: Now) -> Snapshot {
   }
 
   Snapshot { transmitter: Transmitter(grid, model, now.uptime, heat, listening), booted }
+}
+
+fn Reserved.restore(self, last_seen: Uptime, now: Now) -> Listening {
+  saved_by = if @left is some(left) { max(last_seen, @until - left) } else { last_seen }
+  shift = rebooted_at(saved_by, now)
+  Listening {
+    name: @name,
+    until: @until - shift,
+    asked_at: @asked_at.map(asked_at => asked_at - shift),
+  }
+}
+
+// If the machine has restarted, assume that it did so right after it was last seen running. A
+// restart that goes unnoticed, because the new uptime is the greater, also only understates the
+// time that has passed.
+fn rebooted_at(last_seen: Uptime, now: Now) -> Uptime {
+  if now.uptime < last_seen { last_seen } else { 0s }
 }

@@ -9,7 +9,7 @@ fn sending(watts: Watts) -> Transmitter {
 
 fn restarted(before: Transmitter, uptime: Duration) -> Transmitter {
   now = Now { wall: Moment.epoch() + uptime, uptime }
-  restore(state_of(before, Moment.epoch()), grid, model, now).transmitter
+  restore(state_of(before, Moment.epoch(), before.stopped_at), grid, model, now).transmitter
 }
 
 test "only time that's sure to have passed counts toward cooling and listening" {
@@ -31,14 +31,14 @@ test "a crash during a turn doesn't cool the transmitter, even if the limit is t
   now = Now { wall: Moment.epoch() + 1501s, uptime: 1501s }
   lowered = Model { ..model, limit: 100 }
   (watts, heat) = each((25, 500_000), (26, 6_000_000))
-  after = restore(state_of(sending(watts), Moment.epoch()), grid, lowered, now).transmitter
+  after = restore(state_of(sending(watts), Moment.epoch(), 1500s), grid, lowered, now).transmitter
   expect after.heat == heat
 }
 
 test "the heat of the turn that a crash interrupted counts, whatever the new options" {
   now = Now { wall: Moment.epoch() + 1509s, uptime: 1509s }
   changed = each(Model { ..model, limit: 1000 }, Model { ..model, cooling: 275 })
-  after = restore(state_of(sending(275), Moment.epoch()), grid, changed, now).transmitter
+  after = restore(state_of(sending(275), Moment.epoch(), 1500s), grid, changed, now).transmitter
   expect after.heat >= 2_750_000
 }
 
@@ -59,12 +59,17 @@ test "an unfinished turn's listening doesn't shorten what was asked for while it
   expect after.listening is some(reserved) and reserved.name == name and reserved.until == kept
 }
 
-test "a file from before there were requests to listen reads and is written as it was" {
+test "a file from before there were requests to listen still reads, and only gains `left`" {
   contents = `{"booted":"1970-01-01T00:00:00.000Z","stopped_at":1510,"heat_millijoules":1500000,`
     + `"listening":{"name":"call","until":1530}}`
     + "\n"
   var before = sending(125)
   before.release(1510s)
-  expect decode(contents) == state_of(before, Moment.epoch())
-  expect encode(Snapshot { transmitter: before, booted: Moment.epoch() }) == contents
+  var state = state_of(before, Moment.epoch(), 1510s)
+  if edit state.listening is some(reserved) { reserved.left = none }
+  expect decode(contents) == state
+  rebooted = Now { wall: Moment.epoch(), uptime: 4s }
+  expect restore(state, grid, model, rebooted).transmitter.listening?.until == 20s
+  expect encode(Snapshot { transmitter: before, booted: Moment.epoch() }, 1510s)
+    == contents.replace("1530", `1530,"left":20`)
 }
