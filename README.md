@@ -135,12 +135,15 @@ A turn is *booked* once it has been given a slot. Its *planned end* is that slot
 - **Ending late.** `finished` has `late_seconds` exactly when the stop came after the planned end. It's the difference, rounded up to a millisecond. The extra heat is counted, up to twice the limit.
 - **Slots.** The transmit command is started at most once for each booking, and only if the clock has just shown a slot of the right kind beginning, within the tolerance. The system can still delay the start, so the time is checked again afterward, and a late command is cut off.
 - **Withdrawing.** A booked turn isn't started if the daemon has noticed that its client hung up.
+- **The folder.** A turn is only started if a check, made after the wait for its slot, didn't find the folder lost.
+- **Old stops.** A turn is only started if the stop command's lock was found free, and no stop has been run since.
 - **Postponements.** When a slot is given out, each waiting turn gets either the slot or a `postponed` event. A turn also gets that event when slots are missed, when it's asked for after the coming slot was given out, and when it loses its booking.
 - **Order, where no hold decides.** The queue is in order of arrival, and the planner books the oldest turn for any slot that it can use. A later turn only goes ahead if that leaves the oldest the slot that it was due in, supposing that it ends as planned and begins no hold. If the planner finds a turn blocked by parity, another turn, listening or heat, that's really so.
 - **Holds.** If the limit allows, a hold begins exactly when a turn that asked for one finishes, or a follow-up is too hot. Its slot is even or odd like that turn's, and isn't reserved for listening. No turn is booked before that slot, and the follow-up gets it if the heat allows. The rules above about overlaps, replies, heat and postponements cover holds too.
 - **The length of holds.** While a turn is the oldest waiting, no more holds begin than the limit. Unless the clock is set, a hold lasts until its slot is given out or has begun. However often the clock is set, its slot is put off by less than two slots.
+- **Pauses.** Each reading of the wall clock is followed by one of the uptime, and the uptime that it's paired with is at most a millisecond before that.
 - **Crashes.** The daemon doesn't load its state, open its socket or transmit until a stop command has exited with 0. Each booking is safely on the disk before its turn is sent, and what's saved reads back unchanged.
-- **Restarts.** No crash or reboot shortens the wait for cooling or listening, however the clock was set. A booked turn counts as on the air until the new daemon's stop: its heat is counted, up to twice the limit that it was sent under, and its listening follows that stop. Between turns, restarting just the daemon adds nothing to either wait. A reboot may bring back a listener's time, even if it had run out, but no more than there was when it asked.
+- **Restarts.** No crash or reboot shortens the wait for cooling or listening, however the clock was set. A booked turn counts as on the air until the new daemon's stop: its heat is counted, up to twice the limit that it was sent under, and its listening follows that stop. Between turns, restarting just the daemon adds nothing to either wait. A reboot between turns brings back no more listening than was left at the last save.
 
 **A turn that ends late may go over the heat limit, or run into slots that a listener was given while it was on the air.**
 
@@ -154,13 +157,17 @@ The proofs take the clocks, the disk and the commands' exit codes at their word.
 - That the held slot is the first one possible, which slot is held after the clock is set, that a restart ends a hold, and what `finished` and `status` say about one.
 - That a request to listen is granted when nothing is in its way, that its slots are counted from when it arrived, and that `listening_until` is the time at which they really end.
 - That no other save overwrites a reservation or the record of a turn on the air, that a refused request to listen is taken out of state.json again, and that a disk which hangs under one doesn't hold up a stop.
-- The `reason` and wording of each postponement, and getting events to the client.
+- The `reason`, wording and figures of each postponement, and getting events to the client.
 - What the log says about a late turn or a failed stop, and what `send` and `listen` show.
 - That the options, the folder's path and the restored state reach the code that's proved, and that the command is given its turn's length and power.
 - Noticing a hangup or a signal, cutting off a turn that overruns or is called off, and killing a command's processes. One that survives that is only noticed while it keeps a descriptor that it inherited.
 - That a log which nobody reads holds up neither the commands nor the daemon's exit, and that the stop after a crash doesn't wait for a sync.
+- That the check on the folder notices each kind of loss, that the daemon then exits in time, and that it spares a new daemon's socket and state.
+- That a stop's helpers hold its lock after a failure or a crash, and not after it succeeds.
+- That no pause is taken for a setting of the clock, and so none moves a hold or a reservation.
+- That the state is saved when listening runs out, and at a clean exit.
 - The locks, the wait for a command that outlived a crash, the private folder and the limits on requests.
 
-src/main.tests runs the daemon on a simulated machine with pauses, clock changes, crashes and a failing disk. One of its tests generates runs of those, and src/audit.tests judges each by what reached the radio. That machine's uptime goes on through a power cut, so no test takes the whole daemon through a reboot. src/keeper.tests compares holds with a plain model of their rules. The scripts in test/ use real processes, signals and a terminal.
+src/main.tests runs the daemon on a simulated machine with pauses, clock changes, crashes and a failing disk. One of its tests generates runs of those, and src/audit.tests judges each by what reached the radio. Others lose the folder, or reboot by shifting the uptime. src/keeper.tests compares holds with a plain model of their rules. The scripts in test/ use real processes, signals and a terminal. `PROGRAM=$PWD/tmp/main slow/pauses.py` pauses real daemons for two minutes, and has to be run by hand.
 
 NOTES.md has the finer rules and the open questions.
