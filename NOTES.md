@@ -61,6 +61,6 @@
 - If a transmit command has outlived a crash, the new daemon sends a stop, waits for it to end and sends another. If it's told to exit first, it exits with 1.
 - Heat and listening time outlast a restart, and waiting turns and holds don't. Setting the clock shortens neither wait.
 - A wait for cooling that had run out may come back after a reboot, because only the time since the machine started counts.
-- Listening that ran out while the daemon was running doesn't come back after a reboot, unless the disk fails or the daemon dies within a second of its end. After a clean exit, no more comes back than was left, and the exit waits up to 5 s for the disk to record that. After a crash during it, as much may come back as was left at the last save. The time since the machine started comes off either.
+- Listening that ran out while the daemon was running doesn't come back after a reboot, unless the disk fails or the daemon dies within a second of its end. After a clean exit, no more comes back than was left, and the exit waits up to 5 s for the disk to record that. After a crash during it, as much may come back as was left at the last save. The time since the machine started comes off either, unless the new uptime is already the greater.
 - No turn is sent unless it could be recorded in state.json. If that takes longer than 500 ms and the tolerance, the slot is missed. If that file is damaged, the daemon sends its stop and exits.
 - At most 200 turns can wait. Each can have up to an hour, 5,000 W, 1,000 listening slots and a message of 4,096 bytes. A request has to arrive within 10 s.

@@ -1807,10 +1807,12 @@ test "whenever a reboot comes, it neither shortens listening nor brings back wha
       expect daemon.wait_for_exit(1s) == 0
     }
 
-    reboot(200ms * outage.boot_time)
+    (was_listening, boot_time) = (Clock.now() < end, 200ms * outage.boot_time)
+    reboot(boot_time)
     _ = start_daemon("--slot 1s")
     quiet_until = listening_until() else Clock.now()
     expect quiet_until >= end - 1ms  // The clocks are only read to within that.
-    if knew_the_time { expect quiet_until < max(end, Clock.now()) + 100ms }
+    latest = if outage.is_uptime_short and was_listening { end + boot_time } else { end }
+    if knew_the_time { expect quiet_until < max(latest, Clock.now()) + 100ms }
   })
 }
