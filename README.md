@@ -141,7 +141,6 @@ A turn is *booked* once it has been given a slot. Its *planned end* is that slot
 - **Order, where no hold decides.** The queue is in order of arrival, and the planner books the oldest turn for any slot that it can use. A later turn only goes ahead if that leaves the oldest the slot that it was due in, supposing that it ends as planned and begins no hold. If the planner finds a turn blocked by parity, another turn, listening or heat, that's really so.
 - **Holds.** If the limit allows, a hold begins exactly when a turn that asked for one finishes, or a follow-up is too hot. Its slot is even or odd like that turn's, and isn't reserved for listening. No turn is booked before that slot, and the follow-up gets it if the heat allows. The rules above about overlaps, replies, heat and postponements cover holds too.
 - **The length of holds.** While a turn is the oldest waiting, no more holds begin than the limit. Unless the clock is set, a hold lasts until its slot is given out or has begun. However often the clock is set, its slot is put off by less than two slots.
-- **Pauses.** Each reading of the wall clock is followed by one of the uptime, and the uptime that it's paired with is at most a millisecond before that.
 - **Crashes.** The daemon doesn't load its state, open its socket or transmit until a stop command has exited with 0. Each booking is safely on the disk before its turn is sent, and what's saved reads back unchanged.
 - **Restarts.** No crash or reboot shortens the wait for cooling or listening, however the clock was set. A booked turn counts as on the air until the new daemon's stop: its heat is counted, up to twice the limit that it was sent under, and its listening follows that stop. Between turns, restarting just the daemon adds nothing to either wait. A reboot between turns brings back no more listening than was left at the last save.
 
