@@ -34,7 +34,7 @@ def lose_folder(case):
         if has_successor:
             # It's turned away if the first one still had daemon.lock.
             wait_until(lambda: is_listening() or daemons[1].poll() is not None)
-            if loss == "rm station/transmit.lock" and daemons[1].poll() == 1:
+            if loss.endswith(("transmit.lock", "stop.lock")) and daemons[1].poll() == 1:
                 daemons.append(start())
             Client(name="next", seconds=0.1, watts=5).expect("finished")
         else:
