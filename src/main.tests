@@ -1594,7 +1594,8 @@ test "however and whenever its folder is lost, a daemon starts no turn, and is g
   at_station(() => {
     daemon = start_daemon(station_options)
     askers = ["a", "b", "c", "d"].map(name => ask(name, seconds: 1))
-    wait(20ms * Int(time) + 10ms)
+    lost_at = -28.77s + 20ms * Int(time)
+    wait_until(lost_at)
     lose(lost, loss)
     before = Air.entries()
     expect daemon.wait_for_exit(250ms) == 1 and daemon.stderr().contains(loss_report)
@@ -1602,9 +1603,11 @@ test "however and whenever its folder is lost, a daemon starts no turn, and is g
     was_keyed = before.last()?.command != "stop"
     later = Air.entries()[before.size..].map(entry => copy entry.command)
     expect later.join(", ") == if was_keyed { "stop" } else { "" }
+
+    // A turn that ends while the loss is being noticed may or may not finish.
     for position, asker in askers {
-      was_sent = before.size >= 3 + 2 * position
-      expect asker.wait_for_exit(1s) == if was_sent { 0 } else { 1 }
+      (code, left) = (asker.wait_for_exit(1s), -27s + 2s * position - lost_at)
+      expect code == 0 and left < 250ms or code == 1 and left > -20ms
     }
   })
 }
