@@ -4,7 +4,7 @@ import ./slots { Parity }
 
 pub const station_options = "--slot 2s --heat-limit 300"
 
-pub data Asked { seconds: Int, watts: Int, slots: Parity, listen: Int, hold: Bool = false }
+pub data Asked { seconds: Int, watts: Int, slots: Parity, listen: Int }
 
 // `command` is "stop", the name of a turn, or "launch" where a daemon was started.
 pub data Entry { command: Text, at: MonotonicTime, wall: Moment }

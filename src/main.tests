@@ -13,6 +13,7 @@ import server/scenarios {
 }
 import ./audit { Asked, Entry, Quiet, station_options }
 import ./protocol { Event, Request }
+import ./slots { Parity }
 import ./turns { Turn }
 
 // The radio notes each command with the second that it came in, counted from `start`.
@@ -135,7 +136,7 @@ test "a daemon that's told to exit tries the stop command three times" {
   (failures, exit_code) = each((2, 0), (3, 1))
   at_station(() => {
     daemon = start_daemon()
-    _ = ask("beacon")
+    _ = ask(turn_for("beacon"))
     wait(16s)
     for _ in 0..failures { Exec.register_once("unkey", Script { code: 1 }) }
     daemon.signal(:term)
@@ -146,8 +147,11 @@ test "a daemon that's told to exit tries the stop command three times" {
 
 fn status() -> Text { copy run_command("-d station status").stdout }
 
-// Writes to the socket as a program of the operator's would, and returns every line that it's sent.
-fn exchange(request: Str) -> List<Text> {
+// Makes the request as a program of the operator's would, and returns every line that it's sent.
+fn exchange(request: Request) -> List<Text> { exchange_text(json.encode(request) + "\n") }
+
+// This is for the tests of how a request is spelled.
+fn exchange_text(request: Str) -> List<Text> {
   main_host().run_function(() => read_answers(request) catch e { panic("the socket failed: {e}") })
 }
 
@@ -163,7 +167,7 @@ test "a new station is cold and idle" {
   at_station(() => {
     _ = start_daemon("--heat-limit 500")
     expect status() == "heat: 0 J of 500 J\n"
-    expect exchange(`{"request":"status"}` + "\n")
+    expect exchange_text(`{"request":"status"}` + "\n")
       == [`{"event":"status","heat_joules":0,"limit_joules":500,"waiting":[]}`]
   })
 }
@@ -172,7 +176,7 @@ test "a request that's malformed, too long or never finished is refused" {
   at_station(() => {
     _ = start_daemon()
     for request in [copy "hello\n", "x".repeat(40_000), copy `{"request":`] {
-      expect exchange(request) is [answer] and answer.starts_with(`{"event":"refused",`)
+      expect exchange_text(request) is [answer] and answer.starts_with(`{"event":"refused",`)
     }
   })
 }
@@ -181,23 +185,49 @@ test "a request gets 10 s to arrive" {
   at_station(() => {
     _ = start_daemon()
     began = Clock.monotonic()
-    expect exchange("").size == 1
+    expect exchange_text("").size == 1
     expect 10s <= Clock.monotonic() - began < 10.1s
   })
 }
 
-// Asks for a turn. It returns a moment later, so that turns are queued in a known order.
-fn ask(name: Str, options: Str = "", watts: Int = 5, seconds: Int = 9) -> HostProcess {
-  asker =
-    start_command("-d station send --name {name} --seconds {seconds} --watts {watts} {options}")
-  wait(50ms)
+fn turn_for(
+  name: turns.Name,
+  seconds: Int = 9,
+  watts: heat.Watts = 5,
+  slots: Parity = :either,
+  listen: turns.SlotCount = 0,
+  message: turns.Message = "",
+  hold: Bool = false,
+) -> Turn {
+  Turn { name, length: 1s * seconds, watts, slots, listen, message, hold }
+}
+
+// Starts the `send` command, with no option that has its default. The pause that follows puts turns
+// in the queue in a known order.
+fn ask(turn: Turn, pause: Duration = 50ms) -> HostProcess {
+  var options = "--name {turn.name} --seconds {turn.length.float_seconds()} --watts {turn.watts}"
+  if turn.slots is not :either { options.add(" --slots {turn.slots.name}") }
+  if turn.listen > 0 { options.add(" --listen {turn.listen}") }
+  if turn.message != "" { options.add(" --message {turn.message}") }
+  if turn.hold { options.add(" --hold") }
+  asker = start_command("-d station send {options}")
+  if pause > 0s { wait(pause) }
   asker
+}
+
+test "send's defaults may be spelled out" {
+  at_station(() => {
+    _ = start_daemon()
+    options = "--name beacon --seconds 9 --watts 5 --slots either --listen 0"
+    expect run_command("-d station send {options}").stdout.ends_with("with the heat at 0 J\n")
+    expect Air.heard() == "0 stop, 15 beacon, 24 stop"
+  })
 }
 
 test "a postponement is explained to the client, in the status and in the log" {
   at_station(() => {
     daemon = start_daemon()
-    beacon = ask("beacon", "--slots even")
+    beacon = ask(turn_for("beacon", slots: :even))
     wait(15s)
     expect beacon.stdout()
       == "queued, with 0 ahead\npostponed from 2027-03-01T09:01:15.000Z: it needs an even slot\n"
@@ -211,7 +241,7 @@ test "a turn that's asked for too late for a slot is told so" {
   at_station(() => {
     _ = start_daemon()
     wait(13.7s)
-    answer = ask("answer")
+    answer = ask(turn_for("answer"))
     expect answer.wait_for_exit(1m) == 0
     expect answer.stdout() == """
       queued, with 0 ahead
@@ -226,7 +256,7 @@ test "a turn that's asked for too late for a slot is told so" {
 test "hanging up withdraws a turn" {
   at_station(() => {
     _ = start_daemon()
-    beacon = ask("beacon")
+    beacon = ask(turn_for("beacon"))
     expect status().contains("waiting: beacon")
     beacon.signal(:kill)
     wait(1m)
@@ -237,7 +267,7 @@ test "hanging up withdraws a turn" {
 test "a turn that's called off after its booking is never keyed, and reserves nothing" {
   at_station(() => {
     daemon = start_daemon()
-    beacon = ask("beacon", "--listen 4", watts: 300)
+    beacon = ask(turn_for("beacon", watts: 300, listen: 4))
     wait(13.7s)
     expect status().contains("sending: beacon") and Air.heard() == "0 stop"
     each(daemon, beacon).signal(:term)
@@ -245,7 +275,7 @@ test "a turn that's called off after its booking is never keyed, and reserves no
     daemon.signal(:kill)
     wait(1s)
     _ = start_daemon()
-    expect ask("next", watts: 300).wait_for_exit(1m) == 0
+    expect ask(turn_for("next", watts: 300)).wait_for_exit(1m) == 0
     expect Air.heard() == "0 stop, 17 stop, 30 next, 39 stop"
   })
 }
@@ -253,11 +283,11 @@ test "a turn that's called off after its booking is never keyed, and reserves no
 test "a turn is refused if it can never be sent, or if the daemon exits first" {
   at_station(() => {
     daemon = start_daemon()
-    strong = ask("strong", watts: 1000)
+    strong = ask(turn_for("strong", watts: 1000))
     expect strong.wait_for_exit(1s) == 1
     expect strong.stdout() == "refused: 9s at 1000 W would overheat even a cold transmitter\n"
 
-    beacon = ask("beacon")
+    beacon = ask(turn_for("beacon"))
     daemon.signal(:term)
     expect beacon.wait_for_exit(1s) == 1
     expect beacon.stdout().ends_with("refused: the daemon is exiting\n")
@@ -267,8 +297,8 @@ test "a turn is refused if it can never be sent, or if the daemon exits first" {
 test "with a full queue, one more turn is refused and the status is still given" {
   at_station(() => {
     _ = start_daemon()
-    for _ in 0..200 { _ = ask("beacon") }
-    extra = ask("extra")
+    for _ in 0..200 { _ = ask(turn_for("beacon")) }
+    extra = ask(turn_for("extra"))
     expect extra.wait_for_exit(1s) == 1
     expect extra.stdout() == "refused: 200 turns are already waiting\n"
     expect status().count("waiting: beacon") == 200
@@ -278,8 +308,8 @@ test "with a full queue, one more turn is refused and the status is still given"
 test "three programs share the transmitter, and the contact's replies are heard" {
   at_station(() => {
     _ = start_daemon()
-    contact = ask("contact", "--slots even --listen 1")
-    askers = [contact, ask("beacon", "--slots odd"), ask("message")]
+    contact = ask(turn_for("contact", slots: :even, listen: 1))
+    askers = [contact, ask(turn_for("beacon", slots: :odd)), ask(turn_for("message"))]
     wait(40s)
     expect status().contains("listening: for contact, until 2027-03-01T09:02:00.000Z")
     for asker in askers { expect asker.wait_for_exit(1m) == 0 }
@@ -299,8 +329,8 @@ test "three programs share the transmitter, and the contact's replies are heard"
 test "a turn waits until the transmitter has cooled" {
   at_station(() => {
     _ = start_daemon()
-    _ = ask("first", watts: 225)
-    second = ask("second", watts: 225)
+    _ = ask(turn_for("first", watts: 225))
+    second = ask(turn_for("second", watts: 225))
     expect second.wait_for_exit(2m) == 0
     expect Air.heard() == "0 stop, 15 first, 24 stop, 60 second, 69 stop"
     expect second.stdout().count("and the limit is 3000 J") == 2
@@ -310,8 +340,8 @@ test "a turn waits until the transmitter has cooled" {
 test "the heat limit and the cooling are the operator's" {
   at_station(() => {
     _ = start_daemon("--heat-limit 1000 --cooling 10")
-    _ = ask("first", watts: 100)
-    expect ask("second", watts: 100).wait_for_exit(3m) == 0
+    _ = ask(turn_for("first", watts: 100))
+    expect ask(turn_for("second", watts: 100)).wait_for_exit(3m) == 0
     expect Air.heard() == "0 stop, 15 first, 24 stop, 105 second, 114 stop"
   })
 }
@@ -319,8 +349,8 @@ test "the heat limit and the cooling are the operator's" {
 test "a turn that's put back keeps its place" {
   at_station(() => {
     _ = start_daemon()
-    _ = ask("first")
-    second = ask("second")
+    _ = ask(turn_for("first"))
+    second = ask(turn_for("second"))
     wait(13.7s)
     main_host().pause(1s)
     expect second.wait_for_exit(1m) == 0
@@ -331,7 +361,7 @@ test "a turn that's put back keeps its place" {
 test "a missed slot isn't started late, whether or not it had been given out" {
   at_station(() => {
     _ = start_daemon()
-    beacon = ask("beacon")
+    beacon = ask(turn_for("beacon"))
     wait(each(13.2s, 13.7s))
     main_host().pause(1s)
     expect beacon.wait_for_exit(1m) == 0
@@ -345,7 +375,7 @@ test "the tolerance is the operator's" {
     each(("200ms", "0 stop, 30 beacon, 39 stop"), ("400ms", "0 stop, 15 beacon, 24 stop"))
   at_station(() => {
     _ = start_daemon("--tolerance {tolerance}")
-    beacon = ask("beacon")
+    beacon = ask(turn_for("beacon"))
     wait(13.75s)
     main_host().pause(500ms)
     expect beacon.wait_for_exit(1m) == 0
@@ -364,7 +394,7 @@ test "a transmit command that the system starts late is cut off" {
   )
   at_station(() => {
     _ = start_daemon()
-    beacon = ask("beacon", "--message {start_delay}")
+    beacon = ask(turn_for("beacon", message: "{start_delay}"))
     wait(1m)
     expect beacon.stdout().lines().last() == last_line
     expect Air.heard() == heard
@@ -372,11 +402,11 @@ test "a transmit command that the system starts late is cut off" {
 }
 
 test "setting the clock doesn't cool the transmitter or cut listening short" {
-  (options, watts) = each(("--listen 2", 5), ("", 225))
+  (listen, watts) = each((2, 5), (0, 225))
   at_station(() => {
     _ = start_daemon()
-    _ = ask("first", options, watts)
-    second = ask("second", options, watts)
+    _ = ask(turn_for("first", watts: watts, listen: listen))
+    second = ask(turn_for("second", watts: watts, listen: listen))
     wait(25s)
     move_clock(each(1h, -1h))
     expect second.wait_for_exit(2m) == 0
@@ -393,8 +423,8 @@ test "a transmit command that fails or overruns is followed by a stop, and isn't
   at_station(() => {
     Exec.register_once("key", script)
     _ = start_daemon()
-    broken = ask("broken")
-    expect ask("next").wait_for_exit(1m) == 0
+    broken = ask(turn_for("broken"))
+    expect ask(turn_for("next")).wait_for_exit(1m) == 0
     expect broken.exit_code() == 1 and broken.stdout().contains(explanation)
     expect Air.heard() == "0 stop, {stopped} stop, 30 next, 39 stop"
   })
@@ -405,7 +435,7 @@ test "a command that overruns gets SIGTERM after 250 ms, and SIGKILL 100 ms late
   at_station(() => {
     Exec.register_once("key", Script { steps: [:sleep(1h)], ignores_signals })
     _ = start_daemon()
-    expect ask("long").wait_for_exit(1m) == 1
+    expect ask(turn_for("long")).wait_for_exit(1m) == 1
 
     // The daemon looks at the time every 50 ms.
     stopped = Air.entries()[1].wall
@@ -417,14 +447,14 @@ test "a command that overruns gets SIGTERM after 250 ms, and SIGKILL 100 ms late
 fn ask_unkillable() -> HostProcess {
   Exec.register_once("key", Script { steps: [:sleep(40s)] })
   for _ in 0..3 { Exec.signal.answer_next(:done) }
-  ask("stuck", watts: 26)
+  ask(turn_for("stuck", watts: 26))
 }
 
 test "a transmit command that can't be killed is stopped, and keeps the transmitter until it ends" {
   at_station(() => {
     _ = start_daemon()
     stuck = ask_unkillable()
-    expect ask("next").wait_for_exit(2m) == 0
+    expect ask(turn_for("next")).wait_for_exit(2m) == 0
     expect stuck.exit_code() == 1 and stuck.stdout().contains("overran its turn")
     expect Air.heard() == "0 stop, 25 stop, 55 stop, 60 next, 69 stop"
   })
@@ -447,20 +477,20 @@ test "nothing more is sent until the stop command succeeds" {
   at_station(() => {
     _ = start_daemon()
     for _ in 0..10 { Exec.register_once("unkey", Script { code: 1 }) }
-    _ = ask("first")
-    expect ask("second").wait_for_exit(1m) == 0
+    _ = ask(turn_for("first"))
+    expect ask(turn_for("second")).wait_for_exit(1m) == 0
     expect Air.heard() == "0 stop, 15 first, 34 stop, 45 second, 54 stop"
   })
 }
 
 test "a slow stop adds heat, and takes nothing from the listening slots" {
   // After a prompt stop, the second turn would be sent at 45 in both cases.
-  (options, watts, next_start) = each(("--listen 1", 5, 60), ("", 200, 105))
+  (listen, watts, next_start) = each((1, 5, 60), (0, 200, 105))
   at_station(() => {
     _ = start_daemon()
     for _ in 0..7 { Exec.register_once("unkey", Script { code: 1 }) }
-    _ = ask("first", options, watts)
-    expect ask("second", options, watts).wait_for_exit(3m) == 0
+    _ = ask(turn_for("first", watts: watts, listen: listen))
+    expect ask(turn_for("second", watts: watts, listen: listen)).wait_for_exit(3m) == 0
     expect Air.heard() == "0 stop, 15 first, 31 stop, {next_start} second, {next_start + 9} stop"
   })
 }
@@ -470,11 +500,8 @@ test "with a slow stop command, later turns can't keep shutting out the oldest" 
     _ = start_daemon()
     Exec.register("unkey", Script { steps: [:sleep(2s)] })
     wait(15s)
-    oldest = ask("oldest", "--slots odd")
-    later = List.filled_by(3, _ => {
-      start_command("-d station send --name later --seconds 13 --watts 5 --slots even")
-    })
-
+    oldest = ask(turn_for("oldest", slots: :odd))
+    later = List.filled_by(3, _ => ask(turn_for("later", seconds: 13, slots: :even), pause: 0s))
     expect oldest.wait_for_exit(3m) == 0
     for asker in later { expect asker.wait_for_exit(3m) == 0 }
     expect Air.heard() == "0 stop, 30 later, 75 oldest, 90 later, 120 later"
@@ -485,8 +512,8 @@ test "with a slow stop command, later turns can't keep shutting out the oldest" 
 
 // The first is sent at second 15, and the second has to cool until 180, so `a` goes ahead of it.
 fn ask_two_strong_turns_and_a_weak_one() {
-  for name in ["first", "second"] { _ = ask(name, watts: 100, seconds: 39) }
-  _ = ask("a", watts: 1, seconds: 5)
+  for name in ["first", "second"] { _ = ask(turn_for(name, seconds: 39, watts: 100)) }
+  _ = ask(turn_for("a", seconds: 5, watts: 1))
 }
 
 test "a turn that went ahead and ended on time doesn't keep others from going ahead" {
@@ -494,7 +521,7 @@ test "a turn that went ahead and ended on time doesn't keep others from going ah
     _ = start_daemon()
     Air.set_stop_time(100ms)
     ask_two_strong_turns_and_a_weak_one()
-    _ = ask("b", watts: 1, seconds: 5)
+    _ = ask(turn_for("b", seconds: 5, watts: 1))
     wait(4m)
     expect Air.heard()
       == "0 stop, 15 first, 54 stop, 60 a, 65 stop, 75 b, 80 stop, 180 second, 219 stop"
@@ -510,15 +537,15 @@ test "after a late turn, others stay behind the turns that it passed, and no lat
     }
 
     ask_two_strong_turns_and_a_weak_one()
-    reasons = exchange(`{"request":"turn","name":"b","seconds":5,"watts":1}` + "\n")
+    reasons = exchange(:turn(turn_for("b", seconds: 5, watts: 1)))
       .filter_map(event => json.parse(event).at("reason").opt_text())
 
     // There's one for each slot, from the first turn's on.
     expect reasons.size == 14 and reasons[4..11].all(reason => reason == "older_turn")
     expect Air.heard() == "0 stop, 15 first, 60 a, 180 second, 219 stop, 225 b, 230 stop"
 
-    odd = ask("odd", "--slots odd", seconds: 12)
-    _ = ask("even", "--slots even", seconds: 12)
+    odd = ask(turn_for("odd", seconds: 12, slots: :odd))
+    _ = ask(turn_for("even", seconds: 12, slots: :even))
     expect odd.wait_for_exit(1m) == 0
     expect Air.heard().ends_with("230 stop, 240 even, 252 stop, 255 odd, 267 stop")
   })
@@ -535,9 +562,9 @@ test "a slow stop that's allowed for doesn't overheat the transmitter" {
   at_station(() => {
     daemon = start_daemon("{station_options} --stop-allowance 4s")
     Air.set_stop_time(3s)
-    expect ask("strong", watts: 76, seconds: 2).stdout()
+    expect ask(turn_for("strong", seconds: 2, watts: 76)).stdout()
       == "refused: 2s at 76 W would overheat even a cold transmitter\n"
-    weaker = ask("weaker", watts: 75, seconds: 2)
+    weaker = ask(turn_for("weaker", seconds: 2, watts: 75))
     expect weaker.wait_for_exit(1m) == 0
     expect shows(weaker.stdout(), "finished, with the heat at ", 250.0, 251.0)
     expect not weaker.stdout().contains("late") and not daemon.stderr().contains("late")
@@ -548,7 +575,7 @@ test "a slow stop that isn't allowed for is reported to the client and in the lo
   at_station(() => {
     daemon = start_daemon(station_options)
     Air.set_stop_time(3s)
-    strong = ask("strong", watts: 125, seconds: 2)
+    strong = ask(turn_for("strong", seconds: 2, watts: 125))
     expect strong.wait_for_exit(1m) == 0
     expect shows(strong.stdout(), "with the heat at ", 500.0, 502.0)
     expect shows(strong.stdout(), "finished late by ", 2.0, 2.02)
@@ -563,7 +590,7 @@ test "a turn that ends late is logged even if it failed, or its client has gone"
     daemon = start_daemon()
     Exec.register_once("key", Script { code: 3, steps: [:sleep(9s)] })
     Air.set_stop_time(3s)
-    broken = ask("broken")
+    broken = ask(turn_for("broken"))
     wait(24s)
     if hangs_up { broken.signal(:kill) }
     wait(5s)
@@ -584,8 +611,8 @@ test "the allowance may be from 1s to 10s" {
 test "a turn waits until there's room for the heat of its allowance" {
   at_station(() => {
     _ = start_daemon("--stop-allowance 6s")
-    _ = ask("first", watts: 225)
-    second = ask("second", watts: 225)
+    _ = ask(turn_for("first", watts: 225))
+    second = ask(turn_for("second", watts: 225))
     expect second.wait_for_exit(2m) == 0
 
     // It's planned at the whole 3,000 J, and the first turn's 1,800 J take 72s to leave.
@@ -602,8 +629,8 @@ test "a turn only goes ahead of the oldest if there's time for its allowance" {
   at_station(() => {
     _ = start_daemon(options)
     wait(15s)
-    _ = ask("odd", "--slots odd", seconds: 12)
-    even = exchange(`{"request":"turn","name":"even","seconds":12,"watts":5,"slots":"even"}` + "\n")
+    _ = ask(turn_for("odd", seconds: 12, slots: :odd))
+    even = exchange(:turn(turn_for("even", seconds: 12, slots: :even)))
     wait(1m)
     expect Air.heard() == heard
     expect even[1].contains(`"reason":"older_turn"`) == gives_way
@@ -631,8 +658,8 @@ test "a turn that's stopped in time doesn't overheat, and any other is told how 
       (seconds, watts) = (1 + turn.seconds, [125, 100, 75, 60, 50, 45, 5][turn.power])
       for _ in 0..turn.failed_stops { Exec.register_once("unkey", Script { code: 1 }) }
       Air.set_stop_time(25ms + 150ms * turn.stop_time)
-      request = `{"request":"turn","name":"cq",` + "\"seconds\":{seconds},\"watts\":{watts}}\n"
-      ending = json.parse(exchange(request).last() else panic("no answer"))
+      answers = exchange(:turn(turn_for("cq", seconds, watts)))
+      ending = json.parse(answers.last() else panic("no answer"))
       is_too_strong = (watts - 25) * (1s * seconds + allowance).ms() > 300_000
       expect ending.at("event").text() == (if is_too_strong { "refused" } else { "finished" })
       if is_too_strong { continue }
@@ -658,7 +685,7 @@ test "a turn that's stopped in time doesn't overheat, and any other is told how 
 test "a turn is cut off when its client hangs up or the daemon is told to exit" {
   at_station(() => {
     daemon = start_daemon()
-    beacon = ask("beacon")
+    beacon = ask(turn_for("beacon"))
     wait(16s)
     expect status().contains("sending: beacon")
     each(daemon, beacon).signal(each(:int, :term, :hup, :quit))
@@ -672,7 +699,7 @@ test "a stray signal cuts off the turn, stops the transmitter and ends the daemo
   signal = each(named + SignalKind.all.filter(kind => kind.name.starts_with("rt")))
   at_station(() => {
     daemon = start_daemon()
-    beacon = ask("beacon", seconds: 2)
+    beacon = ask(turn_for("beacon", seconds: 2))
     wait(14.25s)
     daemon.signal(signal)
     expect daemon.wait_for_exit(1s) == 0 and beacon.wait_for_exit(1s) == 1
@@ -684,8 +711,7 @@ test "a stray signal cuts off the turn, stops the transmitter and ends the daemo
 test "programs that ask at the same moment each get one turn" {
   at_station(() => {
     _ = start_daemon()
-    request = `{"request":"turn","name":"cq","seconds":9,"watts":5}` + "\n"
-    for answers in tasks.map_index(3, _ => exchange(request)) {
+    for answers in tasks.map_index(3, _ => exchange(:turn(turn_for("cq")))) {
       expect answers.last() == `{"event":"finished","heat_joules":0}`
     }
 
@@ -696,12 +722,12 @@ test "programs that ask at the same moment each get one turn" {
 test "after a crash during a turn, the stop comes first and the transmitter counts as hot" {
   at_station(() => {
     daemon = start_daemon()
-    first = ask("first", watts: 100)
+    first = ask(turn_for("first", watts: 100))
     wait(16s)
     daemon.signal(:kill)
     expect first.wait_for_exit(1s) == 1
     _ = start_daemon()
-    expect ask("second").wait_for_exit(3m) == 0
+    expect ask(turn_for("second")).wait_for_exit(3m) == 0
     expect Air.heard() == "0 stop, 15 first, 17 stop, 150 second, 159 stop"
   })
 }
@@ -709,13 +735,13 @@ test "after a crash during a turn, the stop comes first and the transmitter coun
 test "after a crash, a postponement gives the heat that the turn would reach beyond the cap" {
   at_station(() => {
     daemon = start_daemon(station_options)
-    _ = ask("first", watts: 70, seconds: 5)
+    _ = ask(turn_for("first", seconds: 5, watts: 70))
     wait(2s)
     daemon.signal(:kill)
     wait(100ms)
     _ = start_daemon(station_options)
     expect shows(status(), "heat: ", 574.0, 576.0)
-    second = ask("second", watts: 100, seconds: 3)
+    second = ask(turn_for("second", seconds: 3, watts: 100))
     wait(2s)
     expect [529, 530, 531].any(from => second.stdout().contains("from {from} J to {from + 300} J"))
   })
@@ -724,7 +750,7 @@ test "after a crash, a postponement gives the heat that the turn would reach bey
 test "the stop after a crash doesn't wait for the disk to be written" {
   at_station(() => {
     daemon = start_daemon()
-    _ = ask("first")
+    _ = ask(turn_for("first"))
     wait(16s)
     daemon.signal(:kill)
     wait(1s)
@@ -738,7 +764,7 @@ test "the stop after a crash doesn't wait for the disk to be written" {
 test "the cooling since a crash isn't lost by another restart" {
   at_station(() => {
     crashing = start_daemon()
-    _ = ask("first", watts: 100)
+    _ = ask(turn_for("first", watts: 100))
     wait(16s)
     crashing.signal(:kill)
     wait(1s)
@@ -752,15 +778,15 @@ test "the cooling since a crash isn't lost by another restart" {
 }
 
 test "heat and listening time outlast a kill or a power cut between turns" {
-  (options, watts) = each(("--listen 2", 5), ("", 225))
+  (listen, watts) = each((2, 5), (0, 225))
   loses_power = each(true, false)
   at_station(() => {
     _ = start_daemon()
-    _ = ask("first", options, watts)
+    _ = ask(turn_for("first", watts: watts, listen: listen))
     wait(25s)
     if loses_power { main_host().power_loss() } else { main_host().kill() }
     _ = start_daemon()
-    expect ask("second", options, watts).wait_for_exit(2m) == 0
+    expect ask(turn_for("second", watts: watts, listen: listen)).wait_for_exit(2m) == 0
     expect Air.heard() == "0 stop, 15 first, 24 stop, 26 stop, 60 second, 69 stop"
   })
 }
@@ -772,7 +798,7 @@ test "heat outlasts a power cut, even in a folder that its maker never synced" {
     })
 
     _ = start_daemon()
-    _ = ask("first", watts: 100)
+    _ = ask(turn_for("first", watts: 100))
     wait(16s)
     main_host().power_loss()
     _ = start_daemon()
@@ -785,7 +811,7 @@ test "a turn is postponed while the disk is full or too slow" {
     each((DiskFault.full, "couldn't be recorded"), (DiskFault.slow(1s), "missed"))
   at_station(() => {
     _ = start_daemon()
-    beacon = ask("beacon")
+    beacon = ask(turn_for("beacon"))
     set_disk_fault(fault)
     wait(20s)
     set_disk_fault(:ok)
@@ -808,13 +834,13 @@ test "a damaged state file is reported, after the stop" {
 test "whatever fails, a stop comes between two turns and replies are heard" {
   at_station(() => {
     daemon = start_daemon()
-    _ = ask("first", "--listen 4")
+    _ = ask(turn_for("first", listen: 4))
     wait(13s)
     simulate(() => wait(11s))
     daemon.signal(:kill)
     wait(1s)
     _ = start_daemon()
-    expect ask("second").wait_for_exit(3m) == 0
+    expect ask(turn_for("second")).wait_for_exit(3m) == 0
 
     heard = Air.heard().split_text(", ").map(entry => {
       (second, command) = entry.cut(' ')
@@ -892,6 +918,10 @@ data Step {
   mishap: Mishap,
 }
 
+fn Step.turn(self, name: turns.Name) -> Turn {
+  turn_for(name, 1 + @seconds, [100, 60, 5][@power], @slots, @listen, hold: @hold)
+}
+
 type Steps = List<Step> where it.size <= 10
 
 fn launch() -> HostProcess {
@@ -899,12 +929,11 @@ fn launch() -> HostProcess {
   start_daemon(station_options)
 }
 
-fn ask_for(name: Str, turn: Asked) -> HostProcess {
-  hold = if turn.hold { "--hold" } else { "" }
-  start_command(
-    "-d station send --name {name} --seconds {turn.seconds} --watts {turn.watts} "
-      + "--slots {turn.slots.name} --listen {turn.listen} {hold}"
-  )
+// The audit has its own record of each turn.
+fn ask_and_record(turn: Turn, edit asked: Map<Text, Asked>) -> HostProcess {
+  Turn { name, length, watts, slots, listen, .. } = turn
+  asked[name] = Asked { seconds: length.seconds(), watts, slots, listen }
+  ask(turn, pause: 0s)
 }
 
 fn ask_for_quiet(count: Int) -> Quiet? {
@@ -947,17 +976,7 @@ test "whatever goes wrong, the radio sees no rule broken, and turns are still se
     var promised = List<Quiet>()
     wait(50ms)
     for number, step in steps {
-      Step { slots, listen, hold, .. } = step
-      turn = Asked {
-        seconds: 1 + step.seconds,
-        watts: [100, 60, 5][step.power],
-        slots,
-        listen,
-        hold,
-      }
-
-      asked["turn{number}"] = turn
-      askers.push(ask_for("turn{number}", turn))
+      askers.push(ask_and_record(step.turn("turn{number}"), edit asked))
       wait(100ms * step.time)
       if step.quiet_slots > 0 and ask_for_quiet(step.quiet_slots) is some(quiet) {
         promised.push(quiet)
@@ -967,8 +986,8 @@ test "whatever goes wrong, the radio sees no rule broken, and turns are still se
     }
 
     scenarios.wait_for(1m, () => status().starts_with("heat"))
-    asked["last"] = Asked { seconds: 3, watts: 100, slots: :either, listen: 0 }
-    expect ask_for("last", asked["last"]).wait_for_exit(5m) == 0
+    last = ask_and_record(turn_for("last", seconds: 3, watts: 100), edit asked)
+    expect last.wait_for_exit(5m) == 0
     for asker in askers { expect asker.wait_for_exit(5m) is not none }
     wait(10s)
     audit.audit(Air.entries(), asked)
@@ -977,9 +996,9 @@ test "whatever goes wrong, the radio sees no rule broken, and turns are still se
 }
 
 // The tests of holds number the slots from the one at second 30, in which the first over is sent.
-const over = Turn { name: "contact", length: 12s, watts: 50, slots: :even, listen: 1, hold: true }
+const over = turn_for("contact", seconds: 12, watts: 50, slots: :even, listen: 1, hold: true)
 const last_over = Turn { ..over, hold: false }
-const long_beacon = Turn { name: "beacon", length: 110s, watts: 5 }
+const long_beacon = turn_for("beacon", seconds: 110)
 const slot_zero = Moment.from_seconds(1_803_891_690)
 
 fn slot_number(wall: Moment) -> Int { (wall - slot_zero) / 15s }
@@ -991,9 +1010,7 @@ fn play(requests: [(Duration, Request)]) -> List<Text> {
   tasks.map_index(requests.size, position => {
     (time, request) = requests[position]
     wait_until(time)
-    exchange(json.encode(request) + "\n")
-      .filter_map(line => outline(json.decode<Event>(line)))
-      .join(", ")
+    exchange(request).filter_map(line => outline(json.decode<Event>(line))).join(", ")
   })
 }
 
@@ -1084,13 +1101,13 @@ test "a turn of the holder's that can't use the held slot isn't its follow-up" {
 test "send asks for a hold, and the commands show it" {
   at_station(() => {
     _ = start_daemon()
-    contact = ask("contact", "--hold")
-    beacon = ask("beacon")
+    contact = ask(turn_for("contact", hold: true))
+    beacon = ask(turn_for("beacon"))
     expect contact.wait_for_exit(1m) == 0
     slot = "the slot at 2027-03-01T09:01:45.000Z"
     expect contact.stdout().ends_with("finished, with the heat at 0 J; {slot} is held\n")
     expect status().contains("\nheld: for contact, {slot}\n")
-    expect exchange(`{"request":"status"}` + "\n")[0]
+    expect exchange(:status)[0]
       .contains(`"held_for":"contact","held_slot":"2027-03-01T09:01:45.000Z"`)
 
     expect beacon.wait_for_exit(1m) == 0
@@ -1117,8 +1134,8 @@ test "the limit is 6 by default, and send shows a refused hold and exits with 0"
   at_station(() => {
     _ = start_daemon()
     for number in 1..=10 {
-      contact = ask("contact", "--hold")
-      if number == 4 { _ = ask("beacon") }  // The first three holds count against nobody.
+      contact = ask(turn_for("contact", hold: true))
+      if number == 4 { _ = ask(turn_for("beacon")) }  // The first three holds count against nobody.
       expect contact.wait_for_exit(1m) == 0
       refusal = "; no hold: beacon has waited through 6 holds, which is the limit\n"
       expect contact.stdout().ends_with(if number < 10 { " is held\n" } else { refusal })
@@ -1137,7 +1154,7 @@ test "a request whose hold isn't true or false is refused" {
   at_station(() => {
     _ = start_daemon()
     request = `{"request":"turn","name":"contact","seconds":12,"watts":50,"hold":"yes"}` + "\n"
-    expect exchange(request) is [answer] and answer.starts_with(`{"event":"refused",`)
+    expect exchange_text(request) is [answer] and answer.starts_with(`{"event":"refused",`)
   })
 }
 
@@ -1227,7 +1244,7 @@ test "a restart ends a hold, and keeps the listening" {
   })
 }
 
-const short_beacon = Turn { name: "beacon", length: 12s, watts: 5 }
+const short_beacon = turn_for("beacon", seconds: 12)
 
 fn listen(name: turns.Name, count: protocol.ListenCount) -> Request {
   :listen(protocol.Listen { name, count })
@@ -1263,7 +1280,7 @@ test "another request to listen counts afresh, under its own name" {
 test "a request to listen adds to the listening that follows a turn" {
   at_station(() => {
     _ = start_daemon()
-    call = Turn { name: "contact", length: 12s, watts: 50, listen: 1 }
+    call = turn_for("contact", seconds: 12, watts: 50, listen: 1)
     expect play([
       (-5s, :turn(call)),
       (1s, :turn(short_beacon)),
@@ -1306,12 +1323,12 @@ test "a request to listen needs a name and a count from 1 to 1,000, and nothing 
       `"name":"two words","count":2`,
       `"name":"contact","count":2,"slots":"even"`,
     ] {
-      expect exchange(`{"request":"listen",` + fields + "}\n") is [answer]
+      expect exchange_text(`{"request":"listen",` + fields + "}\n") is [answer]
         and answer.starts_with(`{"event":"refused","explanation":`)
     }
 
     expect status() == "heat: 0 J of 3000 J\n"
-    expect exchange(`{"request":"listen","name":"contact","count":1000}` + "\n")
+    expect exchange_text(`{"request":"listen","name":"contact","count":1000}` + "\n")
       == [`{"event":"listening","listening_until":"` + "{slot_zero + 15s * 1001}\"}"]
   })
 }
@@ -1327,7 +1344,7 @@ test "listen keeps the next slots quiet, and sends nothing" {
       == CommandResult { exit_code: 0, stdout: "listening until {until}\n" }
 
     wait(1s)
-    beacon = ask("beacon", seconds: 12)
+    beacon = ask(turn_for("beacon", seconds: 12))
     wait_until(mid_slot(1))
     explanation = "the slot is reserved for replies to contact"
     expect status()
@@ -1359,7 +1376,7 @@ test "a request to listen that can't be recorded is refused, and changes nothing
   fault = each(DiskFault.full, DiskFault.error, DiskFault.error_after(1))
   at_station(() => {
     _ = start_daemon()
-    beacon = ask("beacon")
+    beacon = ask(turn_for("beacon"))
     set_disk_fault(fault)
     refused = run_command("{listen_command} --count 2")
     expect refused.exit_code == 1
@@ -1421,7 +1438,7 @@ test "a listener can't take a held slot, before or after it's given out" {
 test "a crash during a turn loses neither its heat nor the slots that were asked for meanwhile" {
   at_station(() => {
     _ = start_daemon()
-    _ = ask("first", "--listen 1", watts: 100)
+    _ = ask(turn_for("first", watts: 100, listen: 1))
     wait(16s)
     expect run_command("{listen_command} --count 20").exit_code == 0
     main_host().power_loss()
@@ -1434,7 +1451,7 @@ test "a crash during a turn loses neither its heat nor the slots that were asked
 test "a disk that hangs under a listener doesn't hold up the stop" {
   at_station(() => {
     _ = start_daemon()
-    _ = ask("beacon")
+    _ = ask(turn_for("beacon"))
     wait(16s)
     set_disk_fault(:stalled("station"))
     listener = start_command("{listen_command} --count 2")
@@ -1522,7 +1539,7 @@ test "whatever fails, a listener that's told its slots are reserved keeps them" 
     expect not is_told or status().starts_with("heat: 0 J of 3000 J\nlistening: for contact, ")
 
     // The clock may have been set, so this goes by the time that has really passed.
-    expect ask("beacon").wait_for_exit(3m) == 0
+    expect ask(turn_for("beacon")).wait_for_exit(3m) == 0
     [sent] = Air.entries().filter(entry => entry.command != "stop") else panic("more was sent")
     expect not is_told or sent.at - asked >= 60s
   })
@@ -1556,11 +1573,11 @@ test "a daemon whose folder is removed leaves the transmitter to the next one" {
   at_station(() => {
     first = start_daemon("--slot 3s")
     expect run_command("{listen_command} --count 1").exit_code == 0
-    beacon = ask("beacon", seconds: 2)
+    beacon = ask(turn_for("beacon", seconds: 2))
     change_files(() => io.remove_tree("station"))
     _ = start_daemon("--slot 3s")
     wait(1s)
-    expect ask("contact", seconds: 2).wait_for_exit(1m) == 0
+    expect ask(turn_for("contact", seconds: 2)).wait_for_exit(1m) == 0
     expect Air.heard() == "0 stop, 1 stop, 6 contact, 8 stop"
     expect beacon.stdout().ends_with("refused: the daemon is exiting\n")
     expect first.exit_code() == 1 and first.stderr().contains(loss_report)
@@ -1593,7 +1610,7 @@ test "however and whenever its folder is lost, a daemon starts no turn, and is g
 ) {
   at_station(() => {
     daemon = start_daemon(station_options)
-    askers = ["a", "b", "c", "d"].map(name => ask(name, seconds: 1))
+    askers = ["a", "b", "c", "d"].map(name => ask(turn_for(name, seconds: 1)))
     lost_at = -28.77s + 20ms * Int(time)
     wait_until(lost_at)
     lose(lost, loss)
@@ -1616,7 +1633,7 @@ test "a turn isn't started if the folder is lost an instant before its slot" {
   (lost, loss) = (each(Part.all), each(Loss.all))
   at_station(() => {
     daemon = start_daemon()
-    beacon = ask("beacon")
+    beacon = ask(turn_for("beacon"))
     wait_until(-15s - 5ms)
     lose(lost, loss)
     expect daemon.wait_for_exit(250ms) == 1 and beacon.wait_for_exit(1s) == 1
@@ -1631,7 +1648,7 @@ test "a daemon that's slow to leave a lost folder spares the next one's socket a
     if is_starting { Exec.register_once("unkey", slow_stop) }
     first = start_daemon()
     if not is_starting {
-      _ = ask("beacon", watts: 100)
+      _ = ask(turn_for("beacon", watts: 100))
       wait(16s)
       Exec.register_once("unkey", slow_stop)
     }
@@ -1654,7 +1671,7 @@ test "a turn that's cut off by the loss is recorded as at SIGTERM, where no daem
   lost = each(Part.all)
   at_station(() => {
     daemon = start_daemon()
-    _ = ask("beacon", watts: 125)
+    _ = ask(turn_for("beacon", watts: 125))
     wait_until(-10s)
     lose(lost, :renamed)
     expect daemon.wait_for_exit(250ms) == 1
@@ -1667,7 +1684,7 @@ test "a turn that's cut off by the loss is recorded as at SIGTERM, where no daem
 test "a turn isn't started while the disk can't say whether the folder is there" {
   at_station(() => {
     _ = start_daemon()
-    beacon = ask("beacon")
+    beacon = ask(turn_for("beacon"))
     wait_until(-15.1s)
     stall_disk(until: -14s)
     expect beacon.wait_for_exit(1m) == 0 and beacon.stdout().contains("the slot was missed")
@@ -1701,7 +1718,7 @@ test "a stop's helper postpones even a follow-up, but holds up no listener" {
 test "a stop that fails is tried again on time, even if the disk has hung" {
   at_station(() => {
     _ = start_daemon()
-    _ = ask("beacon")
+    _ = ask(turn_for("beacon"))
     wait(16s)
     for _ in 0..2 { Exec.register_once("unkey", Script { code: 1 }) }
     stall_disk(until: 0s)
@@ -1739,14 +1756,13 @@ fn reboot(boot_time: Duration) {
 }
 
 fn listening_until() -> Moment? {
-  :status(shown) =
-    json.decode<Event>(exchange(`{"request":"status"}` + "\n")[0]) else panic("no status")
+  :status(shown) = json.decode<Event>(exchange(:status)[0]) else panic("no status")
   shown.listening_until
 }
 
 fn reserve_slots(count: Int, follows_turn: Bool) -> Moment {
   asker = if follows_turn {
-    ask("contact", "--listen {count}", seconds: 1)
+    ask(turn_for("contact", seconds: 1, listen: count))
   } else {
     start_command("{listen_command} --count {count}")
   }
@@ -1763,7 +1779,7 @@ test "a reboot doesn't bring back listening that had run out" {
     reboot(1m)
     _ = start_daemon("--slot 1s")
     expect status() == "heat: 0 J of 3000 J\n"
-    beacon = ask("beacon")
+    beacon = ask(turn_for("beacon"))
     expect beacon.wait_for_exit(1m) == 0 and not beacon.stdout().contains("postponed")
   })
 }
