@@ -16,7 +16,7 @@ import ./protocol { Event, Request }
 import ./slots { Parity }
 import ./turns { Turn }
 
-// The radio notes each command with the second that it came in, counted from `start`.
+// The radio notes each command with the second that it came in, counted from the scene's start.
 shared port Air = FakeRadio { begin, note, entries, heard, set_stop_time, time_to_stop }
 
 type FakeRadio {
@@ -56,16 +56,23 @@ fn radio_program(program: Str) -> u8 {
   0
 }
 
-// Runs a scene that begins on the minute.
+// Each scene begins here, on the minute. Its times are counted from then, and so are its slots, at
+// their default length. So slot 2 is even, and begins at 30s.
+const scene_start = Moment.from_seconds(1_803_891_660)
+
+fn slot_start(number: Int) -> Duration { 15s * number }
+fn mid_slot(number: Int) -> Duration { slot_start(number) + 7.5s }
+fn slot_time(number: Int) -> Moment { scene_start + slot_start(number) }
+fn slot_number(wall: Moment) -> Int { (wall - scene_start) / 15s }
+fn wait_until(time: Duration) { wait(scene_start + time - Clock.now()) }
+
 fn at_station(scene: fn()) { at_station_with(main, scene) }
 
 fn at_station_with(program: concurrent fn() -> u8, scene: fn()) {
   sim.set_max_delay(1ms)
   scenarios.run(program, autostart: false, other_programs: radio_program, () => {
-    now = Clock.now()
-    left = now.round_up(1m) - now
-    Air.begin(Clock.monotonic() + left)
-    wait(left)
+    Air.begin(Clock.monotonic() + (scene_start - Clock.now()))
+    wait_until(0s)
     scene()
   })
 }
@@ -995,15 +1002,9 @@ test "whatever goes wrong, the radio sees no rule broken, and turns are still se
   })
 }
 
-// The tests of holds number the slots from the one at second 30, in which the first over is sent.
 const over = turn_for("contact", seconds: 12, watts: 50, slots: :even, listen: 1, hold: true)
 const last_over = Turn { ..over, hold: false }
 const long_beacon = turn_for("beacon", seconds: 110)
-const slot_zero = Moment.from_seconds(1_803_891_690)
-
-fn slot_number(wall: Moment) -> Int { (wall - slot_zero) / 15s }
-fn mid_slot(number: Int) -> Duration { 15s * number + 7.5s }
-fn wait_until(time: Duration) { wait(slot_zero + time - Clock.now()) }
 
 // Makes each request at its time, and returns an outline of what it was told.
 fn play(requests: [(Duration, Request)]) -> List<Text> {
@@ -1029,9 +1030,9 @@ fn outline(event: Event) -> Text? {
   }
 }
 
-// The first over starts in slot 0, and the long beacon is asked for a second later.
+// The first over starts in slot 2, and the long beacon is asked for a second later.
 fn play_contact(first: Turn, later: [(Duration, Request)] = []) -> List<Text> {
-  opening: List<(Duration, Request)> = [(-5s, :turn(first)), (1s, :turn(long_beacon))]
+  opening: List<(Duration, Request)> = [(25s, :turn(first)), (31s, :turn(long_beacon))]
   play(opening + later)
 }
 
@@ -1041,16 +1042,16 @@ test "a contact keeps every second slot, even if its overs finish late" {
     daemon = start_daemon()
     Air.set_stop_time(stop_time)
     told = play_contact(over, [
-      (mid_slot(1), :turn(over)),
-      (mid_slot(3), :turn(last_over)),
-      (mid_slot(1), :status),
+      (mid_slot(3), :turn(over)),
+      (mid_slot(5), :turn(last_over)),
+      (mid_slot(3), :status),
     ])
     expect told == [
-      "sent 0, holds 2",
-      "listening 1, held 2, listening 3, held 4, listening 5, sent 6",
       "sent 2, holds 4",
-      "sent 4",
-      "contact holds 2",
+      "listening 3, held 4, listening 5, held 6, listening 7, sent 8",
+      "sent 4, holds 6",
+      "sent 6",
+      "contact holds 4",
     ]
     expect daemon.stderr().count("contact: finished late") == (if stop_time == 0s { 0 } else { 3 })
   })
@@ -1058,9 +1059,9 @@ test "a contact keeps every second slot, even if its overs finish late" {
 
 test "with no follow-up, the held slot is given out as usual" {
   (first, told) = each<(Turn, List<Text>)>(
-    (over, ["sent 0, holds 2", "listening 1, sent 2"]),
-    (Turn { ..over, listen: 2 }, ["sent 0, holds 4", "listening 1, listening 2, held 3, sent 4"]),
-    (Turn { ..over, listen: 0, slots: :either }, ["sent 0, holds 2", "held 1, sent 2"]),
+    (over, ["sent 2, holds 4", "listening 3, sent 4"]),
+    (Turn { ..over, listen: 2 }, ["sent 2, holds 6", "listening 3, listening 4, held 5, sent 6"]),
+    (Turn { ..over, listen: 0, slots: :either }, ["sent 2, holds 4", "held 3, sent 4"]),
   )
   at_station(() => {
     _ = start_daemon()
@@ -1071,9 +1072,9 @@ test "with no follow-up, the held slot is given out as usual" {
 test "an over that's asked for after the held slot was given out joins the queue" {
   at_station(() => {
     _ = start_daemon()
-    told = play_contact(over, [(30s - 200ms, :turn(over))])
-    expect told[1] == "listening 1, sent 2"
-    expect told[2].starts_with("missed 2, ") and told[2].contains("sent 10")
+    told = play_contact(over, [(slot_start(4) - 200ms, :turn(over))])
+    expect told[1] == "listening 3, sent 4"
+    expect told[2].starts_with("missed 4, ") and told[2].contains("sent 12")
   })
 }
 
@@ -1081,9 +1082,9 @@ test "an over that fails begins no hold" {
   at_station(() => {
     _ = start_daemon()
     Exec.register_once("key", Script { code: 1, steps: [:sleep(12s)] })
-    told = play_contact(over, [(mid_slot(1), :turn(over))])
-    expect told[0] == "sent 0, failed: the transmit command exited with 1"
-    expect told[1] == "listening 1, sent 2" and told[2].contains("sent 10")
+    told = play_contact(over, [(mid_slot(3), :turn(over))])
+    expect told[0] == "sent 2, failed: the transmit command exited with 1"
+    expect told[1] == "listening 3, sent 4" and told[2].contains("sent 12")
   })
 }
 
@@ -1091,10 +1092,10 @@ test "a turn of the holder's that can't use the held slot isn't its follow-up" {
   at_station(() => {
     _ = start_daemon()
     odd = Turn { ..last_over, slots: :odd }
-    told = play_contact(over, [(16s, :turn(odd)), (mid_slot(1), :turn(last_over))])
-    expect told[1] == "listening 1, held 2, listening 3, sent 4"
-    expect told[2].starts_with("parity 2, ") and told[2].ends_with("sent 13")
-    expect told[3] == "sent 2"
+    told = play_contact(over, [(46s, :turn(odd)), (mid_slot(3), :turn(last_over))])
+    expect told[1] == "listening 3, held 4, listening 5, sent 6"
+    expect told[2].starts_with("parity 4, ") and told[2].ends_with("sent 15")
+    expect told[3] == "sent 4"
   })
 }
 
@@ -1119,14 +1120,14 @@ test "send asks for a hold, and the commands show it" {
 test "a contact gives way once the oldest turn has waited through the limit of holds" {
   at_station(() => {
     _ = start_daemon("--hold-limit 2")
-    told = play_contact(over, [1, 3, 5].map(number => (mid_slot(number), Request.turn(over))))
+    told = play_contact(over, [3, 5, 7].map(number => (mid_slot(number), Request.turn(over))))
     expect told[..4] == [
-      "sent 0, holds 2",
-      "listening 1, held 2, listening 3, held 4, listening 5, sent 6",
       "sent 2, holds 4",
-      "sent 4, beacon has waited through 2 holds, which is the limit",
+      "listening 3, held 4, listening 5, held 6, listening 7, sent 8",
+      "sent 4, holds 6",
+      "sent 6, beacon has waited through 2 holds, which is the limit",
     ]
-    expect told[4].ends_with("sent 14, holds 16")
+    expect told[4].ends_with("sent 16, holds 18")
   })
 }
 
@@ -1163,11 +1164,11 @@ const hot_over = Turn { ..over, watts: 200 }
 test "while a follow-up is too hot, every second slot is held for it" {
   at_station(() => {
     _ = start_daemon()
-    expect play_contact(hot_over, [(mid_slot(1), :turn(hot_over)), (mid_slot(3), :status)]) == [
-      "sent 0, holds 2",
-      "listening 1, held 2, held 3, held 4, held 5, held 6, listening 7, sent 8",
-      "heat 2, parity 3, heat 4, parity 5, sent 6, holds 8",
-      "contact holds 4",
+    expect play_contact(hot_over, [(mid_slot(3), :turn(hot_over)), (mid_slot(5), :status)]) == [
+      "sent 2, holds 4",
+      "listening 3, held 4, held 5, held 6, held 7, held 8, listening 9, sent 10",
+      "heat 4, parity 5, heat 6, parity 7, sent 8, holds 10",
+      "contact holds 6",
     ]
   })
 }
@@ -1175,18 +1176,18 @@ test "while a follow-up is too hot, every second slot is held for it" {
 test "a follow-up that's still too hot at the limit of holds loses the slot" {
   at_station(() => {
     _ = start_daemon("--hold-limit 2")
-    told = play_contact(hot_over, [(mid_slot(1), :turn(hot_over))])
-    expect told[1] == "listening 1, held 2, held 3, sent 4"
-    expect told[2].starts_with("heat 2, parity 3, busy 4, ") and told[2].contains("sent 12")
+    told = play_contact(hot_over, [(mid_slot(3), :turn(hot_over))])
+    expect told[1] == "listening 3, held 4, held 5, sent 6"
+    expect told[2].starts_with("heat 4, parity 5, busy 6, ") and told[2].contains("sent 14")
   })
 }
 
 // The second over is asked for in the middle of slot 1, and the trouble comes a moment later.
 fn play_contact_with(trouble: fn(), first: Turn = over) -> List<Text> {
   (told, _) = tasks.all(
-    () => play_contact(first, [(mid_slot(1), :turn(last_over))]),
+    () => play_contact(first, [(mid_slot(3), :turn(last_over))]),
     () => {
-      wait_until(mid_slot(1) + 100ms)
+      wait_until(mid_slot(3) + 100ms)
       trouble()
     },
   )
@@ -1202,8 +1203,8 @@ test "a hold ends if its slot is missed, whether or not the follow-up had been g
       main_host().pause(15s - until_frozen)
     })
 
-    expect told[1] == "listening 1, {reason} 2, sent 3"
-    expect told[2].starts_with("missed 2, parity 3, busy 4, ") and told[2].ends_with("sent 12")
+    expect told[1] == "listening 3, {reason} 4, sent 5"
+    expect told[2].starts_with("missed 4, parity 5, busy 6, ") and told[2].ends_with("sent 14")
   })
 }
 
@@ -1211,8 +1212,8 @@ test "a hold outlasts a missed slot that comes before its own" {
   at_station(() => {
     _ = start_daemon()
     told = play_contact_with(() => main_host().pause(15s), Turn { ..over, listen: 2 })
-    expect told[1] == "listening 1, missed 2, held 3, held 4, listening 5, sent 6"
-    expect told[2] == "missed 2, parity 3, sent 4"
+    expect told[1] == "listening 3, missed 4, held 5, held 6, listening 7, sent 8"
+    expect told[2] == "missed 4, parity 5, sent 6"
   })
 }
 
@@ -1226,21 +1227,21 @@ test "a follow-up that can't be recorded goes back to its place, with no hold" {
       expect not status().contains("held: ")
     })
 
-    expect told[1] == "listening 1, held 2, sent 3"
-    expect told[2].starts_with("disk 2, parity 3, busy 4, ") and told[2].ends_with("sent 12")
+    expect told[1] == "listening 3, held 4, sent 5"
+    expect told[2].starts_with("disk 4, parity 5, busy 6, ") and told[2].ends_with("sent 14")
   })
 }
 
 test "a restart ends a hold, and keeps the listening" {
   at_station(() => {
     daemon = start_daemon()
-    expect play([(-5s, :turn(over))]) == ["sent 0, holds 2"]
-    wait_until(16s)
+    expect play([(25s, :turn(over))]) == ["sent 2, holds 4"]
+    wait_until(46s)
     daemon.signal(each(:term, :kill))
     wait(1s)
     _ = start_daemon()
     expect status().ends_with(" J\nlistening: for contact, until 2027-03-01T09:02:00.000Z\n")
-    expect play([(20s, :turn(long_beacon)), (mid_slot(1), :turn(over))])[0] == "sent 2"
+    expect play([(50s, :turn(long_beacon)), (mid_slot(3), :turn(over))])[0] == "sent 4"
   })
 }
 
@@ -1254,8 +1255,8 @@ test "a waiting turn keeps its place while slots are reserved, even if it's the 
   turn = Turn { ..short_beacon, name: each("beacon", "contact"), slots: :even }
   at_station(() => {
     _ = start_daemon()
-    expect play([(1s, :turn(turn)), (mid_slot(1), listen("contact", 1))])
-      == ["parity 1, listening 2, parity 3, sent 4", "until 3"]
+    expect play([(31s, :turn(turn)), (mid_slot(3), listen("contact", 1))])
+      == ["parity 3, listening 4, parity 5, sent 6", "until 5"]
   })
 }
 
@@ -1263,16 +1264,16 @@ test "another request to listen counts afresh, under its own name" {
   at_station(() => {
     daemon = start_daemon()
     told = play([
-      (mid_slot(0), listen("contact", 2)),
-      (mid_slot(0) + 1s, :turn(short_beacon)),
-      (mid_slot(2), listen("message", 2)),
+      (mid_slot(2), listen("contact", 2)),
+      (mid_slot(2) + 1s, :turn(short_beacon)),
+      (mid_slot(4), listen("message", 2)),
     ])
     expect told
-      == ["until 3", "listening 1, listening 2, listening 3, listening 4, sent 5", "until 5"]
-    for number in 1..=4 {
-      name = if number <= 2 { "contact" } else { "message" }
+      == ["until 5", "listening 3, listening 4, listening 5, listening 6, sent 7", "until 7"]
+    for number in 3..=6 {
+      name = if number <= 4 { "contact" } else { "message" }
       expect daemon.stderr()
-        .contains("{slot_zero + 15s * number}: the slot is reserved for replies to {name}\n")
+        .contains("{slot_time(number)}: the slot is reserved for replies to {name}\n")
     }
   })
 }
@@ -1282,10 +1283,10 @@ test "a request to listen adds to the listening that follows a turn" {
     _ = start_daemon()
     call = turn_for("contact", seconds: 12, watts: 50, listen: 1)
     expect play([
-      (-5s, :turn(call)),
-      (1s, :turn(short_beacon)),
-      (mid_slot(1), listen("contact", 1)),
-    ]) == ["sent 0", "listening 1, listening 2, sent 3", "until 3"]
+      (25s, :turn(call)),
+      (31s, :turn(short_beacon)),
+      (mid_slot(3), listen("contact", 1)),
+    ]) == ["sent 2", "listening 3, listening 4, sent 5", "until 5"]
   })
 }
 
@@ -1293,8 +1294,8 @@ test "the transmitter cools as usual while a listener has it" {
   at_station(() => {
     _ = start_daemon()
     hot = Request.turn(Turn { ..short_beacon, watts: 200 })
-    expect play([(-5s, copy hot), (mid_slot(1), listen("contact", 1)), (mid_slot(1) + 1s, hot)])
-      == ["sent 0", "until 3", "listening 2, heat 3, heat 4, sent 5"]
+    expect play([(25s, copy hot), (mid_slot(3), listen("contact", 1)), (mid_slot(3) + 1s, hot)])
+      == ["sent 2", "until 5", "listening 4, heat 5, heat 6, sent 7"]
   })
 }
 
@@ -1302,19 +1303,19 @@ test "a request to listen outlasts a kill or a power cut as soon as it's answere
   loses_power = each(false, true)
   at_station(() => {
     _ = start_daemon()
-    expect play([(mid_slot(0), listen("contact", 4))]) == ["until 5"]
+    expect play([(mid_slot(2), listen("contact", 4))]) == ["until 7"]
     if loses_power { main_host().power_loss() } else { main_host().kill() }
     _ = start_daemon()
-    expect status() == "heat: 0 J of 3000 J\nlistening: for contact, until {slot_zero + 75s}\n"
-    expect play([(mid_slot(1), :turn(short_beacon))])
-      == ["listening 2, listening 3, listening 4, sent 5"]
+    expect status() == "heat: 0 J of 3000 J\nlistening: for contact, until {slot_time(7)}\n"
+    expect play([(mid_slot(3), :turn(short_beacon))])
+      == ["listening 4, listening 5, listening 6, sent 7"]
   })
 }
 
 test "a request to listen needs a name and a count from 1 to 1,000, and nothing else" {
   at_station(() => {
     _ = start_daemon()
-    wait_until(mid_slot(0))
+    wait_until(mid_slot(2))
     for fields in [
       `"name":"contact","count":0`,
       `"name":"contact","count":1001`,
@@ -1329,7 +1330,7 @@ test "a request to listen needs a name and a count from 1 to 1,000, and nothing 
 
     expect status() == "heat: 0 J of 3000 J\n"
     expect exchange_text(`{"request":"listen","name":"contact","count":1000}` + "\n")
-      == [`{"event":"listening","listening_until":"` + "{slot_zero + 15s * 1001}\"}"]
+      == [`{"event":"listening","listening_until":"` + "{slot_time(1003)}\"}"]
   })
 }
 
@@ -1338,22 +1339,22 @@ const listen_command = "-d station listen --name contact"
 test "listen keeps the next slots quiet, and sends nothing" {
   at_station(() => {
     _ = start_daemon()
-    wait_until(mid_slot(0))
-    until = slot_zero + 45s
+    wait_until(mid_slot(2))
+    until = slot_time(5)
     expect run_command("{listen_command} --count 2")
       == CommandResult { exit_code: 0, stdout: "listening until {until}\n" }
 
     wait(1s)
     beacon = ask(turn_for("beacon", seconds: 12))
-    wait_until(mid_slot(1))
+    wait_until(mid_slot(3))
     explanation = "the slot is reserved for replies to contact"
     expect status()
       == "heat: 0 J of 3000 J\nlistening: for contact, until {until}\nwaiting: beacon ({explanation})\n"
     expect beacon.wait_for_exit(1m) == 0
     expect beacon.stdout() == """
       queued, with 0 ahead
-      postponed from {slot_zero + 15s}: {explanation}
-      postponed from {slot_zero + 30s}: {explanation}
+      postponed from {slot_time(3)}: {explanation}
+      postponed from {slot_time(4)}: {explanation}
       started at {until}
       finished, with the heat at 0 J
 
@@ -1391,26 +1392,30 @@ test "a request to listen takes a slot that has just been given out" {
   at_station(() => {
     _ = start_daemon()
     strong = Turn { ..short_beacon, watts: 200 }
-    told = play([(1s, :turn(strong)), (2s, :turn(short_beacon)), (14.8s, listen("contact", 1))])
-    expect told == ["listening 1, sent 2", "busy 1, busy 2, sent 3", "until 2"]
+    told = play([
+      (31s, :turn(strong)),
+      (32s, :turn(short_beacon)),
+      (slot_start(3) - 200ms, listen("contact", 1)),
+    ])
+    expect told == ["listening 3, sent 4", "busy 3, busy 4, sent 5", "until 4"]
     expect Air.heard() == "0 stop, 60 beacon, 72 stop, 75 beacon, 87 stop"
   })
 }
 
 test "a turn on the air is left alone, and a listener is refused if it reaches the next slot" {
-  refusal = "refused: beacon has the transmitter, and may not be off it by {slot_zero + 15s}"
+  refusal = "refused: beacon has the transmitter, and may not be off it by {slot_time(3)}"
   (length, answer, next) = each<(Duration, Text, Text)>(
-    (14s, "until 3", "listening 1, listening 2, sent 3"),
-    (20s, refusal, "busy 1, sent 2"),
+    (14s, "until 5", "listening 3, listening 4, sent 5"),
+    (20s, refusal, "busy 3, sent 4"),
   )
   at_station(() => {
     _ = start_daemon()
     told = play([
-      (-5s, :turn(Turn { ..short_beacon, length })),
-      (1s, :turn(short_beacon)),
-      (mid_slot(0), listen("contact", 2)),
+      (25s, :turn(Turn { ..short_beacon, length })),
+      (31s, :turn(short_beacon)),
+      (mid_slot(2), listen("contact", 2)),
     ])
-    expect told == ["sent 0", next, answer]
+    expect told == ["sent 2", next, answer]
   })
 }
 
@@ -1418,20 +1423,20 @@ test "a smaller count gives no slot back" {
   at_station(() => {
     _ = start_daemon()
     told = play([
-      (1s, listen("contact", 3)),
-      (2s, :turn(short_beacon)),
-      (mid_slot(1), listen("message", 1)),
+      (31s, listen("contact", 3)),
+      (32s, :turn(short_beacon)),
+      (mid_slot(3), listen("message", 1)),
     ])
-    expect told == ["until 4", "listening 1, listening 2, listening 3, sent 4", "until 4"]
+    expect told == ["until 6", "listening 3, listening 4, listening 5, sent 6", "until 6"]
   })
 }
 
 test "a listener can't take a held slot, before or after it's given out" {
-  time = each(mid_slot(1), 29.8s)
+  time = each(mid_slot(3), slot_start(4) - 200ms)
   at_station(() => {
     _ = start_daemon()
-    told = play_contact(over, [(16s, :turn(last_over)), (time, listen(each("contact", "ear"), 1))])
-    expect told[2] == "sent 2" and told[3].starts_with("refused: contact ")
+    told = play_contact(over, [(46s, :turn(last_over)), (time, listen(each("contact", "ear"), 1))])
+    expect told[2] == "sent 4" and told[3].starts_with("refused: contact ")
   })
 }
 
@@ -1444,7 +1449,7 @@ test "a crash during a turn loses neither its heat nor the slots that were asked
     main_host().power_loss()
     _ = start_daemon()
     expect shows(status(), "heat: ", 5970.0, 6000.0)
-    expect status().ends_with("listening: for contact, until {slot_zero + 15s * 20}\n")
+    expect status().ends_with("listening: for contact, until {slot_time(22)}\n")
   })
 }
 
@@ -1465,7 +1470,7 @@ test "a disk that hangs under a listener doesn't hold up the stop" {
 // The listener asks at `time`, just after `hold_up_saves` has begun.
 fn listen_beside_beacon(time: Duration, hold_up_saves: concurrent fn()) -> List<Text> {
   (told, _) = tasks.all(
-    () => play([(1s, :turn(short_beacon)), (time, listen("contact", 4))]),
+    () => play([(31s, :turn(short_beacon)), (time, listen("contact", 4))]),
     () => {
       wait_until(time - 10ms)
       hold_up_saves()
@@ -1492,22 +1497,22 @@ test "a turn that's booked while a reservation is being saved neither starts nor
   at_station(() => {
     _ = start_daemon()
     (told, _) = tasks.all(
-      () => listen_beside_beacon(14.4s, () => stall_disk(until: each(14.7s, 15.05s))),
+      () => listen_beside_beacon(44.4s, () => stall_disk(until: each(44.7s, 45.05s))),
       () => {
-        wait_until(16s)
+        wait_until(46s)
         expect scenarios.read_file("station/state.json") is some(state)
           and state.contains("contact")
       },
     )
-    expect told == ["listening 1, listening 2, listening 3, listening 4, sent 5", "until 5"]
+    expect told == ["listening 3, listening 4, listening 5, listening 6, sent 7", "until 7"]
   })
 }
 
 test "a listener is refused if a turn starts while its request is being saved" {
   at_station(() => {
     _ = start_daemon()
-    told = listen_beside_beacon(14.9s, () => lock_out_saves(each(310ms, 13.11s)))
-    expect told[0] == "sent 1" and told[1].starts_with("refused: ")
+    told = listen_beside_beacon(44.9s, () => lock_out_saves(each(310ms, 13.11s)))
+    expect told[0] == "sent 3" and told[1].starts_with("refused: ")
     wait(1s)
     main_host().kill()
     _ = start_daemon()
@@ -1519,11 +1524,11 @@ test "programs that ask to listen at the same moment each keep their slots throu
   counts: List<protocol.ListenCount> = [2, 5, 3]
   at_station(() => {
     _ = start_daemon()
-    told = play(counts.map(count => (mid_slot(0), listen("contact", count))))
-    expect told[1] == "until 6" and told.all(answer => answer.starts_with("until "))
+    told = play(counts.map(count => (mid_slot(2), listen("contact", count))))
+    expect told[1] == "until 8" and told.all(answer => answer.starts_with("until "))
     main_host().power_loss()
     _ = start_daemon()
-    expect status().ends_with("until {slot_zero + 15s * 6}\n")
+    expect status().ends_with("until {slot_time(8)}\n")
   })
 }
 
@@ -1559,7 +1564,7 @@ test "a listener is answered even if the daemon is told to exit during its save"
     expect daemon.wait_for_exit(1s) == 0 and first.wait_for_exit(1s) == 0
     expect second.stdout() == "refused: the daemon is exiting\n"
     _ = start_daemon()
-    expect status().ends_with("until {slot_zero + 15s}\n")
+    expect status().ends_with("until {slot_time(3)}\n")
   })
 }
 
@@ -1611,7 +1616,7 @@ test "however and whenever its folder is lost, a daemon starts no turn, and is g
   at_station(() => {
     daemon = start_daemon(station_options)
     askers = ["a", "b", "c", "d"].map(name => ask(turn_for(name, seconds: 1)))
-    lost_at = -28.77s + 20ms * Int(time)
+    lost_at = 1.23s + 20ms * Int(time)
     wait_until(lost_at)
     lose(lost, loss)
     before = Air.entries()
@@ -1623,7 +1628,7 @@ test "however and whenever its folder is lost, a daemon starts no turn, and is g
 
     // A turn that ends while the loss is being noticed may or may not finish.
     for position, asker in askers {
-      (code, left) = (asker.wait_for_exit(1s), -27s + 2s * position - lost_at)
+      (code, left) = (asker.wait_for_exit(1s), 3s + 2s * position - lost_at)
       expect code == 0 and left < 250ms or code == 1 and left > -20ms
     }
   })
@@ -1634,7 +1639,7 @@ test "a turn isn't started if the folder is lost an instant before its slot" {
   at_station(() => {
     daemon = start_daemon()
     beacon = ask(turn_for("beacon"))
-    wait_until(-15s - 5ms)
+    wait_until(slot_start(1) - 5ms)
     lose(lost, loss)
     expect daemon.wait_for_exit(250ms) == 1 and beacon.wait_for_exit(1s) == 1
     expect Air.heard() == "0 stop"
@@ -1672,7 +1677,7 @@ test "a turn that's cut off by the loss is recorded as at SIGTERM, where no daem
   at_station(() => {
     daemon = start_daemon()
     _ = ask(turn_for("beacon", watts: 125))
-    wait_until(-10s)
+    wait_until(20s)
     lose(lost, :renamed)
     expect daemon.wait_for_exit(250ms) == 1
     if lost is :folder { change_files(() => io.rename("moved", "station")) }
@@ -1685,8 +1690,8 @@ test "a turn isn't started while the disk can't say whether the folder is there"
   at_station(() => {
     _ = start_daemon()
     beacon = ask(turn_for("beacon"))
-    wait_until(-15.1s)
-    stall_disk(until: -14s)
+    wait_until(slot_start(1) - 100ms)
+    stall_disk(until: slot_start(1) + 1s)
     expect beacon.wait_for_exit(1m) == 0 and beacon.stdout().contains("the slot was missed")
     expect Air.heard() == "0 stop, 30 beacon, 39 stop"
   })
@@ -1704,14 +1709,14 @@ test "a stop's helper postpones even a follow-up, but holds up no listener" {
   at_station(() => {
     _ = start_daemon()
     (told, _) = tasks.all(
-      () => play_contact(over, [(16s, :turn(last_over)), (mid_slot(2), listen("ear", 1))]),
+      () => play_contact(over, [(46s, :turn(last_over)), (mid_slot(4), listen("ear", 1))]),
       () => {
-        wait_until(5s)
+        wait_until(35s)
         play_helper(40s)
       },
     )
-    expect told[..2] == ["sent 0, holds 2", "listening 1, held 2, listening 3, sent 4"]
-    expect told[2].starts_with("busy 2, ") and told[3] == "until 4"
+    expect told[..2] == ["sent 2, holds 4", "listening 3, held 4, listening 5, sent 6"]
+    expect told[2].starts_with("busy 4, ") and told[3] == "until 6"
   })
 }
 
@@ -1721,7 +1726,7 @@ test "a stop that fails is tried again on time, even if the disk has hung" {
     _ = ask(turn_for("beacon"))
     wait(16s)
     for _ in 0..2 { Exec.register_once("unkey", Script { code: 1 }) }
-    stall_disk(until: 0s)
+    stall_disk(until: 30s)
     expect Air.heard() == "0 stop, 15 beacon, 26 stop"
   })
 }
