@@ -798,12 +798,28 @@ test "heat and listening time outlast a kill or a power cut between turns" {
   })
 }
 
+fn change_files(change: fn() fails io.Error) {
+  main_host().run_function(() => change() catch e { panic("{e}") })
+}
+
+table Part      | path: Str {
+  folder        | "station"
+  daemon_lock   | "station/daemon.lock"
+  transmit_lock | "station/transmit.lock"
+  stop_lock     | "station/stop.lock"
+}
+
+// Holds a lock as another process would. Only the stop command's helpers share theirs.
+fn hold_lock(locked: Part, time: Duration) {
+  change_files(() => {
+    _lock = io.lock(system.any_path(locked.path), shared: locked is :stop_lock)
+    _ = tasks.sleep(time)
+  })
+}
+
 test "heat outlasts a power cut, even in a folder that its maker never synced" {
   at_station(() => {
-    main_host().run_function(() => {
-      io.make_private_folders("station", durable: false) catch e { panic("{e}") }
-    })
-
+    change_files(() => io.make_private_folders("station", durable: false))
     _ = start_daemon()
     _ = ask(turn_for("first", watts: 100))
     wait(16s)
@@ -864,8 +880,9 @@ test "whatever fails, a stop comes between two turns and replies are heard" {
 test "a stop doesn't count if the last run's transmit command was alive when it began" {
   at_station(() => {
     Exec.register_once("unkey", Script { steps: [:sleep(2s)] })
+    change_files(() => io.make_private_folders("station"))
     _ = tasks.all(
-      () => main_host().run_function(() => hold_transmit_lock(1s) catch e { panic("{e}") }),
+      () => hold_lock(:transmit_lock, 1s),
       () => {
         wait(500ms)
         start_daemon()
@@ -878,8 +895,9 @@ test "a stop doesn't count if the last run's transmit command was alive when it 
 
 test "a daemon that has to exit before the last run's transmit command has ended says so" {
   at_station(() => {
+    change_files(() => io.make_private_folders("station"))
     _ = tasks.all(
-      () => main_host().run_function(() => hold_transmit_lock(10s) catch e { panic("{e}") }),
+      () => hold_lock(:transmit_lock, 10s),
       () => {
         wait(500ms)
         daemon = start_daemon()
@@ -889,12 +907,6 @@ test "a daemon that has to exit before the last run's transmit command has ended
       },
     )
   })
-}
-
-fn hold_transmit_lock(time: Duration) {
-  io.make_private_folders("station")
-  _lock = io.lock("station/transmit.lock")
-  _ = tasks.sleep(time)
 }
 
 type Few = Int where 0 <= it <= 2
@@ -1006,13 +1018,28 @@ const over = turn_for("contact", seconds: 12, watts: 50, slots: :even, listen: 1
 const last_over = Turn { ..over, hold: false }
 const long_beacon = turn_for("beacon", seconds: 110)
 
+// A request, and the time at which to make it.
+type Cue = (Duration, Request)
+
 // Makes each request at its time, and returns an outline of what it was told.
-fn play(requests: [(Duration, Request)]) -> List<Text> {
-  tasks.map_index(requests.size, position => {
-    (time, request) = requests[position]
+fn play(cues: [Cue]) -> List<Text> {
+  tasks.map_index(cues.size, position => {
+    (time, request) = cues[position]
     wait_until(time)
     exchange(request).filter_map(line => outline(json.decode<Event>(line))).join(", ")
   })
+}
+
+// The same, with trouble that begins at `time`.
+fn play_despite(cues: [Cue], time: Duration, trouble: concurrent fn()) -> List<Text> {
+  (told, _) = tasks.all(
+    () => play(cues),
+    () => {
+      wait_until(time)
+      trouble()
+    },
+  )
+  told
 }
 
 fn outline(event: Event) -> Text? {
@@ -1031,9 +1058,9 @@ fn outline(event: Event) -> Text? {
 }
 
 // The first over starts in slot 2, and the long beacon is asked for a second later.
-fn play_contact(first: Turn, later: [(Duration, Request)] = []) -> List<Text> {
-  opening: List<(Duration, Request)> = [(25s, :turn(first)), (31s, :turn(long_beacon))]
-  play(opening + later)
+fn contact_and_beacon(first: Turn, later: [Cue] = []) -> List<Cue> {
+  opening: List<Cue> = [(25s, :turn(first)), (31s, :turn(long_beacon))]
+  opening + later
 }
 
 test "a contact keeps every second slot, even if its overs finish late" {
@@ -1041,11 +1068,11 @@ test "a contact keeps every second slot, even if its overs finish late" {
   at_station(() => {
     daemon = start_daemon()
     Air.set_stop_time(stop_time)
-    told = play_contact(over, [
+    told = play(contact_and_beacon(over, [
       (mid_slot(3), :turn(over)),
       (mid_slot(5), :turn(last_over)),
       (mid_slot(3), :status),
-    ])
+    ]))
     expect told == [
       "sent 2, holds 4",
       "listening 3, held 4, listening 5, held 6, listening 7, sent 8",
@@ -1065,14 +1092,14 @@ test "with no follow-up, the held slot is given out as usual" {
   )
   at_station(() => {
     _ = start_daemon()
-    expect play_contact(first) == told
+    expect play(contact_and_beacon(first)) == told
   })
 }
 
 test "an over that's asked for after the held slot was given out joins the queue" {
   at_station(() => {
     _ = start_daemon()
-    told = play_contact(over, [(slot_start(4) - 200ms, :turn(over))])
+    told = play(contact_and_beacon(over, [(slot_start(4) - 200ms, :turn(over))]))
     expect told[1] == "listening 3, sent 4"
     expect told[2].starts_with("missed 4, ") and told[2].contains("sent 12")
   })
@@ -1082,7 +1109,7 @@ test "an over that fails begins no hold" {
   at_station(() => {
     _ = start_daemon()
     Exec.register_once("key", Script { code: 1, steps: [:sleep(12s)] })
-    told = play_contact(over, [(mid_slot(3), :turn(over))])
+    told = play(contact_and_beacon(over, [(mid_slot(3), :turn(over))]))
     expect told[0] == "sent 2, failed: the transmit command exited with 1"
     expect told[1] == "listening 3, sent 4" and told[2].contains("sent 12")
   })
@@ -1092,7 +1119,7 @@ test "a turn of the holder's that can't use the held slot isn't its follow-up" {
   at_station(() => {
     _ = start_daemon()
     odd = Turn { ..last_over, slots: :odd }
-    told = play_contact(over, [(46s, :turn(odd)), (mid_slot(3), :turn(last_over))])
+    told = play(contact_and_beacon(over, [(46s, :turn(odd)), (mid_slot(3), :turn(last_over))]))
     expect told[1] == "listening 3, held 4, listening 5, sent 6"
     expect told[2].starts_with("parity 4, ") and told[2].ends_with("sent 15")
     expect told[3] == "sent 4"
@@ -1120,7 +1147,9 @@ test "send asks for a hold, and the commands show it" {
 test "a contact gives way once the oldest turn has waited through the limit of holds" {
   at_station(() => {
     _ = start_daemon("--hold-limit 2")
-    told = play_contact(over, [3, 5, 7].map(number => (mid_slot(number), Request.turn(over))))
+    told = play(
+      contact_and_beacon(over, [3, 5, 7].map(number => (mid_slot(number), Request.turn(over))))
+    )
     expect told[..4] == [
       "sent 2, holds 4",
       "listening 3, held 4, listening 5, held 6, listening 7, sent 8",
@@ -1164,41 +1193,38 @@ const hot_over = Turn { ..over, watts: 200 }
 test "while a follow-up is too hot, every second slot is held for it" {
   at_station(() => {
     _ = start_daemon()
-    expect play_contact(hot_over, [(mid_slot(3), :turn(hot_over)), (mid_slot(5), :status)]) == [
-      "sent 2, holds 4",
-      "listening 3, held 4, held 5, held 6, held 7, held 8, listening 9, sent 10",
-      "heat 4, parity 5, heat 6, parity 7, sent 8, holds 10",
-      "contact holds 6",
-    ]
+    expect play(contact_and_beacon(hot_over, [
+      (mid_slot(3), :turn(hot_over)),
+      (mid_slot(5), :status),
+    ]))
+      == [
+        "sent 2, holds 4",
+        "listening 3, held 4, held 5, held 6, held 7, held 8, listening 9, sent 10",
+        "heat 4, parity 5, heat 6, parity 7, sent 8, holds 10",
+        "contact holds 6",
+      ]
   })
 }
 
 test "a follow-up that's still too hot at the limit of holds loses the slot" {
   at_station(() => {
     _ = start_daemon("--hold-limit 2")
-    told = play_contact(hot_over, [(mid_slot(3), :turn(hot_over))])
+    told = play(contact_and_beacon(hot_over, [(mid_slot(3), :turn(hot_over))]))
     expect told[1] == "listening 3, held 4, held 5, sent 6"
     expect told[2].starts_with("heat 4, parity 5, busy 6, ") and told[2].contains("sent 14")
   })
 }
 
-// The second over is asked for in the middle of slot 1, and the trouble comes a moment later.
-fn play_contact_with(trouble: fn(), first: Turn = over) -> List<Text> {
-  (told, _) = tasks.all(
-    () => play_contact(first, [(mid_slot(3), :turn(last_over))]),
-    () => {
-      wait_until(mid_slot(3) + 100ms)
-      trouble()
-    },
-  )
-  told
+// The second over is asked for in the middle of slot 3.
+fn two_overs_and_beacon(first: Turn = over) -> List<Cue> {
+  contact_and_beacon(first, [(mid_slot(3), :turn(last_over))])
 }
 
 test "a hold ends if its slot is missed, whether or not the follow-up had been given it" {
   (until_frozen, reason) = each((0s, "missed"), (7.2s, "held"))
   at_station(() => {
     _ = start_daemon()
-    told = play_contact_with(() => {
+    told = play_despite(two_overs_and_beacon(), mid_slot(3) + 100ms, () => {
       wait(until_frozen)
       main_host().pause(15s - until_frozen)
     })
@@ -1211,7 +1237,8 @@ test "a hold ends if its slot is missed, whether or not the follow-up had been g
 test "a hold outlasts a missed slot that comes before its own" {
   at_station(() => {
     _ = start_daemon()
-    told = play_contact_with(() => main_host().pause(15s), Turn { ..over, listen: 2 })
+    cues = two_overs_and_beacon(Turn { ..over, listen: 2 })
+    told = play_despite(cues, mid_slot(3) + 100ms, () => main_host().pause(15s))
     expect told[1] == "listening 3, missed 4, held 5, held 6, listening 7, sent 8"
     expect told[2] == "missed 4, parity 5, sent 6"
   })
@@ -1220,7 +1247,7 @@ test "a hold outlasts a missed slot that comes before its own" {
 test "a follow-up that can't be recorded goes back to its place, with no hold" {
   at_station(() => {
     _ = start_daemon()
-    told = play_contact_with(() => {
+    told = play_despite(two_overs_and_beacon(), mid_slot(3) + 100ms, () => {
       set_disk_fault(:full)
       wait(10s)
       set_disk_fault(:ok)
@@ -1435,7 +1462,10 @@ test "a listener can't take a held slot, before or after it's given out" {
   time = each(mid_slot(3), slot_start(4) - 200ms)
   at_station(() => {
     _ = start_daemon()
-    told = play_contact(over, [(46s, :turn(last_over)), (time, listen(each("contact", "ear"), 1))])
+    told = play(contact_and_beacon(over, [
+      (46s, :turn(last_over)),
+      (time, listen(each("contact", "ear"), 1)),
+    ]))
     expect told[2] == "sent 4" and told[3].starts_with("refused: contact ")
   })
 }
@@ -1467,16 +1497,9 @@ test "a disk that hangs under a listener doesn't hold up the stop" {
   })
 }
 
-// The listener asks at `time`, just after `hold_up_saves` has begun.
-fn listen_beside_beacon(time: Duration, hold_up_saves: concurrent fn()) -> List<Text> {
-  (told, _) = tasks.all(
-    () => play([(31s, :turn(short_beacon)), (time, listen("contact", 4))]),
-    () => {
-      wait_until(time - 10ms)
-      hold_up_saves()
-    },
-  )
-  told
+// The beacon is due in slot 3, which begins at 45s.
+fn beacon_and_listener(listens_at: Duration, count: protocol.ListenCount = 4) -> List<Cue> {
+  [(31s, :turn(short_beacon)), (listens_at, listen("contact", count))]
 }
 
 fn stall_disk(until: Duration) {
@@ -1485,19 +1508,15 @@ fn stall_disk(until: Duration) {
   set_disk_fault(:ok)
 }
 
-// The disk still answers meanwhile.
-fn lock_out_saves(time: Duration) {
-  change_files(() => {
-    _lock = io.lock("station/")
-    _ = tasks.sleep(time)
-  })
-}
-
 test "a turn that's booked while a reservation is being saved neither starts nor overwrites it" {
   at_station(() => {
     _ = start_daemon()
     (told, _) = tasks.all(
-      () => listen_beside_beacon(44.4s, () => stall_disk(until: each(44.7s, 45.05s))),
+      () => play_despite(
+        beacon_and_listener(44.4s),
+        44.39s,
+        () => stall_disk(until: each(44.7s, 45.05s)),
+      ),
       () => {
         wait_until(46s)
         expect scenarios.read_file("station/state.json") is some(state)
@@ -1511,7 +1530,11 @@ test "a turn that's booked while a reservation is being saved neither starts nor
 test "a listener is refused if a turn starts while its request is being saved" {
   at_station(() => {
     _ = start_daemon()
-    told = listen_beside_beacon(44.9s, () => lock_out_saves(each(310ms, 13.11s)))
+    told = play_despite(
+      beacon_and_listener(44.9s),
+      44.89s,
+      () => hold_lock(:folder, each(310ms, 13.11s)),
+    )
     expect told[0] == "sent 3" and told[1].starts_with("refused: ")
     wait(1s)
     main_host().kill()
@@ -1570,10 +1593,6 @@ test "a listener is answered even if the daemon is told to exit during its save"
 
 const loss_report = "station or a lock file in it was removed or replaced"
 
-fn change_files(change: fn() fails io.Error) {
-  main_host().run_function(() => change() catch e { panic("{e}") })
-}
-
 test "a daemon whose folder is removed leaves the transmitter to the next one" {
   at_station(() => {
     first = start_daemon("--slot 3s")
@@ -1588,13 +1607,6 @@ test "a daemon whose folder is removed leaves the transmitter to the next one" {
     expect first.exit_code() == 1 and first.stderr().contains(loss_report)
     expect status() == "heat: 0 J of 3000 J\n"
   })
-}
-
-table Part      | path: Str {
-  folder        | "station"
-  daemon_lock   | "station/daemon.lock"
-  transmit_lock | "station/transmit.lock"
-  stop_lock     | "station/stop.lock"
 }
 
 type Loss = removed | renamed | replaced
@@ -1697,24 +1709,11 @@ test "a turn isn't started while the disk can't say whether the folder is there"
   })
 }
 
-// Holds the lock as a helper of the stop command would.
-fn play_helper(time: Duration) {
-  change_files(() => {
-    _lock = io.lock("station/stop.lock", shared: true)
-    _ = tasks.sleep(time)
-  })
-}
-
 test "a stop's helper postpones even a follow-up, but holds up no listener" {
   at_station(() => {
     _ = start_daemon()
-    (told, _) = tasks.all(
-      () => play_contact(over, [(46s, :turn(last_over)), (mid_slot(4), listen("ear", 1))]),
-      () => {
-        wait_until(35s)
-        play_helper(40s)
-      },
-    )
+    cues = contact_and_beacon(over, [(46s, :turn(last_over)), (mid_slot(4), listen("ear", 1))])
+    told = play_despite(cues, 35s, () => hold_lock(:stop_lock, 40s))
     expect told[..2] == ["sent 2, holds 4", "listening 3, held 4, listening 5, sent 6"]
     expect told[2].starts_with("busy 4, ") and told[3] == "until 6"
   })
