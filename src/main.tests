@@ -127,6 +127,9 @@ test "a daemon that has to exit without a successful stop says so" {
   })
 }
 
+// Tenths of a second, for generated times.
+type Tenths = Int where 0 <= it <= 30
+
 test "a daemon that's told to exit while it starts exits with 0, after its stop" (time: Tenths) {
   at_station(() => {
     Exec.register_once("unkey", Script { code: 1 })
@@ -644,16 +647,20 @@ test "a turn only goes ahead of the oldest if there's time for its allowance" {
   })
 }
 
-type Halves = Int where 2 <= it <= 20
+type HalfSeconds = Int where 2 <= it <= 20
+type ShortSeconds = Int where 1 <= it <= 3
 type UpTo6 = Int where 0 <= it <= 6
+type StopSteps = Int where 0 <= it <= 30
 
 // Each failed stop costs a second, and the one that succeeds takes up to 4.5s of its 5s.
-data SlowTurn { seconds: Few, power: UpTo6, failed_stops: UpTo6, stop_time: Tenths }
+data SlowTurn { seconds: ShortSeconds, power: UpTo6, failed_stops: UpTo6, stop_steps: StopSteps }
+
+fn SlowTurn.stop_time(self) -> Duration { 25ms + 150ms * @stop_steps }
 
 type SlowTurns = List<SlowTurn> where it.size <= 6
 
 test "a turn that's stopped in time doesn't overheat, and any other is told how late it was" (
-  half_seconds: Halves?,
+  half_seconds: HalfSeconds?,
   slow_turns: SlowTurns,
 ) {
   allowance = 500ms * (half_seconds else 2)
@@ -662,9 +669,9 @@ test "a turn that's stopped in time doesn't overheat, and any other is told how 
     daemon = start_daemon("{station_options} {option}")
     var millijoules = 0, late_turns = 0
     for turn in slow_turns {
-      (seconds, watts) = (1 + turn.seconds, [125, 100, 75, 60, 50, 45, 5][turn.power])
+      (seconds, watts) = (turn.seconds, [125, 100, 75, 60, 50, 45, 5][turn.power])
       for _ in 0..turn.failed_stops { Exec.register_once("unkey", Script { code: 1 }) }
-      Air.set_stop_time(25ms + 150ms * turn.stop_time)
+      Air.set_stop_time(turn.stop_time())
       answers = exchange(:turn(turn_for("cq", seconds, watts)))
       ending = json.parse(answers.last() else panic("no answer"))
       is_too_strong = (watts - 25) * (1s * seconds + allowance).ms() > 300_000
@@ -910,7 +917,6 @@ test "a daemon that has to exit before the last run's transmit command has ended
 }
 
 type Few = Int where 0 <= it <= 2
-type Tenths = Int where 0 <= it <= 30
 
 type Mishap =
   | nothing
@@ -1801,14 +1807,19 @@ test "after a clean exit, a reboot brings back only the listening that was left"
   })
 }
 
+type OutageSteps = Int where 0 <= it <= 30
+
 data Outage {
   follows_turn: Bool,
   restarts_first: Bool,
-  run_time: Tenths,
+  run_steps: OutageSteps,
   exits_cleanly: Bool,
-  boot_time: Tenths,
+  boot_steps: OutageSteps,
   is_uptime_short: Bool,  // The new uptime may then pass the old, which hides the reboot.
 }
+
+fn Outage.run_time(self) -> Duration { 300ms * @run_steps }
+fn Outage.boot_time(self) -> Duration { 200ms * @boot_steps }
 
 test "whenever a reboot comes, it neither shortens listening nor brings back what was over" (
   outage: Outage,
@@ -1823,14 +1834,14 @@ test "whenever a reboot comes, it neither shortens listening nor brings back wha
       daemon = start_daemon("--slot 1s")
     }
 
-    wait(300ms * outage.run_time)
+    wait(outage.run_time())
     knew_the_time = outage.exits_cleanly or Clock.now() >= end + 1s
     if outage.exits_cleanly {
       daemon.signal(:term)
       expect daemon.wait_for_exit(1s) == 0
     }
 
-    (was_listening, boot_time) = (Clock.now() < end, 200ms * outage.boot_time)
+    (was_listening, boot_time) = (Clock.now() < end, outage.boot_time())
     reboot(boot_time)
     _ = start_daemon("--slot 1s")
     quiet_until = listening_until() else Clock.now()
