@@ -1,89 +1,28 @@
 // These tests run the real daemon and its clients on a simulated machine, with a fake radio.
 import exec { Script }
 import json
-import net
-import sim
-import streams
 import system
 import time
-import unix { FakeProcess }
+import unix { FakeProcess, Process }
 import server/scenarios {
   CommandResult, DiskFault, HostProcess, main_host, move_clock, run_command, set_disk_fault,
   start_command, wait, write_file,
 }
-import ./audit { Asked, Entry, Quiet, station_options }
+import ./audit { Asked, Quiet, station_options }
 import ./protocol { Event, Request }
-import ./slots { Parity }
+import ./slots
 import ./turns { Turn }
-
-// The radio notes each command with the second that it came in, counted from the scene's start.
-shared port Air = FakeRadio { begin, note, entries, heard, set_stop_time, time_to_stop }
-
-type FakeRadio {
-  start: MonotonicTime = MonotonicTime.distant_past(),
-  noted: List<Entry> = [],
-  stop_time: Duration = 0s,
+import ./stage/clients { ask, exchange, exchange_text, listen_command, shows, status, turn_for }
+import ./stage/cues {
+  Cue, contact_and_beacon, last_over, listen, long_beacon, over, play, play_despite, short_beacon,
 }
-
-fn FakeRadio.begin(edit self, now: MonotonicTime) { @start = now }
-fn FakeRadio.note(edit self, take entry: Entry) { @noted.push(entry) }
-fn FakeRadio.entries(self) -> List<Entry> { copy @noted }
-fn FakeRadio.set_stop_time(edit self, time: Duration) { @stop_time = time }
-fn FakeRadio.time_to_stop(self) -> Duration { @stop_time }
-
-fn FakeRadio.heard(self) -> Text {
-  @noted.map(entry => "{(entry.at - @start).seconds()} {entry.command}").join(", ")
-}
-
-fn note(command: Str) {
-  Air.note(Entry { command, at: Clock.monotonic(), wall: Clock.now() })
+import ./stage/disk { Part, change_files, hold_lock, stall_disk }
+import ./stage/machine {
+  Air, FakeRadio, Tenths, at_station, at_station_with, mid_slot, note, serve_command, slot_start,
+  slot_time, start_daemon, wait_until,
 }
 
 with scenarios, Air = FakeRadio {}, Boot = FakeBoot {}
-
-fn radio_program(program: Str) -> u8 {
-  if program == "unkey" {
-    _ = tasks.sleep(Air.time_to_stop())
-    note("stop")
-    return 0
-  }
-
-  note("{Env.get("TX_NAME") else panic("no name")}")
-
-  // A number as the message holds the daemon up for that many milliseconds while it starts this.
-  if Env.get("TX_MESSAGE")?.to_int() is some(ms) { main_host().pause(1ms * ms) }
-  _ = tasks.sleep(1s * (Env.get("TX_SECONDS")?.to_int() else panic("no length")))
-  0
-}
-
-// Each scene begins here, on the minute. Its times are counted from then, and so are its slots, at
-// their default length. So slot 2 is even, and begins at 30s.
-const scene_start = Moment.from_seconds(1_803_891_660)
-
-fn slot_start(number: Int) -> Duration { 15s * number }
-fn mid_slot(number: Int) -> Duration { slot_start(number) + 7.5s }
-fn slot_time(number: Int) -> Moment { scene_start + slot_start(number) }
-fn slot_number(wall: Moment) -> Int { (wall - scene_start) / 15s }
-fn wait_until(time: Duration) { wait(scene_start + time - Clock.now()) }
-
-fn at_station(scene: fn()) { at_station_with(main, scene) }
-
-fn at_station_with(program: concurrent fn() -> u8, scene: fn()) {
-  sim.set_max_delay(1ms)
-  scenarios.run(program, autostart: false, other_programs: radio_program, () => {
-    Air.begin(Clock.monotonic() + (scene_start - Clock.now()))
-    wait_until(0s)
-    scene()
-  })
-}
-
-const serve_command = "-d station serve --transmit key --stop unkey"
-
-fn start_daemon(options: Str = "") -> HostProcess {
-  daemon = start_command("{serve_command} {options}")
-  wait(1s)
-  daemon
-}
 
 test "the daemon begins by stopping the transmitter, and a second copy leaves it alone" {
   at_station(() => {
@@ -127,9 +66,6 @@ test "a daemon that has to exit without a successful stop says so" {
   })
 }
 
-// Tenths of a second, for generated times.
-type Tenths = Int where 0 <= it <= 30
-
 test "a daemon that's told to exit while it starts exits with 0, after its stop" (time: Tenths) {
   at_station(() => {
     Exec.register_once("unkey", Script { code: 1 })
@@ -153,24 +89,6 @@ test "a daemon that's told to exit tries the stop command three times" {
     expect daemon.wait_for_exit(5s) == exit_code
     expect daemon.stderr().count("the stop command failed") == failures
   })
-}
-
-fn status() -> Text { copy run_command("-d station status").stdout }
-
-// Makes the request as a program of the operator's would, and returns every line that it's sent.
-fn exchange(request: Request) -> List<Text> { exchange_text(json.encode(request) + "\n") }
-
-// This is for the tests of how a request is spelled.
-fn exchange_text(request: Str) -> List<Text> {
-  main_host().run_function(() => read_answers(request) catch e { panic("the socket failed: {e}") })
-}
-
-fn read_answers(request: Str) -> List<Text> {
-  connection = net.connect_at("station/socket")
-  connection.add(request)
-  var lines = streams.LineReader.new(1 << 20), answers = List<Text>()
-  while connection.next_line(edit lines) { answers.push(lines.line().utf8_lossy()) }
-  answers
 }
 
 test "a new station is cold and idle" {
@@ -198,31 +116,6 @@ test "a request gets 10 s to arrive" {
     expect exchange_text("").size == 1
     expect 10s <= Clock.monotonic() - began < 10.1s
   })
-}
-
-fn turn_for(
-  name: turns.Name,
-  seconds: Int = 9,
-  watts: heat.Watts = 5,
-  slots: Parity = :either,
-  listen: turns.SlotCount = 0,
-  message: turns.Message = "",
-  hold: Bool = false,
-) -> Turn {
-  Turn { name, length: 1s * seconds, watts, slots, listen, message, hold }
-}
-
-// Starts the `send` command, with no option that has its default. The pause that follows puts turns
-// in the queue in a known order.
-fn ask(turn: Turn, pause: Duration = 50ms) -> HostProcess {
-  var options = "--name {turn.name} --seconds {turn.length.float_seconds()} --watts {turn.watts}"
-  if turn.slots is not :either { options.add(" --slots {turn.slots.name}") }
-  if turn.listen > 0 { options.add(" --listen {turn.listen}") }
-  if turn.message != "" { options.add(" --message {turn.message}") }
-  if turn.hold { options.add(" --hold") }
-  asker = start_command("-d station send {options}")
-  if pause > 0s { wait(pause) }
-  asker
 }
 
 test "send's defaults may be spelled out" {
@@ -561,13 +454,6 @@ test "after a late turn, others stay behind the turns that it passed, and no lat
   })
 }
 
-// Whether the number that follows `label` is from `low` to `high`.
-fn shows(text: Str, label: Str, low: F64, high: F64) -> Bool {
-  (_, some(rest)) = text.cut_text(label) else return false
-  rest.words().first()?.trim_chars(ascii_set("s,")).to_float() is some(number)
-    and low <= number <= high
-}
-
 test "a slow stop that's allowed for doesn't overheat the transmitter" {
   at_station(() => {
     daemon = start_daemon("{station_options} --stop-allowance 4s")
@@ -805,25 +691,6 @@ test "heat and listening time outlast a kill or a power cut between turns" {
   })
 }
 
-fn change_files(change: fn() fails io.Error) {
-  main_host().run_function(() => change() catch e { panic("{e}") })
-}
-
-table Part      | path: Str {
-  folder        | "station"
-  daemon_lock   | "station/daemon.lock"
-  transmit_lock | "station/transmit.lock"
-  stop_lock     | "station/stop.lock"
-}
-
-// Holds a lock as another process would. Only the stop command's helpers share theirs.
-fn hold_lock(locked: Part, time: Duration) {
-  change_files(() => {
-    _lock = io.lock(system.any_path(locked.path), shared: locked is :stop_lock)
-    _ = tasks.sleep(time)
-  })
-}
-
 test "heat outlasts a power cut, even in a folder that its maker never synced" {
   at_station(() => {
     change_files(() => io.make_private_folders("station", durable: false))
@@ -1018,55 +885,6 @@ test "whatever goes wrong, the radio sees no rule broken, and turns are still se
     audit.audit(Air.entries(), asked)
     audit.audit_quiet(Air.entries(), asked, promised)
   })
-}
-
-const over = turn_for("contact", seconds: 12, watts: 50, slots: :even, listen: 1, hold: true)
-const last_over = Turn { ..over, hold: false }
-const long_beacon = turn_for("beacon", seconds: 110)
-
-// A request, and the time at which to make it.
-type Cue = (Duration, Request)
-
-// Makes each request at its time, and returns an outline of what it was told.
-fn play(cues: [Cue]) -> List<Text> {
-  tasks.map_index(cues.size, position => {
-    (time, request) = cues[position]
-    wait_until(time)
-    exchange(request).filter_map(line => outline(json.decode<Event>(line))).join(", ")
-  })
-}
-
-// The same, with trouble that begins at `time`.
-fn play_despite(cues: [Cue], time: Duration, trouble: concurrent fn()) -> List<Text> {
-  (told, _) = tasks.all(
-    () => play(cues),
-    () => {
-      wait_until(time)
-      trouble()
-    },
-  )
-  told
-}
-
-fn outline(event: Event) -> Text? {
-  match event {
-    :queued(_) => none
-    :postponed(postponed) => "{postponed.reason.name} {slot_number(postponed.slot)}"
-    :started(started) => "sent {slot_number(started.slot)}"
-    :finished(finished) => {
-      expect finished.held_slot is none or finished.hold_refused is none
-      finished.held_slot.map(slot => "holds {slot_number(slot)}") else finished.hold_refused
-    }
-    :failed(_) | :refused(_) => event.describe()
-    :listening(granted) => "until {slot_number(granted.listening_until)}"
-    :status(shown) => "{try shown.held_for} holds {slot_number(try shown.held_slot)}"
-  }
-}
-
-// The first over starts in slot 2, and the long beacon is asked for a second later.
-fn contact_and_beacon(first: Turn, later: [Cue] = []) -> List<Cue> {
-  opening: List<Cue> = [(25s, :turn(first)), (31s, :turn(long_beacon))]
-  opening + later
 }
 
 test "a contact keeps every second slot, even if its overs finish late" {
@@ -1278,12 +1096,6 @@ test "a restart ends a hold, and keeps the listening" {
   })
 }
 
-const short_beacon = turn_for("beacon", seconds: 12)
-
-fn listen(name: turns.Name, count: protocol.ListenCount) -> Request {
-  :listen(protocol.Listen { name, count })
-}
-
 test "a waiting turn keeps its place while slots are reserved, even if it's the listener's" {
   turn = Turn { ..short_beacon, name: each("beacon", "contact"), slots: :even }
   at_station(() => {
@@ -1366,8 +1178,6 @@ test "a request to listen needs a name and a count from 1 to 1,000, and nothing 
       == [`{"event":"listening","listening_until":"` + "{slot_time(1003)}\"}"]
   })
 }
-
-const listen_command = "-d station listen --name contact"
 
 test "listen keeps the next slots quiet, and sends nothing" {
   at_station(() => {
@@ -1506,12 +1316,6 @@ test "a disk that hangs under a listener doesn't hold up the stop" {
 // The beacon is due in slot 3, which begins at 45s.
 fn beacon_and_listener(listens_at: Duration, count: protocol.ListenCount = 4) -> List<Cue> {
   [(31s, :turn(short_beacon)), (listens_at, listen("contact", count))]
-}
-
-fn stall_disk(until: Duration) {
-  set_disk_fault(:stalled("station"))
-  wait_until(until)
-  set_disk_fault(:ok)
 }
 
 test "a turn that's booked while a reservation is being saved neither starts nor overwrites it" {
