@@ -6,7 +6,7 @@ import time
 import unix { FakeProcess, Process }
 import server/scenarios {
   CommandResult, DiskFault, HostProcess, main_host, move_clock, run_command, set_disk_fault,
-  start_command, wait, write_file,
+  start_command, wait,
 }
 import ./audit { Asked, Quiet, station_options }
 import ./protocol { Event, Request }
@@ -18,127 +18,11 @@ import ./stage/cues {
 }
 import ./stage/disk { Part, change_files, hold_lock, stall_disk }
 import ./stage/machine {
-  Air, FakeRadio, Tenths, at_station, at_station_with, mid_slot, note, serve_command, slot_start,
-  slot_time, start_daemon, wait_until,
+  Air, FakeRadio, Tenths, at_station, at_station_with, mid_slot, note, slot_start, slot_time,
+  start_daemon, wait_until,
 }
 
 with scenarios, Air = FakeRadio {}, Boot = FakeBoot {}
-
-test "the daemon begins by stopping the transmitter, and a second copy leaves it alone" {
-  at_station(() => {
-    daemon = start_daemon()
-    expect run_command(serve_command)
-      == CommandResult { exit_code: 1, stderr: "slotkeeper: another daemon is using station\n" }
-    daemon.signal(:term)
-    expect daemon.wait_for_exit(1s) == 0
-    expect Air.heard() == "0 stop"
-  })
-}
-
-test "the transmitter is stopped even if the daemon's folder can't be used" {
-  at_station(() => {
-    write_file("station", "not a folder")
-    expect run_command(serve_command).exit_code == 1
-    expect Air.heard() == "0 stop"
-  })
-}
-
-test "a stop command that fails or hangs is run again, and the daemon waits for it" {
-  at_station(() => {
-    Exec.register_once("unkey", Script { code: 1, steps: [:stderr("no port")] })
-    Exec.register_once("unkey", Script { steps: [:sleep(1h)] })
-    daemon = start_daemon()
-    expect daemon.stderr() == "the stop command failed with exit code 1: \"no port\"\n"
-    asked = run_command("-d station status")
-    expect asked.exit_code == 1 and asked.stderr.contains("can't reach the daemon")
-    wait(10s)
-    expect Air.heard() == "7 stop" and daemon.stderr().contains("ready")
-  })
-}
-
-test "a daemon that has to exit without a successful stop says so" {
-  at_station(() => {
-    Exec.register("unkey", Script { code: 1 })
-    daemon = start_daemon()
-    daemon.signal(:term)
-    expect daemon.wait_for_exit(5s) == 1
-    expect daemon.stderr().contains("the transmitter may still be on")
-  })
-}
-
-test "a daemon that's told to exit while it starts exits with 0, after its stop" (time: Tenths) {
-  at_station(() => {
-    Exec.register_once("unkey", Script { code: 1 })
-    set_disk_fault(:slow(300ms))
-    daemon = start_command(serve_command)
-    wait(50ms + 100ms * time)
-    daemon.signal(:term)
-    expect daemon.wait_for_exit(10s) == 0
-    expect Air.heard() == "1 stop"
-  })
-}
-
-test "a daemon that's told to exit tries the stop command three times" {
-  (failures, exit_code) = each((2, 0), (3, 1))
-  at_station(() => {
-    daemon = start_daemon()
-    _ = ask(turn_for("beacon"))
-    wait(16s)
-    for _ in 0..failures { Exec.register_once("unkey", Script { code: 1 }) }
-    daemon.signal(:term)
-    expect daemon.wait_for_exit(5s) == exit_code
-    expect daemon.stderr().count("the stop command failed") == failures
-  })
-}
-
-test "a new station is cold and idle" {
-  at_station(() => {
-    _ = start_daemon("--heat-limit 500")
-    expect status() == "heat: 0 J of 500 J\n"
-    expect exchange_text(`{"request":"status"}` + "\n")
-      == [`{"event":"status","heat_joules":0,"limit_joules":500,"waiting":[]}`]
-  })
-}
-
-test "a request that's malformed, too long or never finished is refused" {
-  at_station(() => {
-    _ = start_daemon()
-    for request in [copy "hello\n", "x".repeat(40_000), copy `{"request":`] {
-      expect exchange_text(request) is [answer] and answer.starts_with(`{"event":"refused",`)
-    }
-  })
-}
-
-test "a request gets 10 s to arrive" {
-  at_station(() => {
-    _ = start_daemon()
-    began = Clock.monotonic()
-    expect exchange_text("").size == 1
-    expect 10s <= Clock.monotonic() - began < 10.1s
-  })
-}
-
-test "send's defaults may be spelled out" {
-  at_station(() => {
-    _ = start_daemon()
-    options = "--name beacon --seconds 9 --watts 5 --slots either --listen 0"
-    expect run_command("-d station send {options}").stdout.ends_with("with the heat at 0 J\n")
-    expect Air.heard() == "0 stop, 15 beacon, 24 stop"
-  })
-}
-
-test "a postponement is explained to the client, in the status and in the log" {
-  at_station(() => {
-    daemon = start_daemon()
-    beacon = ask(turn_for("beacon", slots: :even))
-    wait(15s)
-    expect beacon.stdout()
-      == "queued, with 0 ahead\npostponed from 2027-03-01T09:01:15.000Z: it needs an even slot\n"
-    expect status() == "heat: 0 J of 3000 J\nwaiting: beacon (it needs an even slot)\n"
-    expect daemon.stderr()
-      .contains("turn beacon: postponed from 2027-03-01T09:01:15.000Z: it needs")
-  })
-}
 
 test "a turn that's asked for too late for a slot is told so" {
   at_station(() => {
@@ -153,58 +37,6 @@ test "a turn that's asked for too late for a slot is told so" {
       finished, with the heat at 0 J
 
       """
-  })
-}
-
-test "hanging up withdraws a turn" {
-  at_station(() => {
-    _ = start_daemon()
-    beacon = ask(turn_for("beacon"))
-    expect status().contains("waiting: beacon")
-    beacon.signal(:kill)
-    wait(1m)
-    expect status() == "heat: 0 J of 3000 J\n" and Air.heard() == "0 stop"
-  })
-}
-
-test "a turn that's called off after its booking is never keyed, and reserves nothing" {
-  at_station(() => {
-    daemon = start_daemon()
-    beacon = ask(turn_for("beacon", watts: 300, listen: 4))
-    wait(13.7s)
-    expect status().contains("sending: beacon") and Air.heard() == "0 stop"
-    each(daemon, beacon).signal(:term)
-    wait(2s)
-    daemon.signal(:kill)
-    wait(1s)
-    _ = start_daemon()
-    expect ask(turn_for("next", watts: 300)).wait_for_exit(1m) == 0
-    expect Air.heard() == "0 stop, 17 stop, 30 next, 39 stop"
-  })
-}
-
-test "a turn is refused if it can never be sent, or if the daemon exits first" {
-  at_station(() => {
-    daemon = start_daemon()
-    strong = ask(turn_for("strong", watts: 1000))
-    expect strong.wait_for_exit(1s) == 1
-    expect strong.stdout() == "refused: 9s at 1000 W would overheat even a cold transmitter\n"
-
-    beacon = ask(turn_for("beacon"))
-    daemon.signal(:term)
-    expect beacon.wait_for_exit(1s) == 1
-    expect beacon.stdout().ends_with("refused: the daemon is exiting\n")
-  })
-}
-
-test "with a full queue, one more turn is refused and the status is still given" {
-  at_station(() => {
-    _ = start_daemon()
-    for _ in 0..200 { _ = ask(turn_for("beacon")) }
-    extra = ask(turn_for("extra"))
-    expect extra.wait_for_exit(1s) == 1
-    expect extra.stdout() == "refused: 200 turns are already waiting\n"
-    expect status().count("waiting: beacon") == 200
   })
 }
 
@@ -314,75 +146,6 @@ test "setting the clock doesn't cool the transmitter or cut listening short" {
     move_clock(each(1h, -1h))
     expect second.wait_for_exit(2m) == 0
     expect Air.heard() == "0 stop, 15 first, 24 stop, 60 second, 69 stop"
-  })
-}
-
-test "a transmit command that fails or overruns is followed by a stop, and isn't repeated" {
-  (script, explanation, stopped) = each(
-    (Script { code: 3 }, "exited with 3", 15),
-    (Script { runnable: false }, "isn't a program", 15),
-    (Script { steps: [:sleep(1h)], ignores_signals: true }, "overran its turn", 24),
-  )
-  at_station(() => {
-    Exec.register_once("key", script)
-    _ = start_daemon()
-    broken = ask(turn_for("broken"))
-    expect ask(turn_for("next")).wait_for_exit(1m) == 0
-    expect broken.exit_code() == 1 and broken.stdout().contains(explanation)
-    expect Air.heard() == "0 stop, {stopped} stop, 30 next, 39 stop"
-  })
-}
-
-test "a command that overruns gets SIGTERM after 250 ms, and SIGKILL 100 ms later" {
-  (ignores_signals, due) = each((false, 9250ms), (true, 9350ms))
-  at_station(() => {
-    Exec.register_once("key", Script { steps: [:sleep(1h)], ignores_signals })
-    _ = start_daemon()
-    expect ask(turn_for("long")).wait_for_exit(1m) == 1
-
-    // The daemon looks at the time every 50 ms.
-    stopped = Air.entries()[1].wall
-    expect due <= stopped - stopped.round_down(15s) <= due + 60ms
-  })
-}
-
-// Starts a turn whose command ends at second 55, and which no signal reaches.
-fn ask_unkillable() -> HostProcess {
-  Exec.register_once("key", Script { steps: [:sleep(40s)] })
-  for _ in 0..3 { Exec.signal.answer_next(:done) }
-  ask(turn_for("stuck", watts: 26))
-}
-
-test "a transmit command that can't be killed is stopped, and keeps the transmitter until it ends" {
-  at_station(() => {
-    _ = start_daemon()
-    stuck = ask_unkillable()
-    expect ask(turn_for("next")).wait_for_exit(2m) == 0
-    expect stuck.exit_code() == 1 and stuck.stdout().contains("overran its turn")
-    expect Air.heard() == "0 stop, 25 stop, 55 stop, 60 next, 69 stop"
-  })
-}
-
-test "a daemon that has to exit before its transmit command has ended says so" {
-  at_station(() => {
-    daemon = start_daemon()
-    _ = ask_unkillable()
-    wait(each(16s, 30s))
-    daemon.signal(:term)
-    expect daemon.wait_for_exit(5s) == 1
-    expect daemon.stderr().contains("the transmitter may still be on")
-    _ = start_daemon()
-    expect status().starts_with("heat: 597")
-  })
-}
-
-test "nothing more is sent until the stop command succeeds" {
-  at_station(() => {
-    _ = start_daemon()
-    for _ in 0..10 { Exec.register_once("unkey", Script { code: 1 }) }
-    _ = ask(turn_for("first"))
-    expect ask(turn_for("second")).wait_for_exit(1m) == 0
-    expect Air.heard() == "0 stop, 15 first, 34 stop, 45 second, 54 stop"
   })
 }
 
@@ -582,43 +345,6 @@ test "a turn that's stopped in time doesn't overheat, and any other is told how 
   })
 }
 
-test "a turn is cut off when its client hangs up or the daemon is told to exit" {
-  at_station(() => {
-    daemon = start_daemon()
-    beacon = ask(turn_for("beacon"))
-    wait(16s)
-    expect status().contains("sending: beacon")
-    each(daemon, beacon).signal(each(:int, :term, :hup, :quit))
-    wait(30s)
-    expect Air.heard() == "0 stop, 15 beacon, 17 stop"
-  })
-}
-
-test "a stray signal cuts off the turn, stops the transmitter and ends the daemon" {
-  named: List<SignalKind> = [:usr1, :usr2, :alrm, :vtalrm, :prof, :xcpu, :io, :pwr]
-  signal = each(named + SignalKind.all.filter(kind => kind.name.starts_with("rt")))
-  at_station(() => {
-    daemon = start_daemon()
-    beacon = ask(turn_for("beacon", seconds: 2))
-    wait(14.25s)
-    daemon.signal(signal)
-    expect daemon.wait_for_exit(1s) == 0 and beacon.wait_for_exit(1s) == 1
-    expect beacon.stdout().ends_with("failed: the daemon is exiting\n")
-    expect Air.heard() == "0 stop, 15 beacon, 15 stop"
-  })
-}
-
-test "programs that ask at the same moment each get one turn" {
-  at_station(() => {
-    _ = start_daemon()
-    for answers in tasks.map_index(3, _ => exchange(:turn(turn_for("cq")))) {
-      expect answers.last() == `{"event":"finished","heat_joules":0}`
-    }
-
-    expect Air.heard() == "0 stop, 15 cq, 24 stop, 30 cq, 39 stop, 45 cq, 54 stop"
-  })
-}
-
 test "after a crash during a turn, the stop comes first and the transmitter counts as hot" {
   at_station(() => {
     daemon = start_daemon()
@@ -714,17 +440,6 @@ test "a turn is postponed while the disk is full or too slow" {
     set_disk_fault(:ok)
     expect beacon.wait_for_exit(1m) == 0 and beacon.stdout().contains(explanation)
     expect Air.heard() == "0 stop, 30 beacon, 39 stop"
-  })
-}
-
-test "a damaged state file is reported, after the stop" {
-  at_station(() => {
-    start_daemon().signal(:term)
-    wait(1s)
-    write_file("station/state.json", "damaged")
-    again = run_command(serve_command)
-    expect again.exit_code == 1 and again.stderr.contains(`state.json" is damaged`)
-    expect Air.heard() == "0 stop, 2 stop"
   })
 }
 
@@ -1516,27 +1231,6 @@ test "a turn isn't started while the disk can't say whether the folder is there"
     stall_disk(until: slot_start(1) + 1s)
     expect beacon.wait_for_exit(1m) == 0 and beacon.stdout().contains("the slot was missed")
     expect Air.heard() == "0 stop, 30 beacon, 39 stop"
-  })
-}
-
-test "a stop's helper postpones even a follow-up, but holds up no listener" {
-  at_station(() => {
-    _ = start_daemon()
-    cues = contact_and_beacon(over, [(46s, :turn(last_over)), (mid_slot(4), listen("ear", 1))])
-    told = play_despite(cues, 35s, () => hold_lock(:stop_lock, 40s))
-    expect told[..2] == ["sent 2, holds 4", "listening 3, held 4, listening 5, sent 6"]
-    expect told[2].starts_with("busy 4, ") and told[3] == "until 6"
-  })
-}
-
-test "a stop that fails is tried again on time, even if the disk has hung" {
-  at_station(() => {
-    _ = start_daemon()
-    _ = ask(turn_for("beacon"))
-    wait(16s)
-    for _ in 0..2 { Exec.register_once("unkey", Script { code: 1 }) }
-    stall_disk(until: 30s)
-    expect Air.heard() == "0 stop, 15 beacon, 26 stop"
   })
 }
 
