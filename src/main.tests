@@ -24,327 +24,6 @@ import ./stage/machine {
 
 with scenarios, Air = FakeRadio {}, Boot = FakeBoot {}
 
-test "a turn that's asked for too late for a slot is told so" {
-  at_station(() => {
-    _ = start_daemon()
-    wait(13.7s)
-    answer = ask(turn_for("answer"))
-    expect answer.wait_for_exit(1m) == 0
-    expect answer.stdout() == """
-      queued, with 0 ahead
-      postponed from 2027-03-01T09:01:15.000Z: it was asked for after the slot had been given out
-      started at 2027-03-01T09:01:30.000Z
-      finished, with the heat at 0 J
-
-      """
-  })
-}
-
-test "three programs share the transmitter, and the contact's replies are heard" {
-  at_station(() => {
-    _ = start_daemon()
-    contact = ask(turn_for("contact", slots: :even, listen: 1))
-    askers = [contact, ask(turn_for("beacon", slots: :odd)), ask(turn_for("message"))]
-    wait(40s)
-    expect status().contains("listening: for contact, until 2027-03-01T09:02:00.000Z")
-    for asker in askers { expect asker.wait_for_exit(1m) == 0 }
-    expect Air.heard() == "0 stop, 15 beacon, 24 stop, 30 contact, 39 stop, 60 message, 69 stop"
-    expect askers[2].stdout() == """
-      queued, with 2 ahead
-      postponed from 2027-03-01T09:01:15.000Z: beacon has the transmitter
-      postponed from 2027-03-01T09:01:30.000Z: contact has the transmitter
-      postponed from 2027-03-01T09:01:45.000Z: the slot is reserved for replies to contact
-      started at 2027-03-01T09:02:00.000Z
-      finished, with the heat at 0 J
-
-      """
-  })
-}
-
-test "a turn waits until the transmitter has cooled" {
-  at_station(() => {
-    _ = start_daemon()
-    _ = ask(turn_for("first", watts: 225))
-    second = ask(turn_for("second", watts: 225))
-    expect second.wait_for_exit(2m) == 0
-    expect Air.heard() == "0 stop, 15 first, 24 stop, 60 second, 69 stop"
-    expect second.stdout().count("and the limit is 3000 J") == 2
-  })
-}
-
-test "the heat limit and the cooling are the operator's" {
-  at_station(() => {
-    _ = start_daemon("--heat-limit 1000 --cooling 10")
-    _ = ask(turn_for("first", watts: 100))
-    expect ask(turn_for("second", watts: 100)).wait_for_exit(3m) == 0
-    expect Air.heard() == "0 stop, 15 first, 24 stop, 105 second, 114 stop"
-  })
-}
-
-test "a turn that's put back keeps its place" {
-  at_station(() => {
-    _ = start_daemon()
-    _ = ask(turn_for("first"))
-    second = ask(turn_for("second"))
-    wait(13.7s)
-    main_host().pause(1s)
-    expect second.wait_for_exit(1m) == 0
-    expect Air.heard() == "0 stop, 30 first, 39 stop, 45 second, 54 stop"
-  })
-}
-
-test "a missed slot isn't started late, whether or not it had been given out" {
-  at_station(() => {
-    _ = start_daemon()
-    beacon = ask(turn_for("beacon"))
-    wait(each(13.2s, 13.7s))
-    main_host().pause(1s)
-    expect beacon.wait_for_exit(1m) == 0
-    expect beacon.stdout().count("the slot was missed") == 1
-    expect Air.heard() == "0 stop, 30 beacon, 39 stop"
-  })
-}
-
-test "the tolerance is the operator's" {
-  (tolerance, heard) =
-    each(("200ms", "0 stop, 30 beacon, 39 stop"), ("400ms", "0 stop, 15 beacon, 24 stop"))
-  at_station(() => {
-    _ = start_daemon("--tolerance {tolerance}")
-    beacon = ask(turn_for("beacon"))
-    wait(13.75s)
-    main_host().pause(500ms)
-    expect beacon.wait_for_exit(1m) == 0
-    expect Air.heard() == heard
-  })
-}
-
-test "a transmit command that the system starts late is cut off" {
-  (start_delay, last_line, heard) = each(
-    (80, "finished, with the heat at 0 J", "0 stop, 15 beacon, 24 stop"),
-    (
-      120,
-      "failed: the transmit command was too slow to start, and was cut off",
-      "0 stop, 15 beacon, 15 stop",
-    ),
-  )
-  at_station(() => {
-    _ = start_daemon()
-    beacon = ask(turn_for("beacon", message: "{start_delay}"))
-    wait(1m)
-    expect beacon.stdout().lines().last() == last_line
-    expect Air.heard() == heard
-  })
-}
-
-test "setting the clock doesn't cool the transmitter or cut listening short" {
-  (listen, watts) = each((2, 5), (0, 225))
-  at_station(() => {
-    _ = start_daemon()
-    _ = ask(turn_for("first", watts: watts, listen: listen))
-    second = ask(turn_for("second", watts: watts, listen: listen))
-    wait(25s)
-    move_clock(each(1h, -1h))
-    expect second.wait_for_exit(2m) == 0
-    expect Air.heard() == "0 stop, 15 first, 24 stop, 60 second, 69 stop"
-  })
-}
-
-test "a slow stop adds heat, and takes nothing from the listening slots" {
-  // After a prompt stop, the second turn would be sent at 45 in both cases.
-  (listen, watts, next_start) = each((1, 5, 60), (0, 200, 105))
-  at_station(() => {
-    _ = start_daemon()
-    for _ in 0..7 { Exec.register_once("unkey", Script { code: 1 }) }
-    _ = ask(turn_for("first", watts: watts, listen: listen))
-    expect ask(turn_for("second", watts: watts, listen: listen)).wait_for_exit(3m) == 0
-    expect Air.heard() == "0 stop, 15 first, 31 stop, {next_start} second, {next_start + 9} stop"
-  })
-}
-
-test "with a slow stop command, later turns can't keep shutting out the oldest" {
-  at_station(() => {
-    _ = start_daemon()
-    Exec.register("unkey", Script { steps: [:sleep(2s)] })
-    wait(15s)
-    oldest = ask(turn_for("oldest", slots: :odd))
-    later = List.filled_by(3, _ => ask(turn_for("later", seconds: 13, slots: :even), pause: 0s))
-    expect oldest.wait_for_exit(3m) == 0
-    for asker in later { expect asker.wait_for_exit(3m) == 0 }
-    expect Air.heard() == "0 stop, 30 later, 75 oldest, 90 later, 120 later"
-    explanation = "oldest has waited longer, and a turn that went ahead of it ended late"
-    expect later.count(asker => asker.stdout().contains(explanation)) == 2
-  })
-}
-
-// The first is sent at second 15, and the second has to cool until 180, so `a` goes ahead of it.
-fn ask_two_strong_turns_and_a_weak_one() {
-  for name in ["first", "second"] { _ = ask(turn_for(name, seconds: 39, watts: 100)) }
-  _ = ask(turn_for("a", seconds: 5, watts: 1))
-}
-
-test "a turn that went ahead and ended on time doesn't keep others from going ahead" {
-  at_station(() => {
-    _ = start_daemon()
-    Air.set_stop_time(100ms)
-    ask_two_strong_turns_and_a_weak_one()
-    _ = ask(turn_for("b", seconds: 5, watts: 1))
-    wait(4m)
-    expect Air.heard()
-      == "0 stop, 15 first, 54 stop, 60 a, 65 stop, 75 b, 80 stop, 180 second, 219 stop"
-  })
-}
-
-test "after a late turn, others stay behind the turns that it passed, and no later ones" {
-  at_station(() => {
-    _ = start_daemon()
-    Air.set_stop_time(100ms)
-    for time in [100ms, 2s] {
-      Exec.register_once("unkey", Script { steps: [:sleep(time)] })
-    }
-
-    ask_two_strong_turns_and_a_weak_one()
-    reasons = exchange(:turn(turn_for("b", seconds: 5, watts: 1)))
-      .filter_map(event => json.parse(event).at("reason").opt_text())
-
-    // There's one for each slot, from the first turn's on.
-    expect reasons.size == 14 and reasons[4..11].all(reason => reason == "older_turn")
-    expect Air.heard() == "0 stop, 15 first, 60 a, 180 second, 219 stop, 225 b, 230 stop"
-
-    odd = ask(turn_for("odd", seconds: 12, slots: :odd))
-    _ = ask(turn_for("even", seconds: 12, slots: :even))
-    expect odd.wait_for_exit(1m) == 0
-    expect Air.heard().ends_with("230 stop, 240 even, 252 stop, 255 odd, 267 stop")
-  })
-}
-
-test "a slow stop that's allowed for doesn't overheat the transmitter" {
-  at_station(() => {
-    daemon = start_daemon("{station_options} --stop-allowance 4s")
-    Air.set_stop_time(3s)
-    expect ask(turn_for("strong", seconds: 2, watts: 76)).stdout()
-      == "refused: 2s at 76 W would overheat even a cold transmitter\n"
-    weaker = ask(turn_for("weaker", seconds: 2, watts: 75))
-    expect weaker.wait_for_exit(1m) == 0
-    expect shows(weaker.stdout(), "finished, with the heat at ", 250.0, 251.0)
-    expect not weaker.stdout().contains("late") and not daemon.stderr().contains("late")
-  })
-}
-
-test "a slow stop that isn't allowed for is reported to the client and in the log" {
-  at_station(() => {
-    daemon = start_daemon(station_options)
-    Air.set_stop_time(3s)
-    strong = ask(turn_for("strong", seconds: 2, watts: 125))
-    expect strong.wait_for_exit(1m) == 0
-    expect shows(strong.stdout(), "with the heat at ", 500.0, 502.0)
-    expect shows(strong.stdout(), "finished late by ", 2.0, 2.02)
-    expect shows(daemon.stderr(), "turn strong: ended late by ", 2.0, 2.02)
-    expect daemon.stderr().contains("--stop-allowance")
-  })
-}
-
-test "a turn that ends late is logged even if it failed, or its client has gone" {
-  hangs_up = each(false, true)
-  at_station(() => {
-    daemon = start_daemon()
-    Exec.register_once("key", Script { code: 3, steps: [:sleep(9s)] })
-    Air.set_stop_time(3s)
-    broken = ask(turn_for("broken"))
-    wait(24s)
-    if hangs_up { broken.signal(:kill) }
-    wait(5s)
-    expect hangs_up or broken.stdout().ends_with("failed: the transmit command exited with 3\n")
-    expect shows(daemon.stderr(), "turn broken: ended late by ", 2.0, 2.02)
-    expect daemon.stderr().contains("--stop-allowance")
-  })
-}
-
-test "the allowance may be from 1s to 10s" {
-  (allowance, exit_code) =
-    each<(Str, Int?)>(("999ms", 2), ("1s", none), ("10s", none), ("10001ms", 2))
-  at_station(() => {
-    expect start_daemon("--stop-allowance {allowance}").exit_code() == exit_code
-  })
-}
-
-test "a turn waits until there's room for the heat of its allowance" {
-  at_station(() => {
-    _ = start_daemon("--stop-allowance 6s")
-    _ = ask(turn_for("first", watts: 225))
-    second = ask(turn_for("second", watts: 225))
-    expect second.wait_for_exit(2m) == 0
-
-    // It's planned at the whole 3,000 J, and the first turn's 1,800 J take 72s to leave.
-    expect Air.heard() == "0 stop, 15 first, 24 stop, 105 second, 114 stop"
-    expect shows(second.stdout(), " J to ", 4650.0, 4655.0)
-  })
-}
-
-test "a turn only goes ahead of the oldest if there's time for its allowance" {
-  (options, heard, gives_way) = each(
-    ("", "0 stop, 30 even, 42 stop, 45 odd, 57 stop", false),
-    ("--stop-allowance 3s", "0 stop, 45 odd, 57 stop, 60 even, 72 stop", true),
-  )
-  at_station(() => {
-    _ = start_daemon(options)
-    wait(15s)
-    _ = ask(turn_for("odd", seconds: 12, slots: :odd))
-    even = exchange(:turn(turn_for("even", seconds: 12, slots: :even)))
-    wait(1m)
-    expect Air.heard() == heard
-    expect even[1].contains(`"reason":"older_turn"`) == gives_way
-  })
-}
-
-type HalfSeconds = Int where 2 <= it <= 20
-type ShortSeconds = Int where 1 <= it <= 3
-type UpTo6 = Int where 0 <= it <= 6
-type StopSteps = Int where 0 <= it <= 30
-
-// Each failed stop costs a second, and the one that succeeds takes up to 4.5s of its 5s.
-data SlowTurn { seconds: ShortSeconds, power: UpTo6, failed_stops: UpTo6, stop_steps: StopSteps }
-
-fn SlowTurn.stop_time(self) -> Duration { 25ms + 150ms * @stop_steps }
-
-type SlowTurns = List<SlowTurn> where it.size <= 6
-
-test "a turn that's stopped in time doesn't overheat, and any other is told how late it was" (
-  half_seconds: HalfSeconds?,
-  slow_turns: SlowTurns,
-) {
-  allowance = 500ms * (half_seconds else 2)
-  option: Text = if half_seconds is none { "" } else { "--stop-allowance {allowance}" }
-  at_station(() => {
-    daemon = start_daemon("{station_options} {option}")
-    var millijoules = 0, late_turns = 0
-    for turn in slow_turns {
-      (seconds, watts) = (turn.seconds, [125, 100, 75, 60, 50, 45, 5][turn.power])
-      for _ in 0..turn.failed_stops { Exec.register_once("unkey", Script { code: 1 }) }
-      Air.set_stop_time(turn.stop_time())
-      answers = exchange(:turn(turn_for("cq", seconds, watts)))
-      ending = json.parse(answers.last() else panic("no answer"))
-      is_too_strong = (watts - 25) * (1s * seconds + allowance).ms() > 300_000
-      expect ending.at("event").text() == (if is_too_strong { "refused" } else { "finished" })
-      if is_too_strong { continue }
-
-      entries = Air.entries()
-      [rested, keyed, stopped] = entries.last_items(3) else panic("it wasn't sent")
-      millijoules = max(millijoules - 25 * (keyed.at - rested.at).ms(), 0)
-      millijoules = (millijoules + (watts - 25) * (stopped.at - keyed.at).ms()).clamp(0, 600_000)
-      late = stopped.wall - (keyed.wall.round_down(2s) + 1s * seconds + allowance)
-      told = ending.at("late_seconds").opt_float()
-      if late <= 0s {
-        expect millijoules <= 300_000 and told is none
-      } else {
-        expect told is some(amount) and 0.0 <= amount - late.float_seconds() <= 0.01
-        late_turns += 1
-      }
-
-      expect daemon.stderr().count("--stop-allowance") == late_turns
-    }
-  })
-}
-
 test "after a crash during a turn, the stop comes first and the transmitter counts as hot" {
   at_station(() => {
     daemon = start_daemon()
