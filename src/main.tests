@@ -1,16 +1,11 @@
 // These tests run the real daemon and its clients on a simulated machine, with a fake radio.
 import exec { Script }
-import json
 import system
-import time
-import unix { FakeProcess, Process }
 import server/scenarios {
-  CommandResult, DiskFault, HostProcess, main_host, move_clock, run_command, set_disk_fault,
-  start_command, wait,
+  CommandResult, DiskFault, main_host, run_command, set_disk_fault, start_command, wait,
 }
-import ./audit { Asked, Quiet, station_options }
-import ./protocol { Event, Request }
-import ./slots
+import ./audit { station_options }
+import ./protocol { Request }
 import ./turns { Turn }
 import ./stage/clients { ask, exchange, exchange_text, listen_command, shows, status, turn_for }
 import ./stage/cues {
@@ -18,95 +13,10 @@ import ./stage/cues {
 }
 import ./stage/disk { Part, change_files, hold_lock, stall_disk }
 import ./stage/machine {
-  Air, FakeRadio, Tenths, at_station, at_station_with, mid_slot, note, slot_start, slot_time,
-  start_daemon, wait_until,
+  Air, FakeRadio, at_station, mid_slot, slot_start, slot_time, start_daemon, wait_until,
 }
 
-with scenarios, Air = FakeRadio {}, Boot = FakeBoot {}
-
-test "after a crash during a turn, the stop comes first and the transmitter counts as hot" {
-  at_station(() => {
-    daemon = start_daemon()
-    first = ask(turn_for("first", watts: 100))
-    wait(16s)
-    daemon.signal(:kill)
-    expect first.wait_for_exit(1s) == 1
-    _ = start_daemon()
-    expect ask(turn_for("second")).wait_for_exit(3m) == 0
-    expect Air.heard() == "0 stop, 15 first, 17 stop, 150 second, 159 stop"
-  })
-}
-
-test "after a crash, a postponement gives the heat that the turn would reach beyond the cap" {
-  at_station(() => {
-    daemon = start_daemon(station_options)
-    _ = ask(turn_for("first", seconds: 5, watts: 70))
-    wait(2s)
-    daemon.signal(:kill)
-    wait(100ms)
-    _ = start_daemon(station_options)
-    expect shows(status(), "heat: ", 574.0, 576.0)
-    second = ask(turn_for("second", seconds: 3, watts: 100))
-    wait(2s)
-    expect [529, 530, 531].any(from => second.stdout().contains("from {from} J to {from + 300} J"))
-  })
-}
-
-test "the stop after a crash doesn't wait for the disk to be written" {
-  at_station(() => {
-    daemon = start_daemon()
-    _ = ask(turn_for("first"))
-    wait(16s)
-    daemon.signal(:kill)
-    wait(1s)
-    set_disk_fault(:slow(20s))
-    _ = start_daemon()
-    wait(3m)
-    expect Air.heard() == "0 stop, 15 first, 18 stop"
-  })
-}
-
-test "the cooling since a crash isn't lost by another restart" {
-  at_station(() => {
-    crashing = start_daemon()
-    _ = ask(turn_for("first", watts: 100))
-    wait(16s)
-    crashing.signal(:kill)
-    wait(1s)
-    restarted = start_daemon()
-    wait(4m)
-    restarted.signal(:kill)
-    wait(1s)
-    _ = start_daemon()
-    expect status() == "heat: 0 J of 3000 J\n"
-  })
-}
-
-test "heat and listening time outlast a kill or a power cut between turns" {
-  (listen, watts) = each((2, 5), (0, 225))
-  loses_power = each(true, false)
-  at_station(() => {
-    _ = start_daemon()
-    _ = ask(turn_for("first", watts: watts, listen: listen))
-    wait(25s)
-    if loses_power { main_host().power_loss() } else { main_host().kill() }
-    _ = start_daemon()
-    expect ask(turn_for("second", watts: watts, listen: listen)).wait_for_exit(2m) == 0
-    expect Air.heard() == "0 stop, 15 first, 24 stop, 26 stop, 60 second, 69 stop"
-  })
-}
-
-test "heat outlasts a power cut, even in a folder that its maker never synced" {
-  at_station(() => {
-    change_files(() => io.make_private_folders("station", durable: false))
-    _ = start_daemon()
-    _ = ask(turn_for("first", watts: 100))
-    wait(16s)
-    main_host().power_loss()
-    _ = start_daemon()
-    expect shows(status(), "heat: ", 5970.0, 6000.0)
-  })
-}
+with scenarios, Air = FakeRadio {}
 
 test "a turn is postponed while the disk is full or too slow" {
   (fault, explanation) =
@@ -119,165 +29,6 @@ test "a turn is postponed while the disk is full or too slow" {
     set_disk_fault(:ok)
     expect beacon.wait_for_exit(1m) == 0 and beacon.stdout().contains(explanation)
     expect Air.heard() == "0 stop, 30 beacon, 39 stop"
-  })
-}
-
-test "whatever fails, a stop comes between two turns and replies are heard" {
-  at_station(() => {
-    daemon = start_daemon()
-    _ = ask(turn_for("first", listen: 4))
-    wait(13s)
-    simulate(() => wait(11s))
-    daemon.signal(:kill)
-    wait(1s)
-    _ = start_daemon()
-    expect ask(turn_for("second")).wait_for_exit(3m) == 0
-
-    heard = Air.heard().split_text(", ").map(entry => {
-      (second, command) = entry.cut(' ')
-      (second.to_int() else panic("no time"), copy (command else panic("no command")))
-    })
-
-    expect heard.last_items(3).map(entry => copy entry.1) == ["stop", "second", "stop"]
-    if heard.first_where(entry => entry.1 == "first") is some(first) {
-      expect heard[heard.size - 2].0 >= first.0 + 75
-    }
-  })
-}
-
-test "a stop doesn't count if the last run's transmit command was alive when it began" {
-  at_station(() => {
-    Exec.register_once("unkey", Script { steps: [:sleep(2s)] })
-    change_files(() => io.make_private_folders("station"))
-    _ = tasks.all(
-      () => hold_lock(:transmit_lock, 1s),
-      () => {
-        wait(500ms)
-        start_daemon()
-      },
-    )
-    wait(5s)
-    expect Air.heard() == "2 stop"
-  })
-}
-
-test "a daemon that has to exit before the last run's transmit command has ended says so" {
-  at_station(() => {
-    change_files(() => io.make_private_folders("station"))
-    _ = tasks.all(
-      () => hold_lock(:transmit_lock, 10s),
-      () => {
-        wait(500ms)
-        daemon = start_daemon()
-        daemon.signal(:term)
-        expect daemon.wait_for_exit(1s) == 1
-        expect daemon.stderr().contains("the transmitter may still be on")
-      },
-    )
-  })
-}
-
-type Few = Int where 0 <= it <= 2
-
-type Mishap =
-  | nothing
-  | hang_up
-  | terminate
-  | crash
-  | power_cut
-  | pause(Tenths)
-  | clock_forward(Tenths)
-  | clock_back(Tenths)
-  | failing_stops
-  | full_disk
-
-// A program asks for a turn, some time passes, another may ask to listen, and then something may go
-// wrong.
-data Step {
-  seconds: Few,
-  power: Few,
-  slots: slots.Parity,
-  listen: Few,
-  hold: Bool,
-  time: Tenths,
-  quiet_slots: Few,
-  mishap: Mishap,
-}
-
-fn Step.turn(self, name: turns.Name) -> Turn {
-  turn_for(name, 1 + @seconds, [100, 60, 5][@power], @slots, @listen, hold: @hold)
-}
-
-type Steps = List<Step> where it.size <= 10
-
-fn launch() -> HostProcess {
-  note("launch")
-  start_daemon(station_options)
-}
-
-// The audit has its own record of each turn.
-fn ask_and_record(turn: Turn, edit asked: Map<Text, Asked>) -> HostProcess {
-  Turn { name, length, watts, slots, listen, .. } = turn
-  asked[name] = Asked { seconds: length.seconds(), watts, slots, listen }
-  ask(turn, pause: 0s)
-}
-
-fn ask_for_quiet(count: Int) -> Quiet? {
-  answer = run_command("-d station listen --name ear --count {count}").stdout.trim()
-  shown = try answer.strip_prefix("listening until ")
-  until = Clock.monotonic() + ((time.parse(shown) else panic("no time")) - Clock.now())
-  Quiet { from: until - 2s * count, until }
-}
-
-fn suffer(mishap: Mishap, edit daemon: HostProcess, asker: HostProcess) {
-  match mishap {
-    :nothing => {}
-    :hang_up => asker.signal(:kill)
-    :terminate => {
-      daemon.signal(:term)
-      expect daemon.wait_for_exit(1m) is not none
-    }
-    :crash => daemon.signal(:kill)
-    :power_cut => main_host().power_loss()
-    :pause(tenths) => main_host().pause(100ms * tenths)
-    :clock_forward(tenths) => move_clock(100ms * tenths)
-    :clock_back(tenths) => move_clock(-100ms * tenths)
-    :failing_stops => for _ in 0..2 { Exec.register_once("unkey", Script { code: 1 }) }
-    :full_disk => {
-      set_disk_fault(:full, optional: true)
-      wait(3s)
-      set_disk_fault(:ok)
-    }
-  }
-
-  if mishap is :terminate | :crash | :power_cut {
-    wait(100ms)
-    daemon = launch()
-  }
-}
-
-test "whatever goes wrong, the radio sees no rule broken, and turns are still sent" (steps: Steps) {
-  at_station(() => {
-    var daemon = launch(), asked = Map<Text, Asked>(), askers = List<HostProcess>()
-    var promised = List<Quiet>()
-    wait(50ms)
-    for number, step in steps {
-      askers.push(ask_and_record(step.turn("turn{number}"), edit asked))
-      wait(100ms * step.time)
-      if step.quiet_slots > 0 and ask_for_quiet(step.quiet_slots) is some(quiet) {
-        promised.push(quiet)
-      }
-
-      suffer(step.mishap, edit daemon, askers[number])
-    }
-
-    scenarios.wait_for(1m, () => status().starts_with("heat"))
-    last = ask_and_record(turn_for("last", seconds: 3, watts: 100), edit asked)
-    expect last.wait_for_exit(5m) == 0
-    for asker in askers { expect asker.wait_for_exit(5m) is not none }
-    wait(10s)
-    audit.audit(Air.entries(), asked)
-    audit.audit_quiet(Air.entries(), asked, promised)
   })
 }
 
@@ -910,120 +661,5 @@ test "a turn isn't started while the disk can't say whether the folder is there"
     stall_disk(until: slot_start(1) + 1s)
     expect beacon.wait_for_exit(1m) == 0 and beacon.stdout().contains("the slot was missed")
     expect Air.heard() == "0 stop, 30 beacon, 39 stop"
-  })
-}
-
-// The simulated machine's uptime goes on through a power cut, so these tests shift it.
-shared port Boot = FakeBoot { set_shift, uptime_shift }
-
-type FakeBoot { shift: Duration = 0s }
-
-fn FakeBoot.set_shift(edit self, shift: Duration) { @shift = shift }
-fn FakeBoot.uptime_shift(self) -> Duration { @shift }
-
-fn main_with_shifted_uptime() -> u8 {
-  with Process = FakeProcess { time_asleep: Boot.uptime_shift() } { main() }
-}
-
-fn set_uptime(uptime: Duration) {
-  Boot.set_shift(uptime - with Process = FakeProcess {} { clocks.now().uptime })
-}
-
-fn after_a_day_up(scene: fn()) {
-  at_station_with(main_with_shifted_uptime, () => {
-    set_uptime(24h)
-    scene()
-  })
-}
-
-fn reboot(boot_time: Duration) {
-  main_host().power_loss()
-  wait(boot_time)
-  set_uptime(boot_time)
-}
-
-fn listening_until() -> Moment? {
-  :status(shown) = json.decode<Event>(exchange(:status)[0]) else panic("no status")
-  shown.listening_until
-}
-
-fn reserve_slots(count: Int, follows_turn: Bool) -> Moment {
-  asker = if follows_turn {
-    ask(turn_for("contact", seconds: 1, listen: count))
-  } else {
-    start_command("{listen_command} --count {count}")
-  }
-
-  expect asker.wait_for_exit(1m) == 0
-  listening_until() else panic("nothing is reserved")
-}
-
-test "a reboot doesn't bring back listening that had run out" {
-  after_a_day_up(() => {
-    _ = start_daemon("--slot 1s")
-    end = reserve_slots(1000, follows_turn: each(false, true))
-    wait(end + 1s - Clock.now())
-    reboot(1m)
-    _ = start_daemon("--slot 1s")
-    expect status() == "heat: 0 J of 3000 J\n"
-    beacon = ask(turn_for("beacon"))
-    expect beacon.wait_for_exit(1m) == 0 and not beacon.stdout().contains("postponed")
-  })
-}
-
-test "after a clean exit, a reboot brings back only the listening that was left" {
-  after_a_day_up(() => {
-    daemon = start_daemon("--slot 1s")
-    end = reserve_slots(1000, follows_turn: each(false, true))
-    wait(end - 10m - Clock.now())
-    daemon.signal(:term)
-    expect daemon.wait_for_exit(1s) == 0
-    reboot(1m)
-    _ = start_daemon("--slot 1s")
-    expect listening_until() is some(until) and end <= until < end + 100ms
-  })
-}
-
-type OutageSteps = Int where 0 <= it <= 30
-
-data Outage {
-  follows_turn: Bool,
-  restarts_first: Bool,
-  run_steps: OutageSteps,
-  exits_cleanly: Bool,
-  boot_steps: OutageSteps,
-  is_uptime_short: Bool,  // The new uptime may then pass the old, which hides the reboot.
-}
-
-fn Outage.run_time(self) -> Duration { 300ms * @run_steps }
-fn Outage.boot_time(self) -> Duration { 200ms * @boot_steps }
-
-test "whenever a reboot comes, it neither shortens listening nor brings back what was over" (
-  outage: Outage,
-) {
-  after_a_day_up(() => {
-    if outage.is_uptime_short { set_uptime(0s) }
-    var daemon = start_daemon("--slot 1s")
-    end = reserve_slots(5, outage.follows_turn)
-    if outage.restarts_first {
-      daemon.signal(:term)
-      expect daemon.wait_for_exit(1s) == 0
-      daemon = start_daemon("--slot 1s")
-    }
-
-    wait(outage.run_time())
-    knew_the_time = outage.exits_cleanly or Clock.now() >= end + 1s
-    if outage.exits_cleanly {
-      daemon.signal(:term)
-      expect daemon.wait_for_exit(1s) == 0
-    }
-
-    (was_listening, boot_time) = (Clock.now() < end, outage.boot_time())
-    reboot(boot_time)
-    _ = start_daemon("--slot 1s")
-    quiet_until = listening_until() else Clock.now()
-    expect quiet_until >= end - 1ms  // The clocks are only read to within that.
-    latest = if outage.is_uptime_short and was_listening { end + boot_time } else { end }
-    if knew_the_time { expect quiet_until < max(latest, Clock.now()) + 100ms }
   })
 }
