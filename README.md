@@ -167,6 +167,6 @@ The proofs take the clocks, the disk and the commands' exit codes at their word.
 - That the state is saved when listening runs out, and at a clean exit.
 - The locks, the wait for a command that outlived a crash, the private folder and the limits on requests.
 
-src/main.tests runs the daemon on a simulated machine with pauses, clock changes, crashes and a failing disk. One of its tests generates runs of those, and src/audit.tests judges each by what reached the radio. Others lose the folder, or reboot by shifting the uptime. src/keeper.tests compares holds with a plain model of their rules. The scripts in test/ use real processes, signals and a terminal. `PROGRAM=$PWD/tmp/main slow/pauses.py` pauses real daemons for two minutes, and has to be run by hand.
+The tests in src/scenes/ run the daemon on a simulated machine with pauses, clock changes, crashes and a failing disk. One of them generates runs of those, and src/audit.tests judges each by what reached the radio. Others lose the folder, or reboot by shifting the uptime. src/keeper.tests compares holds with a plain model of their rules. The scripts in test/ use real processes, signals and a terminal. `PROGRAM=$PWD/tmp/main slow/pauses.py` pauses real daemons for two minutes, and has to be run by hand.
 
 NOTES.md has the finer rules and the open questions.

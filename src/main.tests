@@ -1,288 +1,0 @@
-// These tests run the real daemon and its clients on a simulated machine, with a fake radio.
-import exec { Script }
-import system
-import server/scenarios { DiskFault, main_host, run_command, set_disk_fault, start_command, wait }
-import ./audit { station_options }
-import ./stage/clients { ask, listen_command, shows, status, turn_for }
-import ./stage/cues { Cue, listen, play, play_despite, short_beacon }
-import ./stage/disk { Part, change_files, hold_lock, stall_disk }
-import ./stage/machine {
-  Air, FakeRadio, at_station, mid_slot, slot_start, slot_time, start_daemon, wait_until,
-}
-
-with scenarios, Air = FakeRadio {}
-
-test "a turn is postponed while the disk is full or too slow" {
-  (fault, explanation) =
-    each((DiskFault.full, "couldn't be recorded"), (DiskFault.slow(1s), "missed"))
-  at_station(() => {
-    _ = start_daemon()
-    beacon = ask(turn_for("beacon"))
-    set_disk_fault(fault)
-    wait(20s)
-    set_disk_fault(:ok)
-    expect beacon.wait_for_exit(1m) == 0 and beacon.stdout().contains(explanation)
-    expect Air.heard() == "0 stop, 30 beacon, 39 stop"
-  })
-}
-
-test "a request to listen outlasts a kill or a power cut as soon as it's answered" {
-  loses_power = each(false, true)
-  at_station(() => {
-    _ = start_daemon()
-    expect play([(mid_slot(2), listen("contact", 4))]) == ["until 7"]
-    if loses_power { main_host().power_loss() } else { main_host().kill() }
-    _ = start_daemon()
-    expect status() == "heat: 0 J of 3000 J\nlistening: for contact, until {slot_time(7)}\n"
-    expect play([(mid_slot(3), :turn(short_beacon))])
-      == ["listening 4, listening 5, listening 6, sent 7"]
-  })
-}
-
-test "a request to listen that can't be recorded is refused, and changes nothing" {
-  fault = each(DiskFault.full, DiskFault.error, DiskFault.error_after(1))
-  at_station(() => {
-    _ = start_daemon()
-    beacon = ask(turn_for("beacon"))
-    set_disk_fault(fault)
-    refused = run_command("{listen_command} --count 2")
-    expect refused.exit_code == 1
-    expect refused.stdout.starts_with("refused: the reservation couldn't be recorded: ")
-    expect status() == "heat: 0 J of 3000 J\nwaiting: beacon\n"
-    set_disk_fault(:ok)
-    expect beacon.wait_for_exit(1m) == 0 and Air.heard() == "0 stop, 15 beacon, 24 stop"
-  })
-}
-
-test "a crash during a turn loses neither its heat nor the slots that were asked for meanwhile" {
-  at_station(() => {
-    _ = start_daemon()
-    _ = ask(turn_for("first", watts: 100, listen: 1))
-    wait(16s)
-    expect run_command("{listen_command} --count 20").exit_code == 0
-    main_host().power_loss()
-    _ = start_daemon()
-    expect shows(status(), "heat: ", 5970.0, 6000.0)
-    expect status().ends_with("listening: for contact, until {slot_time(22)}\n")
-  })
-}
-
-test "a disk that hangs under a listener doesn't hold up the stop" {
-  at_station(() => {
-    _ = start_daemon()
-    _ = ask(turn_for("beacon"))
-    wait(16s)
-    set_disk_fault(:stalled("station"))
-    listener = start_command("{listen_command} --count 2")
-    wait(10s)
-    expect listener.exit_code() is none and Air.heard() == "0 stop, 15 beacon, 24 stop"
-    set_disk_fault(:ok)
-    expect listener.wait_for_exit(1s) == 0
-  })
-}
-
-// The beacon is due in slot 3, which begins at 45s.
-fn beacon_and_listener(listens_at: Duration, count: protocol.ListenCount = 4) -> List<Cue> {
-  [(31s, :turn(short_beacon)), (listens_at, listen("contact", count))]
-}
-
-test "a turn that's booked while a reservation is being saved neither starts nor overwrites it" {
-  at_station(() => {
-    _ = start_daemon()
-    (told, _) = tasks.all(
-      () => play_despite(
-        beacon_and_listener(44.4s),
-        44.39s,
-        () => stall_disk(until: each(44.7s, 45.05s)),
-      ),
-      () => {
-        wait_until(46s)
-        expect scenarios.read_file("station/state.json") is some(state)
-          and state.contains("contact")
-      },
-    )
-    expect told == ["listening 3, listening 4, listening 5, listening 6, sent 7", "until 7"]
-  })
-}
-
-test "a listener is refused if a turn starts while its request is being saved" {
-  at_station(() => {
-    _ = start_daemon()
-    told = play_despite(
-      beacon_and_listener(44.9s),
-      44.89s,
-      () => hold_lock(:folder, each(310ms, 13.11s)),
-    )
-    expect told[0] == "sent 3" and told[1].starts_with("refused: ")
-    wait(1s)
-    main_host().kill()
-    _ = start_daemon()
-    expect status() == "heat: 0 J of 3000 J\n"
-  })
-}
-
-test "programs that ask to listen at the same moment each keep their slots through a crash" {
-  counts: List<protocol.ListenCount> = [2, 5, 3]
-  at_station(() => {
-    _ = start_daemon()
-    told = play(counts.map(count => (mid_slot(2), listen("contact", count))))
-    expect told[1] == "until 8" and told.all(answer => answer.starts_with("until "))
-    main_host().power_loss()
-    _ = start_daemon()
-    expect status().ends_with("until {slot_time(8)}\n")
-  })
-}
-
-test "whatever fails, a listener that's told its slots are reserved keeps them" {
-  at_station(() => {
-    _ = start_daemon()
-    asked = Clock.monotonic()
-    listener = start_command("{listen_command} --count 4")
-    simulate(() => wait(1s))
-    is_told = listener.stdout().starts_with("listening")
-    main_host().power_loss()
-    _ = start_daemon()
-    expect not is_told or status().starts_with("heat: 0 J of 3000 J\nlistening: for contact, ")
-
-    // The clock may have been set, so this goes by the time that has really passed.
-    expect ask(turn_for("beacon")).wait_for_exit(3m) == 0
-    [sent] = Air.entries().filter(entry => entry.command != "stop") else panic("more was sent")
-    expect not is_told or sent.at - asked >= 60s
-  })
-}
-
-test "a listener is answered even if the daemon is told to exit during its save" {
-  at_station(() => {
-    daemon = start_daemon()
-    set_disk_fault(:stalled("station"))
-    first = start_command("{listen_command} --count 2")
-    wait(100ms)
-    second = start_command("{listen_command} --count 9")
-    wait(100ms)
-    daemon.signal(:term)
-    wait(1s)
-    set_disk_fault(:ok)
-    expect daemon.wait_for_exit(1s) == 0 and first.wait_for_exit(1s) == 0
-    expect second.stdout() == "refused: the daemon is exiting\n"
-    _ = start_daemon()
-    expect status().ends_with("until {slot_time(3)}\n")
-  })
-}
-
-const loss_report = "station or a lock file in it was removed or replaced"
-
-test "a daemon whose folder is removed leaves the transmitter to the next one" {
-  at_station(() => {
-    first = start_daemon("--slot 3s")
-    expect run_command("{listen_command} --count 1").exit_code == 0
-    beacon = ask(turn_for("beacon", seconds: 2))
-    change_files(() => io.remove_tree("station"))
-    _ = start_daemon("--slot 3s")
-    wait(1s)
-    expect ask(turn_for("contact", seconds: 2)).wait_for_exit(1m) == 0
-    expect Air.heard() == "0 stop, 1 stop, 6 contact, 8 stop"
-    expect beacon.stdout().ends_with("refused: the daemon is exiting\n")
-    expect first.exit_code() == 1 and first.stderr().contains(loss_report)
-    expect status() == "heat: 0 J of 3000 J\n"
-  })
-}
-
-type Loss = removed | renamed | replaced
-
-fn lose(lost: Part, loss: Loss) {
-  change_files(() => {
-    path = system.any_path(lost.path)
-    if loss is :renamed { io.rename(path, "moved") } else { io.remove_tree(path) }
-    if loss is not :replaced { return }
-    if lost is :folder { io.make_folders(path) } else { io.save(path, "") }
-  })
-}
-
-test "however and whenever its folder is lost, a daemon starts no turn, and is gone in 250 ms" (
-  lost: Part,
-  loss: Loss,
-  time: u8,
-) {
-  at_station(() => {
-    daemon = start_daemon(station_options)
-    askers = ["a", "b", "c", "d"].map(name => ask(turn_for(name, seconds: 1)))
-    lost_at = 1.23s + 20ms * Int(time)
-    wait_until(lost_at)
-    lose(lost, loss)
-    before = Air.entries()
-    expect daemon.wait_for_exit(250ms) == 1 and daemon.stderr().contains(loss_report)
-
-    was_keyed = before.last()?.command != "stop"
-    later = Air.entries()[before.size..].map(entry => copy entry.command)
-    expect later.join(", ") == if was_keyed { "stop" } else { "" }
-
-    // A turn that ends while the loss is being noticed may or may not finish.
-    for position, asker in askers {
-      (code, left) = (asker.wait_for_exit(1s), 3s + 2s * position - lost_at)
-      expect code == 0 and left < 250ms or code == 1 and left > -20ms
-    }
-  })
-}
-
-test "a turn isn't started if the folder is lost an instant before its slot" {
-  (lost, loss) = (each(Part.all), each(Loss.all))
-  at_station(() => {
-    daemon = start_daemon()
-    beacon = ask(turn_for("beacon"))
-    wait_until(slot_start(1) - 5ms)
-    lose(lost, loss)
-    expect daemon.wait_for_exit(250ms) == 1 and beacon.wait_for_exit(1s) == 1
-    expect Air.heard() == "0 stop"
-  })
-}
-
-test "a daemon that's slow to leave a lost folder spares the next one's socket and state" {
-  (is_starting, loses_only_locks) = (each(false, true), each(false, true))
-  at_station(() => {
-    slow_stop = Script { steps: [:sleep(4s)] }
-    if is_starting { Exec.register_once("unkey", slow_stop) }
-    first = start_daemon()
-    if not is_starting {
-      _ = ask(turn_for("beacon", watts: 100))
-      wait(16s)
-      Exec.register_once("unkey", slow_stop)
-    }
-
-    for lost in Part.all.filter(lost => (lost is not :folder) == loses_only_locks) {
-      lose(lost, :removed)
-    }
-
-    wait(250ms)
-    _ = start_daemon()
-    expect run_command("{listen_command} --count 9").exit_code == 0
-    state = scenarios.read_file("station/state.json")
-    expect first.wait_for_exit(5s) == 1
-    expect scenarios.read_file("station/state.json") == state
-    expect status().contains("listening: for contact")
-  })
-}
-
-test "a turn that's cut off by the loss is recorded as at SIGTERM, where no daemon has taken over" {
-  lost = each(Part.all)
-  at_station(() => {
-    daemon = start_daemon()
-    _ = ask(turn_for("beacon", watts: 125))
-    wait_until(20s)
-    lose(lost, :renamed)
-    expect daemon.wait_for_exit(250ms) == 1
-    if lost is :folder { change_files(() => io.rename("moved", "station")) }
-    _ = start_daemon()
-    expect shows(status(), "heat: ", 470.0, 500.0)
-  })
-}
-
-test "a turn isn't started while the disk can't say whether the folder is there" {
-  at_station(() => {
-    _ = start_daemon()
-    beacon = ask(turn_for("beacon"))
-    wait_until(slot_start(1) - 100ms)
-    stall_disk(until: slot_start(1) + 1s)
-    expect beacon.wait_for_exit(1m) == 0 and beacon.stdout().contains("the slot was missed")
-    expect Air.heard() == "0 stop, 30 beacon, 39 stop"
-  })
-}
