@@ -7,28 +7,24 @@ import subprocess
 import sys
 import tempfile
 import time
-from datetime import datetime
 from pathlib import Path
 
 sys.path.append(str(Path(__file__).resolve().parent.parent / "test"))
-from station import Client, side_by_side, start
+from station import Client, side_by_side, start, unix_time
 
 OVER = dict(name="contact", seconds=0.1, watts=5)
 
 
-def second(moment):
-    return datetime.fromisoformat(moment.replace("Z", "+00:00")).timestamp()
-
-
 def hold():
     over = Client(**OVER, listen=61, hold=True)
-    first = second(over.expect("started")["slot"])
-    assert second(over.expect("finished")["held_slot"]) == first + 62
+    first = unix_time(over.expect("started")["slot"])
+    assert unix_time(over.expect("finished")["held_slot"]) == first + 62
     return first + 62
 
 
 def listen():
-    return second(Client("listen", name="contact", count=61).expect("listening")["listening_until"])
+    listener = Client("listen", name="contact", count=61)
+    return unix_time(listener.expect("listening")["listening_until"])
 
 
 def expect_slot_kept(reserve):
@@ -44,7 +40,7 @@ def expect_slot_kept(reserve):
             while time.perf_counter() < until:
                 pass
 
-        late = second(waiting.expect("started")["slot"]) - due
+        late = unix_time(waiting.expect("started")["slot"]) - due
         assert late == 0, (reserve.__name__, late)
     finally:
         daemon.kill()

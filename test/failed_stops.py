@@ -2,7 +2,7 @@
 """If the stop command keeps the daemon from starting, the log says why."""
 from pathlib import Path
 
-from station import Client, is_listening, launch, side_by_side, start, wait_until
+from station import Client, is_ready, launch, side_by_side, start, wait_until, write_program
 
 LEFT_RUNNING = "a process that it left running still holds its output"
 
@@ -20,20 +20,15 @@ FAILURES = [
 ]
 
 
-def write_stop(line):
-    Path("stop").write_text(f"#!/bin/sh\n{line}\n")
-    Path("stop").chmod(0o755)
-
-
 def expect_blame(failure):
     line, cause = failure
-    write_stop(line)
+    write_program("stop", f"#!/bin/sh\n{line}\n")
     log = Path("daemon.log")
     daemon = launch(log=log.open("w"))
     try:
         wait_until(lambda: log.read_text().endswith("\n"))
         assert cause in log.read_text(), (line, log.read_text())
-        assert not is_listening(), line
+        assert not is_ready(), line
     finally:
         daemon.kill()
 
@@ -41,6 +36,6 @@ def expect_blame(failure):
 if __name__ == "__main__":
     side_by_side(expect_blame, FAILURES)
 
-    write_stop("sleep 8 >/dev/null 2>&1 &")
+    write_program("stop", "#!/bin/sh\nsleep 8 >/dev/null 2>&1 &\n")
     start()
     Client(name="beacon", seconds=0.2, watts=5).expect("finished")

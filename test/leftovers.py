@@ -8,7 +8,16 @@ import signal
 import time
 from pathlib import Path
 
-from station import Client, commands, is_listening, launch, start, wait_until
+from station import (
+    Client,
+    commands,
+    crash_with_watcher,
+    is_ready,
+    launch,
+    start,
+    status,
+    wait_until,
+)
 
 SENDER = """
 echo $WATCHER $$ > pids.new && mv pids.new pids
@@ -46,7 +55,7 @@ def expect_wait_for(sender, is_free, line):
 
 
 def is_idle():
-    return "sending" not in Client("status").expect("status")
+    return "sending" not in status()
 
 
 daemon = start()
@@ -59,10 +68,6 @@ for line in LINES:
 # The daemon dies along with the watcher.
 for line in LINES:
     client, watcher, sender = start_turn(line)
-    daemon.send_signal(signal.SIGSTOP)
-    os.waitpid(daemon.pid, os.WUNTRACED)
-    os.kill(watcher, signal.SIGKILL)
-    daemon.kill()
-    daemon.wait()
+    crash_with_watcher(daemon, watcher)
     daemon = launch()
-    expect_wait_for(sender, is_listening, line)
+    expect_wait_for(sender, is_ready, line)

@@ -3,27 +3,18 @@
 import os
 import subprocess
 import time
-from datetime import datetime
 
-from station import SLOT, Client, air, commands, start
-
-
-def until(event):
-    return datetime.fromisoformat(event["listening_until"].replace("Z", "+00:00")).timestamp()
-
+from station import SLOT, Client, air, commands, fill_queue, start, status, unix_time
 
 daemon = start(log=subprocess.DEVNULL)
 time.sleep(SLOT - time.time() % SLOT + 0.1)
-ends = [until(Client("listen", name="contact", count=3).expect("listening"))]
-
-turns = []
-for number in range(200):
-    turns.append(Client(name=f"{number:060}", seconds=0.2, watts=5, message="\x01" * 4096))
-    turns[-1].expect("queued")
+first = Client("listen", name="contact", count=3)
+ends = [unix_time(first.expect("listening")["listening_until"])]
+turns = fill_queue()
 
 listeners = [Client("listen", name=f"{number:060}", count=1 + number % 3) for number in range(49)]
 for listener in listeners:
-    ends.append(until(listener.expect("listening")))
+    ends.append(unix_time(listener.expect("listening")["listening_until"]))
     assert listener.lines.read() == ""
 
 turns[0].expect("finished")
@@ -35,10 +26,10 @@ command = "-d station listen --name contact --count 1000"
 told = subprocess.run([os.environ["PROGRAM"], *command.split()], capture_output=True, text=True)
 daemon.kill()
 assert told.returncode == 0, told
-end = until({"listening_until": told.stdout.split()[-1]})
+end = unix_time(told.stdout.split()[-1])
 assert asked < end - 1000 * SLOT <= time.time() + SLOT
 
 daemon.wait()
 start(log=subprocess.DEVNULL)
-status = Client("status").expect("status")
-assert status["listening_for"] == "contact" and until(status) == end, status
+shown = status()
+assert shown["listening_for"] == "contact" and unix_time(shown["listening_until"]) == end, shown

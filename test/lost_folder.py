@@ -5,7 +5,7 @@ import subprocess
 import time
 from pathlib import Path
 
-from station import Client, commands, is_listening, launch, side_by_side, start, wait_until
+from station import Client, commands, is_ready, launch, side_by_side, start, wait_until
 
 LOSSES = [
     "rm station/daemon.lock",
@@ -33,7 +33,7 @@ def lose_folder(case):
         assert "was removed or replaced" in log.read_text(), case
         if has_successor:
             # It's turned away if the first one still had daemon.lock.
-            wait_until(lambda: is_listening() or daemons[1].poll() is not None)
+            wait_until(lambda: is_ready() or daemons[1].poll() is not None)
             if loss.endswith(("transmit.lock", "stop.lock")) and daemons[1].poll() == 1:
                 daemons.append(start())
             Client(name="next", seconds=0.1, watts=5).expect("finished")

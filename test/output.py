@@ -5,13 +5,24 @@ import os
 import termios
 from pathlib import Path
 
-from station import STOP, TOLERANCE, TRANSMIT, Client, air, commands, launch, start
+from station import (
+    STOP,
+    TOLERANCE,
+    TRANSMIT,
+    Client,
+    air,
+    commands,
+    crash,
+    launch,
+    start,
+    with_first_lines,
+    write_program,
+)
 
 # This is more than a pipe holds, on each stream.
 for name, script in [("transmit", TRANSMIT + "printf 'all sent'\n"), ("stop", STOP)]:
     chatter = "yes QQQQQQQQQQ | head -n 7000"
-    Path(name).write_text(script.replace("\n", f"\n{chatter}\n{chatter} >&2\n", 1))
-    Path(name).chmod(0o755)
+    write_program(name, with_first_lines(f"{chatter}\n{chatter} >&2", script))
 
 
 def full_pipe():
@@ -44,8 +55,7 @@ for open_output in [full_pipe, closed_pipe, paused_terminal, file]:
     assert commands() == "off on off", (open_output, commands())
     keyed, (_, _, _, _, slot_ms) = air()[1]
     assert keyed - int(slot_ms) / 1000 <= TOLERANCE, (open_output, keyed, slot_ms)
-    daemon.kill()
-    daemon.wait()
+    crash(daemon)
 
 log = Path("daemon.log").read_text()
 assert log.count("Q") == 140_000 and "all sent" in log

@@ -3,7 +3,7 @@
 import signal
 import time
 
-from station import Client, commands, side_by_side, start, wait_until
+from station import Client, commands, side_by_side, start, status, wait_until
 
 HARMLESS = "CHLD CONT URG WINCH TSTP PIPE XFSZ"
 
@@ -24,7 +24,7 @@ def interrupt_turn(number):
         for harmless in named(HARMLESS):
             daemon.send_signal(harmless)
         time.sleep(0.3)
-        assert Client("status").expect("status")["sending"] == "long"
+        assert status()["sending"] == "long"
 
         daemon.send_signal(number)
         assert daemon.wait(15) == 0, (number, daemon.returncode)

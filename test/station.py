@@ -2,11 +2,13 @@
 import atexit
 import json
 import os
+import signal
 import socket
 import subprocess
 import tempfile
 import time
 from concurrent.futures import ProcessPoolExecutor
+from datetime import datetime
 from pathlib import Path
 
 SLOT = 2
@@ -30,6 +32,21 @@ grep NoNewPrivs /proc/self/status > stop.privileges
 """
 
 
+def write_program(name, script):
+    Path(name).write_text(script)
+    Path(name).chmod(0o755)
+
+
+def with_first_lines(lines, script):
+    """Returns the script with these lines added just after its #! line."""
+    return script.replace("\n", f"\n{lines}\n", 1)
+
+
+def unix_time(moment):
+    """Reads a time that the daemon wrote, as seconds since 1970."""
+    return datetime.fromisoformat(moment.replace("Z", "+00:00")).timestamp()
+
+
 def wait_until(condition, seconds=15):
     deadline = time.monotonic() + seconds
     while not condition():
@@ -40,8 +57,7 @@ def wait_until(condition, seconds=15):
 def launch(*options, slot=SLOT, log=None, **process):
     for name, script in [("transmit", TRANSMIT), ("stop", STOP)]:
         if not Path(name).exists():
-            Path(name).write_text(script)
-            Path(name).chmod(0o755)
+            write_program(name, script)
 
     command = "-d station serve --transmit ./transmit --stop ./stop"
     timing = f"--slot {slot}s --tolerance {TOLERANCE}s"
@@ -53,8 +69,21 @@ def launch(*options, slot=SLOT, log=None, **process):
 
 def start(*options, log=None, **process):
     daemon = launch(*options, log=log, **process)
-    wait_until(is_listening)
+    wait_until(is_ready)
     return daemon
+
+
+def crash(daemon):
+    daemon.kill()
+    daemon.wait()
+
+
+def crash_with_watcher(daemon, watcher):
+    """Kills the transmit command's watcher too, before either can notice that the other is gone."""
+    daemon.send_signal(signal.SIGSTOP)
+    os.waitpid(daemon.pid, os.WUNTRACED)
+    os.kill(watcher, signal.SIGKILL)
+    crash(daemon)
 
 
 def side_by_side(check, cases):
@@ -69,7 +98,8 @@ def check_in(folder, check, case):
     check(case)
 
 
-def is_listening():
+def is_ready():
+    """Whether a daemon has opened its socket."""
     with socket.socket(socket.AF_UNIX) as probe:
         return probe.connect_ex("station/socket") == 0
 
@@ -110,3 +140,17 @@ class Client:
                 return event
             assert event["event"] in ("queued", "postponed", "started"), event
         raise AssertionError(f"the daemon hung up before {kind}")
+
+
+def status():
+    return Client("status").expect("status")
+
+
+def fill_queue(count=200, seconds=0.2):
+    """Queues turns with the longest names and messages, in order, and returns their clients."""
+    clients = []
+    for number in range(count):
+        client = Client(name=f"{number:060}", seconds=seconds, watts=5, message="\x01" * 4096)
+        client.expect("queued")
+        clients.append(client)
+    return clients

@@ -4,7 +4,19 @@ import os
 import signal
 from pathlib import Path
 
-from station import STOP, Client, air, commands, is_running, side_by_side, start, wait_until
+from station import (
+    STOP,
+    Client,
+    air,
+    commands,
+    crash,
+    is_running,
+    side_by_side,
+    start,
+    wait_until,
+    with_first_lines,
+    write_program,
+)
 
 HELPER = """
 touch begun
@@ -13,16 +25,11 @@ echo "$(date +%s.%N) helper" >> air.log
 """
 
 
-def write_stop(line):
-    Path("stop").write_text(STOP.replace("\n", f"\n{line}\n", 1))
-    Path("stop").chmod(0o755)
-
-
 def outlive_try(case):
     """The stop after the first turn runs the line. Other stops are quick."""
     line, crashes = case
     Path("helper").write_text(HELPER)
-    write_stop(f"if rm slow 2>/dev/null; then\n{line}\nfi")
+    write_program("stop", with_first_lines(f"if rm slow 2>/dev/null; then\n{line}\nfi", STOP))
     log = Path("daemon.log")
     daemon = start(slot=1, log=log.open("w"))
     try:
@@ -30,8 +37,7 @@ def outlive_try(case):
         first = Client(name="first", seconds=0.1, watts=5)
         wait_until(Path("begun").exists)
         for _ in range(crashes):
-            daemon.kill()
-            daemon.wait()
+            crash(daemon)
             daemon = start(slot=1, log=log.open("w"))
 
         Client(name="second", seconds=5, watts=5).expect("finished")
@@ -68,14 +74,13 @@ if __name__ == "__main__":
     side_by_side(outlive_try, CASES)
 
     # What a successful stop leaves behind holds nothing up, even after a crash.
-    write_stop("sleep 60 >/dev/null 2>&1 & echo $! >> sleepers")
+    write_program("stop", with_first_lines("sleep 60 >/dev/null 2>&1 & echo $! >> sleepers", STOP))
     for _ in range(2):
         daemon = start(slot=1)
         client = Client(name="beacon", seconds=0.1, watts=5)
         client.expect("finished")
         assert set(client.reasons) <= {"missed"}, client.reasons
-        daemon.kill()
-        daemon.wait()
+        crash(daemon)
 
     for sleeper in map(int, Path("sleepers").read_text().split()):
         assert is_running(sleeper)

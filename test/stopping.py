@@ -5,7 +5,17 @@ import signal
 import time
 from pathlib import Path
 
-from station import Client, commands, is_listening, is_running, launch, start, wait_until
+from station import (
+    Client,
+    commands,
+    crash,
+    crash_with_watcher,
+    is_ready,
+    is_running,
+    launch,
+    start,
+    wait_until,
+)
 
 
 def start_hanging_turn(seconds):
@@ -28,8 +38,7 @@ assert commands() == "off on off", commands()
 
 # The daemon crashes during a turn.
 client, pids = start_hanging_turn(30)
-daemon.kill()
-daemon.wait()
+crash(daemon)
 wait_until(lambda: not any(map(is_running, pids)))
 daemon = start()
 assert commands() == "off on off on off", commands()
@@ -37,17 +46,13 @@ assert commands() == "off on off on off", commands()
 # The command's watcher dies in the crash too, so a process is left. The new daemon waits for it.
 Path("air.log").unlink()
 client, (watcher, command, leftover) = start_hanging_turn(30)
-daemon.send_signal(signal.SIGSTOP)
-os.waitpid(daemon.pid, os.WUNTRACED)
-os.kill(watcher, signal.SIGKILL)
-daemon.kill()
-daemon.wait()
+crash_with_watcher(daemon, watcher)
 daemon = launch()
 wait_until(lambda: commands() == "on off")
 time.sleep(0.5)
-assert not is_listening()
+assert not is_ready()
 os.kill(leftover, signal.SIGKILL)
-wait_until(is_listening)
+wait_until(is_ready)
 assert commands() == "on off off", commands()
 
 # It's told to exit during a turn.

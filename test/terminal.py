@@ -5,13 +5,12 @@ import os
 import termios
 from pathlib import Path
 
-from station import STOP, Client, commands, start, wait_until
+from station import STOP, Client, commands, start, wait_until, with_first_lines, write_program
 
 CTRL_C, CTRL_BACKSLASH, CTRL_Z = b"\x03", b"\x1c", b"\x1a"
 
 # It's slow enough to be interrupted.
-Path("stop").write_text(STOP.replace("\n", "\necho begun >> stops\nsleep 0.5\n", 1))
-Path("stop").chmod(0o755)
+write_program("stop", with_first_lines("echo begun >> stops\nsleep 0.5", STOP))
 
 
 def start_turn_in_terminal():
