@@ -127,3 +127,17 @@ test "a turn isn't started while the disk can't say whether the folder is there"
     expect Air.heard() == "0 stop, 30 beacon, 39 stop"
   })
 }
+
+test "removing state.json alone isn't a loss, and it's there again after the turn" {
+  at_station(() => {
+    daemon = start_daemon()
+    beacon = ask(turn_for("beacon", seconds: 3))
+    wait_until(slot_start(1) + 1s)
+    change_files(() => io.remove("station/state.json"))
+    expect scenarios.read_file("station/state.json") is none
+    expect beacon.wait_for_exit(1m) == 0 and Air.heard() == "0 stop, 15 beacon, 18 stop"
+    wait(1s)
+    expect daemon.exit_code() is none and status() == "heat: 0 J of 3000 J\n"
+    expect scenarios.read_file("station/state.json") is not none
+  })
+}

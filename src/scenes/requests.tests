@@ -24,6 +24,15 @@ test "a request that's malformed, too long or never finished is refused" {
   })
 }
 
+test "a request with no newline is refused, even if its client has finished writing" {
+  at_station(() => {
+    _ = start_daemon()
+    answers = exchange_text(`{"request":"listen","name":"ear","count":2}`, ends_writing: true)
+    expect answers is [answer] and answer.starts_with(`{"event":"refused",`)
+    expect status() == "heat: 0 J of 3000 J\n"
+  })
+}
+
 test "a request gets 10 s to arrive" {
   at_station(() => {
     _ = start_daemon()

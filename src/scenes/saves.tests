@@ -150,6 +150,23 @@ test "a listener is refused if a turn starts while its request is being saved" {
   })
 }
 
+test "a listener that's refused after its save doesn't come back with a crash during the turn" {
+  at_station(() => {
+    daemon = start_daemon()
+    cues = beacon_and_listener(44.9s, count: 20)
+    (told, _) = tasks.all(
+      () => play_despite(cues, 44.8s, () => hold_lock(:folder, 500ms)),
+      () => {
+        wait_until(47s)
+        daemon.signal(:kill)
+      },
+    )
+    expect told[0] == "sent 3" and told[1].starts_with("refused: beacon has the transmitter")
+    _ = start_daemon()
+    expect status() == "heat: 0 J of 3000 J\n" and Air.heard() == "0 stop, 45 beacon, 47 stop"
+  })
+}
+
 test "a listener is answered even if the daemon is told to exit during its save" {
   at_station(() => {
     daemon = start_daemon()
@@ -165,5 +182,32 @@ test "a listener is answered even if the daemon is told to exit during its save"
     expect second.stdout() == "refused: the daemon is exiting\n"
     _ = start_daemon()
     expect status().ends_with("until {slot_time(3)}\n")
+  })
+}
+
+test "an exit waits 5 s to save what's left of a reservation, and not at all if there was none" {
+  (is_reserved, delay) = each((true, 5s), (false, 0s))
+  at_station(() => {
+    daemon = start_daemon()
+    if is_reserved {
+      expect run_command("{listen_command} --count 100").exit_code == 0
+    }
+
+    shown = status()
+    expect shown.ends_with("until {slot_time(101)}\n") == is_reserved
+
+    wait(1s)
+    _ = tasks.all(
+      () => hold_lock(:folder, 1m),
+      () => {
+        wait(100ms)
+        signaled = Clock.monotonic()
+        daemon.signal(:term)
+        expect daemon.wait_for_exit(delay + 100ms) == 0 and Clock.monotonic() - signaled >= delay
+      },
+    )
+    expect daemon.stderr().contains("the state couldn't be saved") == is_reserved
+    _ = start_daemon()
+    expect status() == shown
   })
 }

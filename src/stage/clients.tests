@@ -48,13 +48,16 @@ pub fn shows(text: Str, label: Str, low: F64, high: F64) -> Bool {
 pub fn exchange(request: Request) -> List<Text> { exchange_text(json.encode(request) + "\n") }
 
 // This is for the tests of how a request is spelled.
-pub fn exchange_text(request: Str) -> List<Text> {
-  main_host().run_function(() => read_answers(request) catch e { panic("the socket failed: {e}") })
+pub fn exchange_text(request: Str, ends_writing: Bool = false) -> List<Text> {
+  main_host().run_function(() => read_answers(request, ends_writing) catch e {
+    panic("the socket failed: {e}")
+  })
 }
 
-fn read_answers(request: Str) -> List<Text> {
+fn read_answers(request: Str, ends_writing: Bool) -> List<Text> {
   connection = net.connect_at("station/socket")
   connection.add(request)
+  if ends_writing { Net.shutdown(connection) }
   var lines = streams.LineReader.new(1 << 20), answers = List<Text>()
   while connection.next_line(edit lines) { answers.push(lines.line().utf8_lossy()) }
   answers
