@@ -1,10 +1,9 @@
 #!/usr/bin/env python3
 """A crowd of listeners on the real disk, beside a full queue, and then the largest count and a kill."""
-import os
 import subprocess
 import time
 
-from station import SLOT, Client, air, commands, fill_queue, start, status, unix_time
+from station import SLOT, Client, air, commands, fill_queue, run_client, start, status, unix_time
 
 daemon = start(log=subprocess.DEVNULL)
 time.sleep(SLOT - time.time() % SLOT + 0.1)
@@ -22,8 +21,7 @@ assert set(turns[0].reasons) - {"missed"} == {"listening"}, turns[0].reasons
 assert commands().startswith("off on") and max(ends) <= air()[1][0] < max(ends) + SLOT
 
 asked = time.time()
-command = "-d station listen --name contact --count 1000"
-told = subprocess.run([os.environ["PROGRAM"], *command.split()], capture_output=True, text=True)
+told = run_client("listen --name contact --count 1000")
 daemon.kill()
 assert told.returncode == 0, told
 end = unix_time(told.stdout.split()[-1])

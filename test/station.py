@@ -142,6 +142,11 @@ class Client:
         raise AssertionError(f"the daemon hung up before {kind}")
 
 
+def run_client(command):
+    words = [os.environ["PROGRAM"], "-d", "station", *command.split()]
+    return subprocess.run(words, capture_output=True, text=True)
+
+
 def status():
     return Client("status").expect("status")
 

@@ -2,6 +2,7 @@
 """No turn starts while a helper of a stop that didn't succeed is still at work."""
 import os
 import signal
+import time
 from pathlib import Path
 
 from station import (
@@ -70,8 +71,32 @@ CASES = [
     (f"{PYTHON}; exec sleep 4", 1),
 ]
 
+
+def exit_before_helper():
+    """The first stop fails and leaves a helper, which neither holds up an exit nor ends with it."""
+    Path("helper").write_text(HELPER)
+    Path("slow").touch()
+    line = "if rm slow 2>/dev/null; then sh helper 8 >/dev/null 2>&1 & exit 1; fi"
+    write_program("stop", with_first_lines(line, STOP))
+    daemon = start(slot=1)
+    client = Client(name="beacon", seconds=0.1, watts=5)
+    time.sleep(2)
+    daemon.terminate()
+    assert daemon.wait(1) == 0
+
+    told = client.expect("postponed")
+    if told["reason"] == "missed":  # It asked after a slot had been given out.
+        told = client.expect("postponed")
+    assert told["reason"] == "busy", told
+    assert told["explanation"] == "a helper of an earlier stop command is still running", told
+    client.expect("refused")
+    assert commands() == "off", commands()
+    wait_until(lambda: commands() == "off helper")
+
+
 if __name__ == "__main__":
     side_by_side(outlive_try, CASES)
+    exit_before_helper()
 
     # What a successful stop leaves behind holds nothing up, even after a crash.
     write_program("stop", with_first_lines("sleep 60 >/dev/null 2>&1 & echo $! >> sleepers", STOP))
