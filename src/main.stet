@@ -19,8 +19,8 @@ import ./keeper { Desk, Keeper }
 import ./planner
 import ./protocol
 import ./radio { Radio }
-import ./reservations
-import ./saved { Saving }
+import ./saved
+import ./saving { Saving }
 import ./sessions
 import ./slots
 import ./transmitter { Transmitter }
@@ -49,8 +49,8 @@ claim never uses Transmitter.release except [Keeper.finish, planner.released]
 claim never uses Transmitter.new except [saved.load]
 
 // These hold the permit to save, and nothing else reserves slots for a listener.
-claim never uses saved.save except [Radio.save, reservations.reserve, reservations.record_time_left]
-claim never uses Desk.listen except [reservations.reserve]
+claim never uses saved.save except [saving.save_blocking, saving.save_within, saving.reserve]
+claim never uses Desk.listen except [saving.reserve]
 
 // Shares one transmitter among programs that send in fixed time slots.
 data Options {
@@ -173,10 +173,10 @@ fn keep_slots(folder: Folder, has_transmit_lock: Bool, programs: Commands, optio
       () => sender.send_turns(),
       radio.plan_slots,
       () => sessions.serve(listener, folder),
-      () => reservations.record_ends(folder),
+      () => saving.whenever_listening_ends(folder),
     )
 
-    reservations.record_time_left(folder, 5s)
+    saving.at_exit(folder)
   }
 }
 

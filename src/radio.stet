@@ -3,13 +3,13 @@
 import exec
 import io
 import net
-import semaphore
 import tasks
 import ./clocks
 import ./commands { Commands, Running, log_output }
 import ./folders { Folder }
-import ./keeper { Desk, Snapshot }
-import ./saved { Saving }
+import ./keeper { Desk }
+import ./saved
+import ./saving
 import ./slots { Grid, Now, Slot, suits }
 import ./transmitter { Booking, Transmitter }
 import ./turns { Turn }
@@ -30,26 +30,11 @@ pub fn plan_slots() {
 
 // Sends each turn that's booked, until it's canceled.
 pub fn Radio.send_turns(self) {
-  @save_while_stopped()
+  saving.between_turns(@folder)
   while keeper.changed.wait_for_item(() => Desk.booked()) is :ok(_) {
     @send_turn()
-    @save_while_stopped()
+    saving.between_turns(@folder)
   }
-}
-
-// If this fails, the file still has the last turn as unfinished, which errs on the safe side.
-fn Radio.save_while_stopped(self) {
-  _ = tasks.uncanceled(forever, () => @save()) catch e {
-    Log.line("the state couldn't be saved: {e}")
-  }
-}
-
-fn Radio.save(self) -> Snapshot {
-  semaphore.with_permit(Saving, () => {
-    snapshot = Desk.snapshot()
-    saved.save(@folder, snapshot)
-    snapshot
-  })
 }
 
 fn Radio.send_turn(self) {
@@ -138,7 +123,7 @@ fn Radio.send_turn(self) {
     return Desk.put_back(:busy, "a helper of an earlier stop command is still running")
   }
 
-  booked = @save() catch e {
+  booked = saving.before_turn(@folder) catch e {
     return Desk.put_back(:disk, "its heat couldn't be recorded: {e}")
   }
 

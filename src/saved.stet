@@ -2,7 +2,6 @@
 import error
 import io
 import json { Json }
-import semaphore
 import time
 import ./clocks
 import ./folders { Folder }
@@ -31,10 +30,6 @@ data Reserved { name: Name, until: time.Seconds, asked_at: time.Seconds?, left: 
 data Unfinished { name: Name, watts: Watts, listen_for: time.Seconds }
 
 State is Json { is_saved = true }
-
-// Its one permit is held from taking a snapshot until that's saved, or an older one could land
-// last.
-pub shared port Saving = semaphore.Semaphore
 
 pub fn save(folder: Folder, snapshot: Snapshot) {
   // The file is on the disk when this returns.

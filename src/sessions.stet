@@ -8,7 +8,7 @@ import ./clocks
 import ./folders { Folder }
 import ./keeper { Desk, Ticket }
 import ./protocol { Event, Request }
-import ./reservations
+import ./saving
 
 // This leaves room to ask for the status when the queue is full.
 const max_clients = keeper.max_turns + 50
@@ -33,7 +33,7 @@ fn answer(connection: net.Conn, folder: Folder) {
   match request else return {
     :status => send(connection, :status(Desk.status(clocks.now())))
     :listen(listen) => {
-      event = reservations.reserve(folder, listen)
+      event = saving.reserve(folder, listen)
       Log.line("listener {listen.name}: {system.unquoted_line(event.describe())}")
       as_cleanup(() => send(connection, event))  // It's owed even if the daemon is exiting.
     }
