@@ -1,17 +1,15 @@
 // Runs the operator's programs, which are the only way to reach the transmitter. Neither is given
 // the daemon's own output, which would hold it up if it were full, and kill it if it were closed.
 import cli
-import cores
 import exec
 import io
 import net
 import system
 import tasks
+import ./locks { StopLock }
 import ./transmitter { Booking }
 
-// Each try of the stop command shares the lock on `stop_lock` with all that it starts. Only success
-// unlocks it, so after a failure or a crash it lasts as long as any of those helpers.
-pub data Commands { transmit_program: cli.Setting, stop_program: cli.Setting, stop_lock: Path }
+pub data Commands { transmit_program: cli.Setting, stop_program: cli.Setting, stop_lock: StopLock }
 
 // The daemon was told to exit, and the stop command kept failing.
 pub data StopUnconfirmed {}
@@ -83,26 +81,9 @@ pub fn log_output(output: net.Conn) -> Bool {
   false
 }
 
-// Returns the lock for the next try of the stop command, so that it needn't wait for the disk. It's
-// none while a helper of an earlier try is still running.
-pub fn Commands.prepare_stop(self) -> io.File? {
-  claim if succeeds and result is not none { io.File.lock(_, _, false) returned _ }
-
-  cores.without_blocking(() => {
-    lock = io.open_to_write(@stop_lock, create: false)
-    lock.lock(0s) catch io.Error { reason: :busy, .. } { return none }
-    lock.lock(shared: true)
-    lock
-  })
-}
-
-pub fn Commands.log_helpers(self) {
-  if (@prepare_stop() catch _ { return }) is none {
-    Log.line("waiting for a helper of the stop command, which has {@stop_lock.display()} open")
-  }
-}
-
 // Runs the stop command until it succeeds. A cancel doesn't interrupt it, but limits the tries.
+// `prepared` is a share of the lock, taken beforehand so that the first try needn't wait for the
+// disk.
 pub fn Commands.stop(self, take prepared: io.File? = none) {
   claim if succeeds { Commands.try_stop returned true }
 
@@ -124,11 +105,7 @@ pub fn Commands.stop(self, take prepared: io.File? = none) {
 
 // A stop matters more than its lock, so this gives up on a disk that fails or hangs.
 fn Commands.lock_for_try(self) -> io.File? {
-  tasks.uncanceled(pause_between_stops, () => cores.without_blocking(() => {
-    lock = io.open_to_write(@stop_lock, create: false)
-    lock.lock(shared: true)
-    some(lock)
-  })) catch e {
+  tasks.uncanceled(pause_between_stops, () => some(@stop_lock.share())) catch e {
     Log.line("the next stop's helpers won't be noticed: {e}")
     none
   }

@@ -12,7 +12,7 @@ import unix { SignalKind }
 import ./client
 import ./clocks
 import ./commands { Commands }
-import ./folders { Folder }
+import ./locks { Folder, StopLock }
 import ./heat
 import ./holds
 import ./keeper { Desk, Keeper }
@@ -121,11 +121,11 @@ fn serve(path: Path, options: Serve) -> u8 {
   programs = Commands {
     transmit_program: options.transmit,
     stop_program: options.stop,
-    stop_lock: folders.stop_lock_in(path),
+    stop_lock: StopLock(path),
   }
 
   // Only the locks come before the stop, so that a second copy can't cut off the first one's turn.
-  (folder, has_transmit_lock) = folders.lock(path) catch e {
+  folder = locks.take_folder(path) catch e {
     if e.reason is :busy { fail error.other("another daemon is using {path.display()}") }
 
     programs.stop()
@@ -135,7 +135,7 @@ fn serve(path: Path, options: Serve) -> u8 {
 
   (code, is_lost) = tasks.race(
     () => {
-      keep_slots(folder, has_transmit_lock, programs, options) catch e {
+      keep_slots(folder, programs, options) catch e {
         // A signal during the start cancels whichever call on a file comes next.
         if e is not io.Error { reason: :canceled, .. } { return io.report(1, "slotkeeper: {e}") }
       }
@@ -148,12 +148,11 @@ fn serve(path: Path, options: Serve) -> u8 {
   if is_lost { 1 } else { code }
 }
 
-fn keep_slots(folder: Folder, has_transmit_lock: Bool, programs: Commands, options: Serve) {
+fn keep_slots(folder: Folder, programs: Commands, options: Serve) {
   programs.stop()
-  if not has_transmit_lock { wait_for_leftovers(folder.transmit_lock, programs) }
-  programs.log_helpers()
-  :ok(inherited) = Exec.from_file(folder.transmit_lock.handle, 0)
-    else fail error.other("the transmit lock can't be shared")
+  if folder.had_leftovers { stop_after_leftovers(folder, programs) }
+  programs.stop_lock.log_if_held()
+  inherited = folder.share_transmit_lock()
 
   grid = slots.Grid {
     length: options.slot,
@@ -162,7 +161,7 @@ fn keep_slots(folder: Folder, has_transmit_lock: Bool, programs: Commands, optio
   }
 
   model = heat.Model { limit: options.heat_limit, cooling: options.cooling }
-  io.make_private_folders(folder.path)  // This is the sync that folders.lock left out.
+  io.make_private_folders(folder.path)  // This is the sync that locks.take_folder left out.
   restored = saved.load(folder, grid, model, clocks.now())
   sender = Radio { programs, grid, folder, transmit_lock: inherited.id() }
   listener = net.listen_at(socket_in(folder.path))
@@ -184,9 +183,11 @@ fn socket_in(folder: Path) -> Path { "{folder}/socket" }
 
 // A transmit command that has outlived a crash could key the transmitter again after the stop. So
 // wait until it lets go of its lock, and then stop once more.
-fn wait_for_leftovers(lock: io.File, programs: Commands) {
-  Log.line("waiting for the last run's transmit command, which has {lock.name} open")
-  lock.lock() catch io.Error { reason: :canceled, .. } { fail radio.StillRunning {} }
+fn stop_after_leftovers(folder: Folder, programs: Commands) {
+  folder.wait_for_leftovers() catch io.Error { reason: :canceled, .. } {
+    fail radio.StillRunning {}
+  }
+
   programs.stop()
 }
 

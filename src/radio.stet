@@ -6,7 +6,7 @@ import net
 import tasks
 import ./clocks
 import ./commands { Commands, Running, log_output }
-import ./folders { Folder }
+import ./locks { Folder, StopLock }
 import ./keeper { Desk }
 import ./saved
 import ./saving
@@ -74,7 +74,7 @@ fn Radio.send_turn(self) {
 
   // Nor while an earlier stop's helper holds its lock, and no stop has been run since that look.
   claim before Commands.start_transmit(_, _, _) {
-    Commands.stop never called and any Commands.prepare_stop returned lock { lock is not none }
+    Commands.stop never called and StopLock.is_held returned false and StopLock.share returned _
   }
 
   // Once it has been started, nobody else gets the transmitter until a stop has succeeded.
@@ -115,12 +115,14 @@ fn Radio.send_turn(self) {
   // Nor does this task write the file again until the turn has ended.
   claim io.Folder.save.calls.size <= 1
 
-  prepared = @programs.prepare_stop() catch e {
-    return Desk.put_back(:disk, "its stop couldn't be prepared: {e}")
-  }
+  prepared = {
+    if @programs.stop_lock.is_held() {
+      return Desk.put_back(:busy, "a helper of an earlier stop command is still running")
+    }
 
-  if prepared is none {
-    return Desk.put_back(:busy, "a helper of an earlier stop command is still running")
+    @programs.stop_lock.share()
+  } catch e {
+    return Desk.put_back(:disk, "its stop couldn't be prepared: {e}")
   }
 
   booked = saving.before_turn(@folder) catch e {
@@ -151,7 +153,7 @@ fn Radio.send_turn(self) {
 
   @programs.stop(prepared)
   Desk.finish(clocks.now(), problem)
-  @programs.log_helpers()
+  @programs.stop_lock.log_if_held()
 }
 
 spec fn may_begin(turn: Turn, now: Now, transmitter: Transmitter, tolerance: Duration) -> Bool {

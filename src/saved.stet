@@ -4,7 +4,7 @@ import io
 import json { Json }
 import time
 import ./clocks
-import ./folders { Folder }
+import ./locks { Folder }
 import ./heat { Millijoules, Model, Watts }
 import ./keeper { Snapshot }
 import ./slots { Grid, Now, Uptime }

@@ -9,7 +9,7 @@ import cores
 import semaphore
 import tasks
 import ./clocks
-import ./folders { Folder }
+import ./locks { Folder }
 import ./keeper { Desk, Snapshot }
 import ./protocol { Event, Listen, refusal }
 import ./saved

@@ -5,7 +5,7 @@ import streams
 import system
 import tasks
 import ./clocks
-import ./folders { Folder }
+import ./locks { Folder }
 import ./keeper { Desk, Ticket }
 import ./protocol { Event, Request }
 import ./saving
