@@ -88,6 +88,16 @@ Serve is cli.Cli {
   hold_limit as "--hold-limit N"
 }
 
+fn Serve.commands(self, folder: Path) -> Commands {
+  Commands { transmit_program: @transmit, stop_program: @stop, stop_lock: StopLock(folder) }
+}
+
+fn Serve.grid(self) -> slots.Grid {
+  slots.Grid { length: @slot, tolerance: @tolerance, stop_allowance: @stop_allowance }
+}
+
+fn Serve.model(self) -> heat.Model { heat.Model { limit: @heat_limit, cooling: @cooling } }
+
 data Send {
   name: turns.Name,               // what to call this turn in explanations
   length: turns.Length,           // how long it's on the air
@@ -118,11 +128,7 @@ data Listen {
 Listen is cli.Cli { name as "--name NAME" }
 
 fn serve(path: Path, options: Serve) -> u8 {
-  programs = Commands {
-    transmit_program: options.transmit,
-    stop_program: options.stop,
-    stop_lock: StopLock(path),
-  }
+  programs = options.commands(path)
 
   // Only the locks come before the stop, so that a second copy can't cut off the first one's turn.
   folder = locks.take_folder(path) catch e {
@@ -149,29 +155,43 @@ fn serve(path: Path, options: Serve) -> u8 {
 }
 
 fn keep_slots(folder: Folder, programs: Commands, options: Serve) {
-  programs.stop()
-  if folder.had_leftovers { stop_after_leftovers(folder, programs) }
-  programs.stop_lock.log_if_held()
-  inherited = folder.share_transmit_lock()
+  silence_last_run(folder, programs)
+  transmit_lock = folder.share_transmit_lock()
+  sender = Radio { programs, grid: options.grid(), folder, transmit_lock: transmit_lock.id() }
+  run_tasks(sender, load_keeper(folder, options))
+}
 
-  grid = slots.Grid {
-    length: options.slot,
-    tolerance: options.tolerance,
-    stop_allowance: options.stop_allowance,
+// A transmit command that has outlived a crash could key the transmitter again after the stop. So
+// wait until it lets go of its lock, and then stop once more.
+fn silence_last_run(folder: Folder, programs: Commands) {
+  programs.stop()
+  if folder.had_leftovers {
+    folder.wait_for_leftovers() catch io.Error { reason: :canceled, .. } {
+      fail radio.StillRunning {}
+    }
+
+    programs.stop()
   }
 
-  model = heat.Model { limit: options.heat_limit, cooling: options.cooling }
+  programs.stop_lock.log_if_held()
+}
+
+fn load_keeper(folder: Folder, options: Serve) -> Keeper {
   io.make_private_folders(folder.path)  // This is the sync that locks.take_folder left out.
-  restored = saved.load(folder, grid, model, clocks.now())
-  sender = Radio { programs, grid, folder, transmit_lock: inherited.id() }
-  listener = net.listen_at(socket_in(folder.path))
+  restored = saved.load(folder, options.grid(), options.model(), clocks.now())
+  Keeper(restored.transmitter, restored.booted, options.hold_limit)
+}
+
+// Opens the socket, and runs the daemon until it's canceled.
+fn run_tasks(sender: Radio, take state: Keeper) {
+  folder = sender.folder
+  socket = net.listen_at(socket_in(folder.path))
   Log.line("ready")
-  with Desk = Keeper(restored.transmitter, restored.booted, options.hold_limit),
-      Saving = semaphore.Semaphore.new(1) {
+  with Desk = take state, Saving = semaphore.Semaphore.new(1) {
     _ = tasks.all(
       () => sender.send_turns(),
       radio.plan_slots,
-      () => sessions.serve(listener, folder),
+      () => sessions.serve(socket, folder),
       () => saving.whenever_listening_ends(folder),
     )
 
@@ -180,16 +200,6 @@ fn keep_slots(folder: Folder, programs: Commands, options: Serve) {
 }
 
 fn socket_in(folder: Path) -> Path { "{folder}/socket" }
-
-// A transmit command that has outlived a crash could key the transmitter again after the stop. So
-// wait until it lets go of its lock, and then stop once more.
-fn stop_after_leftovers(folder: Folder, programs: Commands) {
-  folder.wait_for_leftovers() catch io.Error { reason: :canceled, .. } {
-    fail radio.StillRunning {}
-  }
-
-  programs.stop()
-}
 
 // Left to itself, each of these would end or suspend the daemon with no stop.
 const caught_signals: List<SignalKind> = SignalKind.all.filter(signal => {

@@ -15,17 +15,17 @@ const max_clients = keeper.max_turns + 50
 const max_request_bytes = 32 << 10
 const request_time_limit = 10s
 
-pub fn serve(listener: net.Conn, folder: Folder) {
+pub fn serve(socket: net.Conn, folder: Folder) {
   tasks.workers(
     max_tasks: max_clients,
-    () => listener.next_client(),
+    () => socket.next_client(),
     connection => {
       // Only a write can fail here, and then there's nobody left to tell.
       answer(connection, folder) catch _ {}
     },
   )
 
-  Net.close(listener)  // The last stop may be slow, and a new daemon may need the socket.
+  Net.close(socket)  // The last stop may be slow, and a new daemon may need the socket.
 }
 
 fn answer(connection: net.Conn, folder: Folder) {
