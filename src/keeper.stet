@@ -213,7 +213,7 @@ fn Keeper.with_listening(self, request: Listen, now: Now) -> Snapshot fails Clas
     result.transmitter.differs_only_in_listening(@transmitter)
       and result.transmitter.listening is some(reserved)
       and reserved.name == request.name
-      and reserved.asked_at == now.uptime
+      and reserved.origin == :request(now.uptime)
       and reserved.until == max(end, @transmitter.listening?.until else end)
   }
 

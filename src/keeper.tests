@@ -1,4 +1,5 @@
 import json
+import ./reservations { Reservation }
 import ./station { grid, model, slot }
 
 const call = Turn { name: "call", length: 9s, watts: 125, slots: :even, listen: 1 }
@@ -91,7 +92,7 @@ test "a turn that gives way is told to whom" {
 
 test "each postponement carries the reason that a program can act on" {
   free = Transmitter(grid, model, 0s)
-  replies = transmitter.Listening { name: "call", until: 30s }
+  replies = Reservation { name: "call", until: 30s }
   (state, older, reason) = each<(Transmitter, List<Turn>, Reason)>(
     (copy free, [copy beacon], :busy),
     (copy free, [copy call], :older_turn),

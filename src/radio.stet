@@ -156,13 +156,15 @@ fn Radio.send_turn(self) {
   @programs.stop_lock.log_if_held()
 }
 
+// This leaves out a request to listen, whose slots may all come after this turn. Whether one has
+// taken the turn's own slot is for Desk.confirm to say, which has its own claim above.
 spec fn may_begin(turn: Turn, now: Now, transmitter: Transmitter, tolerance: Duration) -> Bool {
   length = transmitter.grid.length.micros()
   any number: Int {
     0 <= now.wall.micros() - number * length <= tolerance.micros() and suits(turn.slots, number)
   }
     and now.uptime >= transmitter.stopped_at
-    and if transmitter.listening is some(reserved) and reserved.asked_at is none {
+    and if transmitter.listening is some(reserved) and reserved.origin is :turn {
       now.uptime >= reserved.until
     }
 }

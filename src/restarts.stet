@@ -35,7 +35,7 @@ spec fn Restart.until_saved(self) -> Duration { @saved_at - @saved.transmitter.s
 
 // How long after the last stop the daemon was asked to listen. The restart came later than that.
 spec fn Restart.until_asked(self) -> Duration {
-  asked_at = @saved.transmitter.listening?.asked_at else return 0s
+  some(:request(asked_at)) = @saved.transmitter.listening?.origin else return 0s
   max(asked_at - @saved.transmitter.stopped_at, 0s)
 }
 
@@ -82,7 +82,7 @@ pub proof fn restart_is_safe(restart: Restart) {
 
   // Nor is any that was asked for, whatever turn was booked.
   claim if before.listening is some(reserved)
-      and reserved.asked_at is not none
+      and reserved.origin is :request(_)
       and 0s <= reserved.until <= millennium {
     after.listening is some(kept)
       and kept.until - after.stopped_at >= reserved.until - before.stopped_at - restart.passed
@@ -91,7 +91,7 @@ pub proof fn restart_is_safe(restart: Restart) {
   // Between turns, restarting leaves no more of it than there was when it was asked for.
   claim if before.booking is none
       and before.listening is some(reserved)
-      and reserved.asked_at is some(asked_at)
+      and reserved.origin is :request(asked_at)
       and 0s <= asked_at <= reserved.until <= millennium {
     after.listening is some(kept) and kept.until - after.stopped_at <= reserved.until - asked_at
   }

@@ -7,8 +7,9 @@ import ./clocks
 import ./locks { Folder }
 import ./heat { Millijoules, Model, Watts }
 import ./keeper { Snapshot }
+import ./reservations { Reservation }
 import ./slots { Grid, Now, Uptime }
-import ./transmitter { Listening, Transmitter }
+import ./transmitter { Transmitter }
 import ./turns { Name }
 
 part restarts
@@ -20,12 +21,16 @@ data State {
   booted: Moment,
   stopped_at: time.Seconds,
   heat_millijoules: Millijoules,  // With an unfinished turn, the most that it could come to.
-  listening: Reserved?,
+  listening: SavedReservation?,
   unfinished: Unfinished?,
 }
 
-// `left` is how much of it remained when the file was saved.
-data Reserved { name: Name, until: time.Seconds, asked_at: time.Seconds?, left: time.Seconds? }
+data SavedReservation {
+  name: Name,
+  until: time.Seconds,
+  asked_at: time.Seconds?,  // The file only has this for a request to listen.
+  left: time.Seconds?,      // How much remained when it was saved. Older files lack this.
+}
 
 data Unfinished { name: Name, watts: Watts, listen_for: time.Seconds }
 
@@ -95,12 +100,7 @@ fn state_of(transmitter: Transmitter, booted: Moment, now: Uptime) -> State {
     booted,
     stopped_at: transmitter.stopped_at,
     heat_millijoules: heat,
-    listening: transmitter.listening.map(kept => Reserved {
-      name: kept.name,
-      until: kept.until,
-      asked_at: kept.asked_at,
-      left: max(kept.until - now, 0s),
-    }),
+    listening: transmitter.listening.map(reserved => SavedReservation(reserved, now)),
     unfinished: transmitter.booking.map(booking => Unfinished {
       name: booking.turn.name,
       watts: booking.turn.watts,
@@ -109,13 +109,24 @@ fn state_of(transmitter: Transmitter, booted: Moment, now: Uptime) -> State {
   }
 }
 
+fn SavedReservation.new(reserved: Reservation, now: Uptime) -> SavedReservation {
+  SavedReservation {
+    name: reserved.name,
+    until: reserved.until,
+    asked_at: if reserved.origin is :request(asked_at) { some(asked_at) } else { none },
+    left: max(reserved.until - now, 0s),
+  }
+}
+
 fn restore(state: State, grid: Grid, model: Model, now: Now) -> Snapshot {
   booted = now.booted(state.booted)
 
-  last_seen = max(state.stopped_at, state.listening?.asked_at else state.stopped_at)
-  rested = now.uptime - (state.stopped_at - rebooted_at(last_seen, now))
+  // Cooling judges a reboot by the last stop or request to listen, and not by the last save as a
+  // reservation does. Either is safe, and this way the heat doesn't depend on when it was saved.
+  last_used = max(state.stopped_at, state.listening?.asked_at else state.stopped_at)
+  rested = now.uptime - (state.stopped_at - rebooted_at(last_used, now))
   var heat = model.after_resting(state.heat_millijoules, rested)
-  var listening = state.listening.map(kept => kept.restore(last_seen, now))
+  var listening = state.listening.map(kept => kept.resume(last_used, now))
 
   // The transmitter may have been on from that turn's slot until just now. This run's model may
   // make more of that than the last one's did.
@@ -123,22 +134,24 @@ fn restore(state: State, grid: Grid, model: Model, now: Now) -> Snapshot {
     heat = model.at_worst(state.heat_millijoules, turn.watts)
     if turn.listen_for > 0s {
       // What followed an earlier turn was over before this one, but what was asked for may not be.
+      if listening?.origin is some(:turn) { listening = none }
       until = grid.next_slot(booted, now.uptime).start + turn.listen_for
-      is_covered = listening is some(kept) and kept.asked_at is not none and kept.until >= until
-      if not is_covered { listening = Listening { name: turn.name, until } }
+      listening = reservations.combine(listening, Reservation { name: turn.name, until })
     }
   }
 
   Snapshot { transmitter: Transmitter(grid, model, now.uptime, heat, listening), booted }
 }
 
-fn Reserved.restore(self, last_seen: Uptime, now: Now) -> Listening {
-  saved_by = if @left is some(left) { max(last_seen, @until - left) } else { last_seen }
-  shift = rebooted_at(saved_by, now)
-  Listening {
+// A reservation judges a reboot by the last save, or listening that had run out by then would come
+// back. `left` tells when that save was, or that it came after the end.
+fn SavedReservation.resume(self, last_used: Uptime, now: Now) -> Reservation {
+  last_seen = if @left is some(left) { max(last_used, @until - left) } else { last_used }
+  shift = rebooted_at(last_seen, now)
+  Reservation {
     name: @name,
     until: @until - shift,
-    asked_at: @asked_at.map(asked_at => asked_at - shift),
+    origin: if @asked_at is some(asked_at) { :request(asked_at - shift) } else { :turn },
   }
 }
 

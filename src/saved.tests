@@ -59,6 +59,14 @@ test "an unfinished turn's listening doesn't shorten what was asked for while it
   expect after.listening is some(reserved) and reserved.name == name and reserved.until == kept
 }
 
+test "an unfinished turn's listening replaces an earlier turn's, which a reboot might bring back" {
+  var state = state_of(sending(25), Moment.epoch(), 1500s)
+  state.stopped_at = 1000s
+  state.listening = SavedReservation { name: "earlier", until: 1500s, asked_at: none, left: none }
+  after = restore(state, grid, model, Now { wall: Moment.epoch() + 4s, uptime: 4s }).transmitter
+  expect after.listening == Reservation { name: "call", until: 30s }
+}
+
 test "a file from before there were requests to listen still reads, and only gains `left`" {
   contents = `{"booted":"1970-01-01T00:00:00.000Z","stopped_at":1510,"heat_millijoules":1500000,`
     + `"listening":{"name":"call","until":1530}}`

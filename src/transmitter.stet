@@ -3,14 +3,12 @@
 must only panic explicitly
 
 import ./heat { Millijoules, Model }
+import ./reservations { Reservation }
 import ./slots { Grid, Slot, Uptime, is_on_grid, suits }
 import ./turns { Name, Turn }
 
 // Until a booking is firm, a request to listen can take its slot.
 pub data Booking { turn: Turn, slot: Slot, is_firm: Bool = false }
-
-// `asked_at` is none for the listening that follows a turn.
-pub data Listening { name: Name, until: Uptime, asked_at: Uptime? = none }
 
 data Period { from: Uptime, to: Uptime }
 
@@ -20,7 +18,7 @@ pub type Transmitter {
   // When the stop command last succeeded, and the heat at that time.
   pub readonly stopped_at: Uptime,
   pub readonly heat: Millijoules,
-  pub readonly listening: Listening?,
+  pub readonly listening: Reservation?,
   pub readonly booking: Booking? = none,
   // Every finished transmission, and all the time that has been reserved for listening.
   history: ProofOnly<List<Period>> = proof_only([]),
@@ -38,7 +36,7 @@ pub type Transmitter {
   }
   // Only a request to listen, made since the booking, can reach past its start.
   claim if @booking is some(booked) and @listening is some(reserved) {
-    reserved.until <= booked.slot.start or reserved.asked_at is not none
+    reserved.until <= booked.slot.start or reserved.origin is :request(_)
   }
   claim if @booking is some(booked) {
     is_on_grid(booked.slot, @grid) and suits(booked.turn.slots, booked.slot.number)
@@ -76,7 +74,7 @@ proof fn cool_throughout(
   }
 }
 
-fn free_from(stopped_at: Uptime, listening: Listening?) -> Uptime {
+fn free_from(stopped_at: Uptime, listening: Reservation?) -> Uptime {
   if listening is some(reserved) { max(stopped_at, reserved.until) } else { stopped_at }
 }
 
@@ -85,7 +83,7 @@ pub fn Transmitter.new(
   model: Model,
   stopped_at: Uptime,
   heat: Millijoules = 0,
-  take listening: Listening? = none,
+  take listening: Reservation? = none,
 ) -> Transmitter {
   Transmitter { grid, model, stopped_at, heat, listening }
 }
@@ -208,7 +206,7 @@ pub fn Transmitter.listen(edit self, name: Name, now: Uptime, from: Uptime, unti
   claim if result {
     @listening is some(reserved)
       and reserved.name == name
-      and reserved.asked_at == now
+      and reserved.origin == :request(now)
       and reserved.until == max(until, (old @listening)?.until else until)
   } else {
     @listening == old @listening
@@ -226,8 +224,7 @@ pub fn Transmitter.listen(edit self, name: Name, now: Uptime, from: Uptime, unti
     @history = proof_only(@history + [Period { from: max(from, @free_at()), to: until }])
   }
 
-  end = if @listening is some(earlier) { max(earlier.until, until) } else { until }
-  @listening = Listening { name, until: end, asked_at: now }
+  @listening = reservations.combine(@listening, Reservation { name, until, origin: :request(now) })
   true
 }
 
@@ -273,8 +270,7 @@ pub fn Transmitter.release(edit self, now: Uptime) {
   if turn.listen > 0 {
     from = max(@grid.first_from(slot, now).start, @stopped_at)
     until = from + @grid.length * turn.listen
-    is_covered = @listening is some(reserved) and reserved.until >= until
-    if not is_covered { @listening = Listening { name: turn.name, until } }
+    @listening = reservations.combine(@listening, Reservation { name: turn.name, until })
   }
 
   @history = proof_only(@history + [Period { from: @stopped_at, to: @free_at() }])

@@ -89,7 +89,8 @@ test "a request to listen renames the reservation, and never shortens it" {
   var transmitter = sending(call)
   transmitter.release(9s)
   expect transmitter.listen("message", 10s, 15s, until)
-  expect transmitter.listening == Listening { name: "message", until: kept, asked_at: 10s }
+  expect transmitter.listening
+    == Reservation { name: "message", until: kept, origin: :request(10s) }
 }
 
 test "a turn's own listening doesn't shorten what was asked for while it was sent" {
