@@ -9,7 +9,7 @@ import ./holds { Hold }
 import ./planner { Verdict }
 import ./protocol { Event, Listen, Reason }
 import ./slots { Now, Slot, is_on_grid, suits }
-import ./transmitter { Booking, Transmitter, stays_cool }
+import ./transmitter { Booking, Snapshot, Transmitter, stays_cool }
 import ./turns { Name, Turn }
 
 part hold_rules
@@ -82,9 +82,6 @@ pub type Keeper {
   claim every pub method except [tick, finish] {
     @hold == old @hold and @has_counted(old self, false)
   }
-
-// What one run hands on to the next. With the same `booted`, their slots line up exactly.
-pub data Snapshot { transmitter: Transmitter, booted: Moment }
 
 pub fn Keeper.new(
   take transmitter: Transmitter,
@@ -196,12 +193,15 @@ pub data Clash { explanation: Text }
 
 // Returns the snapshot that `listen` would leave, so that it can be saved before anything changes.
 pub fn Keeper.propose(self, request: Listen, now: Now) -> Snapshot fails Clash {
-  claim if succeeds { identical(result, @with_listening(request, now)) }
+  claim if succeeds {
+    identical(result.transmitter, @transmitter_with(request, now))
+  }
 
-  @with_listening(request, now)
+  Snapshot { transmitter: @transmitter_with(request, now), booted: now.booted(@booted) }
 }
 
-fn Keeper.with_listening(self, request: Listen, now: Now) -> Snapshot fails Clash {
+// Returns a copy of the transmitter, with the slots reserved.
+fn Keeper.transmitter_with(self, request: Listen, now: Now) -> Transmitter fails Clash {
   spec next = @transmitter.grid.next_slot(now.booted(@booted), now.uptime)
   spec end = next.start + @transmitter.grid.length * request.count
 
@@ -210,8 +210,8 @@ fn Keeper.with_listening(self, request: Listen, now: Now) -> Snapshot fails Clas
     == (@transmitter.is_off_by(next.start, now.uptime)
       and if @hold is some(hold) { end <= hold.soonest })
   claim if succeeds {
-    result.transmitter.differs_only_in_listening(@transmitter)
-      and result.transmitter.listening is some(reserved)
+    result.differs_only_in_listening(@transmitter)
+      and result.listening is some(reserved)
       and reserved.name == request.name
       and reserved.origin == :request(now.uptime)
       and reserved.until == max(end, @transmitter.listening?.until else end)
@@ -230,21 +230,21 @@ fn Keeper.with_listening(self, request: Listen, now: Now) -> Snapshot fails Clas
     }
   }
 
-  Snapshot { transmitter, booted }
+  transmitter
 }
 
 // Reserves the slots that follow `now`.
 pub fn Keeper.listen(edit self, request: Listen, now: Now) fails Clash {
   claim if fails { identical(self, old self) }
   claim if succeeds {
-    identical(@transmitter, (old self).with_listening(request, now).transmitter)
+    identical(@transmitter, (old self).transmitter_with(request, now))
   }
 
   // It adds no heat, books nothing, and leaves each turn in its place.
   claim identical(self, Keeper { ..old self, transmitter: @transmitter })
   claim @transmitter.differs_only_in_listening(old @transmitter)
 
-  @transmitter = @with_listening(request, now).transmitter
+  @transmitter = @transmitter_with(request, now)
 }
 
 // Gives out the next slot if it's due, and returns how long it is until there's more to do.

@@ -6,10 +6,9 @@ import time
 import ./clocks
 import ./locks { Folder }
 import ./heat { Millijoules, Model, Watts }
-import ./keeper { Snapshot }
 import ./reservations { Reservation }
 import ./slots { Grid, Now, Uptime }
-import ./transmitter { Transmitter }
+import ./transmitter { Snapshot, Transmitter }
 import ./turns { Name }
 
 part restarts

@@ -10,10 +10,11 @@ import semaphore
 import tasks
 import ./clocks
 import ./locks { Folder }
-import ./keeper { Desk, Snapshot }
+import ./keeper { Desk }
 import ./protocol { Event, Listen, refusal }
 import ./saved
 import ./slots { Now, Uptime }
+import ./transmitter { Snapshot }
 
 // Its one permit is held from taking a snapshot until that's saved, or an older one could land
 // last.

@@ -287,3 +287,6 @@ pub fn Transmitter.earliest_slot(self, turn: Turn, slot: Slot) -> Slot? {
     @grid.first_from(first, first.start + @grid.length)
   }
 }
+
+// What one run hands on to the next. With the same `booted`, their slots line up exactly.
+pub data Snapshot { transmitter: Transmitter, booted: Moment }
