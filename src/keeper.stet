@@ -4,6 +4,7 @@ must only panic explicitly
 
 import system
 import tasks
+import ./explanations
 import ./heat { whole_joules }
 import ./holds { Hold }
 import ./planner { Verdict }
@@ -119,17 +120,17 @@ pub fn Keeper.submit(edit self, turn: Turn, now: Now) -> Admission {
   }
 
   if not @transmitter.model.allows(0, turn.watts, turn.airtime(@transmitter.grid)) {
-    return :refused("{turn.length} at {turn.watts} W would overheat even a cold transmitter")
+    return :refused(explanations.always_too_hot(turn))
   }
 
-  if @clients.size >= max_turns { return :refused("{max_turns} turns are already waiting") }
+  if @clients.size >= max_turns { return :refused(explanations.queue_full(max_turns)) }
   ticket = @next_ticket
   @next_ticket += 1
   ahead = @clients.count((_, client) => not client.is_done)
   @clients[ticket] = Client { turn, unread: [] }
   @tell(ticket, :queued(protocol.Queued { ahead }))
   if @last_planned is some(slot) and now.uptime < slot.start {
-    @postpone(ticket, slot, :missed, "it was asked for after the slot had been given out")
+    @postpone(ticket, slot, :missed, explanations.asked_too_late)
   }
 
   :admitted(ticket)
@@ -153,7 +154,7 @@ pub fn Keeper.leave(edit self, ticket: Ticket) {
 // Gives a client its last event, because the daemon is exiting.
 pub fn Keeper.dismiss(edit self, ticket: Ticket) {
   if @client(ticket).is_done { return }
-  problem = protocol.Problem { explanation: "the daemon is exiting" }
+  problem = protocol.Problem { explanation: explanations.exiting }
   @tell(ticket, if @sender == ticket { :failed(problem) } else { :refused(problem) })
 }
 
@@ -221,13 +222,13 @@ fn Keeper.transmitter_with(self, request: Listen, now: Now) -> Transmitter fails
   booted = now.booted(@booted)
   from = transmitter.grid.next_slot(booted, now.uptime).start
   until = from + transmitter.grid.length * request.count
-  if @hold is some(hold) and hold.soonest < until { fail Clash { explanation: explain_hold(hold) } }
+  if @hold is some(hold) and hold.soonest < until {
+    fail Clash { explanation: explanations.held(hold) }
+  }
 
   if not transmitter.listen(request.name, now.uptime, from, until) {
     name: Text = transmitter.booking?.turn.name else "a turn"
-    fail Clash {
-      explanation: "{name} has the transmitter, and may not be off it by {booted + from}",
-    }
+    fail Clash { explanation: explanations.still_on_air(name, booted + from) }
   }
 
   transmitter
@@ -309,8 +310,6 @@ pub fn Keeper.tick(edit self, now: Now) -> Duration {
   left
 }
 
-pub const missed_explanation = "the slot was missed, as the daemon was held up or the clock was set"
-
 pub fn Keeper.snapshot(self) -> Snapshot { Snapshot { transmitter: @transmitter, booted: @booted } }
 
 pub fn Keeper.listening_end(self) -> slots.Uptime? { @transmitter.listening?.until }
@@ -326,7 +325,7 @@ pub fn Keeper.confirm(edit self) -> Text? {
     and (result is none) == (booked.is_firm or @transmitter.free_at() <= booked.slot.start)
     and @transmitter.booking?.is_firm == (result is none)
 
-  @transmitter.confirm().map(name => explain_listening(name))
+  @transmitter.confirm().map(name => explanations.reserved_for(name))
 }
 
 // Gives up the booked slot before anything has been sent. The turn keeps its place in the queue.
@@ -348,7 +347,7 @@ pub fn Keeper.put_back(edit self, reason: Reason, explanation: Str) {
 
   // If the daemon was held up, later slots may have gone by while the turn held this one.
   if @last_planned is some(later) and later.number > slot.number {
-    @postpone(ticket, later, :missed, missed_explanation)
+    @postpone(ticket, later, :missed, explanations.missed)
   }
 }
 
@@ -440,8 +439,7 @@ fn Keeper.begin_hold(edit self, name: Name, slot: Slot, oldest: Ticket?) -> Text
   if oldest is some(ticket) {
     edit client = @clients.get(ticket) else panic("a waiting turn has a client")
     if client.holds_against >= @hold_limit {
-      count = @hold_limit.with_noun("hold", "holds")
-      return "{client.turn.name} has waited through {count}, which is the limit"
+      return explanations.too_many_holds(client.turn.name, @hold_limit)
     }
 
     client.holds_against += 1
@@ -507,7 +505,7 @@ fn Keeper.report_missed(edit self, slot: Slot) {
     invariant @has_only_told(old self)
     invariant every told in tickets[..position] { @was_told(told, slot, old self) }
 
-    @postpone(ticket, slot, :missed, missed_explanation)
+    @postpone(ticket, slot, :missed, explanations.missed)
   }
 }
 
@@ -525,12 +523,14 @@ fn Keeper.plan(edit self, slot: Slot) {
   verdicts = @plan_by_hold(tickets, waiting, slot) else @plan_by_age(tickets, waiting, slot)
   if verdicts.has(:chosen) { changed.wake_all() }
 
+  (grid, model) = (@transmitter.grid, @transmitter.model)
   spec booked = self
   for position, verdict in verdicts {
     invariant @has_only_told(booked)
     invariant every told in tickets[..position] { @sender == told or @was_told(told, slot, booked) }
 
-    if @explain(verdict, waiting[position]) is some((reason, explanation)) {
+    why = explanations.postponement(verdict, waiting[position], grid, model)
+    if why is some((reason, explanation)) {
       @postpone(tickets[position], slot, reason, explanation)
     }
   }
@@ -594,32 +594,6 @@ fn Keeper.plan_by_hold(
   prove two_later.number == slot.number + 2
   prove (old self).may_hold() == (@holds_against(tickets[0]) < @hold_limit)
   if @begin_hold(hold.name, two_later, tickets.first()) is none { verdicts } else { none }
-}
-
-fn Keeper.explain(self, verdict: Verdict, turn: Turn) -> (Reason, Text)? {
-  match verdict {
-    :chosen => none
-    :blocked(:wrong_parity) => (:parity, "it needs an {turn.slots.name} slot")
-    :blocked(:busy(name)) => (:busy, "{name} has the transmitter")
-    :blocked(:listening(name)) => (:listening, explain_listening(name))
-    :blocked(:already_begun) => (:missed, missed_explanation)
-    :blocked(:too_hot(before)) => (:heat, @explain_heat(before, turn))
-    :gives_way(name, due) =>
-      (:older_turn, "it would delay {name}, which has waited longer and is due at {due.wall}")
-    :stays_behind(name) =>
-      (:older_turn, "{name} has waited longer, and a turn that went ahead of it ended late")
-    :held(hold) => (:held, explain_hold(hold))
-  }
-}
-
-fn explain_listening(name: Name) -> Text { "the slot is reserved for replies to {name}" }
-fn explain_hold(hold: Hold) -> Text { "{hold.name} holds the slot at {hold.slot.wall}" }
-
-fn Keeper.explain_heat(self, before: heat.Millijoules, turn: Turn) -> Text {
-  model = @transmitter.model
-  after = model.uncapped_after_sending(before, turn.watts, turn.airtime(@transmitter.grid))
-  "the heat would go from {whole_joules(before)} J to {whole_joules(after)} J, "
-    + "and the limit is {model.limit} J"
 }
 
 fn Keeper.postpone(edit self, ticket: Ticket, slot: Slot, reason: Reason, explanation: Str) {

@@ -12,10 +12,10 @@ import unix { SignalKind }
 import ./client
 import ./clocks
 import ./commands { Commands }
-import ./locks { Folder, StopLock }
 import ./heat
 import ./holds
 import ./keeper { Desk, Keeper }
+import ./locks { Folder, StopLock }
 import ./planner
 import ./protocol
 import ./radio { Radio }

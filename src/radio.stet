@@ -6,8 +6,9 @@ import net
 import tasks
 import ./clocks
 import ./commands { Commands, Running, log_output }
-import ./locks { Folder, StopLock }
+import ./explanations
 import ./keeper { Desk }
+import ./locks { Folder, StopLock }
 import ./saved
 import ./saving
 import ./slots { Grid, Now, Slot, suits }
@@ -142,7 +143,7 @@ fn Radio.send_turn(self) {
 
   if Desk.confirm() is some(explanation) { return Desk.put_back(:listening, explanation) }
   if @grid.timing(booking.slot, clocks.now()) is not :on_time {
-    return Desk.put_back(:missed, keeper.missed_explanation)
+    return Desk.put_back(:missed, explanations.missed)
   }
 
   problem: Text? = match @programs.start_transmit(booking, @transmit_lock) {

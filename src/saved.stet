@@ -4,8 +4,8 @@ import io
 import json { Json }
 import time
 import ./clocks
-import ./locks { Folder }
 import ./heat { Millijoules, Model, Watts }
+import ./locks { Folder }
 import ./reservations { Reservation }
 import ./slots { Grid, Now, Uptime }
 import ./transmitter { Snapshot, Transmitter }

@@ -9,8 +9,9 @@ import cores
 import semaphore
 import tasks
 import ./clocks
-import ./locks { Folder }
+import ./explanations
 import ./keeper { Desk }
+import ./locks { Folder }
 import ./protocol { Event, Listen, refusal }
 import ./saved
 import ./slots { Now, Uptime }
@@ -72,7 +73,7 @@ pub fn reserve(folder: Folder, request: Listen) -> Event {
   semaphore.with_permit(Saving, () => {
     tasks.uncanceled(forever, () => save_and_grant(folder, request, now))
   }) catch _ {
-    refusal("the daemon is exiting")
+    refusal(explanations.exiting)
   }
 }
 

@@ -5,8 +5,8 @@ import streams
 import system
 import tasks
 import ./clocks
-import ./locks { Folder }
 import ./keeper { Desk, Ticket }
+import ./locks { Folder }
 import ./protocol { Event, Request }
 import ./saving
 
