@@ -166,13 +166,13 @@ pub fn Keeper.take_events(edit self, ticket: Ticket) -> List<Event> {
 }
 
 pub fn Keeper.status(self, now: Now) -> protocol.Status {
-  hold = @hold_at(now)
-  var status = protocol.Status {
-    heat_joules: whole_joules(@transmitter.heat_at(now.uptime)),
+  (hold, listening_until) = (@hold_at(now), @listening_until(now))
+  protocol.Status {
+    heat_joules: @heat_joules(now),
     limit_joules: @transmitter.model.limit,
     sending: @transmitter.booking?.turn.name,
-    listening_for: none,
-    listening_until: none,
+    listening_for: if listening_until is none { none } else { @transmitter.listening?.name },
+    listening_until,
     held_for: hold?.name,
     held_slot: hold?.slot.wall,
     waiting: @waiting().map(ticket => {
@@ -180,13 +180,14 @@ pub fn Keeper.status(self, now: Now) -> protocol.Status {
       protocol.Waiting { name: client.turn.name, explanation: client.explanation }
     }),
   }
+}
 
-  if @transmitter.listening is some(reserved) and now.uptime < reserved.until {
-    status.listening_for = reserved.name
-    status.listening_until = now.booted(@booted) + reserved.until
-  }
+fn Keeper.heat_joules(self, now: Now) -> Int { whole_joules(@transmitter.heat_at(now.uptime)) }
 
-  status
+// Returns the end of the reservation by the wall clock, or none if it's over.
+fn Keeper.listening_until(self, now: Now) -> Moment? {
+  end = try @listening_end()
+  if now.uptime < end { now.booted(@booted) + end } else { none }
 }
 
 // Why the slots that were asked for can't be kept quiet.
@@ -312,6 +313,7 @@ pub fn Keeper.tick(edit self, now: Now) -> Duration {
 
 pub fn Keeper.snapshot(self) -> Snapshot { Snapshot { transmitter: @transmitter, booted: @booted } }
 
+// When the latest reservation ends, or ended.
 pub fn Keeper.listening_end(self) -> slots.Uptime? { @transmitter.listening?.until }
 
 pub fn Keeper.booked(self) -> Booking? { @transmitter.booking }
@@ -386,17 +388,8 @@ pub fn Keeper.finish(edit self, now: Now, problem: Text?) {
       }
   }
 
-  (ticket, Booking { turn, slot, .. }) = @current_booking()
-  grid = @transmitter.grid
-  due = slot.start + turn.airtime(grid)
-  late_seconds = if now.uptime > due { some((now.uptime - due).round_up(1ms)) } else { none }
-  if late_seconds is some(late) {
-    Log.line(
-      "turn {turn.name}: ended late by {late}, beyond the --stop-allowance of {grid.stop_allowance}"
-    )
-    @in_order_until = max(@in_order_until, ticket)
-  }
-
+  (ticket, booking) = @current_booking()
+  late_seconds = @note_lateness(ticket, booking, now)
   oldest = @waiting().first()  // Once it's released, this turn would seem to be waiting too.
   prove every other: Ticket { @is_oldest(other) == (oldest == other) }
   @transmitter.release(now.uptime)
@@ -405,22 +398,41 @@ pub fn Keeper.finish(edit self, now: Now, problem: Text?) {
     return @tell(ticket, :failed(protocol.Problem { explanation }))
   }
 
-  // Its client may have hung up or been dismissed while the stop command ran.
-  var hold_refused: Text? = none
-  if turn.hold and @clients.get(ticket) is some(client) and not client.is_done {
-    hold_refused = @begin_hold(turn.name, @slot_to_hold(slot, now), oldest)
-  }
-
-  protocol.Status { heat_joules, listening_until, held_slot, .. } = @status(now)
+  hold_refused = @hold_after(ticket, booking, oldest, now)
   finished = protocol.Finished {
-    heat_joules,
-    listening_until: if turn.listen > 0 { listening_until } else { none },
+    heat_joules: @heat_joules(now),
+    listening_until: if booking.turn.listen > 0 { @listening_until(now) } else { none },
     late_seconds,
-    held_slot,
+    held_slot: @hold_at(now)?.slot.wall,
     hold_refused,
   }
 
   @tell(ticket, :finished(finished))
+}
+
+// If the turn was stopped late, this logs it, protects the turns that it passed, and returns by how
+// much.
+fn Keeper.note_lateness(edit self, ticket: Ticket, booking: Booking, now: Now) -> Duration? {
+  (name, grid) = (booking.turn.name, @transmitter.grid)
+  due = booking.slot.start + booking.turn.airtime(grid)
+  if now.uptime <= due { return none }
+
+  late = (now.uptime - due).round_up(1ms)
+  Log.line(
+    "turn {name}: ended late by {late}, beyond the --stop-allowance of {grid.stop_allowance}"
+  )
+  @in_order_until = max(@in_order_until, ticket)
+  late
+}
+
+// Begins any hold that the turn asked for, or says why the limit prevents it.
+fn Keeper.hold_after(edit self, ticket: Ticket, sent: Booking, oldest: Ticket?, now: Now) -> Text? {
+  proved require @transmitter.booking is none
+
+  // Its client may have hung up or been dismissed while the stop command ran.
+  is_wanted = sent.turn.hold and @clients.get(ticket) is some(client) and not client.is_done
+  if not is_wanted { return none }
+  @begin_hold(sent.turn.name, @slot_to_hold(sent.slot, now), oldest)
 }
 
 // Begins a hold and counts it against the oldest waiting turn, or says why the limit prevents it.
