@@ -164,6 +164,8 @@ fn keep_slots(folder: Folder, programs: Commands, options: Serve) {
 // A transmit command that has outlived a crash could key the transmitter again after the stop. So
 // wait until it lets go of its lock, and then stop once more.
 fn silence_last_run(folder: Folder, programs: Commands) {
+  claim if succeeds { Commands.stop returned _ }
+
   programs.stop()
   if folder.had_leftovers {
     folder.wait_for_leftovers() catch io.Error { reason: :canceled, .. } {
@@ -177,6 +179,8 @@ fn silence_last_run(folder: Folder, programs: Commands) {
 }
 
 fn load_keeper(folder: Folder, options: Serve) -> Keeper {
+  claim if succeeds { io.make_private_folders(_, true) returned _ }
+
   io.make_private_folders(folder.path)  // This is the sync that locks.take_folder left out.
   restored = saved.load(folder, options.grid(), options.model(), clocks.now())
   Keeper(restored.transmitter, restored.booted, options.hold_limit)

@@ -1,5 +1,5 @@
 // A reservation keeps the transmitter quiet, so that replies can be heard. There's one at a time.
-must not panic
+must only panic explicitly
 
 import ./slots { Uptime }
 import ./turns { Name }
