@@ -1,5 +1,58 @@
-// The terms that the keeper's claims about holds are written in. None of this is run.
+// The terms that the keeper's claims are written in. None of this is run.
 part of keeper
+
+spec fn Keeper.is_waiting(self, ticket: Ticket) -> Bool {
+  @clients.get(ticket) is some(client) and not client.is_done and @sender != ticket
+}
+
+spec fn Keeper.are_waiting(self, tickets: [Ticket], waiting: [Turn]) -> Bool {
+  tickets.is_sorted()
+    and (every ticket: Ticket {
+      if @is_waiting(ticket) { tickets.has(ticket) }
+    })
+    and tickets.size == waiting.size
+    and every position, ticket in tickets {
+      @is_waiting(ticket) and @clients[ticket].turn == waiting[position]
+    }
+}
+
+// Whether there's a verdict for each turn, and all are still waiting but the one that was chosen.
+spec fn Keeper.has_verdicts(self, tickets: [Ticket], verdicts: [Verdict]) -> Bool {
+  tickets.size == verdicts.size and every position, ticket in tickets {
+    @sender == ticket or @is_waiting(ticket) and verdicts[position] is not :chosen
+  }
+}
+
+// How many of the client's unread events say that its turn was postponed from that slot.
+spec fn Keeper.notices(self, ticket: Ticket, slot: Slot) -> Int {
+  client = @clients.get(ticket) else return 0
+  client.unread.count(event => event is :postponed(postponed) and postponed.slot == slot.wall)
+}
+
+spec fn Keeper.was_told(self, ticket: Ticket, slot: Slot, before: Keeper) -> Bool {
+  @notices(ticket, slot) > before.notices(ticket, slot)
+}
+
+// Whether nothing has changed, except that clients may have been told of postponements.
+spec fn Keeper.has_only_told(self, before: Keeper) -> Bool {
+  identical(self, Keeper { ..before, clients: @clients })
+    and @has_same_turns(before)
+    and every ticket: Ticket { @holds_against(ticket) == before.holds_against(ticket) }
+    and @has_lost_no_notice(before)
+}
+
+spec fn Keeper.has_same_turns(self, before: Keeper) -> Bool {
+  every ticket: Ticket {
+    (client, earlier) = (@clients.get(ticket), before.clients.get(ticket))
+    client?.turn == earlier?.turn and client?.is_done == earlier?.is_done
+  }
+}
+
+spec fn Keeper.has_lost_no_notice(self, before: Keeper) -> Bool {
+  every ticket: Ticket {
+    every slot: Slot { @notices(ticket, slot) >= before.notices(ticket, slot) }
+  }
+}
 
 spec fn Keeper.is_oldest(self, ticket: Ticket) -> Bool {
   @is_waiting(ticket) and every other: Ticket {
