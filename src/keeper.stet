@@ -13,7 +13,7 @@ import ./slots { Now, Slot, is_on_grid, suits }
 import ./transmitter { Booking, Snapshot, Transmitter, stays_cool }
 import ./turns { Name, Turn }
 
-part keeper/terms
+part keeper/queue, keeper/listening, keeper/terms
 
 pub shared port Desk = Keeper {
   submit,
@@ -94,73 +94,6 @@ pub fn Keeper.new(
   Keeper { transmitter, booted, hold_limit }
 }
 
-pub type Admission = admitted(Ticket) | refused(Text)
-
-pub fn Keeper.submit(edit self, turn: Turn, now: Now) -> Admission {
-  claim (result is :admitted(_))
-    == ((old @clients).size < 200
-      and (turn.watts - @transmitter.model.cooling)
-          * (turn.length + @transmitter.grid.stop_allowance).ms()
-        <= @transmitter.model.limit * 1000)
-  claim if result is :admitted(ticket) {
-    not (old @clients).has(ticket) and @is_waiting(ticket) and @clients[ticket].turn == turn
-  }
-
-  claim if result is :admitted(ticket) {
-    every older, _ in old @clients { older < ticket }
-  }
-
-  // If the coming slot has been given out already, the turn is told that it's too late for it.
-  claim if result is :admitted(ticket) and @last_planned is some(slot) and now.uptime < slot.start {
-    @notices(ticket, slot) > 0
-  }
-
-  if not @transmitter.model.allows(0, turn.watts, turn.airtime(@transmitter.grid)) {
-    return :refused(explanations.always_too_hot(turn))
-  }
-
-  if @clients.size >= max_turns { return :refused(explanations.queue_full(max_turns)) }
-  ticket = @next_ticket
-  @next_ticket += 1
-  ahead = @clients.count((_, client) => not client.is_done)
-  @clients[ticket] = Client { turn, unread: [] }
-  @tell(ticket, :queued(protocol.Queued { ahead }))
-  if @last_planned is some(slot) and now.uptime < slot.start {
-    @postpone(ticket, slot, :missed, explanations.asked_too_late)
-  }
-
-  :admitted(ticket)
-}
-
-// Forgets a client that has hung up, and so withdraws its turn.
-pub fn Keeper.leave(edit self, ticket: Ticket) {
-  claim not @is_waiting(ticket)
-    and @is_withdrawn() == (@sender == ticket or (old self).is_withdrawn())
-  claim every other: Ticket {
-    other == ticket or @clients.get(other) == (old @clients).get(other)
-  }
-
-  if @clients.get(ticket) is some(client) and not client.is_done {
-    Log.line("turn {client.turn.name}: withdrawn")
-  }
-
-  @clients.retain((other, _) => other != ticket)
-}
-
-// Gives a client its last event, because the daemon is exiting.
-pub fn Keeper.dismiss(edit self, ticket: Ticket) {
-  if @client(ticket).is_done { return }
-  problem = protocol.Problem { explanation: explanations.exiting }
-  @tell(ticket, if @sender == ticket { :failed(problem) } else { :refused(problem) })
-}
-
-pub fn Keeper.has_events(self, ticket: Ticket) -> Bool { not @client(ticket).unread.is_empty() }
-
-pub fn Keeper.take_events(edit self, ticket: Ticket) -> List<Event> {
-  edit client = @clients.get(ticket) else panic("a ticket isn't used after its client has left")
-  replace(edit client.unread, [])
-}
-
 pub fn Keeper.status(self, now: Now) -> protocol.Status {
   (hold, listening_until) = (@hold_at(now), @listening_until(now))
   protocol.Status {
@@ -179,71 +112,6 @@ pub fn Keeper.status(self, now: Now) -> protocol.Status {
 }
 
 fn Keeper.heat_joules(self, now: Now) -> Int { whole_joules(@transmitter.heat_at(now.uptime)) }
-
-// Returns the end of the reservation by the wall clock, or none if it's over.
-fn Keeper.listening_until(self, now: Now) -> Moment? {
-  end = try @listening_end()
-  if now.uptime < end { now.booted(@booted) + end } else { none }
-}
-
-// Why the slots that were asked for can't be kept quiet.
-pub data Clash { explanation: Text }
-
-// Returns the snapshot that `listen` would leave, so that it can be saved before anything changes.
-pub fn Keeper.propose(self, request: Listen, now: Now) -> Snapshot fails Clash {
-  claim if succeeds {
-    identical(result.transmitter, @transmitter_with(request, now))
-  }
-
-  Snapshot { transmitter: @transmitter_with(request, now), booted: now.booted(@booted) }
-}
-
-// Returns a copy of the transmitter, with the slots reserved.
-fn Keeper.transmitter_with(self, request: Listen, now: Now) -> Transmitter fails Clash {
-  spec next = @transmitter.grid.next_slot(now.booted(@booted), now.uptime)
-  spec end = next.start + @transmitter.grid.length * request.count
-
-  // Only a turn or a hold that's in the way is a reason to refuse.
-  claim succeeds
-    == (@transmitter.is_off_by(next.start, now.uptime)
-      and if @hold is some(hold) { end <= hold.soonest })
-  claim if succeeds {
-    result.differs_only_in_listening(@transmitter)
-      and result.listening is some(reserved)
-      and reserved.name == request.name
-      and reserved.origin == :request(now.uptime)
-      and reserved.until == max(end, @transmitter.listening?.until else end)
-  }
-
-  var transmitter = copy @transmitter
-  booted = now.booted(@booted)
-  from = transmitter.grid.next_slot(booted, now.uptime).start
-  until = from + transmitter.grid.length * request.count
-  if @hold is some(hold) and hold.soonest < until {
-    fail Clash { explanation: explanations.held(hold) }
-  }
-
-  if not transmitter.listen(request.name, now.uptime, from, until) {
-    name: Text = transmitter.booking?.turn.name else "a turn"
-    fail Clash { explanation: explanations.still_on_air(name, booted + from) }
-  }
-
-  transmitter
-}
-
-// Reserves the slots that follow `now`.
-pub fn Keeper.listen(edit self, request: Listen, now: Now) fails Clash {
-  claim if fails { identical(self, old self) }
-  claim if succeeds {
-    identical(@transmitter, (old self).transmitter_with(request, now))
-  }
-
-  // It adds no heat, books nothing, and leaves each turn in its place.
-  claim identical(self, Keeper { ..old self, transmitter: @transmitter })
-  claim @transmitter.differs_only_in_listening(old @transmitter)
-
-  @transmitter = @transmitter_with(request, now)
-}
 
 // Gives out the next slot if it's due, and returns how long it is until there's more to do.
 pub fn Keeper.tick(edit self, now: Now) -> Duration {
@@ -308,9 +176,6 @@ pub fn Keeper.tick(edit self, now: Now) -> Duration {
 }
 
 pub fn Keeper.snapshot(self) -> Snapshot { Snapshot { transmitter: @transmitter, booted: @booted } }
-
-// When the latest reservation ends, or ended.
-pub fn Keeper.listening_end(self) -> slots.Uptime? { @transmitter.listening?.until }
 
 pub fn Keeper.booked(self) -> Booking? { @transmitter.booking }
 
@@ -489,19 +354,6 @@ fn Keeper.current_booking(self) -> (Ticket, Booking) {
   (@sender else panic("a booking has a sender"), booking)
 }
 
-fn Keeper.waiting(self) -> List<Ticket> {
-  claim every ticket: Ticket { result.has(ticket) == @is_waiting(ticket) }
-  claim result.is_sorted()
-
-  @clients.filter_map((ticket, client) => {
-    if client.is_done or @sender == ticket { none } else { some(ticket) }
-  })
-}
-
-fn Keeper.client(self, ticket: Ticket) -> read Client {
-  @clients.get(ticket) else panic("a ticket isn't used after its client has left")
-}
-
 fn Keeper.report_missed(edit self, slot: Slot) {
   claim @has_only_told(old self)
   claim every ticket: Ticket {
@@ -602,21 +454,4 @@ fn Keeper.plan_by_hold(
   prove two_later.number == slot.number + 2
   prove (old self).may_hold() == (@holds_against(tickets[0]) < @hold_limit)
   if @begin_hold(hold.name, two_later, tickets.first()) is none { verdicts } else { none }
-}
-
-fn Keeper.postpone(edit self, ticket: Ticket, slot: Slot, reason: Reason, explanation: Str) {
-  claim @has_only_told(old self)
-  claim if @is_waiting(ticket) { @was_told(ticket, slot, old self) }
-
-  @tell(ticket, :postponed(protocol.Postponed { slot: slot.wall, reason, explanation }))
-}
-
-fn Keeper.tell(edit self, ticket: Ticket, take event: Event) {
-  edit client = @clients.get(ticket) else return  // The sender may have hung up.
-  if client.is_done { return }                    // It may have been dismissed, too.
-  Log.line("turn {client.turn.name}: {system.unquoted_line(event.describe())}")
-  if event is :postponed(postponed) { client.explanation = postponed.explanation }
-  client.is_done = event.is_last()
-  client.unread.push(event)
-  changed.wake_all()
 }
