@@ -13,7 +13,7 @@ import ./slots { Now, Slot, is_on_grid, suits }
 import ./transmitter { Booking, Snapshot, Transmitter, stays_cool }
 import ./turns { Name, Turn }
 
-part keeper/queue, keeper/listening, keeper/terms
+part keeper/queue, keeper/listening, keeper/sending, keeper/planning, keeper/terms
 
 pub shared port Desk = Keeper {
   submit,
@@ -113,178 +113,7 @@ pub fn Keeper.status(self, now: Now) -> protocol.Status {
 
 fn Keeper.heat_joules(self, now: Now) -> Int { whole_joules(@transmitter.heat_at(now.uptime)) }
 
-// Gives out the next slot if it's due, and returns how long it is until there's more to do.
-pub fn Keeper.tick(edit self, now: Now) -> Duration {
-  spec timetable = (old @transmitter).grid
-  spec coming = timetable.next_slot(now.booted(old @booted), now.uptime)
-  spec begun = timetable.next_slot(now.booted(old @booted), now.uptime - timetable.length)
-  spec is_due = coming.start - now.uptime <= 500ms
-
-  // No slot is marked as dealt with unless each waiting turn has got it, or been told why not.
-  claim @last_planned == if is_due { coming } else { begun }
-  claim if is_due and (old @last_planned)?.number != coming.number {
-    every ticket: Ticket {
-      if (old self).is_waiting(ticket) { @sender == ticket or @was_told(ticket, coming, old self) }
-    }
-  }
-
-  // Nor is one skipped without a word, as after a pause or a jump of the clock.
-  claim if old @last_planned is some(planned) and planned.number < begun.number {
-    every ticket: Ticket {
-      if (old self).is_waiting(ticket) { @was_told(ticket, begun, old self) }
-    }
-  }
-
-  // A hold lasts until its slot is given out or missed.
-  spec lasting = (old self).hold_at(now)
-  claim if lasting is some(hold)
-      and hold.slot.number <= coming.number
-      and is_due
-      and (old @last_planned)?.number != coming.number {
-    @has_honored(hold, old self)
-  } else {
-    @hold == lasting
-  }
-
-  claim @has_counted(old self, @hold is not none and @hold != lasting)
-
-  @hold = @hold_at(now)
-  @booted = now.booted(@booted)
-  grid = @transmitter.grid
-  slot = grid.next_slot(@booted, now.uptime)
-  current = grid.next_slot(@booted, now.uptime - grid.length)
-  if @last_planned is some(planned) and planned.number < current.number {
-    @report_missed(current)
-    @last_planned = current
-  }
-
-  left = slot.start - now.uptime
-  if left > planner.lead {
-    @last_planned = current
-    return left - planner.lead
-  }
-
-  prove @has_same_turns(old self) and @sender == old @sender
-  prove every ticket: Ticket { @is_waiting(ticket) == (old self).is_waiting(ticket) }
-  prove every ticket: Ticket { @is_oldest(ticket) == (old self).is_oldest(ticket) }
-  prove every ticket: Ticket { @holds_against(ticket) == (old self).holds_against(ticket) }
-  prove @may_hold() == (old self).may_hold()
-  prove @hold == lasting
-  if @last_planned?.number != slot.number { @plan(slot) }
-  @last_planned = slot
-  left
-}
-
 pub fn Keeper.snapshot(self) -> Snapshot { Snapshot { transmitter: @transmitter, booted: @booted } }
-
-pub fn Keeper.booked(self) -> Booking? { @transmitter.booking }
-
-// Whether the client that the transmitter is booked for has hung up.
-pub fn Keeper.is_withdrawn(self) -> Bool { @sender is some(ticket) and not @clients.has(ticket) }
-
-// Makes the booking firm, just before its turn is started, or says why its slot can't be used.
-pub fn Keeper.confirm(edit self) -> Text? {
-  claim old @transmitter.booking is some(booked)
-    and (result is none) == (booked.is_firm or @transmitter.free_at() <= booked.slot.start)
-    and @transmitter.booking?.is_firm == (result is none)
-
-  @transmitter.confirm().map(name => explanations.reserved_for(name))
-}
-
-// Gives up the booked slot before anything has been sent. The turn keeps its place in the queue.
-pub fn Keeper.put_back(edit self, reason: Reason, explanation: Str) {
-  claim if old @sender is some(ticket) and old @transmitter.booking is some(booked) {
-    if (old @clients).get(ticket) is some(client) and not client.is_done {
-      @is_waiting(ticket)
-        and @was_told(ticket, booked.slot, old self)
-        and if @last_planned is some(later) and later.number > booked.slot.number {
-          @was_told(ticket, later, old self)
-        }
-    }
-  }
-
-  (ticket, Booking { slot, .. }) = @current_booking()
-  @transmitter.cancel()
-  @sender = none
-  @postpone(ticket, slot, reason, explanation)
-
-  // If the daemon was held up, later slots may have gone by while the turn held this one.
-  if @last_planned is some(later) and later.number > slot.number {
-    @postpone(ticket, later, :missed, explanations.missed)
-  }
-}
-
-pub fn Keeper.announce_start(edit self) {
-  (ticket, Booking { slot, .. }) = @current_booking()
-  @tell(ticket, :started(protocol.Started { slot: slot.wall }))
-}
-
-// Ends the booked turn, whose stop command has just succeeded.
-pub fn Keeper.finish(edit self, now: Now, problem: Text?) {
-  // Its heat and its listening count whether or not it failed.
-  claim Transmitter.release called
-  claim @transmitter.stopped_at >= now.uptime
-
-  // It's late only if the stop came after its allowance. Then its client is told by how much, to
-  // the next millisecond, and the turns that it passed aren't passed again.
-  claim if old @sender is some(ticket) and old @transmitter.booking is some(ended) {
-    excess = now.uptime - (ended.slot.start + ended.turn.length + @transmitter.grid.stop_allowance)
-    @in_order_until
-        == (if excess > 0s { max(old @in_order_until, ticket) } else { old @in_order_until })
-      and if problem is none and (old @clients).get(ticket) is some(client) and not client.is_done {
-        @clients[ticket].unread.last() is some(:finished(finished))
-          and finished.late_seconds == if excess > 0s { some(excess.round_up(1ms)) } else { none }
-      }
-  }
-
-  // A hold begins just when a turn that asked for one has been sent, and the limit allows it.
-  claim @has_counted(old self, @hold is not none)
-  claim if old @sender is some(ticket) and old @transmitter.booking is some(ended) {
-    is_sent = problem is none and (old @clients).get(ticket) is some(client) and not client.is_done
-    (@hold is not none) == (is_sent and ended.turn.hold and (old self).may_hold())
-      and if @hold is some(hold) {
-        hold.name == ended.turn.name
-          and hold.slot.number.floor_mod(2) == ended.slot.number.floor_mod(2)
-          and hold.slot.start > now.uptime
-      }
-  }
-
-  (ticket, booking) = @current_booking()
-  late_seconds = @note_lateness(ticket, booking, now)
-  oldest = @waiting().first()  // Once it's released, this turn would seem to be waiting too.
-  prove every other: Ticket { @is_oldest(other) == (oldest == other) }
-  @transmitter.release(now.uptime)
-  @sender = none
-  if problem is some(explanation) {
-    return @tell(ticket, :failed(protocol.Problem { explanation }))
-  }
-
-  hold_refused = @hold_after(ticket, booking, oldest, now)
-  finished = protocol.Finished {
-    heat_joules: @heat_joules(now),
-    listening_until: if booking.turn.listen > 0 { @listening_until(now) } else { none },
-    late_seconds,
-    held_slot: @hold_at(now)?.slot.wall,
-    hold_refused,
-  }
-
-  @tell(ticket, :finished(finished))
-}
-
-// If the turn was stopped late, this logs it, protects the turns that it passed, and returns by how
-// much.
-fn Keeper.note_lateness(edit self, ticket: Ticket, booking: Booking, now: Now) -> Duration? {
-  (name, grid) = (booking.turn.name, @transmitter.grid)
-  due = booking.slot.start + booking.turn.airtime(grid)
-  if now.uptime <= due { return none }
-
-  late = (now.uptime - due).round_up(1ms)
-  Log.line(
-    "turn {name}: ended late by {late}, beyond the --stop-allowance of {grid.stop_allowance}"
-  )
-  @in_order_until = max(@in_order_until, ticket)
-  late
-}
 
 // Begins any hold that the turn asked for, or says why the limit prevents it.
 fn Keeper.hold_after(edit self, ticket: Ticket, sent: Booking, oldest: Ticket?, now: Now) -> Text? {
@@ -347,64 +176,6 @@ fn Keeper.hold_at(self, now: Now) -> Hold? {
 
   hold = try @hold
   hold.at(now.uptime, now.booted(@booted), @transmitter)
-}
-
-fn Keeper.current_booking(self) -> (Ticket, Booking) {
-  booking = @transmitter.booking else panic("only the radio's task ends a booking")
-  (@sender else panic("a booking has a sender"), booking)
-}
-
-fn Keeper.report_missed(edit self, slot: Slot) {
-  claim @has_only_told(old self)
-  claim every ticket: Ticket {
-    if @is_waiting(ticket) { @was_told(ticket, slot, old self) }
-  }
-
-  tickets = @waiting()
-  for position, ticket in tickets {
-    invariant @has_only_told(old self)
-    invariant every told in tickets[..position] { @was_told(told, slot, old self) }
-
-    @postpone(ticket, slot, :missed, explanations.missed)
-  }
-}
-
-fn Keeper.plan(edit self, slot: Slot) {
-  proved require is_on_grid(slot, @transmitter.grid), @is_within_hold(slot)
-  claim @has_lost_no_notice(old self)
-  claim every ticket: Ticket {
-    if (old self).is_waiting(ticket) { @sender == ticket or @was_told(ticket, slot, old self) }
-  }
-
-  claim @has_followed_hold(slot, old self)
-
-  tickets = @waiting()
-  waiting = tickets.map(ticket => copy @client(ticket).turn)
-  verdicts = @plan_by_hold(tickets, waiting, slot) else @plan_by_age(tickets, waiting, slot)
-  if verdicts.has(:chosen) { changed.wake_all() }
-
-  (grid, model) = (@transmitter.grid, @transmitter.model)
-  spec booked = self
-  for position, verdict in verdicts {
-    invariant @has_only_told(booked)
-    invariant every told in tickets[..position] { @sender == told or @was_told(told, slot, booked) }
-
-    why = explanations.postponement(verdict, waiting[position], grid, model)
-    if why is some((reason, explanation)) {
-      @postpone(tickets[position], slot, reason, explanation)
-    }
-  }
-}
-
-fn Keeper.plan_by_age(edit self, tickets: [Ticket], waiting: [Turn], slot: Slot) -> List<Verdict> {
-  proved require is_on_grid(slot, @transmitter.grid), @are_waiting(tickets, waiting), @hold is none
-  claim @has_verdicts(tickets, result)
-  claim identical(self, Keeper { ..old self, transmitter: @transmitter, sender: @sender })
-
-  is_in_order = tickets.first() is some(oldest) and oldest < @in_order_until
-  verdicts = planner.plan(edit @transmitter, waiting, slot, is_in_order)
-  if verdicts.find(:chosen) is some(position) { @sender = tickets[position] }
-  verdicts
 }
 
 // Returns none if no hold decides who gets the slot.
