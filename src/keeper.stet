@@ -1,5 +1,6 @@
 // The state that the daemon's tasks share: the turns that are waiting, the transmitter, and what
 // each client has yet to be told. It never waits, and its callers pass in the time.
+// Its rules are here, and each of its jobs is a part in keeper/.
 must only panic explicitly
 
 import system

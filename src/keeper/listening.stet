@@ -8,6 +8,7 @@ pub data Clash { explanation: Text }
 pub fn Keeper.propose(self, request: Listen, now: Now) -> Snapshot fails Clash {
   claim if succeeds {
     identical(result.transmitter, @transmitter_with(request, now))
+      and result.booted == now.booted(@booted)
   }
 
   Snapshot { transmitter: @transmitter_with(request, now), booted: now.booted(@booted) }
