@@ -51,7 +51,7 @@ There are no open questions about the spec.
 - If a turn that listens ends after a request to listen, the reservation that ends later stands, with its name. A request with a smaller count changes the name, and its `listening_until` gives the later end.
 - A request to listen counts its slots from when it arrives, and takes effect once it's in state.json. If a turn is started in one of them meanwhile, or a hold begins on one, it's refused. A refused request is taken out of the file again, but a restart may bring it back if the disk fails or the daemon crashes just then.
 - A request to listen takes the next slot even if that has been given out, but is refused if it was given to a follow-up. The turn that had it is postponed when the slot begins. Until then, `status` shows it as sending.
-- A request to listen never cuts off a turn, and is refused if the turn's length and allowance have already run out. If the turn ends late after the request was granted, the slots aren't made up for.
+- A request to listen never cuts off a turn, and is refused if the turn's length and allowance have already run out.
 
 ### Holds
 - Asking for a hold doesn't keep a turn from going ahead of the oldest, though the hold may then delay the oldest. A follow-up that ends late counts as a turn that went ahead and ended late.
@@ -71,7 +71,7 @@ There are no open questions about the spec.
 - The stop command gets 5 s, whatever the allowance, and is tried again a second later until it succeeds. When the daemon is told to exit, it gives up after three tries, and exits with 1.
 - Waiting for a stop's helper only holds up the start of turns. The turn before it still ends, and its heat is counted, by the stop that succeeded. The daemon takes requests meanwhile, and exits with 0 if it's told to. The helper has to be gone when a slot is given out.
 - If nobody reads the log, lines are dropped, and neither the commands nor the daemon's exit wait for it.
-- Neither command can gain privileges, as with sudo, or be kept in the daemon's folder.
+- Neither command can gain privileges, as with sudo.
 
 ### The folder and the disk
 - Only making and locking the daemon's folder come before its first stop, so a disk that has hung delays it. A second daemon on the same folder exits without sending one. A new folder is private to its user, and anyone who can reach the socket may transmit.

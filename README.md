@@ -1,8 +1,18 @@
 # Transmit Slot Keeper
 
-A Linux daemon that shares one amateur transmitter among programs that send in fixed time slots. They ask for turns through a Unix socket. It keeps slots quiet for replies, waits for the transmitter to cool, and explains each postponement.
+This is a Linux daemon for a radio amateur whose beacon, message program and contact program all want the same transmitter. They ask for it through a Unix socket, and the daemon lets one send at a time. It keeps the transmitter quiet while replies are due, waits for it to cool, and tells each program why it has to wait.
+
+## Slots, turns and heat
+
+A **slot** is a fixed stretch of the clock, 15 seconds long unless you choose otherwise. Slots are numbered from the start of 1970, so all stations agree on which are even and which are odd. By default, the even ones begin at 0 and 30 seconds past the minute.
+
+A **turn** is one transmission. A program asks for it with a name, a length and a power, and may say that it needs an even or an odd slot. The turn waits in a queue, and starts at the beginning of a slot. Each slot is given out 500 ms before it begins, and the turns that don't get it are **postponed**. A program can also reserve slots for **listening**, and nothing is sent in those.
+
+The **heat** is the daemon's estimate of how warm the transmitter is, in joules. Each watt that's sent adds a joule a second, and a fixed number of joules leave each second, however hot it is. A turn that would take the heat over its limit waits. By default, 25 joules leave each second and the limit is 3,000, so a cold transmitter can be on the air at 100 W for 40 seconds.
 
 ## Try it
+
+Run this from the top of the project. It needs no radio, since the two commands in demo/ only write to radio.log. `-d` names the daemon's folder, which has its socket and its saved state.
 
     stet build
     tmp/main -d run serve --transmit demo/transmit --stop demo/stop --slot 3s --heat-limit 300 &
@@ -10,50 +20,36 @@ A Linux daemon that shares one amateur transmitter among programs that send in f
     tmp/main -d run send --name contact --seconds 2 --watts 100 --slots even --listen 1 --message "CQ N0CALL"
     tmp/main -d run send --name beacon --seconds 2 --watts 120
     tmp/main -d run status
-    kill $!
+    kill $!; wait $!
     cat radio.log
 
-The beacon is postponed once for the contact's replies, and once for heat. `send` exits with 0 once its turn has been sent, with 1 if it wasn't sent in full, and with 2 for a wrong option.
+The contact is sent in an even slot, and reserves the next one for listening. The beacon is then postponed once for the contact's replies, and once for heat. `send` prints each thing that happens to its turn. It exits with 0 once the turn has been sent, with 1 if it wasn't sent in full, and with 2 for a wrong option.
 
 ## Running a station
 
-| Option of `serve` | Default | |
+`serve` runs the daemon, which reaches your radio through two programs that you supply.
+
+- The **transmit command,** `--transmit PROGRAM`, sends one turn and exits when that's done. It's given the variables `TX_NAME`, `TX_SECONDS`, `TX_WATTS`, `TX_MESSAGE` and `TX_SLOT_MS`, which is the slot's start in Unix milliseconds. What it prints goes into the daemon's log, on standard error.
+- The **stop command,** `--stop PROGRAM`, takes the transmitter off the air and exits with 0. It's run at startup and after every turn, so it has to be safe to repeat.
+
+Each has to do its work in the foreground, and be kept outside the daemon's folder.
+
+| Option of `serve` | Default | What it sets |
 |-|-|-|
-| `--transmit PROGRAM` | | Sends one turn, and exits when that's done. What it prints is logged. It's given `TX_NAME`, `TX_SECONDS`, `TX_WATTS`, `TX_MESSAGE` and `TX_SLOT_MS`, the slot's start in Unix milliseconds |
-| `--stop PROGRAM` | | Takes the transmitter off the air, and exits with 0. It's run at startup and after every turn, so it has to be safe to repeat |
-| `--slot` | 15s | Slots are counted from 1970, so these are even at 0 and 30 seconds past the minute |
+| `--slot` | 15s | The length of a slot |
 | `--tolerance` | 100ms | How far into its slot a turn may still start |
-| `--stop-allowance` | 1s | The time that's planned on top of each turn's length, from 1s to 10s. It has to cover your stop command, and any delay in starting or ending the transmit command |
-| `--cooling` | 25 | The watts that the transmitter can send all day |
-| `--heat-limit` | 3000 | The joules that it can take beyond that |
-| `--hold-limit` | 6 | How many holds may begin while one turn is the oldest waiting, from 1 to 100 |
+| `--stop-allowance` | 1s | The time that's planned on top of each turn's length, from 1s to 10s |
+| `--cooling` | 25 | The joules that leave each second, which is the watts that the transmitter can send all day |
+| `--heat-limit` | 3000 | The most heat that a turn may reach, in joules |
+| `--hold-limit` | 6 | How often a contact may hold a slot ahead of the oldest waiting turn, from 1 to 100 |
 
-**Each command has to do its work in the foreground.**
-- A background process of the transmit command is killed when the command exits. The turn still counts as finished, even if that process was playing the message.
-- A background process of the stop command is waited for while it holds the command's stdout or stderr. If it still does when the try's 5 s are up, the stop has failed even with exit code 0, and the process is killed unless it has left the command's process group. The log says so, and nothing is sent until a stop succeeds. One that holds neither, as after `>/dev/null 2>&1 &`, is left running, and the stop counts without it.
+The allowance has to cover your stop command, and any delay in starting or ending the transmit command. A turn **ends late** if its stop succeeds after its slot's start, plus its length, plus `--stop-allowance`. It may then have gone over the heat limit, so raise the allowance. The log says by how much it was late, even if it failed. If it finished, `send` shows that too, and still exits with 0.
 
-**A stop's helpers can hold up turns.** If a try of the stop command fails, runs out of time or is under way at a crash, a process that it started might still unkey the radio. So no turn starts until all of them have ended or been killed, however long that takes. The log says that the daemon is waiting, turns are postponed as `busy`, and `fuser run/stop.lock` helps to find the process. A crash leaves a helper to finish, and the new daemon sends its own stop first. What a successful stop leaves behind holds nothing up.
-
-A helper is noticed by `stop.lock` in the daemon's folder, which it inherits as stdin and as descriptor 40. These **can't be noticed:**
-- One that keeps neither, as from Python's `subprocess` with `stdin=` or `input=`.
-- Work that's handed to a process which the stop didn't start, such as `rigctld`, a service or another machine.
-- One from before the folder or `stop.lock` was removed or replaced, or whose try couldn't lock that file, as when the disk has hung.
-
-Each watt sent adds a joule of heat a second, and `--cooling` joules leave each second. So by default a cold transmitter can be keyed at 100 W for 40 seconds.
-
-A turn ends late if its stop succeeds after its slot's start, plus its length, plus `--stop-allowance`. It may then have gone over the heat limit, so raise the allowance. The log says by how much it was late, even if it failed. If it finished, `send` shows that too, and still exits with 0.
-
-The daemon catches SIGTERM, SIGINT, SIGHUP, SIGQUIT, SIGUSR1, SIGUSR2, SIGALRM, SIGVTALRM, SIGPROF, SIGXCPU, SIGIO, SIGPWR and SIGRTMIN to SIGRTMAX. At any of them, it cuts off the turn, stops the transmitter and exits with 0, or with 1 if the transmitter may still be on. It ignores Ctrl-Z. SIGKILL, SIGSTKFLT and the signals for faults, such as SIGSEGV and SIGABRT, kill it with no stop, and SIGSTOP, SIGTTIN and SIGTTOU freeze it.
-
-**Don't let it log from the background to a terminal that has `stty tostop` set.** Its next line would freeze it, even on the air. Send the log to a file, with `2>> daemon.log`, or run `stty -tostop`.
-
-**Leave its folder alone while it runs.** If the folder, or a lock file in it, is removed, renamed or replaced, the daemon starts no more turns. Within 250 ms it acts as at SIGTERM, but logs why and exits with 1. It leaves a new daemon's socket and saved state alone. **A new or different folder knows nothing of the other's heat, listening or commands,** so let the old daemon exit, and the transmitter cool, before you use one.
-
-Run the daemon under something that restarts it, and keep the radio's own time-out timer on, since a daemon that's dead or frozen can't stop anything.
+To end the daemon, press Ctrl-C or send it SIGTERM. It cuts off any turn and stops the transmitter first. Run it under something that restarts it, and keep the radio's own time-out timer on, since a daemon that's dead or frozen can't stop anything.
 
 ## Making a contact
 
-With `--hold`, a turn keeps a slot for the next turn of the same name. This contact sends in every second slot, and the beacon waits until it's over, though it asked before the second turn did.
+In a contact, two stations take every second slot each. With `--hold`, a turn keeps a slot for the next turn of the same name, and that's called a **hold**. This contact sends in every second slot, and the beacon waits until it's over, though it asked before the second turn did.
 
     tmp/main -d run serve --transmit demo/transmit --stop demo/stop --slot 3s &
     daemon=$!
@@ -65,7 +61,7 @@ With `--hold`, a turn keeps a slot for the next turn of the same name. This cont
     over --hold --message "K1ABC N0CALL -10"
     over --message "K1ABC N0CALL 73"
     wait $!
-    kill $daemon
+    kill $daemon; wait $daemon
 
 A hold begins when such a turn finishes, even late, but not if it fails or is withdrawn. The **held slot** is the first that's even or odd like the one in which the turn started, isn't reserved for listening, and hasn't been given out. No turn gets a slot before it.
 
@@ -89,7 +85,7 @@ A hold ends if its slot is missed or the daemon restarts. A follow-up that gets 
     tmp/main -d run listen --name contact --count 2
     tmp/main -d run status
     tmp/main -d run send --name beacon --seconds 2 --watts 5
-    kill $!
+    kill $!; wait $!
 
 It prints the answer, and exits with 0 if the slots are reserved, with 1 if it's refused, and with 2 for a wrong option.
 
@@ -97,14 +93,14 @@ The request doesn't join the queue. Waiting turns keep their places and are post
 
 Any program may ask again while slots are reserved. The count then starts afresh from the next slot, under the new name, but **a smaller count gives no slot back.**
 
-It's refused, and nothing changes, if
-- a turn that's on the air may still be when the next slot begins, going by its length and `--stop-allowance`
-- one of the slots is held for a contact, even the listener's own
-- the reservation can't be recorded.
+It's refused, and nothing changes, in each of these cases.
+- A turn that's on the air may not be over when the next slot begins, going by its length and `--stop-allowance`.
+- One of the slots is held for a contact, even the listener's own.
+- The reservation can't be recorded.
 
 ## The socket
 
-Connect to `socket` in the daemon's folder, write one line of JSON, and read events until the daemon hangs up. **Closing your end, even just for writing, withdraws the turn,** and cuts it off if it's on the air.
+Your own programs can do without `send`. Connect to `socket` in the daemon's folder, write one line of JSON, and read events, one on each line, until the daemon hangs up.
 
     {"request":"turn","name":"contact","seconds":2,"watts":100,"slots":"even","listen":1,"message":"CQ N0CALL","hold":true}
 
@@ -112,6 +108,11 @@ The last four fields are optional. `slots` is `even`, `odd` or `either`, `listen
 
     {"request":"listen","name":"contact","count":2}
     {"request":"status"}
+
+A client has to keep to three rules.
+- **End the request with a newline,** or it's refused. That refusal may suggest `allow_unfinished_line`, but there's no such field.
+- **Keep your end open.** Closing it, even just for writing, withdraws the turn, and cuts it off if it's on the air. You may then get no event at all. A pipe into `nc -N` or `socat` closes it in that way.
+- **Keep reading.** A client that doesn't read its events can lose its turn, with no last event. That happens once its socket is full, after a few hundred postponements.
 
 | `event` | Fields |
 |-|-|
@@ -124,9 +125,50 @@ The last four fields are optional. `slots` is `even`, `odd` or `either`, `listen
 | `listening` | `listening_until`, the end of the last reserved slot |
 | `status` | `heat_joules`, `limit_joules`, `waiting`, and where they apply `sending`, `listening_for`, `listening_until`, `held_for` and `held_slot` |
 
+## Rare troubles
+
+### Commands that leave a process behind
+
+A background process of the transmit command is killed when the command exits. The turn still counts as finished, even if that process was playing the message.
+
+A background process of the stop command is waited for while it holds the command's stdout or stderr. If it still does when the try's 5 s are up, the stop has failed even with exit code 0, and the process is killed unless it has left the command's process group. The log says so, and nothing is sent until a stop succeeds. One that holds neither, as after `>/dev/null 2>&1 &`, is left running, and the stop counts without it.
+
+**A stop's helpers can hold up turns.** If a try of the stop command fails, runs out of time or is under way at a crash, a process that it started, called a helper, might still unkey the radio. So no turn starts until all of them have ended or been killed, however long that takes. The log says that the daemon is waiting, turns are postponed as `busy`, and `fuser run/stop.lock` helps to find the process. A crash leaves a helper to finish, and the new daemon sends its own stop first. What a successful stop leaves behind holds nothing up.
+
+A helper is noticed by `stop.lock` in the daemon's folder, which it inherits as stdin and as descriptor 40. There are three kinds that **can't be noticed.**
+- A helper may keep neither descriptor, as when it's started by Python's `subprocess` with `stdin=` or `input=`.
+- The work may be handed to a process that the stop didn't start, such as `rigctld`, a service or another machine.
+- A helper may date from before the folder or `stop.lock` was removed or replaced, or its try may have failed to lock that file, as when the disk has hung.
+
+### Signals and terminals
+
+The daemon catches SIGTERM, SIGINT, SIGHUP, SIGQUIT, SIGUSR1, SIGUSR2, SIGALRM, SIGVTALRM, SIGPROF, SIGXCPU, SIGIO, SIGPWR and SIGRTMIN to SIGRTMAX. At any of them, it cuts off the turn, stops the transmitter and exits with 0, or with 1 if the transmitter may still be on. It ignores Ctrl-Z. SIGKILL, SIGSTKFLT and the signals for faults, such as SIGSEGV and SIGABRT, kill it with no stop, and SIGSTOP, SIGTTIN and SIGTTOU freeze it.
+
+**Don't let it log from the background to a terminal that has `stty tostop` set.** Its next line would freeze it, even on the air. Send the log to a file, with `2>> daemon.log`, or run `stty -tostop`.
+
+### The folder
+
+**Leave its folder alone while it runs.** If the folder, or a lock file in it, is removed, renamed or replaced, the daemon starts no more turns. Within 250 ms it acts as at SIGTERM, but logs why and exits with 1. It leaves a new daemon's socket and saved state alone. **A new or different folder knows nothing of the other's heat, listening or commands,** so let the old daemon exit, and the transmitter cool, before you use one.
+
+If the stop command is inside the folder, as it can be with `-d .`, no stop is ever sent. The daemon stays up without getting ready, and logs the refusal every second.
+
+### Crashes
+
+After a crash, a turn that had been given a slot counts as sent, with its heat and its listening. That's so even if a listener had just taken the slot from it.
+
+The heat is only counted up to twice the limit. If the transmitter was left on for minutes, it may be far hotter than `status` shows, and need longer to cool than the daemon waits.
+
+### Listening
+
+- A mistaken count can't be taken back, even by a restart. Removing `state.json` from the folder while the daemon is down does clear it, but forgets the heat too.
+- A contact can't reserve its own held slot to hear a reply that runs on. If it just stays quiet, a waiting turn is sent in that slot.
+- A turn that ends late can use up slots that a listener was given while it was on the air, and the listener isn't told.
+- A request in the first instant of a slot can take that slot too, from a turn that was about to start.
+- Setting the clock forward during a reservation, even by 10 ms, can keep one more slot quiet.
+
 ## What's proved
 
-A turn is *booked* once it has been given a slot. Its *planned end* is that slot's start, plus its length, plus the allowance.
+`stet prove --thorough` proves the rules below. A turn is *booked* once it has been given a slot. Its *planned end* is that slot's start, plus its length, plus the allowance.
 
 - **Overlaps.** Only one turn is booked at a time. Once its transmit command has been started, it keeps the transmitter until the command has ended, no process holds its output, and a stop command has then exited with 0. A stop is tried even if the daemon gives up on the turn and exits.
 - **Replies.** No turn is booked or started in a slot that's reserved for listening, and no reservation is shortened. A turn's own listening is counted from after its stop.
@@ -150,23 +192,24 @@ The proofs take the clocks, the disk and the commands' exit codes at their word.
 
 ## What's only tested
 
-- That every turn is sent in the end, that the planner is asked about each slot that no hold decides, and working out when the oldest is due.
-- That a turn is reported as `failed` unless its transmit command exited with 0.
-- That a turn gives way to the oldest only when it has to, that turns which end late can't keep the oldest waiting, and that others go ahead again once the turns that were passed have been sent.
-- That the held slot is the first one possible, which slot is held after the clock is set, that a restart ends a hold, and what `finished` and `status` say about one.
-- That a request to listen is granted when nothing is in its way, that its slots are counted from when it arrived, and that `listening_until` is the time at which they really end.
-- That no other save overwrites a reservation or the record of a turn on the air, that a refused request to listen is taken out of state.json again, and that a disk which hangs under one doesn't hold up a stop.
-- The `reason`, wording and figures of each postponement, and getting events to the client.
-- What the log says about a late turn or a failed stop, and what `send` and `listen` show.
-- That the options, the folder's path and the restored state reach the code that's proved, and that the command is given its turn's length and power.
-- Noticing a hangup or a signal, cutting off a turn that overruns or is called off, and killing a command's processes. One that survives that is only noticed while it keeps a descriptor that it inherited.
-- That a log which nobody reads holds up neither the commands nor the daemon's exit, and that the stop after a crash doesn't wait for a sync.
-- That the check on the folder notices each kind of loss, that the daemon then exits in time, and that it spares a new daemon's socket and state.
-- That a stop's helpers hold its lock after a failure or a crash, and not after it succeeds.
-- That no pause is taken for a setting of the clock, and so none moves a hold or a reservation.
-- That the state is saved when listening runs out, and at a clean exit.
-- The locks, the wait for a command that outlived a crash, the private folder and the limits on requests.
+`stet test --thorough --scripts` tests the rules below, and no proof covers them.
 
-The tests in src/scenes/ run the daemon on a simulated machine with pauses, clock changes, crashes and a failing disk. One of them generates runs of those, and src/audit.tests judges each by what reached the radio. Others lose the folder, or reboot by shifting the uptime. src/keeper.tests compares holds with a plain model of their rules. The scripts in test/ use real processes, signals and a terminal. `PROGRAM=$PWD/tmp/main slow/pauses.py` pauses real daemons for two minutes, and has to be run by hand.
+- **Order.** Every turn is sent in the end. The planner is asked about each slot that no hold decides, and works out when the oldest turn is due. A turn gives way to the oldest only when it has to. Turns that end late can't keep the oldest waiting, and others go ahead again once the turns that were passed have been sent.
+- **Holds.** The held slot is the first one possible, and the right one is held after the clock is set. A restart ends a hold, and `finished` and `status` describe it truly.
+- **Listening.** A request to listen is granted when nothing is in its way. Its slots are counted from when it arrived, and `listening_until` is the time at which they really end.
+- **Pauses.** No pause is taken for a setting of the clock, so none moves a hold or a reservation.
+- **Saving.** No other save overwrites a reservation or the record of a turn on the air. A refused request to listen is taken out of `state.json` again, and a disk that hangs under one doesn't hold up a stop. The state is saved when listening runs out, and at a clean exit, which waits at most 5 s for that.
+- **What you're told.** Each postponement has the right `reason`, wording and figures, and events reach the client. A turn is reported as `failed` unless its transmit command exited with 0. The log reports a late turn or a failed stop, and `send` and `listen` show what they were told.
+- **Options.** The options, the folder's path and the restored state reach the code that's proved. The transmit command is given its turn's length and power, and the limits on requests are kept.
+- **Cutting off.** The daemon notices a hangup or a signal, cuts off a turn that overruns or is called off, and kills a command's processes. One that survives that is only noticed while it keeps a descriptor that it inherited.
+- **Delays.** A log that nobody reads holds up neither the commands nor the daemon's exit. The stop after a crash doesn't wait for a sync.
+- **The folder.** A new folder is private. The check on it notices each kind of loss, and the daemon then exits in time and spares a new daemon's socket and state.
+- **Locks.** A second daemon is kept out, and a new one waits for a transmit command that outlived a crash. A stop's helpers hold its lock after a failure or a crash, and not after it succeeds.
 
-NOTES.md has the finer rules and the open questions.
+## Working on it
+
+NOTES.md has the finer rules. In the code, begin with src/main.stet, which starts the daemon's tasks. src/sessions.stet answers clients, src/radio.stet sends turns, and src/saving.stet decides when the state is saved. They share the state in src/keeper.stet, which books turns through src/transmitter.stet.
+
+The tests in src/scenes/ run the daemon on the simulated machine in src/stage/, with pauses, clock changes, crashes and a failing disk. One of them generates runs of those, and src/audit.tests judges each by what reached the radio. Others lose the folder, or reboot by shifting the uptime. src/keeper/holding.tests compares holds with a plain model of their rules.
+
+The scripts in test/ use real processes, signals and a terminal. `PROGRAM=$PWD/tmp/main slow/pauses.py` pauses real daemons for two minutes, and has to be run by hand.
