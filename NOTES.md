@@ -44,7 +44,7 @@ There are no open questions about the spec.
 ### Heat
 - A turn is planned as its length plus `--stop-allowance`, in waiting for heat, in being refused and in going ahead of the oldest. Its heat is then counted from the start of its slot until the stop really succeeds, and the transmitter is free from then.
 - A turn that would overheat even a cold transmitter is refused at once.
-- Heat is capped at twice the limit, both after a crash and while stops keep failing. A postponement gives the heat that the turn and its allowance would reach with no cap.
+- The cap on the heat, at twice the limit, also applies while stops keep failing. But a postponement gives the heat that the turn and its allowance would reach with no cap.
 
 ### Listening
 - A turn's listening takes the whole slots that follow its stop, even if the turn failed or was cut off. It keeps the same program's next turn out too.

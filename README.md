@@ -41,7 +41,7 @@ Each has to do its work in the foreground, and be kept outside the daemon's fold
 | `--stop-allowance` | 1s | The time that's planned on top of each turn's length, from 1s to 10s |
 | `--cooling` | 25 | The joules that leave each second, which is the watts that the transmitter can send all day |
 | `--heat-limit` | 3000 | The most heat that a turn may reach, in joules |
-| `--hold-limit` | 6 | How often a contact may hold a slot ahead of the oldest waiting turn, from 1 to 100 |
+| `--hold-limit` | 6 | How many times contacts may hold a slot ahead of the oldest waiting turn, from 1 to 100 |
 
 The allowance has to cover your stop command, and any delay in starting or ending the transmit command. A turn **ends late** if its stop succeeds after its slot's start, plus its length, plus `--stop-allowance`. It may then have gone over the heat limit, so raise the allowance. The log says by how much it was late, even if it failed. If it finished, `send` shows that too, and still exits with 0.
 
@@ -148,7 +148,7 @@ The daemon catches SIGTERM, SIGINT, SIGHUP, SIGQUIT, SIGUSR1, SIGUSR2, SIGALRM, 
 
 ### The folder
 
-**Leave its folder alone while it runs.** If the folder, or a lock file in it, is removed, renamed or replaced, the daemon starts no more turns. Within 250 ms it acts as at SIGTERM, but logs why and exits with 1. It leaves a new daemon's socket and saved state alone. **A new or different folder knows nothing of the other's heat, listening or commands,** so let the old daemon exit, and the transmitter cool, before you use one.
+**Leave the daemon's folder alone while it runs.** If the folder, or a lock file in it, is removed, renamed or replaced, the daemon starts no more turns. Within 250 ms it acts as at SIGTERM, but logs why and exits with 1. It leaves a new daemon's socket and saved state alone. **A new or different folder knows nothing of the other's heat, listening or commands,** so let the old daemon exit, and the transmitter cool, before you use one.
 
 If the stop command is inside the folder, as it can be with `-d .`, no stop is ever sent. The daemon stays up without getting ready, and logs the refusal every second.
 
